@@ -1,0 +1,47 @@
+// Runs of days, both as dates and as positions in a calendar.
+import json { Json }
+import time { Date }
+
+// Both ends are included.
+pub data Period { first: Date, last: Date }
+  where first.day_number() <= last.day_number(), "its last day is before its first"
+
+pub Period is Json
+
+pub Period is Shown {
+  fn text(self) -> Text { "{@first} to {@last}" }
+}
+
+// Days by their position in a calendar, from `start` up to but not including `end`.
+pub data Span { start: Size, end: Size } where start < end
+
+// The number of days in the period.
+pub fn Period.size(self) -> Size { time.days_between(@first, @last) + 1 }
+
+// Returns where `inner` lies in this period, or none if any of its days is outside.
+pub fn Period.span_of(self, inner: Period) -> Span? {
+  claim (result is not none)
+    == (@first.day_number() <= inner.first.day_number()
+      and inner.last.day_number() <= @last.day_number())
+  claim if result is some(span) {
+    span.start == inner.first.day_number() - @first.day_number()
+      and span.end == inner.last.day_number() - @first.day_number() + 1
+  }
+
+  start = time.days_between(@first, inner.first)
+  end = start + inner.size()
+  if start < 0 or end > @size() { return none }
+  Span { start, end }
+}
+
+pub fn Period.date_at(self, day: Size) -> Date {
+  require day < @size()
+
+  Date.from_day_number(@first.day_number() + day)
+}
+
+pub fn Period.dates_of(self, span: Span) -> Period {
+  require span.end <= @size()
+
+  Period { first: @date_at(span.start), last: @date_at(span.end - 1) }
+}

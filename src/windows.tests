@@ -1,0 +1,41 @@
+import ./helpers { date, period }
+
+const april_6 = YearStart { month: 4, day: 6 }
+
+fn listed(window: Window, covers: Period) -> List<Text> {
+  window.spans(covers, april_6).map(span => "{covers.dates_of(span)}")
+}
+
+test "a calendar year and a tax year turn on their own days" {
+  covers = period("2025-12-01", "2026-04-06")
+  expect listed(:calendar_year, covers) == ["2025-12-01 to 2025-12-31", "2026-01-01 to 2026-04-06"]
+  expect listed(:tax_year, covers) == ["2025-12-01 to 2026-04-05", "2026-04-06 to 2026-04-06"]
+}
+
+expect april_6.year_of(date("2026-04-05")) == 2025
+expect april_6.year_of(date("2026-04-06")) == 2026
+
+test "a rolling window starts on every day" {
+  expect listed(:rolling_days(2), period("2025-12-31", "2026-01-02"))
+    == ["2025-12-31 to 2026-01-01", "2026-01-01 to 2026-01-02", "2026-01-02 to 2026-01-02"]
+}
+
+fn last_day(first: Text, months: Length) -> Text {
+  covers = period(first, "2029-12-31")
+  "{covers.dates_of(runs_of_months(covers, months)[0]).last}"
+}
+
+test last_day {
+  "2026-03-15", 12 => "2027-03-14"
+  "2027-03-01", 12 => "2028-02-29"
+  "2028-02-29", 12 => "2029-02-28"
+  "2026-01-28", 1  => "2026-02-27"
+  "2026-01-29", 1  => "2026-02-28"
+  "2026-01-31", 1  => "2026-02-28"
+}
+
+test "a window may be longer than there are dates" {
+  longest = each(Window.rolling_days(Int.max_value()), Window.rolling_months(Int.max_value()))
+  expect listed(longest, period("9999-12-30", "9999-12-31"))
+    == ["9999-12-30 to 9999-12-31", "9999-12-31 to 9999-12-31"]
+}

@@ -1,0 +1,49 @@
+import ./calendar { Calendar, Trip }
+import ./helpers { date, drawn, period, trip }
+
+// Tests the trips against a limit of four days, in two weeks that begin on Monday, December 22.
+fn outcome(
+  take trips: List<Trip>,
+  window: Window,
+  reaches_back: Bool,
+  counts: Counted = :presence,
+) -> Outcome {
+  diary = Diary.new(Calendar { covers: period("2025-12-22", "2026-01-04"), trips }, "NY")
+  threshold = Threshold { name: "four days", counts, more_than: 4, window, reaches_back }
+  threshold.apply(diary, 1, YearStart {})
+}
+
+test "reaching the limit isn't crossing it" {
+  found = outcome([trip("PT", "2025-12-23", "2025-12-26")], :calendar_year, each(true, false))
+  expect found.finding.crossed_on is none and found.finding.most_days == 4
+  expect drawn(found.taxable) == ".............."
+}
+
+test "a crossing reaches back to the window's first day only if the rule says so" {
+  trips = [trip("PT", "2025-12-23", "2025-12-28")]
+  expect outcome(trips, :calendar_year, true).finding.crossed_on == date("2025-12-27")
+  expect drawn(outcome(trips, :calendar_year, true).taxable) == "##########...."
+  expect drawn(outcome(trips, :calendar_year, false).taxable) == ".....#####...."
+}
+
+test "a stay over New Year crosses a rolling window but no calendar year" {
+  trips = [trip("PT", "2025-12-29", "2026-01-03")]
+  expect outcome(trips, :calendar_year, true).finding.crossed_on is none
+
+  rolling = outcome(trips, :rolling_days(5), true)
+  expect rolling.finding.crossed_on == date("2026-01-02")
+  expect rolling.finding.busiest_window == period("2025-12-29", "2026-01-02")
+  expect drawn(rolling.taxable) == ".......######."
+}
+
+test "separate trips add up, but only within one window" {
+  trips = [trip("PT", "2025-12-22", "2025-12-24"), trip("PT", "2025-12-29", "2025-12-30")]
+  expect outcome(trips, :rolling_days(8), true).finding.crossed_on is none
+  expect drawn(outcome(trips, :rolling_days(9), true).taxable) == "#########....."
+}
+
+test "a weekend counts toward presence and not toward workdays" {
+  trips = [trip("PT", "2025-12-25", "2025-12-30")]
+  expect outcome(trips, :tax_year, true, :presence).finding.most_days == 6
+  expect outcome(trips, :tax_year, true, :workdays).finding.most_days == 4
+}

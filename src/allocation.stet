@@ -1,0 +1,49 @@
+// Decides which place taxes each workday, and splits a payment among those places.
+import ./calendar { Diary, Place, home }
+import ./dates { Span }
+import ./money { Amount, Money }
+
+// Which place taxes the pay for each day of a diary.
+pub type Assignment {
+  pub readonly place_count: Size,
+  pub readonly taxed_in: List<Place?>,  // none for a day that wasn't worked
+}
+
+pub data Share { place: Place, workdays: Size, amount: Amount }
+
+// Every workday starts out at home, wherever she spent it.
+pub fn Assignment.new(diary: Diary) -> Assignment {
+  Assignment {
+    place_count: diary.places.size,
+    taxed_in: diary.worked_in.map(day => day.map(_ => home)),
+  }
+}
+
+// Moves to the host each day that she worked there and that one of its thresholds made taxable.
+pub fn Assignment.move_to(edit self, host: Place, diary: Diary, taxable: [Bool]) {
+  for day, is_taxable in taxable {
+    if is_taxable and diary.worked_in[day] == host { @taxed_in[day] = host }
+  }
+}
+
+// Splits a payment by the workdays of the period in which it was earned. There's a share for each
+// place, in order. If the period has no workdays, it all stays at home.
+pub fn Assignment.split(self, gross: Amount, earned: Span) -> List<Share> {
+  workdays = @workdays_by_place(earned)
+  var weights = copy workdays
+  if workdays.sum() == 0 { weights[home] = 1 }
+
+  amounts = gross.split_by_weights(weights) else panic("some place has a weight")
+  List.filled_by(@place_count, place => {
+    Share { place, workdays: workdays[place], amount: amounts[place] }
+  })
+}
+
+fn Assignment.workdays_by_place(self, span: Span) -> List<Int> {
+  var workdays = List.filled(@place_count, 0)
+  for day in @taxed_in[span.start..span.end] {
+    if day is some(place) { workdays[place] += 1 }
+  }
+
+  workdays
+}

@@ -2,3 +2,16 @@
 
 pub type Money = Decimal(2)
 pub type Amount = Money where it >= 0
+pub type Percent = Decimal(4) where 0 <= it <= 100
+
+// Rounds to the nearest cent, and half a cent up.
+pub fn percent_of(amount: Amount, percent: Percent) -> Amount {
+  amount.mul_div(percent.units, 1_000_000, :half_up) else panic("a part is at most the whole")
+}
+
+test percent_of {
+  200.00, 12.5  => 25.00
+  0.01, 50      => 0.01
+  0.01, 49.9999 => 0.00
+  7.77, 100     => 7.77
+}

@@ -1,0 +1,61 @@
+// Works out what should have been withheld. The home taxes all of a payment, each host taxes its
+// own share, and the home's credits offset the overlap.
+import json { Json }
+import time { Date }
+import ./money { Amount, Money, Percent, percent_of }
+
+pub type PayKind = salary | bonus
+
+// A rate applies to what's paid on or after `since`, until a later rate begins. A bonus is withheld
+// at the salary rate unless it has its own.
+pub data Rate { since: Date, salary: Percent, bonus: Percent? = none }
+
+pub type Rates = List<Rate>
+  where Set.of(it.map(rate => rate.since)).size == it.size, "two rates begin on the same day"
+
+// What the home gives up of its tax on a host's share.
+pub type Relief =
+  | credit(Percent)  // this much of the host's tax
+  | exemption        // all of it, whatever the host takes
+
+pub Rate is Json
+pub Relief is Json
+
+pub const no_relief = Relief.credit(0)
+
+// A share of a payment, and how its host taxes it. The home's own share has the defaults.
+pub data Terms { share: Amount, host_rate: Percent = 0, relief: Relief = no_relief }
+
+// The tax on one share. The home withholds `home_tax` less `credit`.
+pub data Charge { home_tax: Amount, host_tax: Amount, credit: Amount }
+
+// Returns none if no rate had begun by then.
+pub fn rate_on(rates: [Rate], paid_on: Date, kind: PayKind) -> Percent? {
+  rate = try rates.filter(rate => rate.since <= paid_on).max_by(rate => rate.since)
+  match kind {
+    :salary => rate.salary
+    :bonus => rate.bonus else rate.salary
+  }
+}
+
+// Returns a charge for each of a payment's shares.
+pub fn charges(home_rate: Percent, shares: [Terms]) -> List<Charge> {
+  // The home tax is rounded once and then split. Rounding it for each share could make it differ
+  // by a cent from the tax that she'd have paid without any travel.
+  gross = shares.sum(terms => terms.share)
+  if gross == 0 { return shares.map(terms => charge(terms, 0)) }
+  home_taxes = percent_of(gross, home_rate).split_by_weights(shares.map(terms => terms.share.units))
+    else panic("some share is positive")
+
+  List.filled_by(shares.size, at => charge(shares[at], home_taxes[at]))
+}
+
+fn charge(terms: Terms, home_tax: Amount) -> Charge {
+  host_tax = percent_of(terms.share, terms.host_rate)
+  credit: Amount = match terms.relief {
+    :credit(percent) => min(percent_of(host_tax, percent), home_tax)
+    :exemption => home_tax
+  }
+
+  Charge { home_tax, host_tax, credit }
+}

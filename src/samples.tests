@@ -1,0 +1,55 @@
+// A small case that tests can vary. She lives in NY, and spends March 2026 in PT.
+import ./calendar { Calendar }
+import ./dates { Period }
+import ./helpers { date, period, trip }
+import ./inputs { Case, Jurisdiction, Payment, Recorded, Tables }
+import ./money { Amount }
+import ./policy { Policy }
+import ./thresholds { Threshold }
+import ./withholding { PayKind, Rate }
+
+// NY takes 20% and credits PT's tax. PT takes 30%, from the first day, after 20 days in 12 months.
+pub fn sample_tables() -> Tables {
+  since = date("2026-01-01")
+  threshold = Threshold {
+    name: "20 days",
+    counts: :presence,
+    more_than: 20,
+    window: :rolling_months(12),
+    reaches_back: true,
+  }
+
+  jurisdictions = Map.of_pairs<Text, Jurisdiction>([
+    (
+      "NY",
+      Jurisdiction {
+        rates: [Rate { since, salary: 20 }],
+        credits: Map.of_pairs([("PT", :credit(100))]),
+      },
+    ),
+    ("PT", Jurisdiction { rates: [Rate { since, salary: 30 }], thresholds: [threshold] }),
+  ])
+
+  Tables { jurisdictions, policy: Policy { employer_percent: 100 } }
+}
+
+// February has 20 workdays and March has 22.
+pub fn sample_case() -> Case {
+  Case {
+    home: "NY",
+    calendar: Calendar {
+      covers: period("2026-01-01", "2026-12-31"),
+      trips: [trip("PT", "2026-03-01", "2026-03-31")],
+    },
+    payments: [
+      paid_at_home("feb", :salary, "2026-02-27", period("2026-02-01", "2026-02-28"), 1000.00),
+      paid_at_home("mar", :salary, "2026-03-31", period("2026-03-01", "2026-03-31"), 1000.00),
+      paid_at_home("bonus", :bonus, "2027-01-15", period("2026-02-01", "2026-03-31"), 4200.00),
+    ],
+  }
+}
+
+fn paid_at_home(id: Text, kind: PayKind, paid_on: Text, earned: Period, gross: Amount) -> Payment {
+  recorded = Recorded { jurisdiction: "NY", share: gross, withheld: gross.div(5, :half_up) }
+  Payment { id, kind, paid_on: date(paid_on), earned, gross, recorded: [recorded] }
+}

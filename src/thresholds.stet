@@ -22,6 +22,7 @@ pub data Finding {
   jurisdiction: Text,
   threshold: Threshold,
   crossed_on: Date?,       // the first day that went over the limit
+  taxed_from: Date?,       // the first workday there that it made taxable
   most_days: Size,         // the highest count in any window
   busiest_window: Period,  // the first window with that count, as far as the calendar covers it
 }
@@ -44,15 +45,26 @@ pub fn Threshold.apply(self, diary: Diary, place: Place, tax_year: YearStart) ->
     else panic("every day is in a window")
 
   crossed_on = windows.filter_map(window => tally.day_over(window, @more_than)).min()
+  taxable = taxable_days(tally, windows, @more_than, @reaches_back)
+  taxed_from = first_in_both(taxable, diary.working_in(place))
   finding = Finding {
     jurisdiction: diary.places[place],
     threshold: self,
     crossed_on: crossed_on.map(day => diary.covers.date_at(day)),
+    taxed_from: taxed_from.map(day => diary.covers.date_at(day)),
     most_days: tally.count(busiest),
     busiest_window: diary.covers.dates_of(busiest),
   }
 
-  Outcome { finding, taxable: taxable_days(tally, windows, @more_than, @reaches_back) }
+  Outcome { finding, taxable }
+}
+
+fn first_in_both(a: [Bool], b: [Bool]) -> Size? {
+  for day in 0..a.size {
+    if a[day] and b[day] { return day }
+  }
+
+  none
 }
 
 // Says for each day whether any of the windows makes it taxable.

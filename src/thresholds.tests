@@ -26,6 +26,12 @@ test "a crossing reaches back to the window's first day only if the rule says so
   expect drawn(outcome(trips, :calendar_year, false).taxable) == ".....#####...."
 }
 
+test "tax begins on a workday in the place" {
+  trips = [trip("PT", "2025-12-23", "2025-12-30")]
+  expect outcome(trips, :calendar_year, true).finding.taxed_from == date("2025-12-23")
+  expect outcome(trips, :calendar_year, false).finding.taxed_from == date("2025-12-29")
+}
+
 test "a stay over New Year crosses a rolling window but no calendar year" {
   trips = [trip("PT", "2025-12-29", "2026-01-03")]
   expect outcome(trips, :calendar_year, true).finding.crossed_on is none

@@ -1,0 +1,37 @@
+// The library's entry point. It reads nothing and changes nothing: the caller supplies the tables
+// and a case, and gets a report.
+import json { Json }
+import ./corrections { Correction }
+import ./inputs { Case, Problem, Tables }
+import ./revision { RevisedPayment }
+import ./settlement { Settlement, Totals }
+import ./thresholds { Finding }
+
+pub data Report {
+  findings: List<Finding>,         // one for each threshold of each place that she visited
+  payments: List<RevisedPayment>,  // in the order that they were given
+  corrections: List<Correction>,
+  settlement: Settlement,
+}
+
+pub Report is Json
+
+pub fn correct(tables: Tables, case: Case) -> Report fails Problem uses nothing {
+  case.check(tables)
+  revised = revision.revise(tables, case)
+  rows = corrections.compare(tables, case, revised.payments)
+  totals = Totals {
+    withheld: rows.sum(row => row.withheld),
+    due: rows.sum(row => row.due),
+    stay_at_home: revised.payments.sum(
+      payment => payment.shares.sum(share => share.charge.home_tax)
+    ),
+  }
+
+  Report {
+    findings: revised.findings,
+    payments: revised.payments,
+    corrections: rows,
+    settlement: settlement.settle(totals, tables.policy, case.employer_already_paid),
+  }
+}

@@ -1,0 +1,77 @@
+import ./inputs { Recorded }
+import ./money { Money }
+import ./samples { sample_case, sample_tables }
+
+// What the employee owes, and then the employer.
+fn owed(tables: Tables, case: Case) -> (Money, Money) {
+  settled = correct(tables, case).settlement
+  (settled.employee_owes, settled.employer_owes)
+}
+
+// Updates a case as payroll would after acting on its report.
+fn record_settlement(edit case: Case, report: Report) {
+  case.employer_already_paid += report.settlement.employer_owes
+  for at, payment in report.payments {
+    var recorded = payment.shares.map(share => Recorded {
+      jurisdiction: share.jurisdiction,
+      share: share.amount,
+      withheld: share.charge.host_tax,
+    })
+
+    recorded[0].withheld = payment.shares.sum(share => share.charge.home_tax - share.charge.credit)
+    case.payments[at].recorded = recorded
+  }
+}
+
+test "protection puts the extra cost on the employer" {
+  expect correct(sample_tables(), sample_case()).settlement.totals
+    == Totals { withheld: 1240.00, due: 1560.00, stay_at_home: 1240.00 }
+
+  expect owed(sample_tables(), sample_case()) == (0.00, 320.00)
+}
+
+test "protection doesn't cover home tax that a payslip missed" {
+  var case = sample_case()
+  case.payments[0].recorded[0].withheld -= 50.00
+  expect owed(sample_tables(), case) == (50.00, 320.00)
+}
+
+test "a saving goes to whoever the policy names" {
+  var tables = sample_tables()
+  tables.jurisdictions["NY"].credits["PT"] = :exemption
+  tables.jurisdictions["PT"].rates[0].salary = 10
+  expect owed(tables, sample_case()) == (-320.00, 0.00)
+
+  tables.policy.savings_go_to = :employer
+  expect owed(tables, sample_case()) == (0.00, -320.00)
+}
+
+test "a settled case asks for nothing more, and withdrawing the trip undoes it" {
+  var tables = sample_tables(), case = sample_case()
+  tables.policy.deductible = 100.00
+  expect owed(tables, case) == (100.00, 220.00)
+
+  record_settlement(edit case, correct(tables, case))
+  expect owed(tables, case) == (0.00, 0.00)
+  expect correct(tables, case).corrections.all(row => row.change == 0)
+
+  case.calendar.trips = []
+  expect owed(tables, case) == (-100.00, -220.00)
+}
+
+test "a case with no payments still has findings" {
+  report = correct(sample_tables(), Case { ..sample_case(), payments: [] })
+  expect report.findings.size == 1 and report.corrections.is_empty()
+}
+
+test "the most money that's accepted doesn't overflow when it's taxed twice in full" {
+  var tables = sample_tables(), case = sample_case()
+  tables.jurisdictions["NY"].credits = Map()
+  for _, edit jurisdiction in tables.jurisdictions { jurisdiction.rates[0].salary = 100 }
+
+  most: Money = 10_000_000_000_000_000
+  case.payments = [case.payments[1]]
+  case.payments[0].gross = most
+  case.payments[0].recorded = [Recorded { jurisdiction: "NY", share: most, withheld: 0 }]
+  expect owed(tables, case) == (most, most)
+}

@@ -1,4 +1,4 @@
-// work-location TABLES CASE
+// work-location TABLES CASE [--json]
 //
 // Reads the two JSON files, passes them to the library, and prints its report.
 import cli
@@ -6,15 +6,17 @@ import io
 import json { Json }
 import system
 import ./inputs { Case, Tables }
+import ./summary
 import ./work_location
 
 // Reallocates pay and withholding after an employee's travel history is corrected.
 data Options {
   tables: cli.File,  // the company's thresholds, rates, credits and policy
   case: cli.File,    // one employee's calendar and payments
+  as_json: Bool,     // print the report as JSON
 }
 
-Options is cli.Cli { tables as "TABLES", case as "CASE" }
+Options is cli.Cli { tables as "TABLES", case as "CASE", as_json as "--json" }
 
 type Failure = refused(Text) | read_failed(Text) | write_failed(Text)
 
@@ -28,7 +30,12 @@ fn run(options: Options) {
   tables = load<Tables>(options.tables)
   case = load<Case>(options.case)
   report = work_location.correct(tables, case) catch problem { fail Failure.refused("{problem}") }
-  output = json.pretty(json.encode(report)) + "\n"
+  output = if options.as_json {
+    json.pretty(json.encode(report)) + "\n"
+  } else {
+    summary.text(report)
+  }
+
   io.with_stdout(printer => printer(output)) catch e {
     fail Failure.write_failed("the output is incomplete: {e.text()}")
   }

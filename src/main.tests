@@ -4,6 +4,7 @@ import ./money
 
 const example_tables: Str = embed "../example/tables.json"
 const example_case: Str = embed "../example/case.json"
+const example_report: Str = embed "../example/report.txt"
 
 fn with_tool(scene: fn()) {
   files = [("tables", example_tables), ("case", example_case)]
@@ -14,9 +15,15 @@ fn refusal(message: Str) -> CommandResult {
   CommandResult { exit_code: 1, stderr: "work-location: {message}\n" }
 }
 
+test "the example's report" with scenarios {
+  with_tool(() => {
+    expect run_command("tables case") == CommandResult { stdout: example_report }
+  })
+}
+
 test "the example's report, as JSON" with scenarios {
   with_tool(() => {
-    report = json.parse(run_command("tables case").stdout)
+    report = json.parse(run_command("tables case --json").stdout)
     expect report.at("findings").item(1).at("crossed_on").text() == "2026-05-15"
     expect report.at("findings").item(1).at("taxed_from").text() == "2026-03-16"
 

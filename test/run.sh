@@ -4,7 +4,7 @@ set -eu
 example=$(dirname "$0")/../example
 
 "$PROGRAM" "$example/tables.json" "$example/case.json" > out
-grep -qF '"crossed_on": "2026-05-15"' out
+diff "$example/report.txt" out
 
 code=0
 "$PROGRAM" "$example/tables.json" missing 2> err || code=$?

@@ -1,0 +1,31 @@
+import ./helpers { trip }
+import ./inputs { Case }
+import ./samples { sample_case, sample_tables }
+import ./work_location
+
+test "a section with nothing in it says so" {
+  var case = Case { ..sample_case(), payments: [] }
+  case.calendar.trips = []
+  expect text(work_location.correct(sample_tables(), case))
+    .starts_with("Thresholds\n  none\n\nPayments\n  none\n\nCorrections\n  none\n\nSettlement\n")
+}
+
+test "a threshold that's crossed on a weekend visit taxes nothing" {
+  var tables = sample_tables(), case = sample_case()
+  edit threshold = tables.jurisdictions["PT"].thresholds[0]
+  threshold.more_than = 1
+  threshold.window = :rolling_days(7)
+  case.calendar.trips = [trip("PT", "2026-03-07", "2026-03-08")]
+  printed = text(work_location.correct(tables, case))
+  expect printed.contains("more than 1 day present in any 7-day period")
+  expect printed.contains("crossed on 2026-03-08, but no workday is taxed")
+}
+
+test "a name can't forge a line or drive the terminal" {
+  var tables = sample_tables(), case = sample_case()
+  tables.jurisdictions["PT"].thresholds[0].name = "a\nforged\u{1b}"
+  case.payments[0].id = "a\nforged\u{1b}"
+  printed = text(work_location.correct(tables, case))
+  expect not printed.contains("\u{1b}")
+  expect not printed.lines().any(line => line.trim().starts_with("forged"))
+}

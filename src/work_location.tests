@@ -1,5 +1,8 @@
+import random
 import ./inputs { Recorded }
 import ./money { Money }
+import ./plain
+import ./random_cases { names, random_case, random_tables }
 import ./samples { sample_case, sample_tables }
 
 // What the employee owes, and then the employer.
@@ -74,4 +77,61 @@ test "the most money that's accepted doesn't overflow when it's taxed twice in f
   case.payments[0].gross = most
   case.payments[0].recorded = [Recorded { jurisdiction: "NY", share: most, withheld: 0 }]
   expect owed(tables, case) == (most, most)
+}
+
+test "findings agree with the plain version" (seed: u32) {
+  var rng = random.new(seed)
+  (tables, case) = (random_tables(edit rng), random_case(edit rng))
+  var findings = correct(tables, case).findings.reversed()
+  for host in names {
+    if host == case.home or not case.calendar.trips.any(trip => trip.jurisdiction == host) {
+      continue
+    }
+
+    for threshold in tables.jurisdictions[host].thresholds {
+      tested = plain.test_threshold(tables, case, host, threshold)
+      found = findings.pop() else panic("a finding is missing")
+      expect (found.jurisdiction, found.threshold) == (host, threshold)
+      expect (found.most_days, found.crossed_on) == (tested.most_days, tested.crossed_on)
+    }
+  }
+
+  expect findings.is_empty()
+}
+
+test "shares and their tax agree with the plain version" (seed: u32) {
+  var rng = random.new(seed)
+  (tables, case) = (random_tables(edit rng), random_case(edit rng))
+  taxed = plain.taxed_in(tables, case)
+  for at, revised in correct(tables, case).payments {
+    payment = case.payments[at]
+    gross = payment.gross.units
+    workdays = names.sum(name => plain.workdays(taxed, payment, name))
+    home_tax = plain.tax(gross, tables, case.home, payment)
+    expect revised.shares.sum(share => share.amount) == payment.gross
+    expect revised.shares.sum(share => share.workdays) == workdays
+    expect revised.shares.sum(share => share.charge.home_tax.units) == home_tax
+
+    for share in revised.shares {
+      (cents, charge) = (share.amount.units, share.charge)
+      expect share.workdays == plain.workdays(taxed, payment, share.jurisdiction)
+      expect (cents * workdays - gross * share.workdays).abs() < max(workdays, 1)
+      expect (charge.home_tax.units * gross - home_tax * cents).abs() < max(gross, 1)
+      if share.jurisdiction == case.home {
+        expect charge.host_tax == 0 and charge.credit == 0
+        continue
+      }
+
+      expect charge.host_tax.units == plain.tax(cents, tables, share.jurisdiction, payment)
+      expect charge.credit.units
+        == match tables.jurisdictions[case.home].credits.get(share.jurisdiction) {
+          none => 0
+          some(:exemption) => charge.home_tax.units
+          some(:credit(percent)) => min(
+            charge.home_tax.units,
+            (charge.host_tax.units * percent.units + 500_000) / 1_000_000,
+          )
+        }
+    }
+  }
 }

@@ -1,0 +1,100 @@
+// A slow and obvious version of the rules, on dates and names. It shares only types with the code.
+import time { Date }
+import ./dates { Period }
+import ./inputs { Case, Payment, Tables }
+import ./thresholds { Threshold }
+import ./windows { Window, YearStart }
+
+fn has(period: Period, date: Date) -> Bool { period.first <= date <= period.last }
+
+fn shifted(date: Date, days: Int) -> Date { Date.from_day_number(date.day_number() + days) }
+
+// Returns none on a day off. Of the trips that share a day, the last one gets its work.
+fn work_place(case: Case, date: Date) -> Text? {
+  calendar = case.calendar
+  is_usual = calendar.workweek.any(weekday => Int(weekday) + 1 == date.weekday())
+  is_off = calendar.days_off.any(period => has(period, date))
+  if not calendar.extra_workdays.has(date) and (is_off or not is_usual) { return none }
+
+  trips = calendar.trips.filter(trip => has(trip.dates, date))
+  trips.max_by(trip => (trip.dates.first, trip.dates.last))?.jurisdiction else case.home
+}
+
+fn counted_dates(case: Case, host: Str, threshold: Threshold) -> List<Date> {
+  case.calendar.covers.first.through(case.calendar.covers.last).filter(date => {
+    match threshold.counts {
+      :presence =>
+        case.calendar.trips.any(trip => trip.jurisdiction == host and has(trip.dates, date))
+      :workdays => work_place(case, date) == host
+    }
+  })
+}
+
+fn is_in_window(date: Date, start: Date, window: Window, tax_year: YearStart) -> Bool {
+  is_within_months = date >= start
+    and (date.year * 12 + date.month - window_months(window), date.day)
+      < (start.year * 12 + start.month, start.day)
+
+  match window {
+    :calendar_year => start.day_of_year() == 1 and is_within_months
+    :tax_year => (start.month, start.day) == (tax_year.month, tax_year.day) and is_within_months
+    :rolling_days(length) => 0 <= time.days_between(start, date) < length
+    :rolling_months(_) => is_within_months
+  }
+}
+
+fn window_months(window: Window) -> Int {
+  if window is :rolling_months(n) { n } else { 12 }
+}
+
+pub data Tested { most_days: Int = 0, crossed_on: Date? = none, taxable: Set<Date> = Set() }
+
+// Tries a window from every day, beginning over a year before the calendar does.
+pub fn test_threshold(tables: Tables, case: Case, host: Str, threshold: Threshold) -> Tested {
+  tax_year = tables.jurisdictions[host].tax_year_starts
+  counted = counted_dates(case, host, threshold)
+  var tested = Tested {}
+  for start in shifted(case.calendar.covers.first, -370).through(case.calendar.covers.last) {
+    inside = counted.filter(date => is_in_window(date, start, threshold.window, tax_year))
+    tested.most_days = max(tested.most_days, inside.size)
+    over = inside.get(threshold.more_than) else continue
+    tested.crossed_on = min(tested.crossed_on else over, over)
+    tested.taxable.extend(inside.filter(date => threshold.reaches_back or date >= over))
+  }
+
+  tested
+}
+
+// Returns the jurisdiction that taxes each workday.
+pub fn taxed_in(tables: Tables, case: Case) -> Map<Date, Text> {
+  var taxed = Map<Date, Text>()
+  for date in case.calendar.covers.first.through(case.calendar.covers.last) {
+    if work_place(case, date) is not none { taxed[date] = case.home }
+  }
+
+  for host, jurisdiction in tables.jurisdictions {
+    for threshold in jurisdiction.thresholds {
+      for date in test_threshold(tables, case, host, threshold).taxable {
+        if work_place(case, date) == host { taxed[date] = host }
+      }
+    }
+  }
+
+  taxed
+}
+
+pub fn workdays(taxed: Map<Date, Text>, payment: Payment, jurisdiction: Str) -> Int {
+  taxed.count((date, place) => place == jurisdiction and has(payment.earned, date))
+}
+
+// Returns the tax on an amount, both in cents.
+pub fn tax(cents: Int, tables: Tables, jurisdiction: Str, payment: Payment) -> Int {
+  var percent = 0
+  for rate in tables.jurisdictions[jurisdiction].rates.sorted_by(rate => rate.since) {
+    if rate.since > payment.paid_on { break }
+    percent = rate.salary.units
+    if payment.kind == :bonus and rate.bonus is some(bonus) { percent = bonus.units }
+  }
+
+  (cents * percent + 500_000) / 1_000_000
+}

@@ -135,3 +135,60 @@ test "shares and their tax agree with the plain version" (seed: u32) {
     }
   }
 }
+
+test "the corrections account for all pay and tax, and the two parties fund them" (seed: u32) {
+  var rng = random.new(seed)
+  (tables, case) = (random_tables(edit rng), random_case(edit rng))
+  report = correct(tables, case)
+  shares = report.payments.flat_map(payment => payment.shares)
+  recorded = case.payments.flat_map(payment => payment.recorded)
+  for name in names {
+    rows = report.corrections.filter(row => row.jurisdiction == name)
+    before = recorded.filter(entry => entry.jurisdiction == name)
+    after = shares.filter(share => share.jurisdiction == name)
+    due: Money = if name == case.home {
+      shares.sum(share => share.charge.home_tax - share.charge.credit)
+    } else {
+      after.sum(share => share.charge.host_tax)
+    }
+
+    expect rows.sum(row => row.recorded_pay) == before.sum(entry => entry.share)
+    expect rows.sum(row => row.corrected_pay) == after.sum(share => share.amount)
+    expect rows.sum(row => row.change) == due - before.sum(entry => entry.withheld)
+  }
+
+  expect report.corrections.all(row => row.due >= 0)
+  expect report.settlement.employee_owes + report.settlement.employer_owes
+    == report.corrections.sum(row => row.change)
+}
+
+test "no settled case asks for anything more" (seed: u32) {
+  var rng = random.new(seed)
+  tables = random_tables(edit rng)
+  var case = random_case(edit rng)
+  record_settlement(edit case, correct(tables, case))
+  expect owed(tables, case) == (0, 0)
+  expect correct(tables, case).corrections
+    .all(row => row.change == 0 and row.recorded_pay == row.corrected_pay)
+}
+
+test "the stay-at-home tax is what's due with no trips" (seed: u32) {
+  var rng = random.new(seed)
+  tables = random_tables(edit rng)
+  var case = random_case(edit rng)
+  traveled = correct(tables, case).settlement
+  case.calendar.trips = []
+  stayed = correct(tables, case).settlement
+  expect stayed.totals.due == traveled.totals.stay_at_home and stayed.extra_cost == 0
+}
+
+test "the order of trips and payments changes no correction" (seed: u32) {
+  var rng = random.new(seed)
+  tables = random_tables(edit rng)
+  var case = random_case(edit rng)
+  before = correct(tables, case)
+  rng.shuffle(edit case.calendar.trips)
+  rng.shuffle(edit case.payments)
+  after = correct(tables, case)
+  expect after.corrections == before.corrections and after.settlement == before.settlement
+}

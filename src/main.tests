@@ -49,10 +49,30 @@ test "a mistake in a file is refused with its place" with scenarios {
   })
 }
 
-test "a case that the library refuses prints no report" with scenarios {
+// Runs the example after replacing some text in both of its files.
+fn run_edited(before: Text, after: Text) -> CommandResult {
+  write_file("t", example_tables.replace(before, after))
+  write_file("c", example_case.replace(before, after))
+  run_command("t c")
+}
+
+test "a case that the library refuses gets a reason and no report" with scenarios {
   with_tool(() => {
-    write_file("unknown", example_case.replace("GB", "UK"))
-    expect run_command("tables unknown") == refusal("the tables have no jurisdiction UK")
+    expect run_edited(`"jurisdiction": "GB"`, `"jurisdiction": "UK"`)
+      == refusal("the tables have no jurisdiction UK")
+    expect run_edited("2026-05-27", "2027-05-27")
+      == refusal("the calendar doesn't cover 2026-05-24 to 2027-05-27")
+    expect run_edited(`"first": "2026-05-24"`, `"first": "2026-05-23"`)
+      == refusal("the trips of 2026-03-16 to 2026-05-24 and 2026-05-23 to 2026-05-27 overlap")
+    expect run_edited(`"home": "US"`, `"home": "PT", "employer_already_paid": 10000000000000000`)
+      == refusal("the amounts add up to more than 10,000,000,000,000,000.00")
+    expect run_edited("2026-09-15", "2025-09-15")
+      == refusal("the tables have no rate for PT on 2025-09-15")
+    expect run_edited("April", "March") == refusal("payment March is listed twice")
+    expect run_edited(`"share": 12000.00`, `"share": 1200.00`)
+      == refusal("payment H1 bonus's recorded shares don't sum to its gross amount")
+    expect run_edited("2026-06-30", "2027-06-30")
+      == refusal("the calendar doesn't cover payment H1 bonus's earning period")
   })
 }
 

@@ -6,6 +6,9 @@ pub type Percent = Decimal(4) where 0 <= it <= 100
 
 // Rounds to the nearest cent, and half a cent up.
 pub fn percent_of(amount: Amount, percent: Percent) -> Amount {
+  claim result.units == (amount.units * percent.units + 500_000) / 1_000_000
+  claim result <= amount
+
   amount.mul_div(percent.units, 1_000_000, :half_up) else panic("a part is at most the whole")
 }
 

@@ -24,6 +24,27 @@ pub Division is Json
 
 // `extra_cost` is negative if the travel lowered her withholding.
 pub fn Policy.divide(self, extra_cost: Money) -> Division {
+  claim result.employee + result.employer == extra_cost
+
+  // Nobody profits from a cost, or pays for a saving.
+  claim if extra_cost >= 0 { result.employee >= 0 and result.employer >= 0 }
+  claim if extra_cost < 0 {
+    result.employer == if @savings_go_to == :employer { extra_cost } else { 0 }
+  }
+
+  // The employer pays its percentage of what's over the deductible, unless the cap stops it.
+  spec promised =
+    (max(extra_cost.units - @deductible.units, 0) * @employer_percent.units + 500_000) / 1_000_000
+  claim if extra_cost >= 0 {
+    result.employer.units
+      == if @employer_cap is some(cap) { min(promised, cap.units) } else { promised }
+  }
+
+  // Full protection means that travel never costs her anything.
+  claim if @employer_percent == 100 and @deductible == 0 and @employer_cap is none {
+    result.employee <= 0
+  }
+
   employer = @employer_part(extra_cost)
   Division { employee: extra_cost - employer, employer }
 }

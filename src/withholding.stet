@@ -40,6 +40,13 @@ pub fn rate_on(rates: [Rate], paid_on: Date, kind: PayKind) -> Percent? {
 
 // Returns a charge for each of a payment's shares.
 pub fn charges(home_rate: Percent, shares: [Terms]) -> List<Charge> {
+  claim result.size == shares.size
+  claim every charge in result { charge.credit <= charge.home_tax }
+
+  // Before credits, the home's tax is what it would have been without any travel.
+  claim result.sum(charge => charge.home_tax.units)
+    == (shares.sum(terms => terms.share.units) * home_rate.units + 500_000) / 1_000_000
+
   // The home tax is rounded once and then split. Rounding it for each share could make it differ
   // by a cent from the tax that she'd have paid without any travel.
   gross = shares.sum(terms => terms.share)
@@ -51,6 +58,13 @@ pub fn charges(home_rate: Percent, shares: [Terms]) -> List<Charge> {
 }
 
 fn charge(terms: Terms, home_tax: Amount) -> Charge {
+  claim result.home_tax == home_tax
+  claim result.host_tax == percent_of(terms.share, terms.host_rate)
+
+  // A credit only offsets tax that both would take.
+  claim result.credit <= home_tax
+  claim if terms.relief is :credit(_) { result.credit <= result.host_tax }
+
   host_tax = percent_of(terms.share, terms.host_rate)
   credit: Amount = match terms.relief {
     :credit(percent) => min(percent_of(host_tax, percent), home_tax)

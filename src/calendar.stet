@@ -45,6 +45,7 @@ pub type Diary {
   pub readonly worked_in: List<Place?>,
   stays: List<Stay>,
 }
+  claim @worked_in.size == @covers.last.day_number() - @covers.first.day_number() + 1
 
 pub fn Diary.new(calendar: Calendar, home_name: Str) -> Diary {
   hosts = Set.of(calendar.trips.map(trip => trip.jurisdiction)).keys()
@@ -69,6 +70,8 @@ pub fn Diary.new(calendar: Calendar, home_name: Str) -> Diary {
 
 // Says for each day whether she spent any part of it on a trip to the place.
 pub fn Diary.present_in(self, place: Place) -> List<Bool> {
+  claim result.size == @worked_in.size
+
   var present = List.filled(@worked_in.size, false)
   for stay in @stays {
     if stay.place == place { mark(edit present, stay.span, true) }

@@ -26,6 +26,12 @@ pub fn YearStart.year_of(self, date: Date) -> Int {
 // Lists the windows, in order, each cut off at the ends of `covers`. A rolling window that starts
 // before `covers` is left out, since all of its days there are also in the first one that's listed.
 pub fn Window.spans(self, covers: Period, tax_year: YearStart) -> List<Span> {
+  claim if self is :rolling_days(length) {
+    result.size == covers.size() and every day, span in result {
+      span.start == day and span.end == min(day + length, covers.size())
+    }
+  }
+
   match self {
     :calendar_year => years(covers, YearStart {})
     :tax_year => years(covers, tax_year)

@@ -19,6 +19,10 @@ pub Correction is Json
 
 // A payment counts in the tax year of its pay date. The result is sorted by jurisdiction and year.
 pub fn compare(tables: Tables, case: Case, revised: [RevisedPayment]) -> List<Correction> {
+  claim if succeeds {
+    every row in result { row.change == row.due - row.withheld }
+  }
+
   var ledger = Ledger {}
   for payment in case.payments { ledger.add_recorded(payment, tables) }
   for payment in revised { ledger.add_revised(payment, case.home, tables) }

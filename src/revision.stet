@@ -24,7 +24,16 @@ pub data TaxedShare { jurisdiction: Text, workdays: Size, amount: Amount, charge
 
 pub RevisedPayment is Json
 
+// Every payment is there, in order, with shares that sum to its gross amount.
+pub spec fn accounts_for(revised: [RevisedPayment], payments: [Payment]) -> Bool {
+  revised.size == payments.size and every at, payment in payments {
+    revised[at].id == payment.id and revised[at].shares.sum(share => share.amount) == payment.gross
+  }
+}
+
 pub fn revise(tables: Tables, case: Case) -> Revision fails Problem {
+  claim if succeeds { accounts_for(result.payments, case.payments) }
+
   diary = Diary.new(case.calendar, case.home) catch problem { fail Problem.bad_calendar(problem) }
   (findings, assignment) = test_thresholds(tables, diary)
   payments = case.payments.map(payment => revise_payment(payment, tables, diary, assignment))
@@ -56,12 +65,28 @@ fn revise_payment(
   diary: Diary,
   assignment: Assignment,
 ) -> RevisedPayment {
+  claim if succeeds {
+    result.id == payment.id and result.shares.sum(share => share.amount) == payment.gross
+  }
+
+  claim if succeeds {
+    every share in result.shares { share.charge.credit <= share.charge.home_tax }
+  }
+
+  // The shares are the earning period's, so the pay date has no part in them.
+  claim if succeeds {
+    diary.covers.span_of(payment.earned) is some(span)
+      and are_same(
+        result.shares,
+        without_idle_hosts(assignment.split(payment.gross, span)),
+        diary.places,
+      )
+  }
+
   earned =
     diary.covers.span_of(payment.earned) else fail Problem.earned_outside_calendar(payment.id)
 
-  shares = assignment.split(payment.gross, earned)
-    .filter(share => share.place == home or share.workdays > 0)
-
+  shares = without_idle_hosts(assignment.split(payment.gross, earned))
   terms = shares.map(share => terms_of(share, payment, tables, diary))
   charges = withholding.charges(rate_for(payment, diary.places[home], tables), terms)
   RevisedPayment {
@@ -70,13 +95,36 @@ fn revise_payment(
     paid_on: payment.paid_on,
     earned: payment.earned,
     gross: payment.gross,
-    shares: List.filled_by(shares.size, at => TaxedShare {
-      jurisdiction: diary.places[shares[at].place],
-      workdays: shares[at].workdays,
-      amount: shares[at].amount,
-      charge: charges[at],
-    }),
+    shares: taxed_shares(shares, charges, diary.places),
   }
+}
+
+spec fn are_same(taxed: [TaxedShare], shares: [Share], places: [Text]) -> Bool {
+  taxed.size == shares.size and every at, share in shares {
+    places.get(share.place) == taxed[at].jurisdiction
+      and share.workdays == taxed[at].workdays
+      and share.amount == taxed[at].amount
+  }
+}
+
+// A host that has no part in a payment needs no rate for it.
+fn without_idle_hosts(shares: [Share]) -> List<Share> {
+  claim if shares.all(share => share.place == home or share.workdays > 0 or share.amount == 0) {
+    result.sum(share => share.amount) == shares.sum(share => share.amount)
+  }
+
+  shares.filter(share => share.place == home or share.workdays > 0)
+}
+
+fn taxed_shares(shares: [Share], charges: [Charge], places: [Text]) -> List<TaxedShare> {
+  claim result.sum(share => share.amount) == shares.sum(share => share.amount)
+
+  List.filled_by(shares.size, at => TaxedShare {
+    jurisdiction: places[shares[at].place],
+    workdays: shares[at].workdays,
+    amount: shares[at].amount,
+    charge: charges[at],
+  })
 }
 
 fn terms_of(share: Share, payment: Payment, tables: Tables, diary: Diary) -> Terms {

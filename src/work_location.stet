@@ -17,6 +17,14 @@ pub data Report {
 pub Report is Json
 
 pub fn correct(tables: Tables, case: Case) -> Report fails Problem uses nothing {
+  claim if succeeds { revision.accounts_for(result.payments, case.payments) }
+
+  // What the two parties owe is exactly what the jurisdictions are owed.
+  claim if succeeds {
+    result.settlement.employee_owes + result.settlement.employer_owes
+      == result.corrections.sum(row => row.change)
+  }
+
   case.check(tables)
   revised = revision.revise(tables, case)
   rows = corrections.compare(tables, case, revised.payments)

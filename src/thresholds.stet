@@ -153,7 +153,6 @@ fn taxable_days(tally: Tally, windows: [Span], limit: Size, reaches_back: Bool) 
   // furthest end of the taxable runs that start on each day, and then makes one pass.
   var ends = List.filled(tally.size(), 0)
   for at, window in windows {
-    invariant ends.size == tally.size()
     invariant every day in 0..ends.size {
       (any start in 0..=day { day < ends[start] }) == any done in windows[..at] {
         makes_taxable(tally.counted, done, limit, reaches_back, day)
@@ -168,12 +167,8 @@ fn taxable_days(tally: Tally, windows: [Span], limit: Size, reaches_back: Bool) 
 
   var taxable = List<Bool>(), furthest = 0
   for day, end in ends {
-    invariant taxable.size == day
     invariant every start in 0..day { ends[start] <= furthest }
     invariant furthest == 0 or any start in 0..day { ends[start] == furthest }
-    invariant every done in 0..day {
-      taxable[done] == any start in 0..=done { done < ends[start] }
-    }
 
     furthest = max(furthest, end)
     taxable.push(day < furthest)

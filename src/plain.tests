@@ -30,7 +30,7 @@ fn counted_dates(case: Case, host: Str, threshold: Threshold) -> List<Date> {
   })
 }
 
-fn is_in_window(date: Date, start: Date, window: Window, tax_year: YearStart) -> Bool {
+pub fn is_in_window(date: Date, start: Date, window: Window, tax_year: YearStart) -> Bool {
   is_within_months = date >= start
     and (date.year * 12 + date.month - window_months(window), date.day)
       < (start.year * 12 + start.month, start.day)

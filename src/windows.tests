@@ -1,4 +1,5 @@
 import ./helpers { date, period }
+import ./plain
 
 const april_6 = YearStart { month: 4, day: 6 }
 
@@ -38,4 +39,15 @@ test "a window may be longer than there are dates" {
   longest = each(Window.rolling_days(Int.max_value()), Window.rolling_months(Int.max_value()))
   expect listed(longest, period("9999-12-30", "9999-12-31"))
     == ["9999-12-30 to 9999-12-31", "9999-12-31 to 9999-12-31"]
+}
+
+// Random cases seldom turn on a month's last day, so this tries every start around a leap year.
+test "every run of months ends where the plain version's does" {
+  window = Window.rolling_months(each(1..=13))
+  covers = period("2027-01-01", "2030-12-31")
+  for span in window.spans(covers, april_6)[..800] {
+    first = covers.date_at(span.start)
+    expect plain.is_in_window(covers.date_at(span.end - 1), first, window, april_6)
+    expect not plain.is_in_window(covers.date_at(span.end), first, window, april_6)
+  }
 }

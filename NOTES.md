@@ -23,3 +23,23 @@ SPEC.md is a short brief, so these were decided without the owner.
 5. The employee's part and the employer's part add up to the extra cost, and neither pays more than
    the policy says.
 6. Nobody pays twice: once a correction is settled, running it again asks for nothing more.
+
+## Other rules
+- Any part of a day on a trip is a day of presence, including weekends and days off.
+- One trip may begin on the day that another ends. That day is presence in both places, and its work
+  goes to the later trip. Any other overlap is refused, as are two trips with the same dates.
+- An extra workday is worked even during days off. A trip to the home jurisdiction is time at home.
+- A run of months ends just before the same day of its last month, or with that month if it has no
+  such day. So one month from January 31 ends on February's last day.
+- A tax year can't begin on February 29, and is named by the calendar year in which it begins.
+- The pay date chooses a payment's rates and its tax year, though never its shares.
+- Pay for a period with no workdays stays at home.
+- Odd cents go to the shares with the largest remainders. A tie goes to the home, and then by name.
+- Tax is rounded for each payment, to the nearest cent and half a cent up.
+- A credit is limited for each payment and host, and what's unused isn't carried anywhere.
+- Costs and savings are netted over the whole case, and the deductible and the cap apply once to it.
+  So a later correction has to list the earlier one's payments too.
+- These are refused: a date in the calendar or an earning period that `covers` leaves out, a name
+  that the tables lack (even in the home's credits), a rate that's needed and missing, two rates
+  from one day, a repeated payment id, recorded shares that don't sum to the gross, an unknown JSON
+  field, negative pay or withholding, and amounts that total over 10^16, where cents could overflow.

@@ -88,7 +88,9 @@ Proved, for every call that returns an answer:
 
 Only tested, by examples and on random cases, most of them against a slow, plain version: reading
 the calendar, listing year and month windows, the dates in a finding, combining a place's
-thresholds, choosing rates and credits, and totaling by jurisdiction and year. Refusals and the
-printed report are tested by examples. Ranges, indexes and overflow are checked at run time.
+thresholds, choosing rates and credits, totaling by jurisdiction and year, and the totals that the
+settlement starts from. Refusals and the printed report are tested by examples. Ranges, indexes and
+overflow are checked at run time.
+
 test/large.py runs a 50-year career in 200 places, and a calendar of 10,000 years, which takes
 about 1.5 s and 200 MB.

@@ -24,10 +24,13 @@ pub data TaxedShare { jurisdiction: Text, workdays: Size, amount: Amount, charge
 
 pub RevisedPayment is Json
 
-// Every payment is there, in order, with shares that sum to its gross amount.
+// Every payment is there, in order, with shares that sum to its gross amount, and no credit is more
+// than the home's tax on its share.
 pub spec fn accounts_for(revised: [RevisedPayment], payments: [Payment]) -> Bool {
   revised.size == payments.size and every at, payment in payments {
-    revised[at].id == payment.id and revised[at].shares.sum(share => share.amount) == payment.gross
+    revised[at].id == payment.id
+      and revised[at].shares.sum(share => share.amount) == payment.gross
+      and revised[at].shares.all(share => share.charge.credit <= share.charge.home_tax)
   }
 }
 

@@ -18,6 +18,9 @@ pub Report is Json
 
 pub fn correct(tables: Tables, case: Case) -> Report fails Problem uses nothing {
   claim if succeeds { revision.accounts_for(result.payments, case.payments) }
+  claim if succeeds {
+    result.settlement.borne_by == tables.policy.divide(result.settlement.extra_cost)
+  }
 
   // What the two parties owe is exactly what the jurisdictions are owed.
   claim if succeeds {

@@ -31,6 +31,8 @@ SPEC.md is a short brief, so these were decided without the owner.
 - An extra workday is worked even during days off. A trip to the home jurisdiction is time at home.
 - A run of months ends just before the same day of its last month, or with that month if it has no
   such day. So one month from January 31 ends on February's last day.
+- A finding names the first window with the highest count, cut off at the calendar's ends. It never
+  names a rolling window that starts before the calendar.
 - A tax year can't begin on February 29, and is named by the calendar year in which it begins.
 - The pay date chooses a payment's rates and its tax year, though never its shares.
 - Pay for a period with no workdays stays at home.

@@ -1,8 +1,11 @@
 // A slow and obvious version of the rules, on dates and names. It shares only types with the code.
 import time { Date }
+import ./corrections { Correction }
 import ./dates { Period }
-import ./inputs { Case, Payment, Tables }
-import ./thresholds { Threshold }
+import ./inputs { Case, Payment, Recorded, Tables }
+import ./money { Money }
+import ./revision { RevisedPayment, TaxedShare }
+import ./thresholds { Finding, Threshold }
 import ./windows { Window, YearStart }
 
 fn has(period: Period, date: Date) -> Bool { period.first <= date <= period.last }
@@ -47,22 +50,41 @@ fn window_months(window: Window) -> Int {
   if window is :rolling_months(n) { n } else { 12 }
 }
 
-pub data Tested { most_days: Int = 0, crossed_on: Date? = none, taxable: Set<Date> = Set() }
+pub data Tested { finding: Finding, taxable: Set<Date> }
 
 // Tries a window from every day, beginning over a year before the calendar does.
 pub fn test_threshold(tables: Tables, case: Case, host: Str, threshold: Threshold) -> Tested {
+  (covers, window) = (case.calendar.covers, threshold.window)
   tax_year = tables.jurisdictions[host].tax_year_starts
   counted = counted_dates(case, host, threshold)
-  var tested = Tested {}
-  for start in shifted(case.calendar.covers.first, -370).through(case.calendar.covers.last) {
-    inside = counted.filter(date => is_in_window(date, start, threshold.window, tax_year))
-    tested.most_days = max(tested.most_days, inside.size)
+  var counts = Map<Date, Int>(), crossings = List<Date>(), taxable = Set<Date>()
+  for start in shifted(covers.first, -370).through(covers.last) {
+    if not is_in_window(max(start, covers.first), start, window, tax_year) { continue }
+    inside = counted.filter(date => is_in_window(date, start, window, tax_year))
+    counts[start] = inside.size
     over = inside.get(threshold.more_than) else continue
-    tested.crossed_on = min(tested.crossed_on else over, over)
-    tested.taxable.extend(inside.filter(date => threshold.reaches_back or date >= over))
+    crossings.push(over)
+    taxable.extend(inside.filter(date => threshold.reaches_back or date >= over))
   }
 
-  tested
+  // A rolling window that starts before the calendar is counted, but is never the one that's named.
+  most_days = counts.values().max() else panic("some window meets the calendar")
+  busiest = counts.keys().first_where(start => {
+    counts[start] == most_days and (start >= covers.first or window is :calendar_year | :tax_year)
+  }) else panic("a window that hangs over the start holds no more than one that doesn't")
+
+  days =
+    covers.first.through(covers.last).filter(date => is_in_window(date, busiest, window, tax_year))
+  finding = Finding {
+    jurisdiction: host,
+    threshold,
+    crossed_on: crossings.min(),
+    taxed_from: taxable.keys().filter(date => work_place(case, date) == host).min(),
+    most_days,
+    busiest_window: Period { first: days[0], last: days[days.size - 1] },
+  }
+
+  Tested { finding, taxable }
 }
 
 // Returns the jurisdiction that taxes each workday.
@@ -97,4 +119,50 @@ pub fn tax(cents: Int, tables: Tables, jurisdiction: Str, payment: Payment) -> I
   }
 
   (cents * percent + 500_000) / 1_000_000
+}
+
+// Goes back to the day on which the date's tax year began.
+pub fn tax_year(tables: Tables, jurisdiction: Str, date: Date) -> Int {
+  start = tables.jurisdictions[jurisdiction].tax_year_starts
+  var first = date
+  while (first.month, first.day) != (start.month, start.day) { first = shifted(first, -1) }
+  first.year
+}
+
+// Adds up each jurisdiction's tax years one at a time, and leaves out those with no entries.
+pub fn correction_rows(tables: Tables, case: Case, revised: [RevisedPayment]) -> List<Correction> {
+  var rows = List<Correction>()
+  for name in tables.jurisdictions.keys().sorted() {
+    years = case.payments.map(payment => tax_year(tables, name, payment.paid_on))
+    for year in Set.of(years).keys().sorted() {
+      var before = List<Recorded>(), shares = List<TaxedShare>()
+      for at, payment in case.payments {
+        if years[at] != year { continue }
+        before.append(payment.recorded.filter(entry => entry.jurisdiction == name))
+        shares.extend(revised[at].shares)
+      }
+
+      after = shares.filter(share => share.jurisdiction == name)
+      if before.is_empty() and after.is_empty() { continue }
+
+      withheld = before.sum(entry => entry.withheld)
+      due: Money = if name == case.home {
+        shares.sum(share => share.charge.home_tax - share.charge.credit)
+      } else {
+        after.sum(share => share.charge.host_tax)
+      }
+
+      rows.push(Correction {
+        jurisdiction: name,
+        tax_year: year,
+        recorded_pay: before.sum(entry => entry.share),
+        corrected_pay: after.sum(share => share.amount),
+        withheld,
+        due,
+        change: due - withheld,
+      })
+    }
+  }
+
+  rows
 }

@@ -89,10 +89,7 @@ test "findings agree with the plain version" (seed: u32) {
     }
 
     for threshold in tables.jurisdictions[host].thresholds {
-      tested = plain.test_threshold(tables, case, host, threshold)
-      found = findings.pop() else panic("a finding is missing")
-      expect (found.jurisdiction, found.threshold) == (host, threshold)
-      expect (found.most_days, found.crossed_on) == (tested.most_days, tested.crossed_on)
+      expect findings.pop() == plain.test_threshold(tables, case, host, threshold).finding
     }
   }
 
@@ -160,6 +157,13 @@ test "the corrections account for all pay and tax, and the two parties fund them
   expect report.corrections.all(row => row.due >= 0)
   expect report.settlement.employee_owes + report.settlement.employer_owes
     == report.corrections.sum(row => row.change)
+}
+
+test "each correction has the pay and tax of its own tax year" (seed: u32) {
+  var rng = random.new(seed)
+  (tables, case) = (random_tables(edit rng), random_case(edit rng))
+  report = correct(tables, case)
+  expect report.corrections == plain.correction_rows(tables, case, report.payments)
 }
 
 test "no settled case asks for anything more" (seed: u32) {

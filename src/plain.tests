@@ -50,15 +50,19 @@ fn window_months(window: Window) -> Int {
   if window is :rolling_months(n) { n } else { 12 }
 }
 
+fn longest(window: Window) -> Int {
+  if window is :rolling_days(n) { n } else { 31 * window_months(window) }
+}
+
 pub data Tested { finding: Finding, taxable: Set<Date> }
 
-// Tries a window from every day, beginning over a year before the calendar does.
+// Tries a window from every day, beginning with those that end before the calendar begins.
 pub fn test_threshold(tables: Tables, case: Case, host: Str, threshold: Threshold) -> Tested {
   (covers, window) = (case.calendar.covers, threshold.window)
   tax_year = tables.jurisdictions[host].tax_year_starts
   counted = counted_dates(case, host, threshold)
   var counts = Map<Date, Int>(), crossings = List<Date>(), taxable = Set<Date>()
-  for start in shifted(covers.first, -370).through(covers.last) {
+  for start in shifted(covers.first, -longest(window)).through(covers.last) {
     if not is_in_window(max(start, covers.first), start, window, tax_year) { continue }
     inside = counted.filter(date => is_in_window(date, start, window, tax_year))
     counts[start] = inside.size

@@ -1,4 +1,4 @@
-// Valid cases that are small enough for the plain version, around a New Year and a February.
+// Valid cases that are small enough for the plain version. Each begins near a New Year.
 import random { Rng }
 import time { Date }
 import ./calendar { Calendar, Trip, Weekday }
@@ -13,7 +13,13 @@ import ./withholding { Rate }
 
 pub const names: List<Text> = ["ES", "NY", "PT"]
 
-pub fn random_tables(edit rng: Rng) -> Tables {
+// A case of weeks is crowded with short trips and windows. One of years holds whole tax years.
+pub table Scale | min_days: Int | max_days: Int | trip_days: Int | gap_days: Int {
+  weeks         | 1             | 100           | 20             | 10
+  years         | 732           | 1500          | 150            | 60
+}
+
+pub fn random_tables(edit rng: Rng, scale: Scale) -> Tables {
   policy = Policy {
     employer_percent: percent(edit rng),
     deductible: amount(edit rng),
@@ -21,15 +27,16 @@ pub fn random_tables(edit rng: Rng) -> Tables {
     savings_go_to: if flip(edit rng) { :employee } else { :employer },
   }
 
-  Tables { jurisdictions: Map.of(names, name => (name, jurisdiction(edit rng))), policy }
+  Tables { jurisdictions: Map.of(names, name => (name, jurisdiction(edit rng, scale))), policy }
 }
 
-pub fn random_case(edit rng: Rng) -> Case {
+pub fn random_case(edit rng: Rng, scale: Scale) -> Case {
   first = shifted(date(if flip(edit rng) { "2026-12-10" } else { "2027-12-10" }), rng.below(30))
-  covers = Period { first, last: shifted(first, rng.below(100)) }
+  days = scale.min_days + rng.below(scale.max_days - scale.min_days + 1)
+  covers = Period { first, last: shifted(first, days - 1) }
   calendar = Calendar {
     covers,
-    trips: trips(edit rng, covers),
+    trips: trips(edit rng, covers, scale),
     workweek: Weekday.all.filter(_ => rng.below(4) > 0),
     days_off: List.filled_by(rng.below(2), _ => period_in(edit rng, covers)),
     extra_workdays: List.filled_by(rng.below(3), _ => period_in(edit rng, covers).last),
@@ -38,12 +45,12 @@ pub fn random_case(edit rng: Rng) -> Case {
   Case {
     home: name(edit rng),
     calendar,
-    payments: List.filled_by(1 + rng.below(4), at => payment(edit rng, "{at}", covers)),
+    payments: List.filled_by(1 + rng.below(4), at => payment(edit rng, "{at}", covers, scale)),
     employer_already_paid: amount(edit rng) - amount(edit rng),
   }
 }
 
-fn jurisdiction(edit rng: Rng) -> Jurisdiction {
+fn jurisdiction(edit rng: Rng, scale: Scale) -> Jurisdiction {
   rates = [date("2027-02-01"), date("2020-01-01"), date("2028-01-15")].map(since => Rate {
     since,
     salary: percent(edit rng),
@@ -52,8 +59,8 @@ fn jurisdiction(edit rng: Rng) -> Jurisdiction {
 
   var made = Jurisdiction {
     rates,
-    tax_year_starts: YearStart { month: 1 + rng.below(3), day: 1 + rng.below(28) },
-    thresholds: List.filled_by(1 + rng.below(2), at => threshold(edit rng, "{at}")),
+    tax_year_starts: year_start(edit rng, scale),
+    thresholds: List.filled_by(1 + rng.below(2), at => threshold(edit rng, "{at}", scale)),
   }
 
   for host in names.filter(_ => rng.below(4) > 0) {
@@ -63,23 +70,39 @@ fn jurisdiction(edit rng: Rng) -> Jurisdiction {
   made
 }
 
-fn threshold(edit rng: Rng, take name: Text) -> Threshold {
+fn year_start(edit rng: Rng, scale: Scale) -> YearStart {
+  start = shifted(date("2027-01-01"), rng.below(min(scale.max_days, 365)))
+  YearStart { month: start.month, day: start.day }
+}
+
+fn threshold(edit rng: Rng, take name: Text, scale: Scale) -> Threshold {
+  // Half of the long rules are the treaties' usual 183 days in a year.
+  (more_than, days, months) = match scale {
+    :weeks => (rng.below(16), 1 + rng.below(40), 1 + rng.below(2))
+    :years => if flip(edit rng) {
+      (183, 365, 12)
+    } else {
+      (rng.below(300), 1 + rng.below(1100), 1 + rng.below(36))
+    }
+  }
+
   window: Window = match rng.below(4) {
     0 => :calendar_year
     1 => :tax_year
-    2 => :rolling_days(1 + rng.below(40))
-    else => :rolling_months(1 + rng.below(2))
+    2 => :rolling_days(days)
+    else => :rolling_months(months)
   }
 
   counts = if flip(edit rng) { thresholds.Counted.presence } else { :workdays }
-  Threshold { name, counts, more_than: rng.below(16), window, reaches_back: flip(edit rng) }
+  Threshold { name, counts, more_than, window, reaches_back: flip(edit rng) }
 }
 
-fn trips(edit rng: Rng, covers: Period) -> List<Trip> {
+fn trips(edit rng: Rng, covers: Period, scale: Scale) -> List<Trip> {
   var made = List<Trip>(), first = covers.first
   loop {
-    if flip(edit rng) { first = shifted(first, rng.below(10)) }
-    dates = Period { first, last: min(shifted(first, rng.below(20)), max(first, covers.last)) }
+    if flip(edit rng) { first = shifted(first, rng.below(scale.gap_days)) }
+    last = min(shifted(first, rng.below(scale.trip_days)), max(first, covers.last))
+    dates = Period { first, last }
     if first > covers.last or made.last()?.dates == dates { break }
     made.push(Trip { jurisdiction: name(edit rng), dates })
     first = dates.last
@@ -89,12 +112,12 @@ fn trips(edit rng: Rng, covers: Period) -> List<Trip> {
   made
 }
 
-fn payment(edit rng: Rng, take id: Text, covers: Period) -> Payment {
+fn payment(edit rng: Rng, take id: Text, covers: Period, scale: Scale) -> Payment {
   shares = [amount(edit rng), amount(edit rng)]
   Payment {
     id,
     kind: if flip(edit rng) { :salary } else { :bonus },
-    paid_on: shifted(covers.first, rng.below(120)),
+    paid_on: shifted(covers.first, rng.below(scale.max_days + 20)),
     earned: period_in(edit rng, covers),
     gross: shares[0] + shares[1],
     recorded: shares.map(share => {

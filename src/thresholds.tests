@@ -53,3 +53,38 @@ test "a weekend counts toward presence and not toward workdays" {
   expect outcome(trips, :tax_year, true, :presence).finding.most_days == 6
   expect outcome(trips, :tax_year, true, :workdays).finding.most_days == 4
 }
+
+// In four years she spends 100 days in PT, then 92 in one autumn, and then the next summer
+// until `last_day`. The tax year begins on April 6.
+fn over_183_days(window: Window, last_day: Text) -> Finding {
+  trips = [
+    trip("PT", "2025-02-01", "2025-05-11"),
+    trip("PT", "2027-09-01", "2027-12-01"),
+    trip("PT", "2028-06-01", last_day),
+  ]
+
+  diary = Diary.new(Calendar { covers: period("2025-01-01", "2028-12-31"), trips }, "NY")
+  threshold = Threshold {
+    name: "treaty",
+    counts: :presence,
+    more_than: 183,
+    window,
+    reaches_back: true,
+  }
+
+  threshold.apply(diary, 1, YearStart { month: 4, day: 6 }).finding
+}
+
+test "the 184th day is caught by the only 12 months that hold it, and an old trip stays untaxed" {
+  expect over_183_days(:rolling_months(12), "2028-08-30").crossed_on is none
+
+  found = over_183_days(:rolling_months(12), "2028-08-31")
+  expect found.crossed_on == date("2028-08-31") and found.taxed_from == date("2027-09-01")
+  expect found.most_days == 184 and found.busiest_window == period("2027-09-01", "2028-08-31")
+}
+
+test "12 months with a leap day hold more than 365 days, a calendar year or a tax year does" {
+  expect over_183_days(:rolling_days(365), "2028-08-31").most_days == 183
+  expect over_183_days(:calendar_year, "2028-08-31").most_days == 100
+  expect over_183_days(:tax_year, "2028-08-31").busiest_window == period("2027-04-06", "2028-04-05")
+}

@@ -2,8 +2,9 @@ import random
 import ./inputs { Recorded }
 import ./money { Money }
 import ./plain
-import ./random_cases { names, random_case, random_tables }
+import ./random_cases { Scale, names, random_case, random_tables }
 import ./samples { sample_case, sample_tables }
+import ./windows { Window }
 
 // What the employee owes, and then the employer.
 fn owed(tables: Tables, case: Case) -> (Money, Money) {
@@ -79,9 +80,26 @@ test "the most money that's accepted doesn't overflow when it's taxed twice in f
   expect owed(tables, case) == (most, most)
 }
 
+// The comparisons below would say little if long rules were always crossed, or never.
+test "cases of years fall on both sides of 183 days, in each kind of window" {
+  var rng = random.new(1), findings = List<Finding>()
+  for _ in 0..100 {
+    (tables, case) = (random_tables(edit rng, :years), random_case(edit rng, :years))
+    findings.append(correct(tables, case).findings)
+  }
+
+  for window in [Window.calendar_year, :tax_year, :rolling_days(365), :rolling_months(12)] {
+    usual = findings.filter(
+      found => found.threshold.window == window and found.threshold.more_than == 183
+    )
+    expect 0 < usual.count(found => found.crossed_on is none) < usual.size
+  }
+}
+
 test "findings agree with the plain version" (seed: u32) {
+  scale = each(Scale.all)
   var rng = random.new(seed)
-  (tables, case) = (random_tables(edit rng), random_case(edit rng))
+  (tables, case) = (random_tables(edit rng, scale), random_case(edit rng, scale))
   var findings = correct(tables, case).findings.reversed()
   for host in names {
     if host == case.home or not case.calendar.trips.any(trip => trip.jurisdiction == host) {
@@ -97,8 +115,9 @@ test "findings agree with the plain version" (seed: u32) {
 }
 
 test "shares and their tax agree with the plain version" (seed: u32) {
+  scale = each(Scale.all)
   var rng = random.new(seed)
-  (tables, case) = (random_tables(edit rng), random_case(edit rng))
+  (tables, case) = (random_tables(edit rng, scale), random_case(edit rng, scale))
   taxed = plain.taxed_in(tables, case)
   for at, revised in correct(tables, case).payments {
     payment = case.payments[at]
@@ -134,8 +153,9 @@ test "shares and their tax agree with the plain version" (seed: u32) {
 }
 
 test "the corrections account for all pay and tax, and the two parties fund them" (seed: u32) {
+  scale = each(Scale.all)
   var rng = random.new(seed)
-  (tables, case) = (random_tables(edit rng), random_case(edit rng))
+  (tables, case) = (random_tables(edit rng, scale), random_case(edit rng, scale))
   report = correct(tables, case)
   shares = report.payments.flat_map(payment => payment.shares)
   recorded = case.payments.flat_map(payment => payment.recorded)
@@ -160,16 +180,18 @@ test "the corrections account for all pay and tax, and the two parties fund them
 }
 
 test "each correction has the pay and tax of its own tax year" (seed: u32) {
+  scale = each(Scale.all)
   var rng = random.new(seed)
-  (tables, case) = (random_tables(edit rng), random_case(edit rng))
+  (tables, case) = (random_tables(edit rng, scale), random_case(edit rng, scale))
   report = correct(tables, case)
   expect report.corrections == plain.correction_rows(tables, case, report.payments)
 }
 
 test "no settled case asks for anything more" (seed: u32) {
+  scale = each(Scale.all)
   var rng = random.new(seed)
-  tables = random_tables(edit rng)
-  var case = random_case(edit rng)
+  tables = random_tables(edit rng, scale)
+  var case = random_case(edit rng, scale)
   record_settlement(edit case, correct(tables, case))
   expect owed(tables, case) == (0, 0)
   expect correct(tables, case).corrections
@@ -177,9 +199,10 @@ test "no settled case asks for anything more" (seed: u32) {
 }
 
 test "the stay-at-home tax is what's due with no trips" (seed: u32) {
+  scale = each(Scale.all)
   var rng = random.new(seed)
-  tables = random_tables(edit rng)
-  var case = random_case(edit rng)
+  tables = random_tables(edit rng, scale)
+  var case = random_case(edit rng, scale)
   traveled = correct(tables, case).settlement
   case.calendar.trips = []
   stayed = correct(tables, case).settlement
@@ -187,9 +210,10 @@ test "the stay-at-home tax is what's due with no trips" (seed: u32) {
 }
 
 test "the order of trips and payments changes no correction" (seed: u32) {
+  scale = each(Scale.all)
   var rng = random.new(seed)
-  tables = random_tables(edit rng)
-  var case = random_case(edit rng)
+  tables = random_tables(edit rng, scale)
+  var case = random_case(edit rng, scale)
   before = correct(tables, case)
   rng.shuffle(edit case.calendar.trips)
   rng.shuffle(edit case.payments)

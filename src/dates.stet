@@ -16,7 +16,26 @@ pub Period is Shown {
 pub data Span { start: Size, end: Size } where start < end
 
 // The number of days in the period.
-pub fn Period.size(self) -> Size { time.days_between(@first, @last) + 1 }
+pub fn Period.size(self) -> Size {
+  claim result == time.epoch_day(@last) - time.epoch_day(@first) + 1
+
+  time.days_between(@first, @last) + 1
+}
+
+pub spec fn Period.has(self, date: Date) -> Bool {
+  time.epoch_day(@first) <= time.epoch_day(date) <= time.epoch_day(@last)
+}
+
+// The date that's `day` days after the period's first.
+pub spec fn Period.nth(self, day: Int) -> Date {
+  opaque
+
+  claim if 0 <= day < @size() { time.epoch_day(result) == time.epoch_day(@first) + day }
+
+  proof time.date_round_trip_from_day(time.epoch_day(@first) + day)
+
+  time.date_of_epoch_day(time.epoch_day(@first) + day)
+}
 
 // Returns where `inner` lies in this period, or none if any of its days is outside.
 pub fn Period.span_of(self, inner: Period) -> Span? {
@@ -36,6 +55,8 @@ pub fn Period.span_of(self, inner: Period) -> Span? {
 
 pub fn Period.date_at(self, day: Size) -> Date {
   require day < @size()
+
+  claim result == @nth(day)
 
   Date.from_day_number(@first.day_number() + day)
 }

@@ -3,6 +3,8 @@ import json { Json }
 import time { Date }
 import ./dates { Period, Span }
 
+part proofs/windows
+
 // The day on which a tax year begins. Every year has to have it, which rules out February 29.
 pub data YearStart { month: time.Month = 1, day: time.Day = 1 }
   where day <= time.days_in_month(2001, month), "not every year has that day"
@@ -20,12 +22,65 @@ pub Window is Json
 
 // Returns the calendar year in which the date's tax year began.
 pub fn YearStart.year_of(self, date: Date) -> Int {
+  claim (result, @month, @day) <= (Int(date.year), date.month, date.day)
+  claim (date.year - 1, date.month, date.day) < (result, @month, @day)
+
   if (date.month, date.day) < (@month, @day) { date.year - 1 } else { date.year }
+}
+
+// Says whether `date` is in the window of `anchor`, which is the year that holds that date, or the
+// run that starts on it. Every date has a window, and these are all the windows that a rule
+// defines.
+pub spec fn Window.has(self, anchor: Date, date: Date, tax_year: YearStart) -> Bool {
+  days = time.epoch_day(date) - time.epoch_day(anchor)
+  months = (date.year - anchor.year) * 12 + date.month - anchor.month
+  match self {
+    :calendar_year => date.year == anchor.year
+    :tax_year => tax_year.year_of(date) == tax_year.year_of(anchor)
+    :rolling_days(length) => 0 <= days < length
+    :rolling_months(length) =>
+      days >= 0 and (months < length or months == length and date.day < anchor.day)
+  }
+}
+
+// The span has just those days of `covers` that are in the window of its own first day.
+pub spec fn Window.is_span(self, span: Span, covers: Period, tax_year: YearStart) -> Bool {
+  span.end <= covers.size() and every day in 0..covers.size() {
+    (span.start <= day < span.end) == @has(covers.nth(span.start), covers.nth(day), tax_year)
+  }
+}
+
+// The span has every day of `covers` that's in the window of `anchor`.
+pub spec fn Window.is_inside(
+  self,
+  anchor: Date,
+  span: Span,
+  covers: Period,
+  tax_year: YearStart,
+) -> Bool {
+  every day in 0..covers.size() {
+    if @has(anchor, covers.nth(day), tax_year) { span.start <= day < span.end }
+  }
+}
+
+// Each span is one of the rule's windows, and none is left out, wherever it begins.
+pub spec fn Window.is_listed_by(self, spans: [Span], covers: Period, tax_year: YearStart) -> Bool {
+  (every span in spans { @is_span(span, covers, tax_year) }) and every anchor: Date {
+    any span in spans { @is_inside(anchor, span, covers, tax_year) }
+  }
 }
 
 // Lists the windows, in order, each cut off at the ends of `covers`. A rolling window that starts
 // before `covers` is left out, since all of its days there are also in the first one that's listed.
 pub fn Window.spans(self, covers: Period, tax_year: YearStart) -> List<Span> {
+  claim @is_listed_by(result, covers, tax_year) by {
+    match self {
+      :calendar_year => years_are_listed(self, result, covers, tax_year, YearStart {})
+      :tax_year => years_are_listed(self, result, covers, tax_year, tax_year)
+      :rolling_days(_) | :rolling_months(_) => runs_are_listed(self, result, covers, tax_year)
+    }
+  }
+
   claim if self is :rolling_days(length) {
     result.size == covers.size() and every day, span in result {
       span.start == day and span.end == min(day + length, covers.size())
@@ -41,8 +96,21 @@ pub fn Window.spans(self, covers: Period, tax_year: YearStart) -> List<Span> {
 }
 
 fn years(covers: Period, year_start: YearStart) -> List<Span> {
+  claim every span in result { is_year(span, covers, year_start) }
+  claim every day in 0..covers.size() {
+    any span in result { span.start <= day < span.end }
+  }
+
   var spans = List<Span>(), start = 0
   for day in 1..covers.size() {
+    invariant 0 <= start < day and is_turn(start, covers, year_start)
+    invariant year_at(start, covers, year_start) == year_at(day - 1, covers, year_start)
+    invariant every span in spans { is_year(span, covers, year_start) }
+    invariant every done in 0..start {
+      any span in spans { span.start <= done < span.end }
+    }
+
+    proof year_turns(year_start, covers.nth(day - 1), covers.nth(day))
     date = covers.date_at(day)
     if date.month == year_start.month and date.day == year_start.day {
       spans.push(Span { start, end: day })
@@ -59,6 +127,11 @@ fn runs_of_days(size: Size, length: Length) -> List<Span> {
 }
 
 fn runs_of_months(covers: Period, length: Length) -> List<Span> {
+  claim result.size == covers.size()
+  claim every day, span in result {
+    span.start == day and Window.rolling_months(length).is_span(span, covers, YearStart {})
+  }
+
   size = covers.size()
   List.filled_by(size, start => {
     days = days_in_months(covers.date_at(start), length) else size
@@ -69,6 +142,17 @@ fn runs_of_months(covers: Period, length: Length) -> List<Span> {
 // A run of months ends just before the same day of a later month, or with that month if it has no
 // such day. Returns none if that month is after the year 9999.
 fn days_in_months(first: Date, months: Length) -> Int? {
+  claim every date: Date {
+    Window.rolling_months(months).has(first, date, YearStart {})
+      == (time.epoch_day(first) <= time.epoch_day(date)
+        and if result is some(days) { time.epoch_day(date) < time.epoch_day(first) + days })
+  } by {
+    if first.plus_months(months) is some(end) {
+      time.epoch_day_is_monotonic(date, end)
+      time.epoch_day_is_monotonic(end, date)
+    }
+  }
+
   later = try first.plus_months(months)
   time.days_between(first, later) + if later.day < first.day { 1 } else { 0 }
 }

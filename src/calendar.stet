@@ -3,6 +3,8 @@ import json { Json }
 import time { Date }
 import ./dates { Period, Span }
 
+part proofs/calendar
+
 pub type Weekday = mon | tue | wed | thu | fri | sat | sun
 
 // She was at home on each day of `covers` that's in no trip.
@@ -17,6 +19,31 @@ pub data Calendar {
 pub data Trip { jurisdiction: Text, dates: Period }
 
 pub Calendar is Json
+
+pub spec fn Calendar.is_workday(self, date: Date) -> Bool {
+  @extra_workdays.has(date)
+    or @workweek.has(Weekday.all[date.weekday() - 1])
+      and not any period in @days_off { period.has(date) }
+}
+
+pub spec fn Calendar.visits(self, name: Str) -> Bool {
+  any trip in @trips { trip.jurisdiction == name }
+}
+
+pub spec fn Calendar.is_present(self, host: Str, date: Date) -> Bool {
+  any trip in @trips { trip.jurisdiction == host and trip.dates.has(date) }
+}
+
+// Of the trips that share a workday, the last one gets its work.
+pub spec fn Calendar.is_working(self, host: Str, date: Date) -> Bool {
+  @is_workday(date) and any trip in @trips {
+    trip.jurisdiction == host and trip.dates.has(date) and not any other in @trips {
+      other.dates.has(date) and comes_before(trip.dates, other.dates)
+    }
+  }
+}
+
+spec fn comes_before(a: Period, b: Period) -> Bool { (a.first, a.last) < (b.first, b.last) }
 
 pub type CalendarProblem = outside_calendar(Period) | overlapping_trips(Period, Period)
 
@@ -47,33 +74,124 @@ pub type Diary {
 }
   claim @worked_in.size == @covers.last.day_number() - @covers.first.day_number() + 1
 
-pub fn Diary.new(calendar: Calendar, home_name: Str) -> Diary {
-  hosts = Set.of(calendar.trips.map(trip => trip.jurisdiction)).keys()
-  var places: List<Text> = [home_name]
-  places.append(hosts.filter(name => name != home_name).sorted())
+pub spec fn Diary.is_present(self, place: Int, day: Int) -> Bool {
+  any stay in @stays {
+    stay.place == place and stay.span.start <= day < stay.span.end
+  }
+}
 
-  stays = trips_in_order(calendar.trips).map(trip => Stay {
+// The home is first, and each other place that she visited is there once.
+pub spec fn are_places(places: [Text], calendar: Calendar, home_name: Str) -> Bool {
+  places.size > 0
+    and places[home] == home_name
+    and (every trip in calendar.trips { places.has(trip.jurisdiction) })
+    and (every place in 1..places.size { calendar.visits(places[place]) })
+    and every place in 0..places.size {
+      every earlier in 0..place { places[earlier] != places[place] }
+    }
+}
+
+// The diary says of each day and each host just what the calendar does.
+pub spec fn Diary.follows(self, calendar: Calendar) -> Bool {
+  @covers == calendar.covers
+    and (every day, worked in @worked_in {
+      (worked is not none) == calendar.is_workday(@covers.nth(day))
+    })
+    and every place in 1..@places.size { @follows_in(place, @places[place], calendar) }
+}
+
+pub spec fn Diary.follows_in(self, place: Int, host: Str, calendar: Calendar) -> Bool {
+  every day, worked in @worked_in {
+    @is_present(place, day) == calendar.is_present(host, calendar.covers.nth(day))
+      and (worked == place) == calendar.is_working(host, calendar.covers.nth(day))
+  }
+}
+
+pub fn Diary.new(calendar: Calendar, home_name: Str) -> Diary {
+  claim if succeeds { are_places(result.places, calendar, home_name) }
+  claim if succeeds { result.follows(calendar) }
+
+  places = calendar.places(home_name)
+  trips = trips_in_order(calendar.trips)
+  stays = trips.map(trip => Stay {
     place: places.find(trip.jurisdiction) else panic("every trip's place was listed"),
     span: calendar.span_of(trip.dates),
   })
 
-  // The stays are in order, so the work of a travel day goes to the place that she arrived in.
-  var worked_in: List<Place?> = calendar.workdays().map(works => if works { home } else { none })
-  for stay in stays {
+  diary = Diary {
+    covers: calendar.covers,
+    places,
+    worked_in: work_places(calendar.workdays(), stays),
+    stays,
+  }
+
+  proof stays_follow_trips(diary, calendar, home_name, trips)
+  diary
+}
+
+fn Calendar.places(self, home_name: Str) -> List<Text> {
+  claim are_places(result, self, home_name)
+
+  visited = Set.of(@trips.map(trip => trip.jurisdiction)).keys()
+  prove every name in visited { @visits(name) }
+  prove every name: Text { visited.count_of(name) <= 1 }
+  hosts = visited.filter(name => name != home_name).sorted()
+  prove every name in hosts { visited.has(name) and name != home_name }
+  prove every later in 0..hosts.size {
+    every earlier in 0..later { hosts[earlier] != hosts[later] }
+  }
+
+  var places: List<Text> = [home_name]
+  places.append(hosts)
+  places
+}
+
+// The stays are in order, so the work of a travel day goes to the place that she arrived in.
+fn work_places(workdays: [Bool], stays: [Stay]) -> List<Place?> {
+  claim result.size == workdays.size
+  claim every day, place in result {
+    place == if workdays[day] { some(last_place(stays, day)) } else { none }
+  }
+
+  var worked_in: List<Place?> = workdays.map(works => if works { home } else { none })
+  for at, stay in stays {
+    invariant worked_in.size == workdays.size
+    invariant every day, place in worked_in {
+      place == if workdays[day] { some(last_place(stays[..at], day)) } else { none }
+    }
+
+    spec before = worked_in
     for day in stay.span.start..stay.span.end {
+      invariant worked_in.size == workdays.size
+      invariant every other, place in worked_in {
+        place
+          == if workdays[other] and stay.span.start <= other < day {
+            some(stay.place)
+          } else {
+            before[other]
+          }
+      }
+
       if worked_in[day] is not none { worked_in[day] = stay.place }
     }
   }
 
-  Diary { covers: calendar.covers, places, worked_in, stays }
+  worked_in
 }
 
 // Says for each day whether she spent any part of it on a trip to the place.
 pub fn Diary.present_in(self, place: Place) -> List<Bool> {
   claim result.size == @worked_in.size
+  claim every day, is_there in result { is_there == @is_present(place, day) }
 
   var present = List.filled(@worked_in.size, false)
-  for stay in @stays {
+  for at, stay in @stays {
+    invariant every day, is_there in present {
+      is_there == any done in @stays[..at] {
+        done.place == place and done.span.start <= day < done.span.end
+      }
+    }
+
     if stay.place == place { mark(edit present, stay.span, true) }
   }
 
@@ -85,24 +203,58 @@ pub fn Diary.working_in(self, place: Place) -> List<Bool> { @worked_in.map(day =
 
 // One trip may begin on the day that another ends. Two with the same dates can't be put in order.
 fn trips_in_order(trips: [Trip]) -> List<Trip> {
+  claim if succeeds { is_permutation(result, trips) }
+  claim if succeeds { are_in_order(result) }
+
   sorted = trips.sorted_by(trip => (trip.dates.first, trip.dates.last))
   for at in 1..sorted.size {
+    invariant every done in 1..min(at, sorted.size) {
+      comes_before(sorted[done - 1].dates, sorted[done].dates)
+    }
+
     (earlier, later) = (sorted[at - 1].dates, sorted[at].dates)
     if later.first < earlier.last or later == earlier {
       fail CalendarProblem.overlapping_trips(earlier, later)
     }
   }
 
+  proof neighbors_give_order(sorted)
   sorted
 }
 
 fn Calendar.workdays(self) -> List<Bool> {
+  claim if succeeds {
+    result.size == @covers.size()
+      and every day in 0..result.size { result[day] == @is_workday(@covers.nth(day)) }
+  }
+
   var works = List.filled_by(@covers.size(), day => {
     @workweek.has(Weekday.all[@covers.date_at(day).weekday() - 1])
   })
 
-  for period in @days_off { mark(edit works, @span_of(period), false) }
-  for date in @extra_workdays {
+  spec usual = works
+  for at, period in @days_off {
+    invariant works.size == usual.size
+    invariant every day in 0..works.size {
+      works[day] == (usual[day] and not any done in @days_off[..at] { done.has(@covers.nth(day)) })
+    }
+
+    mark(edit works, @span_of(period), false)
+  }
+
+  spec planned = works
+  for at, date in @extra_workdays {
+    invariant works.size == usual.size
+    invariant every day in 0..works.size {
+      works[day] == (planned[day] or @extra_workdays[..at].has(@covers.nth(day)))
+    }
+
+    prove every day in 0..works.size {
+      (@covers.nth(day) == date) == (time.epoch_day(@covers.nth(day)) == time.epoch_day(date))
+    } by {
+      same_order(@covers.nth(day), date)
+    }
+
     mark(edit works, @span_of(Period { first: date, last: date }), true)
   }
 
@@ -114,5 +266,10 @@ fn Calendar.span_of(self, period: Period) -> Span {
 }
 
 fn mark(edit days: List<Bool>, span: Span, value: Bool) {
+  claim days.size == old days.size
+  claim every day in 0..days.size {
+    days[day] == if span.start <= day < span.end { value } else { (old days)[day] }
+  }
+
   for day in span.start..span.end { days[day] = value }
 }

@@ -1,0 +1,104 @@
+// Why a diary says what its calendar does.
+part of calendar
+
+// The position of the last stay that has the day, or -1 if none does.
+spec fn last_stay(stays: [Stay], day: Int) -> Int {
+  claim -1 <= result < stays.size
+  claim if result >= 0 { stays[result].span.start <= day < stays[result].span.end }
+  claim every at in result + 1..stays.size {
+    not (stays[at].span.start <= day < stays[at].span.end)
+  }
+
+  last = stays.last() else return -1
+  if last.span.start <= day < last.span.end {
+    stays.size - 1
+  } else {
+    last_stay(stays[..stays.size - 1], day)
+  }
+}
+
+spec fn last_place(stays: [Stay], day: Int) -> Place {
+  stays.get(last_stay(stays, day))?.place else home
+}
+
+spec fn are_in_order(trips: [Trip]) -> Bool {
+  every later in 0..trips.size {
+    every earlier in 0..later { comes_before(trips[earlier].dates, trips[later].dates) }
+  }
+}
+
+proof fn neighbors_give_order(trips: [Trip]) {
+  require every at in 1..trips.size { comes_before(trips[at - 1].dates, trips[at].dates) }
+
+  claim are_in_order(trips)
+
+  if trips.size > 1 { neighbors_give_order(trips[..trips.size - 1]) }
+}
+
+proof fn same_order(a: Date, b: Date) {
+  claim (a == b) == (time.epoch_day(a) == time.epoch_day(b))
+
+  time.epoch_day_round_trip(a)
+  time.epoch_day_round_trip(b)
+}
+
+spec fn are_stays(diary: Diary, trips: [Trip]) -> Bool {
+  diary.stays.size == trips.size and every at, stay in diary.stays {
+    stay.place < diary.places.size
+      and diary.places[stay.place] == trips[at].jurisdiction
+      and stay.span.start
+        == time.epoch_day(trips[at].dates.first) - time.epoch_day(diary.covers.first)
+      and stay.span.end
+        == time.epoch_day(trips[at].dates.last) - time.epoch_day(diary.covers.first) + 1
+  }
+}
+
+proof fn last_trip_works(calendar: Calendar, trips: [Trip], last: Int, host: Str, date: Date) {
+  require is_permutation(trips, calendar.trips), are_in_order(trips), -1 <= last < trips.size
+  require if last >= 0 { trips[last].dates.has(date) }
+  require every at in last + 1..trips.size { not trips[at].dates.has(date) }
+
+  claim calendar.is_working(host, date)
+    == (calendar.is_workday(date) and last >= 0 and trips[last].jurisdiction == host)
+
+  prove every trip in trips { calendar.trips.has(trip) }
+  prove every trip in calendar.trips { trips.has(trip) }
+}
+
+proof fn stays_follow_trips(diary: Diary, calendar: Calendar, home_name: Str, trips: [Trip]) {
+  require diary.covers == calendar.covers, are_places(diary.places, calendar, home_name)
+  require is_permutation(trips, calendar.trips), are_in_order(trips), are_stays(diary, trips)
+  require every day, place in diary.worked_in {
+    place
+      == if calendar.is_workday(calendar.covers.nth(day)) {
+        some(last_place(diary.stays, day))
+      } else {
+        none
+      }
+  }
+
+  claim diary.follows(calendar)
+
+  prove every place in 1..diary.places.size {
+    every day, worked in diary.worked_in {
+      diary.is_present(place, day)
+          == calendar.is_present(diary.places[place], calendar.covers.nth(day))
+        and (worked == place) == calendar.is_working(diary.places[place], calendar.covers.nth(day))
+    }
+  } by {
+    date = calendar.covers.nth(day)
+    prove every at, stay in diary.stays {
+      (stay.span.start <= day < stay.span.end) == trips[at].dates.has(date)
+    }
+
+    prove every at, stay in diary.stays {
+      (stay.place == place) == (trips[at].jurisdiction == diary.places[place])
+    }
+
+    prove diary.is_present(place, day) == any trip in trips {
+      trip.jurisdiction == diary.places[place] and trip.dates.has(date)
+    }
+
+    last_trip_works(calendar, trips, last_stay(diary.stays, day), diary.places[place], date)
+  }
+}

@@ -199,7 +199,12 @@ pub fn Diary.present_in(self, place: Place) -> List<Bool> {
 }
 
 // Says for each day whether she worked in the place.
-pub fn Diary.working_in(self, place: Place) -> List<Bool> { @worked_in.map(day => day == place) }
+pub fn Diary.working_in(self, place: Place) -> List<Bool> {
+  claim result.size == @worked_in.size
+  claim every day, works in result { works == (@worked_in[day] == place) }
+
+  @worked_in.map(day => day == place)
+}
 
 // One trip may begin on the day that another ends. Two with the same dates can't be put in order.
 fn trips_in_order(trips: [Trip]) -> List<Trip> {

@@ -26,6 +26,10 @@ pub spec fn Period.has(self, date: Date) -> Bool {
   time.epoch_day(@first) <= time.epoch_day(date) <= time.epoch_day(@last)
 }
 
+pub spec fn Period.position(self, date: Date) -> Int {
+  time.epoch_day(date) - time.epoch_day(@first)
+}
+
 // The date that's `day` days after the period's first.
 pub spec fn Period.nth(self, day: Int) -> Date {
   opaque

@@ -1,9 +1,11 @@
 // Finds whether a day threshold was crossed, and which days it lets its jurisdiction tax.
 import json { Json }
 import time { Date }
-import ./calendar { Diary, Place }
+import ./calendar { Calendar, Diary, Place, home }
 import ./dates { Period, Span }
 import ./windows { Window, YearStart }
+
+part proofs/thresholds
 
 pub type Counted = presence | workdays
 
@@ -30,8 +32,100 @@ pub data Finding {
 pub Threshold is Json
 pub Finding is Json
 
+// One host's threshold, set against the calendar as it was supplied. Its methods say what the
+// threshold means, and only claims use them. A day is a position in the calendar.
+pub data Exposure { threshold: Threshold, calendar: Calendar, host: Text, tax_year: YearStart }
+
+pub spec fn Exposure.size(self) -> Int { @calendar.covers.size() }
+
+pub spec fn Exposure.counts(self, day: Int) -> Bool {
+  opaque
+  match @threshold.counts {
+    :presence => @calendar.is_present(@host, @calendar.covers.nth(day))
+    :workdays => @calendar.is_working(@host, @calendar.covers.nth(day))
+  }
+}
+
+pub spec fn Exposure.window_has(self, anchor: Date, day: Int) -> Bool {
+  @threshold.window.has(anchor, @calendar.covers.nth(day), @tax_year)
+}
+
+// How many days before `end` count in the window of `anchor`.
+pub spec fn Exposure.count(self, anchor: Date, end: Int) -> Int {
+  opaque
+  range_list(0, end).count(day => @window_has(anchor, day) and @counts(day))
+}
+
+// She worked there that day, and some window that holds it goes over the limit: by its end if the
+// rule reaches back, and otherwise by that day.
+pub spec fn Exposure.taxes(self, day: Int) -> Bool {
+  opaque
+  @calendar.is_working(@host, @calendar.covers.nth(day)) and any anchor: Date {
+    @window_has(anchor, day)
+      and @count(anchor, if @threshold.reaches_back { @size() } else { day + 1 })
+        > @threshold.more_than
+  }
+}
+
+pub spec fn Exposure.is_reported_by(self, finding: Finding) -> Bool {
+  opaque
+  finding.jurisdiction == @host
+    and finding.threshold == @threshold
+    and @is_crossed_on(finding.crossed_on)
+    and @is_taxed_from(finding.taxed_from)
+    and @peaks_in(finding.busiest_window, finding.most_days)
+}
+
+// Some window has gone over by each day from this date on, and none has by any other day.
+pub spec fn Exposure.is_crossed_on(self, date: Date?) -> Bool {
+  (if date is some(crossing) { @calendar.covers.has(crossing) }) and every day in 0..@size() {
+    (date is some(crossing) and @calendar.covers.position(crossing) <= day)
+      == any anchor: Date { @count(anchor, day + 1) > @threshold.more_than }
+  }
+}
+
+pub spec fn Exposure.is_taxed_from(self, date: Date?) -> Bool {
+  first = if date is some(from) { @calendar.covers.position(from) } else { @size() }
+  (date is none or 0 <= first < @size() and @taxes(first))
+    and every day in 0..first { not @taxes(day) }
+}
+
+// The period is a window with this count, and no window has a higher one.
+pub spec fn Exposure.peaks_in(self, period: Period, most_days: Int) -> Bool {
+  @calendar.covers.has(period.first)
+    and @calendar.covers.has(period.last)
+    and (every day in 0..@size() {
+      period.has(@calendar.covers.nth(day)) == @window_has(period.first, day)
+    })
+    and @count(period.first, @size()) == most_days
+    and every anchor: Date { @count(anchor, @size()) <= most_days }
+}
+
 // `taxable` has an item for each day of the diary.
 pub data Outcome { finding: Finding, taxable: List<Bool> }
+
+// These arguments of `apply` are this exposure's.
+pub spec fn Exposure.is_laid_out(
+  self,
+  threshold: Threshold,
+  diary: Diary,
+  place: Int,
+  tax_year: YearStart,
+) -> Bool {
+  @threshold == threshold
+    and @tax_year == tax_year
+    and diary.follows(@calendar)
+    and home < place < diary.places.size
+    and diary.places[place] == @host
+}
+
+pub spec fn Exposure.is_met_by(self, outcome: Outcome, diary: Diary, place: Int) -> Bool {
+  @is_reported_by(outcome.finding)
+    and outcome.taxable.size == diary.worked_in.size
+    and every day, worked in diary.worked_in {
+      (outcome.taxable[day] and worked == place) == @taxes(day)
+    }
+}
 
 pub fn Threshold.apply(self, diary: Diary, place: Place, tax_year: YearStart) -> Outcome {
   spec counted = if @counts == :presence {
@@ -61,6 +155,13 @@ pub fn Threshold.apply(self, diary: Diary, place: Place, tax_year: YearStart) ->
     every start: Int { days_counted(counted, start, start + length) <= @more_than }
   }
 
+  // The finding and the taxed workdays are those that the supplied calendar gives, in any window.
+  claim every exposure: Exposure {
+    if exposure.is_laid_out(self, diary, place, tax_year) {
+      exposure.is_met_by(result, diary, place)
+    }
+  }
+
   tally = Tally.new(match @counts {
     :presence => diary.present_in(place)
     :workdays => diary.working_in(place)
@@ -86,34 +187,35 @@ pub fn Threshold.apply(self, diary: Diary, place: Place, tax_year: YearStart) ->
     busiest_window: diary.covers.dates_of(busiest),
   }
 
+  prove windows.has(busiest) and is_busiest(busiest, tally.counted, windows)
+  prove is_first_over(crossed_on, tally.counted, windows, @more_than)
+  prove every exposure: Exposure {
+    if exposure.is_laid_out(self, diary, place, tax_year) {
+      exposure.is_met_by(Outcome { finding, taxable }, diary, place)
+    }
+  } by {
+    prove diary.follows_in(place, exposure.host, exposure.calendar)
+    prove every day, counts in tally.counted { counts == exposure.counts(day) }
+    prove stand_for(tally.counted, windows, exposure)
+    busiest_is_peak(exposure, tally.counted, windows, busiest, finding.busiest_window)
+    first_over_is_crossing(exposure, tally.counted, windows, crossed_on, finding.crossed_on)
+    prove every day, worked in diary.worked_in {
+      (taxable[day] and worked == place) == exposure.taxes(day)
+    } by {
+      listed_windows_tax(exposure, tally.counted, windows, day)
+    }
+
+    prove exposure.is_taxed_from(finding.taxed_from)
+    prove exposure.is_reported_by(finding)
+  }
+
   Outcome { finding, taxable }
 }
 
-// A run that hangs over an end of the calendar holds no more days than the nearest listed window.
-proof fn runs_inside_suffice(counted: [Bool], windows: [Span], length: Int, limit: Size) {
-  require length >= 1, windows.size == counted.size
-  require every day, span in windows {
-    span.start == day and span.end == min(day + length, counted.size)
-  }
-
-  require every span in windows { days_counted(counted, span.start, span.end) <= limit }
-
-  claim every start: Int { days_counted(counted, start, start + length) <= limit } by {
-    nearest = max(start, 0)
-    counts_no_more(counted, start, start + length, nearest, min(nearest + length, counted.size))
-    prove if nearest < counted.size {
-      days_counted(counted, windows[nearest].start, windows[nearest].end) <= limit
-    }
-  }
-}
-
-proof fn counts_no_more(counted: [Bool], start: Int, end: Int, low: Int, high: Int) {
-  require low == max(start, 0), high >= min(end, counted.size)
-
-  claim days_counted(counted, start, end) <= days_counted(counted, low, high)
-}
-
 fn first_in_both(a: [Bool], b: [Bool]) -> Size? {
+  claim if result is some(day) { a.get(day) == true and b.get(day) == true }
+  claim every day in 0..(result else a.size) { not (a.get(day) == true and b.get(day) == true) }
+
   for day in 0..a.size {
     if a[day] and b[day] { return day }
   }

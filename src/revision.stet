@@ -2,12 +2,15 @@
 import json { Json }
 import time { Date }
 import ./allocation { Assignment, Share }
-import ./calendar { Diary, home }
+import ./calendar { Diary, Place, home }
 import ./dates { Period }
-import ./inputs { Case, Payment, Problem, Tables }
+import ./inputs { Case, Jurisdiction, Payment, Problem, Tables }
 import ./money { Amount, Percent }
+import ./rules
 import ./thresholds { Finding }
 import ./withholding { Charge, PayKind, Terms }
+
+part proofs/revision
 
 pub data Revision { findings: List<Finding>, payments: List<RevisedPayment> }
 
@@ -36,29 +39,78 @@ pub spec fn accounts_for(revised: [RevisedPayment], payments: [Payment]) -> Bool
 
 pub fn revise(tables: Tables, case: Case) -> Revision fails Problem {
   claim if succeeds { accounts_for(result.payments, case.payments) }
+  claim if succeeds { rules.are_findings(result.findings, tables, case) }
 
   diary = Diary.new(case.calendar, case.home) catch problem { fail Problem.bad_calendar(problem) }
-  (findings, assignment) = test_thresholds(tables, diary)
+  (findings, assignment) = test_thresholds(tables, diary, proof_only(case))
   payments = case.payments.map(payment => revise_payment(payment, tables, diary, assignment))
   Revision { findings, payments }
 }
 
-fn test_thresholds(tables: Tables, diary: Diary) -> (List<Finding>, Assignment) {
+fn test_thresholds(
+  tables: Tables,
+  diary: Diary,
+  case: ProofOnly<Case>,
+) -> (List<Finding>, Assignment) {
+  proved require is_diary_of(diary, case)
+
+  claim if succeeds { rules.are_findings(result.0, tables, case) }
+  claim if succeeds { is_assignment(result.1, diary, tables, case) }
+
   var findings = List<Finding>(), assignment = Assignment.new(diary)
   for place, name in diary.places {
+    invariant every finding in findings { rules.is_finding(finding, tables, case) }
+    invariant every done in 1..place { rules.is_tested(diary.places[done], findings, tables) }
+    invariant assignment.place_count == diary.places.size
+    invariant assignment.taxed_in.size == diary.worked_in.size
+    invariant every day, taxed in assignment.taxed_in {
+      taxed == taxed_among(place, day, diary, tables, case)
+    }
+
     if place == home { continue }
 
     // A table that was left unfinished could mean either "never taxed" or "always taxed".
     host = tables.jurisdiction(name)
     if host.thresholds.is_empty() { fail Problem.no_threshold(name) }
 
-    for threshold in host.thresholds {
+    spec earlier = findings
+    spec before = assignment.taxed_in
+    for at, threshold in host.thresholds {
+      invariant every finding in findings { rules.is_finding(finding, tables, case) }
+      invariant every finding in earlier { findings.has(finding) }
+      invariant every done in host.thresholds[..at] {
+        any finding in findings { finding.jurisdiction == name and finding.threshold == done }
+      }
+
+      invariant assignment.place_count == diary.places.size
+      invariant assignment.taxed_in.size == diary.worked_in.size
+      invariant every day, taxed in assignment.taxed_in {
+        if any done in host.thresholds[..at] { rules.exposure(case, name, host, done).taxes(day) } {
+          taxed == place and diary.worked_in[day] == place
+        } else {
+          taxed == before[day]
+        }
+      }
+
       outcome = threshold.apply(diary, place, host.tax_year_starts)
+      spec exposure = rules.exposure(case, name, host, threshold)
+      prove exposure.is_laid_out(threshold, diary, place, host.tax_year_starts)
+      prove exposure.is_met_by(outcome, diary, place)
+      prove rules.is_finding(outcome.finding, tables, case)
       assignment.move_to(place, diary, outcome.taxable)
       findings.push(outcome.finding)
     }
+
+    prove every day, taxed in assignment.taxed_in {
+      if rules.host_taxes(name, day, tables, case) {
+        taxed == place and diary.worked_in[day] == place
+      } else {
+        taxed == before[day]
+      }
+    }
   }
 
+  proof all_hosts_are_done(assignment, diary, tables, case)
   (findings, assignment)
 }
 

@@ -4,6 +4,7 @@ import json { Json }
 import ./corrections { Correction }
 import ./inputs { Case, Problem, Tables }
 import ./revision { RevisedPayment }
+import ./rules
 import ./settlement { Settlement, Totals }
 import ./thresholds { Finding }
 
@@ -21,6 +22,9 @@ pub fn correct(tables: Tables, case: Case) -> Report fails Problem uses nothing 
   claim if succeeds {
     result.settlement.borne_by == tables.policy.divide(result.settlement.extra_cost)
   }
+
+  // No crossed threshold is missed, and none is made up.
+  claim if succeeds { rules.are_findings(result.findings, tables, case) }
 
   // What the two parties owe is exactly what the jurisdictions are owed.
   claim if succeeds {

@@ -1,0 +1,51 @@
+// What a report has to say, in terms of just the tables and the case that were supplied. Only
+// claims use these. A day is a position in the calendar.
+import ./inputs { Case, Jurisdiction, Tables }
+import ./thresholds { Exposure, Finding, Threshold }
+
+pub spec fn exposure(case: Case, name: Str, host: Jurisdiction, threshold: Threshold) -> Exposure {
+  Exposure { threshold, calendar: case.calendar, host: name, tax_year: host.tax_year_starts }
+}
+
+// Each threshold of each place that she visited has a finding, and every finding is right.
+pub spec fn are_findings(findings: [Finding], tables: Tables, case: Case) -> Bool {
+  (every finding in findings { is_finding(finding, tables, case) })
+    and every trip in case.calendar.trips {
+      trip.jurisdiction == case.home or is_tested(trip.jurisdiction, findings, tables)
+    }
+}
+
+pub spec fn is_finding(finding: Finding, tables: Tables, case: Case) -> Bool {
+  name = finding.jurisdiction
+  name != case.home
+    and case.calendar.visits(name)
+    and tables.jurisdictions.get(name) is some(host)
+    and host.thresholds.has(finding.threshold)
+    and exposure(case, name, host, finding.threshold).is_reported_by(finding)
+}
+
+pub spec fn is_tested(name: Str, findings: [Finding], tables: Tables) -> Bool {
+  tables.jurisdictions.get(name) is some(host)
+    and host.thresholds.size > 0
+    and every threshold in host.thresholds {
+      any finding in findings {
+        finding.jurisdiction == name and finding.threshold == threshold
+      }
+    }
+}
+
+// Crossing any one of a host's thresholds is enough.
+pub spec fn host_taxes(name: Str, day: Int, tables: Tables, case: Case) -> Bool {
+  opaque
+  tables.jurisdictions.get(name) is some(host)
+    and any threshold in host.thresholds { exposure(case, name, host, threshold).taxes(day) }
+}
+
+// A workday that no host taxes stays at home.
+pub spec fn is_taxed_in(name: Str, day: Int, tables: Tables, case: Case) -> Bool {
+  opaque
+  if name != case.home { return host_taxes(name, day, tables, case) }
+  case.calendar.is_workday(case.calendar.covers.nth(day)) and every trip in case.calendar.trips {
+    trip.jurisdiction == case.home or not host_taxes(trip.jurisdiction, day, tables, case)
+  }
+}

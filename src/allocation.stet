@@ -50,6 +50,7 @@ pub fn Assignment.split(self, gross: Amount, earned: Span) -> List<Share> {
   spec total = result.sum(share => share.workdays)
 
   claim result.sum(share => share.amount) == gross
+  claim total == days.count(day => day is some(place) and place < @place_count)
   claim result.size == @place_count
   claim every place, share in result {
     share.place == place and share.workdays == days.count(day => day == place)
@@ -76,6 +77,8 @@ pub fn Assignment.split(self, gross: Amount, earned: Span) -> List<Share> {
 
 fn Assignment.workdays_by_place(self, span: Span) -> List<Int> {
   claim result.size == @place_count
+  claim result.sum()
+    == @taxed_in[span.start..span.end].count(day => day is some(place) and place < @place_count)
   claim every place, count in result {
     count == @taxed_in[span.start..span.end].count(day => day == place)
   }

@@ -40,10 +40,13 @@ pub spec fn accounts_for(revised: [RevisedPayment], payments: [Payment]) -> Bool
 pub fn revise(tables: Tables, case: Case) -> Revision fails Problem {
   claim if succeeds { accounts_for(result.payments, case.payments) }
   claim if succeeds { rules.are_findings(result.findings, tables, case) }
+  claim if succeeds { rules.are_split(result.payments, tables, case) }
 
   diary = Diary.new(case.calendar, case.home) catch problem { fail Problem.bad_calendar(problem) }
-  (findings, assignment) = test_thresholds(tables, diary, proof_only(case))
-  payments = case.payments.map(payment => revise_payment(payment, tables, diary, assignment))
+  supplied: ProofOnly<Case> = proof_only(case)
+  (findings, assignment) = test_thresholds(tables, diary, supplied)
+  payments =
+    case.payments.map(payment => revise_payment(payment, tables, diary, assignment, supplied))
   Revision { findings, payments }
 }
 
@@ -119,7 +122,11 @@ fn revise_payment(
   tables: Tables,
   diary: Diary,
   assignment: Assignment,
+  case: ProofOnly<Case>,
 ) -> RevisedPayment {
+  proved require is_diary_of(diary, case), is_assignment(assignment, diary, tables, case)
+
+  claim if succeeds { rules.follows_workdays(result.shares, payment, tables, case) }
   claim if succeeds {
     result.id == payment.id and result.shares.sum(share => share.amount) == payment.gross
   }
@@ -141,16 +148,30 @@ fn revise_payment(
   earned =
     diary.covers.span_of(payment.earned) else fail Problem.earned_outside_calendar(payment.id)
 
-  shares = without_idle_hosts(assignment.split(payment.gross, earned))
+  by_place = assignment.split(payment.gross, earned)
+  shares = without_idle_hosts(by_place)
   terms = shares.map(share => terms_of(share, payment, tables, diary))
   charges = withholding.charges(rate_for(payment, diary.places[home], tables), terms)
+  taxed = taxed_shares(shares, charges, diary.places)
+  prove rules.follows_workdays(taxed, payment, tables, case) by {
+    prove every place, name in diary.places {
+      by_place[place].workdays == rules.workdays_taxed_in(name, payment, tables, case)
+    } by {
+      place_counts_same(assignment, diary, tables, case, place, earned.start, earned.end)
+    }
+
+    workdays_count_same(assignment, diary, tables, case, earned.start, earned.end)
+    prove taxed.sum(share => share.workdays) == rules.workdays(payment, case)
+    prove rules.are_home_then_hosts(taxed, case)
+  }
+
   RevisedPayment {
     id: payment.id,
     kind: payment.kind,
     paid_on: payment.paid_on,
     earned: payment.earned,
     gross: payment.gross,
-    shares: taxed_shares(shares, charges, diary.places),
+    shares: taxed,
   }
 }
 
@@ -168,11 +189,21 @@ fn without_idle_hosts(shares: [Share]) -> List<Share> {
     result.sum(share => share.amount) == shares.sum(share => share.amount)
   }
 
+  claim result == shares.filter(share => share.place == home or share.workdays > 0)
+  claim result.sum(share => share.workdays) == shares.sum(share => share.workdays)
+  claim if shares.size > 0 and every place, share in shares { share.place == place } {
+    result.size > 0 and result[0].place == home and every at in 0..result.size {
+      every earlier in 0..at { result[earlier].place < result[at].place }
+    }
+  }
+
   shares.filter(share => share.place == home or share.workdays > 0)
 }
 
 fn taxed_shares(shares: [Share], charges: [Charge], places: [Text]) -> List<TaxedShare> {
   claim result.sum(share => share.amount) == shares.sum(share => share.amount)
+  claim result.sum(share => share.workdays) == shares.sum(share => share.workdays)
+  claim are_same(result, shares, places)
 
   List.filled_by(shares.size, at => TaxedShare {
     jurisdiction: places[shares[at].place],

@@ -1,6 +1,7 @@
 // What a report has to say, in terms of just the tables and the case that were supplied. Only
 // claims use these. A day is a position in the calendar.
-import ./inputs { Case, Jurisdiction, Tables }
+import ./inputs { Case, Jurisdiction, Payment, Tables }
+import ./revision { RevisedPayment, TaxedShare }
 import ./thresholds { Exposure, Finding, Threshold }
 
 pub spec fn exposure(case: Case, name: Str, host: Jurisdiction, threshold: Threshold) -> Exposure {
@@ -47,5 +48,51 @@ pub spec fn is_taxed_in(name: Str, day: Int, tables: Tables, case: Case) -> Bool
   if name != case.home { return host_taxes(name, day, tables, case) }
   case.calendar.is_workday(case.calendar.covers.nth(day)) and every trip in case.calendar.trips {
     trip.jurisdiction == case.home or not host_taxes(trip.jurisdiction, day, tables, case)
+  }
+}
+
+pub spec fn earning_days(payment: Payment, case: Case) -> [Int] {
+  covers = case.calendar.covers
+  range_list(covers.position(payment.earned.first), covers.position(payment.earned.last) + 1)
+}
+
+pub spec fn workdays(payment: Payment, case: Case) -> Int {
+  earning_days(payment, case).count(day => case.calendar.is_workday(case.calendar.covers.nth(day)))
+}
+
+pub spec fn workdays_taxed_in(name: Str, payment: Payment, tables: Tables, case: Case) -> Int {
+  earning_days(payment, case).count(day => is_taxed_in(name, day, tables, case))
+}
+
+// The shares divide up the earning period's workdays, each has those that its jurisdiction taxes,
+// and each is less than a cent from that fraction of the gross. The pay date has no part in this.
+pub spec fn follows_workdays(
+  shares: [TaxedShare],
+  payment: Payment,
+  tables: Tables,
+  case: Case,
+) -> Bool {
+  opaque
+  total = workdays(payment, case)
+  are_home_then_hosts(shares, case)
+    and shares.sum(share => share.workdays) == total
+    and every share in shares {
+      share.workdays == workdays_taxed_in(share.jurisdiction, payment, tables, case)
+        and (total == 0
+          or (share.amount.units * total - payment.gross.units * share.workdays).abs() < total)
+    }
+}
+
+// No jurisdiction has two shares, and no host has one without a workday.
+pub spec fn are_home_then_hosts(shares: [TaxedShare], case: Case) -> Bool {
+  shares.size > 0 and shares[0].jurisdiction == case.home and every at in 1..shares.size {
+    shares[at].workdays > 0
+      and every earlier in 0..at { shares[earlier].jurisdiction != shares[at].jurisdiction }
+  }
+}
+
+pub spec fn are_split(revised: [RevisedPayment], tables: Tables, case: Case) -> Bool {
+  revised.size == case.payments.size and every at, payment in case.payments {
+    follows_workdays(revised[at].shares, payment, tables, case)
   }
 }

@@ -26,6 +26,9 @@ pub fn correct(tables: Tables, case: Case) -> Report fails Problem uses nothing 
   // No crossed threshold is missed, and none is made up.
   claim if succeeds { rules.are_findings(result.findings, tables, case) }
 
+  // Pay follows the workdays of its earning period, to the places whose thresholds tax them.
+  claim if succeeds { rules.are_split(result.payments, tables, case) }
+
   // What the two parties owe is exactly what the jurisdictions are owed.
   claim if succeeds {
     result.settlement.employee_owes + result.settlement.employer_owes

@@ -41,6 +41,7 @@ pub fn revise(tables: Tables, case: Case) -> Revision fails Problem {
   claim if succeeds { accounts_for(result.payments, case.payments) }
   claim if succeeds { rules.are_findings(result.findings, tables, case) }
   claim if succeeds { rules.are_split(result.payments, tables, case) }
+  claim if succeeds { rules.are_taxed(result.payments, tables, case) }
 
   diary = Diary.new(case.calendar, case.home) catch problem { fail Problem.bad_calendar(problem) }
   supplied: ProofOnly<Case> = proof_only(case)
@@ -128,6 +129,10 @@ fn revise_payment(
 
   claim if succeeds { rules.follows_workdays(result.shares, payment, tables, case) }
   claim if succeeds {
+    rules.follows_rates(result.shares, payment, tables, case.home)
+  }
+
+  claim if succeeds {
     result.id == payment.id and result.shares.sum(share => share.amount) == payment.gross
   }
 
@@ -151,6 +156,7 @@ fn revise_payment(
   by_place = assignment.split(payment.gross, earned)
   shares = without_idle_hosts(by_place)
   terms = shares.map(share => terms_of(share, payment, tables, diary))
+  proof terms_keep_sum(terms, shares)
   charges = withholding.charges(rate_for(payment, diary.places[home], tables), terms)
   taxed = taxed_shares(shares, charges, diary.places)
   prove rules.follows_workdays(taxed, payment, tables, case) by {
@@ -163,6 +169,13 @@ fn revise_payment(
     workdays_count_same(assignment, diary, tables, case, earned.start, earned.end)
     prove taxed.sum(share => share.workdays) == rules.workdays(payment, case)
     prove rules.are_home_then_hosts(taxed, case)
+  }
+
+  prove taxed.sum(share => share.charge.home_tax.units)
+    == charges.sum(charge => charge.home_tax.units)
+  prove every at, share in taxed { rules.is_charged(share, payment, tables, case.home) } by {
+    prove are_terms(terms[at], shares[at], payment, tables, diary.places)
+    prove (shares[at].place == home) == (share.jurisdiction == case.home)
   }
 
   RevisedPayment {
@@ -204,6 +217,7 @@ fn taxed_shares(shares: [Share], charges: [Charge], places: [Text]) -> List<Taxe
   claim result.sum(share => share.amount) == shares.sum(share => share.amount)
   claim result.sum(share => share.workdays) == shares.sum(share => share.workdays)
   claim are_same(result, shares, places)
+  claim every at, share in result { charges.get(at) == share.charge }
 
   List.filled_by(shares.size, at => TaxedShare {
     jurisdiction: places[shares[at].place],
@@ -214,6 +228,8 @@ fn taxed_shares(shares: [Share], charges: [Charge], places: [Text]) -> List<Taxe
 }
 
 fn terms_of(share: Share, payment: Payment, tables: Tables, diary: Diary) -> Terms {
+  claim if succeeds { are_terms(result, share, payment, tables, diary.places) }
+
   if share.place == home { return Terms { share: share.amount } }
 
   host = diary.places[share.place]
@@ -225,6 +241,8 @@ fn terms_of(share: Share, payment: Payment, tables: Tables, diary: Diary) -> Ter
 }
 
 fn rate_for(payment: Payment, jurisdiction: Str, tables: Tables) -> Percent {
+  claim if succeeds { rules.rate(jurisdiction, payment, tables) == result }
+
   withholding.rate_on(tables.jurisdiction(jurisdiction).rates, payment.paid_on, payment.kind)
     else fail Problem.no_rate(jurisdiction, payment.paid_on)
 }

@@ -1,8 +1,10 @@
 // What a report has to say, in terms of just the tables and the case that were supplied. Only
 // claims use these. A day is a position in the calendar.
 import ./inputs { Case, Jurisdiction, Payment, Tables }
+import ./money { Percent }
 import ./revision { RevisedPayment, TaxedShare }
 import ./thresholds { Exposure, Finding, Threshold }
+import ./withholding { rounded }
 
 pub spec fn exposure(case: Case, name: Str, host: Jurisdiction, threshold: Threshold) -> Exposure {
   Exposure { threshold, calendar: case.calendar, host: name, tax_year: host.tax_year_starts }
@@ -94,5 +96,45 @@ pub spec fn are_home_then_hosts(shares: [TaxedShare], case: Case) -> Bool {
 pub spec fn are_split(revised: [RevisedPayment], tables: Tables, case: Case) -> Bool {
   revised.size == case.payments.size and every at, payment in case.payments {
     follows_workdays(revised[at].shares, payment, tables, case)
+  }
+}
+
+pub spec fn rate(name: Str, payment: Payment, tables: Tables) -> Percent? {
+  withholding.rate_on((try tables.jurisdictions.get(name)).rates, payment.paid_on, payment.kind)
+}
+
+// The home's tax on a whole payment, in cents. The calendar has no part in it.
+pub spec fn home_tax(payment: Payment, tables: Tables, home: Str) -> Int {
+  opaque
+  rounded(payment.gross.units, rate(home, payment, tables) else 0)
+}
+
+// The home taxes the whole payment, and each host taxes its share and earns the home's credit for
+// it.
+pub spec fn follows_rates(
+  shares: [TaxedShare],
+  payment: Payment,
+  tables: Tables,
+  home: Str,
+) -> Bool {
+  rate(home, payment, tables) is not none
+    and shares.sum(share => share.charge.home_tax.units) == home_tax(payment, tables, home)
+    and every share in shares { is_charged(share, payment, tables, home) }
+}
+
+pub spec fn is_charged(share: TaxedShare, payment: Payment, tables: Tables, home: Str) -> Bool {
+  if share.jurisdiction == home {
+    return share.charge.host_tax == 0 and share.charge.credit == 0
+  }
+
+  rate(share.jurisdiction, payment, tables) is some(percent)
+    and share.charge.host_tax.units == rounded(share.amount.units, percent)
+    and tables.jurisdictions.get(home) is some(residence)
+    and share.charge.is_credited_by(residence.credits.get(share.jurisdiction) else :credit(0))
+}
+
+pub spec fn are_taxed(revised: [RevisedPayment], tables: Tables, case: Case) -> Bool {
+  revised.size == case.payments.size and every at, payment in case.payments {
+    follows_rates(revised[at].shares, payment, tables, case.home)
   }
 }

@@ -31,6 +31,14 @@ pub data Charge { home_tax: Amount, host_tax: Amount, credit: Amount }
 
 // Returns none if no rate had begun by then.
 pub fn rate_on(rates: [Rate], paid_on: Date, kind: PayKind) -> Percent? {
+  claim (result is none) == rates.all(rate => rate.since > paid_on)
+  claim result is none or any latest in rates {
+    latest.since <= paid_on
+      and rates.all(other => other.since <= latest.since or other.since > paid_on)
+      and result
+        == if kind == :bonus and latest.bonus is some(bonus) { bonus } else { latest.salary }
+  }
+
   rate = try rates.filter(rate => rate.since <= paid_on).max_by(rate => rate.since)
   match kind {
     :salary => rate.salary
@@ -38,10 +46,27 @@ pub fn rate_on(rates: [Rate], paid_on: Date, kind: PayKind) -> Percent? {
   }
 }
 
+// A percentage of some cents, to the nearest cent and half a cent up.
+pub spec fn rounded(cents: Int, percent: Percent) -> Int {
+  (cents * percent.units + 500_000) / 1_000_000
+}
+
+pub spec fn Charge.is_credited_by(self, relief: Relief) -> Bool {
+  match relief {
+    :credit(percent) => @credit.units == min(rounded(@host_tax.units, percent), @home_tax.units)
+    :exemption => @credit == @home_tax
+  }
+}
+
 // Returns a charge for each of a payment's shares.
 pub fn charges(home_rate: Percent, shares: [Terms]) -> List<Charge> {
   claim result.size == shares.size
   claim every charge in result { charge.credit <= charge.home_tax }
+
+  claim every at, terms in shares {
+    result[at].host_tax.units == rounded(terms.share.units, terms.host_rate)
+      and result[at].is_credited_by(terms.relief)
+  }
 
   // Before credits, the home's tax is what it would have been without any travel.
   claim result.sum(charge => charge.home_tax.units)
@@ -60,6 +85,7 @@ pub fn charges(home_rate: Percent, shares: [Terms]) -> List<Charge> {
 fn charge(terms: Terms, home_tax: Amount) -> Charge {
   claim result.home_tax == home_tax
   claim result.host_tax == percent_of(terms.share, terms.host_rate)
+  claim result.is_credited_by(terms.relief)
 
   // A credit only offsets tax that both would take.
   claim result.credit <= home_tax

@@ -29,6 +29,13 @@ pub fn correct(tables: Tables, case: Case) -> Report fails Problem uses nothing 
   // Pay follows the workdays of its earning period, to the places whose thresholds tax them.
   claim if succeeds { rules.are_split(result.payments, tables, case) }
 
+  // Tax and credits are the tables', and staying at home would have cost the home's tax on all pay.
+  claim if succeeds { rules.are_taxed(result.payments, tables, case) }
+  claim if succeeds {
+    result.settlement.totals.stay_at_home.units
+      == case.payments.sum(payment => rules.home_tax(payment, tables, case.home))
+  }
+
   // What the two parties owe is exactly what the jurisdictions are owed.
   claim if succeeds {
     result.settlement.employee_owes + result.settlement.employer_owes

@@ -114,3 +114,27 @@ proof fn workdays_count_same(
     workdays_count_same(assignment, diary, tables, case, start, end - 1)
   }
 }
+
+spec fn are_terms(
+  terms: Terms,
+  share: Share,
+  payment: Payment,
+  tables: Tables,
+  places: [Text],
+) -> Bool {
+  if share.place == home {
+    return terms == Terms { share: share.amount, host_rate: 0, relief: :credit(0) }
+  }
+
+  terms.share == share.amount
+    and places.get(share.place) is some(host)
+    and rules.rate(host, payment, tables) == terms.host_rate
+    and tables.jurisdictions.get(places[home]) is some(residence)
+    and terms.relief == (residence.credits.get(host) else :credit(0))
+}
+
+proof fn terms_keep_sum(terms: [Terms], shares: [Share]) {
+  require terms.size == shares.size, every at, share in shares { terms[at].share == share.amount }
+
+  claim terms.sum(each => each.share.units) == shares.sum(share => share.amount.units)
+}

@@ -27,11 +27,19 @@ pub data TaxedShare { jurisdiction: Text, workdays: Size, amount: Amount, charge
 
 pub RevisedPayment is Json
 
+pub spec fn RevisedPayment.repeats(self, payment: Payment) -> Bool {
+  @id == payment.id
+    and @kind == payment.kind
+    and @paid_on == payment.paid_on
+    and @earned == payment.earned
+    and @gross == payment.gross
+}
+
 // Every payment is there, in order, with shares that sum to its gross amount, and no credit is more
 // than the home's tax on its share.
 pub spec fn accounts_for(revised: [RevisedPayment], payments: [Payment]) -> Bool {
   revised.size == payments.size and every at, payment in payments {
-    revised[at].id == payment.id
+    revised[at].repeats(payment)
       and revised[at].shares.sum(share => share.amount) == payment.gross
       and revised[at].shares.all(share => share.charge.credit <= share.charge.home_tax)
   }
@@ -133,7 +141,7 @@ fn revise_payment(
   }
 
   claim if succeeds {
-    result.id == payment.id and result.shares.sum(share => share.amount) == payment.gross
+    result.repeats(payment) and result.shares.sum(share => share.amount) == payment.gross
   }
 
   claim if succeeds {

@@ -36,6 +36,15 @@ pub fn correct(tables: Tables, case: Case) -> Report fails Problem uses nothing 
       == case.payments.sum(payment => rules.home_tax(payment, tables, case.home))
   }
 
+  // Each correction totals the payments in its jurisdiction and tax year.
+  claim if succeeds {
+    corrections.are_totals(result.corrections, tables, case, result.payments)
+  }
+
+  claim if succeeds {
+    every row in result.corrections { row.change == row.due - row.withheld }
+  }
+
   // What the two parties owe is exactly what the jurisdictions are owed.
   claim if succeeds {
     result.settlement.employee_owes + result.settlement.employer_owes

@@ -113,6 +113,17 @@ pub spec fn are_distinct(rows: [Correction]) -> Bool {
   }
 }
 
+pub proof fn never_negative(cell: Cell, tables: Tables, case: Case, revised: [RevisedPayment]) {
+  require every payment in revised {
+    every share in payment.shares { share.charge.credit <= share.charge.home_tax }
+  }
+
+  claim cell.total(tables, case, revised) >= 0
+
+  prove every payment in case.payments { cell.part_of_payslip(payment, tables) >= 0 }
+  prove every payment in revised { cell.part_of_revised(payment, case.home, tables) >= 0 }
+}
+
 // A payment counts in the tax year of its pay date. The result is sorted by jurisdiction and year.
 pub fn compare(tables: Tables, case: Case, revised: [RevisedPayment]) -> List<Correction> {
   claim if succeeds { are_totals(result, tables, case, revised) }

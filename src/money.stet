@@ -12,6 +12,11 @@ pub fn percent_of(amount: Amount, percent: Percent) -> Amount {
   amount.mul_div(percent.units, 1_000_000, :half_up) else panic("a part is at most the whole")
 }
 
+// `cents` is less than a cent from the exact fraction `weight / whole` of `total`.
+pub spec fn is_in_proportion(cents: Int, total: Int, weight: Int, whole: Int) -> Bool {
+  whole == 0 or (cents * whole - total * weight).abs() < whole
+}
+
 test percent_of {
   200.00, 12.5  => 25.00
   0.01, 50      => 0.01

@@ -1,7 +1,7 @@
 // What a report has to say, in terms of just the tables and the case that were supplied. Only
 // claims use these. A day is a position in the calendar.
 import ./inputs { Case, Jurisdiction, Payment, Tables }
-import ./money { Percent }
+import ./money { Percent, is_in_proportion }
 import ./revision { RevisedPayment, TaxedShare }
 import ./thresholds { Exposure, Finding, Threshold }
 import ./withholding { rounded }
@@ -80,8 +80,7 @@ pub spec fn follows_workdays(
     and shares.sum(share => share.workdays) == total
     and every share in shares {
       share.workdays == workdays_taxed_in(share.jurisdiction, payment, tables, case)
-        and (total == 0
-          or (share.amount.units * total - payment.gross.units * share.workdays).abs() < total)
+        and is_in_proportion(share.amount.units, payment.gross.units, share.workdays, total)
     }
 }
 
@@ -117,9 +116,15 @@ pub spec fn follows_rates(
   tables: Tables,
   home: Str,
 ) -> Bool {
+  tax = home_tax(payment, tables, home)
   rate(home, payment, tables) is not none
-    and shares.sum(share => share.charge.home_tax.units) == home_tax(payment, tables, home)
-    and every share in shares { is_charged(share, payment, tables, home) }
+    and shares.sum(share => share.charge.home_tax.units) == tax
+    and every share in shares {
+      is_charged(share, payment, tables, home)
+        and is_in_proportion(
+          share.charge.home_tax.units, tax, share.amount.units, payment.gross.units,
+        )
+    }
 }
 
 pub spec fn is_charged(share: TaxedShare, payment: Payment, tables: Tables, home: Str) -> Bool {

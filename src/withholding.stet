@@ -2,7 +2,7 @@
 // own share, and the home's credits offset the overlap.
 import json { Json }
 import time { Date }
-import ./money { Amount, Money, Percent, percent_of }
+import ./money { Amount, Money, Percent, is_in_proportion, percent_of }
 
 pub type PayKind = salary | bonus
 
@@ -71,6 +71,11 @@ pub fn charges(home_rate: Percent, shares: [Terms]) -> List<Charge> {
   // Before credits, the home's tax is what it would have been without any travel.
   claim result.sum(charge => charge.home_tax.units)
     == (shares.sum(terms => terms.share.units) * home_rate.units + 500_000) / 1_000_000
+
+  claim every at, terms in shares {
+    whole = shares.sum(each => each.share.units)
+    is_in_proportion(result[at].home_tax.units, rounded(whole, home_rate), terms.share.units, whole)
+  }
 
   // The home tax is rounded once and then split. Rounding it for each share could make it differ
   // by a cent from the tax that she'd have paid without any travel.

@@ -1,7 +1,7 @@
 // The library's entry point. It reads nothing and changes nothing: the caller supplies the tables
 // and a case, and gets a report.
 import json { Json }
-import ./corrections { Correction }
+import ./corrections { Cell, Correction }
 import ./inputs { Case, Problem, Tables }
 import ./revision { RevisedPayment }
 import ./rules
@@ -45,6 +45,20 @@ pub fn correct(tables: Tables, case: Case) -> Report fails Problem uses nothing 
     every row in result.corrections { row.change == row.due - row.withheld }
   }
 
+  // No credit makes withholding negative.
+  claim if succeeds {
+    every row in result.corrections { row.due >= 0 }
+  }
+
+  // The settlement starts from the corrections, and takes off what the employer has already paid.
+  claim if succeeds {
+    settled = result.settlement
+    settled.totals.withheld == result.corrections.sum(row => row.withheld)
+      and settled.totals.due == result.corrections.sum(row => row.due)
+      and settled.extra_cost == settled.totals.due - settled.totals.stay_at_home
+      and settled.employer_owes == settled.borne_by.employer - case.employer_already_paid
+  }
+
   // What the two parties owe is exactly what the jurisdictions are owed.
   claim if succeeds {
     result.settlement.employee_owes + result.settlement.employer_owes
@@ -54,6 +68,11 @@ pub fn correct(tables: Tables, case: Case) -> Report fails Problem uses nothing 
   case.check(tables)
   revised = revision.revise(tables, case)
   rows = corrections.compare(tables, case, revised.payments)
+  prove every row in rows { row.due >= 0 } by {
+    cell = Cell { jurisdiction: row.jurisdiction, tax_year: row.tax_year, column: :due }
+    corrections.never_negative(cell, tables, case, revised.payments)
+  }
+
   totals = Totals {
     withheld: rows.sum(row => row.withheld),
     due: rows.sum(row => row.due),

@@ -154,24 +154,8 @@ fn work_places(workdays: [Bool], stays: [Stay]) -> List<Place?> {
   }
 
   var worked_in: List<Place?> = workdays.map(works => if works { home } else { none })
-  for at, stay in stays {
-    invariant worked_in.size == workdays.size
-    invariant every day, place in worked_in {
-      place == if workdays[day] { some(last_place(stays[..at], day)) } else { none }
-    }
-
-    spec before = worked_in
+  for stay in stays {
     for day in stay.span.start..stay.span.end {
-      invariant worked_in.size == workdays.size
-      invariant every other, place in worked_in {
-        place
-          == if workdays[other] and stay.span.start <= other < day {
-            some(stay.place)
-          } else {
-            before[other]
-          }
-      }
-
       if worked_in[day] is not none { worked_in[day] = stay.place }
     }
   }
@@ -185,13 +169,7 @@ pub fn Diary.present_in(self, place: Place) -> List<Bool> {
   claim every day, is_there in result { is_there == @is_present(place, day) }
 
   var present = List.filled(@worked_in.size, false)
-  for at, stay in @stays {
-    invariant every day, is_there in present {
-      is_there == any done in @stays[..at] {
-        done.place == place and done.span.start <= day < done.span.end
-      }
-    }
-
+  for stay in @stays {
     if stay.place == place { mark(edit present, stay.span, true) }
   }
 
@@ -223,7 +201,6 @@ fn trips_in_order(trips: [Trip]) -> List<Trip> {
     }
   }
 
-  proof neighbors_give_order(sorted)
   sorted
 }
 
@@ -239,7 +216,6 @@ fn Calendar.workdays(self) -> List<Bool> {
 
   spec usual = works
   for at, period in @days_off {
-    invariant works.size == usual.size
     invariant every day in 0..works.size {
       works[day] == (usual[day] and not any done in @days_off[..at] { done.has(@covers.nth(day)) })
     }
@@ -249,15 +225,8 @@ fn Calendar.workdays(self) -> List<Bool> {
 
   spec planned = works
   for at, date in @extra_workdays {
-    invariant works.size == usual.size
     invariant every day in 0..works.size {
       works[day] == (planned[day] or @extra_workdays[..at].has(@covers.nth(day)))
-    }
-
-    prove every day in 0..works.size {
-      (@covers.nth(day) == date) == (time.epoch_day(@covers.nth(day)) == time.epoch_day(date))
-    } by {
-      same_order(@covers.nth(day), date)
     }
 
     mark(edit works, @span_of(Period { first: date, last: date }), true)

@@ -119,9 +119,6 @@ pub proof fn never_negative(cell: Cell, tables: Tables, case: Case, revised: [Re
   }
 
   claim cell.total(tables, case, revised) >= 0
-
-  prove every payment in case.payments { cell.part_of_payslip(payment, tables) >= 0 }
-  prove every payment in revised { cell.part_of_revised(payment, case.home, tables) >= 0 }
 }
 
 // A payment counts in the tax year of its pay date. The result is sorted by jurisdiction and year.
@@ -133,7 +130,6 @@ pub fn compare(tables: Tables, case: Case, revised: [RevisedPayment]) -> List<Co
 
   var ledger = Ledger {}
   for at, payment in case.payments {
-    invariant ledger.is_filed()
     invariant every cell: Cell {
       ledger.cents(cell) == case.payments[..at].sum(done => cell.part_of_payslip(done, tables))
     }
@@ -143,7 +139,6 @@ pub fn compare(tables: Tables, case: Case, revised: [RevisedPayment]) -> List<Co
 
   spec recorded = ledger
   for at, payment in revised {
-    invariant ledger.is_filed()
     invariant every cell: Cell {
       ledger.cents(cell)
         == recorded.cents(cell)
@@ -153,7 +148,6 @@ pub fn compare(tables: Tables, case: Case, revised: [RevisedPayment]) -> List<Co
     ledger.add_revised(payment, case.home, tables)
   }
 
-  prove every cell: Cell { ledger.cents(cell) == cell.total(tables, case, revised) }
   ledger.sorted_rows()
 }
 

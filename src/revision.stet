@@ -74,10 +74,12 @@ fn test_thresholds(
     invariant every finding in findings { rules.is_finding(finding, tables, case) }
     invariant every done in 1..place { rules.is_tested(diary.places[done], findings, tables) }
     invariant assignment.place_count == diary.places.size
+
+    // The hosts that are done have their days, and every other workday is still at home.
     invariant assignment.taxed_in.size == diary.worked_in.size
-    invariant every day, taxed in assignment.taxed_in {
-      taxed == taxed_among(place, day, diary, tables, case)
-    }
+      and every day, taxed in assignment.taxed_in {
+        taxed == taxed_among(place, day, diary, tables, case)
+      }
 
     if place == home { continue }
 
@@ -88,14 +90,11 @@ fn test_thresholds(
     spec earlier = findings
     spec before = assignment.taxed_in
     for at, threshold in host.thresholds {
-      invariant every finding in findings { rules.is_finding(finding, tables, case) }
       invariant every finding in earlier { findings.has(finding) }
       invariant every done in host.thresholds[..at] {
         any finding in findings { finding.jurisdiction == name and finding.threshold == done }
       }
 
-      invariant assignment.place_count == diary.places.size
-      invariant assignment.taxed_in.size == diary.worked_in.size
       invariant every day, taxed in assignment.taxed_in {
         if any done in host.thresholds[..at] { rules.exposure(case, name, host, done).taxes(day) } {
           taxed == place and diary.worked_in[day] == place
@@ -106,7 +105,6 @@ fn test_thresholds(
 
       outcome = threshold.apply(diary, place, host.tax_year_starts)
       spec exposure = rules.exposure(case, name, host, threshold)
-      prove exposure.is_laid_out(threshold, diary, place, host.tax_year_starts)
       prove exposure.is_met_by(outcome, diary, place)
       prove rules.is_finding(outcome.finding, tables, case)
       assignment.move_to(place, diary, outcome.taxable)
@@ -183,7 +181,6 @@ fn revise_payment(
     == charges.sum(charge => charge.home_tax.units)
   prove every at, share in taxed { rules.is_charged(share, payment, tables, case.home) } by {
     prove are_terms(terms[at], shares[at], payment, tables, diary.places)
-    prove (shares[at].place == home) == (share.jurisdiction == case.home)
   }
 
   RevisedPayment {

@@ -195,8 +195,6 @@ pub fn Threshold.apply(self, diary: Diary, place: Place, tax_year: YearStart) ->
     }
   } by {
     prove diary.follows_in(place, exposure.host, exposure.calendar)
-    prove every day, counts in tally.counted { counts == exposure.counts(day) }
-    prove stand_for(tally.counted, windows, exposure)
     busiest_is_peak(exposure, tally.counted, windows, busiest, finding.busiest_window)
     first_over_is_crossing(exposure, tally.counted, windows, crossed_on, finding.crossed_on)
     prove every day, worked in diary.worked_in {

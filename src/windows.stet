@@ -106,9 +106,6 @@ fn years(covers: Period, year_start: YearStart) -> List<Span> {
     invariant 0 <= start < day and is_turn(start, covers, year_start)
     invariant year_at(start, covers, year_start) == year_at(day - 1, covers, year_start)
     invariant every span in spans { is_year(span, covers, year_start) }
-    invariant every done in 0..start {
-      any span in spans { span.start <= done < span.end }
-    }
 
     proof year_turns(year_start, covers.nth(day - 1), covers.nth(day))
     date = covers.date_at(day)
@@ -146,11 +143,6 @@ fn days_in_months(first: Date, months: Length) -> Int? {
     Window.rolling_months(months).has(first, date, YearStart {})
       == (time.epoch_day(first) <= time.epoch_day(date)
         and if result is some(days) { time.epoch_day(date) < time.epoch_day(first) + days })
-  } by {
-    if first.plus_months(months) is some(end) {
-      time.epoch_day_is_monotonic(date, end)
-      time.epoch_day_is_monotonic(end, date)
-    }
   }
 
   later = try first.plus_months(months)

@@ -27,21 +27,6 @@ spec fn are_in_order(trips: [Trip]) -> Bool {
   }
 }
 
-proof fn neighbors_give_order(trips: [Trip]) {
-  require every at in 1..trips.size { comes_before(trips[at - 1].dates, trips[at].dates) }
-
-  claim are_in_order(trips)
-
-  if trips.size > 1 { neighbors_give_order(trips[..trips.size - 1]) }
-}
-
-proof fn same_order(a: Date, b: Date) {
-  claim (a == b) == (time.epoch_day(a) == time.epoch_day(b))
-
-  time.epoch_day_round_trip(a)
-  time.epoch_day_round_trip(b)
-}
-
 spec fn are_stays(diary: Diary, trips: [Trip]) -> Bool {
   diary.stays.size == trips.size and every at, stay in diary.stays {
     stay.place < diary.places.size
@@ -60,9 +45,6 @@ proof fn last_trip_works(calendar: Calendar, trips: [Trip], last: Int, host: Str
 
   claim calendar.is_working(host, date)
     == (calendar.is_workday(date) and last >= 0 and trips[last].jurisdiction == host)
-
-  prove every trip in trips { calendar.trips.has(trip) }
-  prove every trip in calendar.trips { trips.has(trip) }
 }
 
 proof fn stays_follow_trips(diary: Diary, calendar: Calendar, home_name: Str, trips: [Trip]) {
@@ -93,10 +75,6 @@ proof fn stays_follow_trips(diary: Diary, calendar: Calendar, home_name: Str, tr
 
     prove every at, stay in diary.stays {
       (stay.place == place) == (trips[at].jurisdiction == diary.places[place])
-    }
-
-    prove diary.is_present(place, day) == any trip in trips {
-      trip.jurisdiction == diary.places[place] and trip.dates.has(date)
     }
 
     last_trip_works(calendar, trips, last_stay(diary.stays, day), diary.places[place], date)

@@ -30,33 +30,6 @@ spec fn taxed_among(done: Int, day: Int, diary: Diary, tables: Tables, case: Cas
   }
 }
 
-proof fn taxes_only_work(name: Str, day: Int, tables: Tables, case: Case) {
-  claim if rules.host_taxes(name, day, tables, case) {
-    case.calendar.is_working(name, case.calendar.covers.nth(day))
-  }
-}
-
-proof fn day_is_done(day: Int, diary: Diary, tables: Tables, case: Case) {
-  require is_diary_of(diary, case), 0 <= day < diary.worked_in.size
-
-  claim every place, name in diary.places {
-    (taxed_among(diary.places.size, day, diary, tables, case) == place)
-      == rules.is_taxed_in(name, day, tables, case)
-  }
-
-  prove every place in 1..diary.places.size {
-    if rules.host_taxes(diary.places[place], day, tables, case) { diary.worked_in[day] == place }
-  } by {
-    taxes_only_work(diary.places[place], day, tables, case)
-    prove diary.follows_in(place, diary.places[place], case.calendar)
-  }
-
-  prove rules.is_taxed_in(case.home, day, tables, case)
-    == (diary.worked_in[day] is not none and every place in 1..diary.places.size {
-      not rules.host_taxes(diary.places[place], day, tables, case)
-    })
-}
-
 proof fn all_hosts_are_done(assignment: Assignment, diary: Diary, tables: Tables, case: Case) {
   require is_diary_of(diary, case), assignment.place_count == diary.places.size
   require assignment.taxed_in.size == diary.worked_in.size
@@ -70,8 +43,6 @@ proof fn all_hosts_are_done(assignment: Assignment, diary: Diary, tables: Tables
     every place, name in diary.places {
       (taxed == place) == rules.is_taxed_in(name, day, tables, case)
     }
-  } by {
-    day_is_done(day, diary, tables, case)
   }
 }
 

@@ -158,21 +158,6 @@ proof fn listed_windows_tax(exposure: Exposure, counted: [Bool], windows: [Span]
     if exposure.window_has(anchor, day) and exposure.count(anchor, end) > rule.more_than {
       is_taxable
     }
-  } by {
-    prove makes_taxable(
-      counted,
-      exposure.listed_for(anchor, windows),
-      rule.more_than,
-      rule.reaches_back,
-      day,
-    )
-  }
-
-  prove every span in windows {
-    anchor = exposure.calendar.covers.nth(span.start)
-    if makes_taxable(counted, span, rule.more_than, rule.reaches_back, day) {
-      exposure.window_has(anchor, day) and exposure.count(anchor, end) > rule.more_than
-    }
   }
 }
 

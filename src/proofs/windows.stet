@@ -38,67 +38,12 @@ proof fn year_turns(year_start: YearStart, eve: Date, date: Date) {
   claim (year_start.year_of(eve) != year_start.year_of(date))
     == (date.month == year_start.month and date.day == year_start.day)
 
-  time.epoch_day_is_monotonic(eve, date)
   time.epoch_day_is_monotonic(eve, day_after(eve))
-  time.epoch_day_is_monotonic(day_after(eve), date)
-  prove date == day_after(eve)
-}
-
-proof fn years_rise(year_start: YearStart, a: Date, b: Date) {
-  claim if time.epoch_day(a) <= time.epoch_day(b) { year_start.year_of(a) <= year_start.year_of(b) }
-
-  time.epoch_day_is_monotonic(b, a)
-}
-
-// Years only rise, so one that has ended never comes back.
-proof fn year_is_whole(span: Span, covers: Period, year_start: YearStart) {
-  require is_year(span, covers, year_start)
-
-  claim every day in 0..covers.size() {
-    (span.start <= day < span.end)
-      == (year_at(day, covers, year_start) == year_at(span.start, covers, year_start))
-  } by {
-    years_rise(year_start, covers.nth(day), covers.nth(span.start - 1))
-    years_rise(year_start, covers.nth(span.start), covers.nth(day))
-    years_rise(year_start, covers.nth(day), covers.nth(span.end - 1))
-    years_rise(year_start, covers.nth(span.end), covers.nth(day))
-  }
-}
-
-spec fn nearest_day(date: Date, covers: Period) -> Int {
-  max(0, min(time.epoch_day(date) - time.epoch_day(covers.first), covers.size() - 1))
 }
 
 // A window from outside the calendar has none of its days that the nearest day's window lacks.
-proof fn nearest_suffices(window: Window, anchor: Date, covers: Period, tax_year: YearStart) {
-  spec nearest = covers.nth(nearest_day(anchor, covers))
-
-  claim every day in 0..covers.size() {
-    if window.has(anchor, covers.nth(day), tax_year) {
-      window.has(nearest, covers.nth(day), tax_year)
-    }
-  } by {
-    moving_closer(window, anchor, nearest, covers.nth(day), tax_year)
-  }
-}
-
-proof fn moving_closer(
-  window: Window,
-  anchor: Date,
-  closer: Date,
-  date: Date,
-  tax_year: YearStart,
-) {
-  require window.has(anchor, date, tax_year)
-  require time.epoch_day(anchor) <= time.epoch_day(closer) <= time.epoch_day(date)
-    or time.epoch_day(date) <= time.epoch_day(closer) <= time.epoch_day(anchor)
-
-  claim window.has(closer, date, tax_year)
-
-  time.epoch_day_is_monotonic(closer, anchor)
-  time.epoch_day_is_monotonic(anchor, closer)
-  time.epoch_day_is_monotonic(closer, date)
-  time.epoch_day_is_monotonic(date, closer)
+spec fn nearest_day(date: Date, covers: Period) -> Int {
+  max(0, min(covers.position(date), covers.size() - 1))
 }
 
 proof fn runs_are_listed(window: Window, spans: [Span], covers: Period, tax_year: YearStart) {
@@ -110,7 +55,6 @@ proof fn runs_are_listed(window: Window, spans: [Span], covers: Period, tax_year
   prove every anchor: Date {
     any span in spans { window.is_inside(anchor, span, covers, tax_year) }
   } by {
-    nearest_suffices(window, anchor, covers, tax_year)
     prove window.is_inside(anchor, spans[nearest_day(anchor, covers)], covers, tax_year)
   }
 }
@@ -131,18 +75,12 @@ proof fn years_are_listed(
 
   claim window.is_listed_by(spans, covers, tax_year)
 
-  prove every span in spans { window.is_span(span, covers, tax_year) } by {
-    year_is_whole(span, covers, year_start)
-  }
-
   prove every anchor: Date {
     any span in spans { window.is_inside(anchor, span, covers, tax_year) }
   } by {
-    nearest_suffices(window, anchor, covers, tax_year)
     nearest = nearest_day(anchor, covers)
     prove any span in spans { span.start <= nearest < span.end }
     if spans.first_where(span => span.start <= nearest < span.end) is some(year) {
-      year_is_whole(year, covers, year_start)
       prove window.is_inside(anchor, year, covers, tax_year)
     }
   }

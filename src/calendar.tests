@@ -34,6 +34,14 @@ test "days off and extra workdays override the workweek" {
   expect drawn(Diary.new(calendar, "NY").working_in(home)) == "###.....#...##"
 }
 
+// The code, its claims and the plain version all go by the order of Weekday's cases.
+test "each weekday's name means that day" {
+  for day, weekday in [Weekday.mon, :tue, :wed, :thu, :fri, :sat, :sun] {
+    diary = Diary.new(Calendar { ..fortnight([]), workweek: [weekday] }, "NY")
+    expect diary.working_in(home).find(true) == day
+  }
+}
+
 test "a trip to the home jurisdiction is time at home" {
   diary = Diary.new(fortnight([trip("NY", "2026-03-02", "2026-03-04")]), "NY")
   expect diary.places == ["NY"]

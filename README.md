@@ -74,23 +74,42 @@ up to an optional `employer_cap`. `savings_go_to` is `"employee"` (tax protectio
 
 ## What's proved, and what's tested
 
-Proved, for every call that returns an answer:
-- Every payment is in the report, and its shares sum to its gross amount.
-- A payment's shares come from its gross amount and the workdays of its earning period, and not
-  from its pay date. Each is less than a cent from its exact fraction.
-- Given the counted days and a list of windows, a threshold is reported as crossed exactly when some
-  window goes over, and just the days that those windows reach are taxable. For a rolling number of
-  days, no window is overlooked, even past the calendar's ends.
-- No credit exceeds the home's tax on the same share.
-- The two parts of the extra cost add up to it, and the employer's is what the policy says.
-- What employee and employer owe adds up to the corrections' changes. If what's due has been
-  withheld and the employer has paid its part, neither owes anything.
+Proved of every report that `correct` returns, in terms of the tables and the case that it was
+given:
+- **Findings.** Each threshold of each host that she visited has one. It's reported as crossed
+  exactly when some window goes over, whether that's a calendar year, a tax year, or a run of days
+  or months from any date, even one outside the calendar. The days are counted as the calendar's
+  trips, workweek, days off and extra workdays say. `crossed_on` and `taxed_from` are the first such
+  days, and `busiest_window` is a window with `most_days`, which no other exceeds.
+- **Shares.** Every payment is in the report, and its shares sum to its gross amount. A host has
+  just those workdays of the earning period that she worked there and that one of its thresholds
+  reaches, and the home has the rest, whatever the pay date. Each share is less than a cent from its
+  exact fraction, and pay for no workdays stays at home.
+- **Tax.** The home taxes the whole payment and each host its share, at the latest rate that had
+  begun on the pay date. Each credit is what the home's table gives, no credit exceeds the home's
+  tax on the same share, and what's due is never negative.
+- **Corrections.** Each has the pay and tax of the payments in its jurisdiction and tax year. None
+  is repeated, and none is missing unless all of its amounts would be 0.
+- **The settlement.** It starts from the corrections' totals, and `stay_at_home` is the home's tax
+  on all the payments. The two parts of the extra cost add up to it, and the employer's is what the
+  policy says. What employee and employer owe adds up to the corrections' changes. If what's due has
+  been withheld and the employer has paid its part, neither owes anything.
 
-Only tested, by examples and on random cases, most of them against a slow, plain version: reading
-the calendar, listing year and month windows, the dates in a finding, combining a place's
-thresholds, choosing rates and credits, totaling by jurisdiction and year, and the totals that the
-settlement starts from. Refusals and the printed report are tested by examples. Ranges, indexes and
-overflow are checked at run time.
+Those claims are on `correct` in [src/work_location.stet](src/work_location.stet), and
+[src/rules.stet](src/rules.stet) defines the main terms. The proofs rely on what Stet's library
+claims of dates and decimals. They stop at the `Report`, and say nothing of a call that's refused or
+panics.
+
+Only tested, by examples and on random cases:
+- That valid input gets a report.
+- That a case which is run again after settling finds the same amounts due, and so asks for nothing.
+- That the first of several busiest windows is named, and the order of findings and corrections.
+
+Only tested by examples: who gets an odd cent, what's refused, the weekdays' names, reading JSON,
+and the command's text and JSON. Ranges, indexes and overflow are checked at run time.
+
+The random cases are of a few weeks, or of two to four years with rules such as 183 days in any 12
+months. Their findings, shares, tax and corrections are also compared with a slow, plain version.
 
 test/large.py runs a 50-year career in 200 places, and a calendar of 10,000 years, which takes
 about 1.5 s and 200 MB.

@@ -1,0 +1,72 @@
+#!/bin/sh
+# Uses the library from another project, as a payroll system would. It starts in an empty folder.
+set -eu
+library=$(cd "$(dirname "$0")/.." && pwd)
+
+stet new payroll tool empty
+cd payroll
+stet add "$library" acme/work_location
+
+# README.md's sample reads the example's JSON.
+cp -R "$library/example" src/
+sed -n '/^```stet$/,/^```$/p' "$library/README.md" | grep -v '^```' > src/main.stet
+stet run src/main.stet > out
+diff - out <<'END'
+PT 2026: 5997.12
+US 2026: -4705.54
+END
+
+# This caller builds its input in code, and tells one refusal from another.
+cat > src/main.stet <<'END'
+import time { Date }
+import acme/work_location { Calendar, Case, Jurisdiction, Payment, Period, Policy, Rate, Recorded }
+import acme/work_location { Tables, Threshold, Trip }
+
+fn march(day: Int) -> Date { Date.of(2026, 3, day) else panic("March has that day") }
+
+fn outcome(host: Text) -> Text {
+  threshold = Threshold {
+    name: "four days",
+    counts: :workdays,
+    more_than: 4,
+    window: :calendar_year,
+    reaches_back: true,
+  }
+
+  jurisdictions = Map.of_pairs<Text, Jurisdiction>([
+    ("US", Jurisdiction { rates: [Rate { since: march(1), salary: 20 }] }),
+    ("PT", Jurisdiction { rates: [Rate { since: march(1), salary: 30 }], thresholds: [threshold] }),
+  ])
+
+  fortnight = Period { first: march(2), last: march(15) }
+  trip = Trip { jurisdiction: host, dates: Period { first: march(9), last: march(15) } }
+  payment = Payment {
+    id: "March",
+    kind: :salary,
+    paid_on: march(15),
+    earned: fortnight,
+    gross: 1000.00,
+    recorded: [Recorded { jurisdiction: "US", share: 1000.00, withheld: 200.00 }],
+  }
+
+  tables = Tables { jurisdictions, policy: Policy { employer_percent: 80 } }
+  case = Case { home: "US", calendar: Calendar { covers: fortnight, trips: [trip] }, payments: [payment] }
+  report = work_location.correct(tables, case) catch problem {
+    return if problem is :unknown_jurisdiction(name) { "add {name}: {problem}" } else { "refused" }
+  }
+
+  abroad = report.payments[0].shares[1]
+  "{abroad.amount} is taxed {abroad.charge.host_tax}, employer {report.settlement.employer_owes}"
+}
+
+fn main() {
+  Console.print(outcome("PT"))
+  Console.print(outcome("XX"))
+}
+END
+
+stet run src/main.stet > out
+diff - out <<'END'
+500.00 is taxed 150.00, employer 120.00
+add XX: the tables have no jurisdiction XX
+END

@@ -7,7 +7,7 @@ import json { Json }
 import system
 import ./inputs { Case, Tables }
 import ./summary
-import ./work_location
+import ../work_location
 
 // Reallocates pay and withholding after an employee's travel history is corrected.
 data Options {

@@ -6,7 +6,7 @@ import ./money { Money }
 import ./revision { RevisedPayment }
 import ./settlement { Settlement }
 import ./thresholds { Finding, Threshold }
-import ./work_location { Report }
+import ../work_location { Report }
 
 pub fn text(report: Report) -> Text {
   sections = [

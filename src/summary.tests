@@ -1,7 +1,7 @@
 import ./helpers { trip }
 import ./inputs { Case }
 import ./samples { sample_case, sample_tables }
-import ./work_location
+import ../work_location
 
 test "a section with nothing in it says so" {
   var case = Case { ..sample_case(), payments: [] }

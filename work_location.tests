@@ -1,10 +1,10 @@
 import random
-import ./inputs { Recorded }
-import ./money { Money }
-import ./plain
-import ./random_cases { Scale, names, random_case, random_tables }
-import ./samples { sample_case, sample_tables }
-import ./windows { Window }
+import ./src/inputs { Recorded }
+import ./src/money { Money }
+import ./src/plain
+import ./src/random_cases { Scale, names, random_case, random_tables }
+import ./src/samples { sample_case, sample_tables }
+import ./src/windows { Window }
 
 // What the employee owes, and then the employer.
 fn owed(tables: Tables, case: Case) -> (Money, Money) {

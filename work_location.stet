@@ -1,12 +1,15 @@
 // The library's entry point. It reads nothing and changes nothing: the caller supplies the tables
 // and a case, and gets a report.
+
+pub module
+
 import json { Json }
-import ./corrections { Cell, Correction }
-import ./inputs { Case, Problem, Tables }
-import ./revision { RevisedPayment }
-import ./rules
-import ./settlement { Settlement, Totals }
-import ./thresholds { Finding }
+import ./src/corrections { Cell, Correction }
+import ./src/inputs { Case, Problem, Tables }
+import ./src/revision { RevisedPayment }
+import ./src/rules
+import ./src/settlement { Settlement, Totals }
+import ./src/thresholds { Finding }
 
 pub data Report {
   findings: List<Finding>,         // one for each threshold of each place that she visited

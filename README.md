@@ -19,13 +19,13 @@ The command exits with 1 if it refuses the input, 2 for a wrong argument or an u
 ## The library
 
 `work_location.correct(tables, case)` returns a `Report`, or fails with a `Problem`. It does no input
-or output. The types in [src/inputs.stet](src/inputs.stet) can be built in code or read from JSON,
-as this file in the project's top folder would:
+or output. Add it to your project with `stet add DIR acme/work_location`, where DIR is this folder
+and `acme` is any scope that you choose. `stet doc work_location.stet`, run here, lists its types.
+You can build them in code, or read them from JSON:
 
 ```stet
 import json
-import ./src/inputs { Case, Tables }
-import ./src/work_location
+import acme/work_location { Case, Tables }
 
 const tables: Str = embed "example/tables.json"
 const case: Str = embed "example/case.json"
@@ -95,7 +95,7 @@ given:
   policy says. What employee and employer owe adds up to the corrections' changes. If what's due has
   been withheld and the employer has paid its part, neither owes anything.
 
-Those claims are on `correct` in [src/work_location.stet](src/work_location.stet), and
+Those claims are on `correct` in [work_location.stet](work_location.stet), and
 [src/rules.stet](src/rules.stet) defines the main terms. The proofs rely on what Stet's library
 claims of dates and decimals. They stop at the `Report`, and say nothing of a call that's refused or
 panics.

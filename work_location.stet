@@ -4,12 +4,61 @@
 pub module
 
 import json { Json }
-import ./src/corrections { Cell, Correction }
-import ./src/inputs { Case, Problem, Tables }
-import ./src/revision { RevisedPayment }
+import ./src/calendar
+import ./src/corrections { Cell }
+import ./src/dates
+import ./src/inputs
+import ./src/money
+import ./src/policy
+import ./src/revision
 import ./src/rules
-import ./src/settlement { Settlement, Totals }
-import ./src/thresholds { Finding }
+import ./src/settlement
+import ./src/thresholds
+import ./src/windows
+import ./src/withholding
+
+// Amounts and dates.
+pub type Money = money.Money
+pub type Amount = money.Amount
+pub type Percent = money.Percent
+pub type Period = dates.Period
+
+// The company's tables.
+pub type Tables = inputs.Tables
+pub type Jurisdiction = inputs.Jurisdiction
+pub type Rates = withholding.Rates
+pub type Rate = withholding.Rate
+pub type Relief = withholding.Relief
+pub type YearStart = windows.YearStart
+pub type Threshold = thresholds.Threshold
+pub type Counted = thresholds.Counted
+pub type Window = windows.Window
+pub type Length = windows.Length
+pub type Policy = policy.Policy
+pub type Party = policy.Party
+
+// One employee's case.
+pub type Case = inputs.Case
+pub type Calendar = calendar.Calendar
+pub type Trip = calendar.Trip
+pub type Weekday = calendar.Weekday
+pub type Payment = inputs.Payment
+pub type PayKind = withholding.PayKind
+pub type Recorded = inputs.Recorded
+
+// Why a case is refused.
+pub type Problem = inputs.Problem
+pub type CalendarProblem = calendar.CalendarProblem
+
+// The parts of a report.
+pub type Finding = thresholds.Finding
+pub type RevisedPayment = revision.RevisedPayment
+pub type TaxedShare = revision.TaxedShare
+pub type Charge = withholding.Charge
+pub type Correction = corrections.Correction
+pub type Settlement = settlement.Settlement
+pub type Totals = settlement.Totals
+pub type Division = policy.Division
 
 pub data Report {
   findings: List<Finding>,         // one for each threshold of each place that she visited
@@ -68,7 +117,7 @@ pub fn correct(tables: Tables, case: Case) -> Report fails Problem uses nothing 
       == result.corrections.sum(row => row.change)
   }
 
-  case.check(tables)
+  inputs.check(case, tables)
   revised = revision.revise(tables, case)
   rows = corrections.compare(tables, case, revised.payments)
   prove every row in rows { row.due >= 0 } by {

@@ -20,22 +20,22 @@ pub data Trip { jurisdiction: Text, dates: Period }
 
 pub Calendar is Json
 
-pub spec fn Calendar.is_workday(self, date: Date) -> Bool {
+internal spec fn Calendar.is_workday(self, date: Date) -> Bool {
   @extra_workdays.has(date)
     or @workweek.has(Weekday.all[date.weekday() - 1])
       and not any period in @days_off { period.has(date) }
 }
 
-pub spec fn Calendar.visits(self, name: Str) -> Bool {
+internal spec fn Calendar.visits(self, name: Str) -> Bool {
   any trip in @trips { trip.jurisdiction == name }
 }
 
-pub spec fn Calendar.is_present(self, host: Str, date: Date) -> Bool {
+internal spec fn Calendar.is_present(self, host: Str, date: Date) -> Bool {
   any trip in @trips { trip.jurisdiction == host and trip.dates.has(date) }
 }
 
 // Of the trips that share a workday, the last one gets its work.
-pub spec fn Calendar.is_working(self, host: Str, date: Date) -> Bool {
+internal spec fn Calendar.is_working(self, host: Str, date: Date) -> Bool {
   @is_workday(date) and any trip in @trips {
     trip.jurisdiction == host and trip.dates.has(date) and not any other in @trips {
       other.dates.has(date) and comes_before(trip.dates, other.dates)

@@ -22,7 +22,7 @@ pub type Column = recorded_pay | corrected_pay | withheld | due
 // Names one amount in the corrections, for claims.
 pub data Cell { jurisdiction: Text, tax_year: Int, column: Column }
 
-pub spec fn Correction.cents(self, column: Column) -> Int {
+internal spec fn Correction.cents(self, column: Column) -> Int {
   match column {
     :recorded_pay => @recorded_pay.units
     :corrected_pay => @corrected_pay.units

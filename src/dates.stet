@@ -16,22 +16,22 @@ pub Period is Shown {
 pub data Span { start: Size, end: Size } where start < end
 
 // The number of days in the period.
-pub fn Period.size(self) -> Size {
+internal fn Period.size(self) -> Size {
   claim result == time.epoch_day(@last) - time.epoch_day(@first) + 1
 
   time.days_between(@first, @last) + 1
 }
 
-pub spec fn Period.has(self, date: Date) -> Bool {
+internal spec fn Period.has(self, date: Date) -> Bool {
   time.epoch_day(@first) <= time.epoch_day(date) <= time.epoch_day(@last)
 }
 
-pub spec fn Period.position(self, date: Date) -> Int {
+internal spec fn Period.position(self, date: Date) -> Int {
   time.epoch_day(date) - time.epoch_day(@first)
 }
 
 // The date that's `day` days after the period's first.
-pub spec fn Period.nth(self, day: Int) -> Date {
+internal spec fn Period.nth(self, day: Int) -> Date {
   opaque
 
   claim if 0 <= day < @size() { time.epoch_day(result) == time.epoch_day(@first) + day }
@@ -42,7 +42,7 @@ pub spec fn Period.nth(self, day: Int) -> Date {
 }
 
 // Returns where `inner` lies in this period, or none if any of its days is outside.
-pub fn Period.span_of(self, inner: Period) -> Span? {
+internal fn Period.span_of(self, inner: Period) -> Span? {
   claim (result is not none)
     == (@first.day_number() <= inner.first.day_number()
       and inner.last.day_number() <= @last.day_number())
@@ -57,7 +57,7 @@ pub fn Period.span_of(self, inner: Period) -> Span? {
   Span { start, end }
 }
 
-pub fn Period.date_at(self, day: Size) -> Date {
+internal fn Period.date_at(self, day: Size) -> Date {
   require day < @size()
 
   claim result == @nth(day)
@@ -65,7 +65,7 @@ pub fn Period.date_at(self, day: Size) -> Date {
   Date.from_day_number(@first.day_number() + day)
 }
 
-pub fn Period.dates_of(self, span: Span) -> Period {
+internal fn Period.dates_of(self, span: Span) -> Period {
   require span.end <= @size()
 
   Period { first: @date_at(span.start), last: @date_at(span.end - 1) }

@@ -72,17 +72,17 @@ pub Problem is Shown {
 // No result is more than four times the sum of a case's amounts, so up to here none overflows.
 const max_total: Money = 10_000_000_000_000_000
 
-pub fn Tables.jurisdiction(self, name: Str) -> read Jurisdiction {
+internal fn Tables.jurisdiction(self, name: Str) -> read Jurisdiction {
   @jurisdictions.get(name) else fail Problem.unknown_jurisdiction(name)
 }
 
 // Refuses mistakes that would otherwise give a believable but wrong answer.
-pub fn Case.check(self, tables: Tables) fails Problem {
+pub fn check(case: Case, tables: Tables) fails Problem {
   // A misspelled host would silently lose its credit.
-  for host, _ in tables.jurisdiction(@home).credits { _ = tables.jurisdiction(host) }
+  for host, _ in tables.jurisdiction(case.home).credits { _ = tables.jurisdiction(host) }
 
-  var ids = Set<Text>(), total = i128(@employer_already_paid.units).abs()
-  for payment in @payments {
+  var ids = Set<Text>(), total = i128(case.employer_already_paid.units).abs()
+  for payment in case.payments {
     if ids.has(payment.id) { fail Problem.repeated_payment(payment.id) }
     ids.add(payment.id)
 

@@ -1,6 +1,6 @@
 import ./samples { sample_case, sample_tables }
 
-expect sample_case().check(sample_tables()) succeeds
+expect check(sample_case(), sample_tables()) succeeds
 
 test "a misspelled jurisdiction is refused" {
   var tables = sample_tables(), case = sample_case()
@@ -10,19 +10,19 @@ test "a misspelled jurisdiction is refused" {
     else => tables.jurisdictions["NY"].credits["XX"] = :exemption
   }
 
-  expect case.check(tables) fails :unknown_jurisdiction("XX")
+  expect check(case, tables) fails :unknown_jurisdiction("XX")
 }
 
 test "a payment can't be counted twice" {
   var case = sample_case()
   case.payments.push(case.payments[0])
-  expect case.check(sample_tables()) fails :repeated_payment("feb")
+  expect check(case, sample_tables()) fails :repeated_payment("feb")
 }
 
 test "recorded shares have to sum to the gross amount" {
   var case = sample_case()
   case.payments[1].recorded[0].share = each(999.99, 1000.01)
-  expect case.check(sample_tables()) fails :recorded_shares_differ("mar")
+  expect check(case, sample_tables()) fails :recorded_shares_differ("mar")
 }
 
 test "amounts that could overflow are refused" {
@@ -35,5 +35,5 @@ test "amounts that could overflow are refused" {
     }
   }
 
-  expect case.check(sample_tables()) fails :too_much_money
+  expect check(case, sample_tables()) fails :too_much_money
 }

@@ -27,7 +27,7 @@ pub data TaxedShare { jurisdiction: Text, workdays: Size, amount: Amount, charge
 
 pub RevisedPayment is Json
 
-pub spec fn RevisedPayment.repeats(self, payment: Payment) -> Bool {
+internal spec fn RevisedPayment.repeats(self, payment: Payment) -> Bool {
   @id == payment.id
     and @kind == payment.kind
     and @paid_on == payment.paid_on

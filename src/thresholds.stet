@@ -127,7 +127,7 @@ pub spec fn Exposure.is_met_by(self, outcome: Outcome, diary: Diary, place: Int)
     }
 }
 
-pub fn Threshold.apply(self, diary: Diary, place: Place, tax_year: YearStart) -> Outcome {
+internal fn Threshold.apply(self, diary: Diary, place: Place, tax_year: YearStart) -> Outcome {
   spec counted = if @counts == :presence {
     diary.present_in(place)
   } else {

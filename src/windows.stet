@@ -21,7 +21,7 @@ pub YearStart is Json
 pub Window is Json
 
 // Returns the calendar year in which the date's tax year began.
-pub fn YearStart.year_of(self, date: Date) -> Int {
+internal fn YearStart.year_of(self, date: Date) -> Int {
   claim (result, @month, @day) <= (Int(date.year), date.month, date.day)
   claim (date.year - 1, date.month, date.day) < (result, @month, @day)
 
@@ -31,7 +31,7 @@ pub fn YearStart.year_of(self, date: Date) -> Int {
 // Says whether `date` is in the window of `anchor`, which is the year that holds that date, or the
 // run that starts on it. Every date has a window, and these are all the windows that a rule
 // defines.
-pub spec fn Window.has(self, anchor: Date, date: Date, tax_year: YearStart) -> Bool {
+internal spec fn Window.has(self, anchor: Date, date: Date, tax_year: YearStart) -> Bool {
   days = time.epoch_day(date) - time.epoch_day(anchor)
   months = (date.year - anchor.year) * 12 + date.month - anchor.month
   match self {
@@ -44,14 +44,14 @@ pub spec fn Window.has(self, anchor: Date, date: Date, tax_year: YearStart) -> B
 }
 
 // The span has just those days of `covers` that are in the window of its own first day.
-pub spec fn Window.is_span(self, span: Span, covers: Period, tax_year: YearStart) -> Bool {
+internal spec fn Window.is_span(self, span: Span, covers: Period, tax_year: YearStart) -> Bool {
   span.end <= covers.size() and every day in 0..covers.size() {
     (span.start <= day < span.end) == @has(covers.nth(span.start), covers.nth(day), tax_year)
   }
 }
 
 // The span has every day of `covers` that's in the window of `anchor`.
-pub spec fn Window.is_inside(
+internal spec fn Window.is_inside(
   self,
   anchor: Date,
   span: Span,
@@ -64,7 +64,12 @@ pub spec fn Window.is_inside(
 }
 
 // Each span is one of the rule's windows, and none is left out, wherever it begins.
-pub spec fn Window.is_listed_by(self, spans: [Span], covers: Period, tax_year: YearStart) -> Bool {
+internal spec fn Window.is_listed_by(
+  self,
+  spans: [Span],
+  covers: Period,
+  tax_year: YearStart,
+) -> Bool {
   (every span in spans { @is_span(span, covers, tax_year) }) and every anchor: Date {
     any span in spans { @is_inside(anchor, span, covers, tax_year) }
   }
@@ -72,7 +77,7 @@ pub spec fn Window.is_listed_by(self, spans: [Span], covers: Period, tax_year: Y
 
 // Lists the windows, in order, each cut off at the ends of `covers`. A rolling window that starts
 // before `covers` is left out, since all of its days there are also in the first one that's listed.
-pub fn Window.spans(self, covers: Period, tax_year: YearStart) -> List<Span> {
+internal fn Window.spans(self, covers: Period, tax_year: YearStart) -> List<Span> {
   claim @is_listed_by(result, covers, tax_year) by {
     match self {
       :calendar_year => years_are_listed(self, result, covers, tax_year, YearStart {})

@@ -51,7 +51,7 @@ pub spec fn rounded(cents: Int, percent: Percent) -> Int {
   (cents * percent.units + 500_000) / 1_000_000
 }
 
-pub spec fn Charge.is_credited_by(self, relief: Relief) -> Bool {
+internal spec fn Charge.is_credited_by(self, relief: Relief) -> Bool {
   match relief {
     :credit(percent) => @credit.units == min(rounded(@host_tax.units, percent), @home_tax.units)
     :exemption => @credit == @home_tax

@@ -21,6 +21,32 @@ test "a threshold that's crossed on a weekend visit taxes nothing" {
   expect printed.contains("crossed on 2026-03-08, but no workday is taxed")
 }
 
+test "a calendar year isn't called a tax year" {
+  var tables = sample_tables()
+  tables.jurisdictions["PT"].thresholds[0].window = :calendar_year
+  expect text(work_location.correct(tables, sample_case()))
+    .contains("more than 20 days present in a calendar year")
+}
+
+// In a first correction of right payslips, such as the example, several of these amounts are equal.
+test "each line of the settlement has its own amount" {
+  var tables = sample_tables(), case = sample_case()
+  tables.policy.deductible = 100.00
+  case.payments[0].recorded[0].withheld -= 50.00
+  case.employer_already_paid = 30.00
+  expect text(work_location.correct(tables, case)).lines().last_items(9) == [
+    "  withholding now due              1,560.00",
+    "  had the employee stayed at home  1,240.00",
+    "  extra cost                         320.00",
+    "    borne by the employee            100.00",
+    "    borne by the employer            220.00",
+    "  already withheld                 1,190.00",
+    "    paid by the employer              30.00",
+    "  the employee owes                  180.00",
+    "  the employer owes                  190.00",
+  ]
+}
+
 test "a name can't forge a line or drive the terminal" {
   var tables = sample_tables(), case = sample_case()
   tables.jurisdictions["PT"].thresholds[0].name = "a\nforged\u{1b}"

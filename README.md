@@ -76,6 +76,8 @@ up to an optional `employer_cap`. `savings_go_to` is `"employee"` (tax protectio
 
 Proved of every report that `correct` returns, in terms of the tables and the case that it was
 given:
+- **The input.** The calendar covers every trip and earning period, and the tables have every
+  jurisdiction that a payslip names, so none of these is silently left out.
 - **Findings.** Each threshold of each host that she visited has one. It's reported as crossed
   exactly when some window goes over, whether that's a calendar year, a tax year, or a run of days
   or months from any date, even one outside the calendar. The days are counted as the calendar's
@@ -105,8 +107,9 @@ Only tested, by examples and on random cases:
 - That a case which is run again after settling finds the same amounts due, and so asks for nothing.
 - That the first of several busiest windows is named, and the order of findings and corrections.
 
-Only tested by examples: who gets an odd cent, what's refused, the weekdays' names, reading JSON,
-and the command's text and JSON. Ranges, indexes and overflow are checked at run time.
+Only tested by examples: who gets an odd cent, the other refusals, the weekdays' names, reading JSON,
+the command's text and JSON, and use from another project. Ranges, indexes and overflow are checked
+at run time.
 
 The random cases are of a few weeks, or of two to four years with rules such as 183 days in any 12
 months. Their findings, shares, tax and corrections are also compared with a slow, plain version.

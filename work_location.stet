@@ -75,6 +75,12 @@ pub fn correct(tables: Tables, case: Case) -> Report fails Problem uses nothing 
     result.settlement.borne_by == tables.policy.divide(result.settlement.extra_cost)
   }
 
+  // The claims below see only the calendar's days and the tables' jurisdictions. So a trip, an
+  // earning period or a withholding that's outside them must never get a report.
+  claim if succeeds {
+    rules.is_in_calendar(case) and rules.is_in_tables(case, tables)
+  }
+
   // No crossed threshold is missed, and none is made up.
   claim if succeeds { rules.are_findings(result.findings, tables, case) }
 
@@ -108,6 +114,7 @@ pub fn correct(tables: Tables, case: Case) -> Report fails Problem uses nothing 
     settled.totals.withheld == result.corrections.sum(row => row.withheld)
       and settled.totals.due == result.corrections.sum(row => row.due)
       and settled.extra_cost == settled.totals.due - settled.totals.stay_at_home
+      and settled.employer_already_paid == case.employer_already_paid
       and settled.employer_owes == settled.borne_by.employer - case.employer_already_paid
   }
 

@@ -110,6 +110,9 @@ pub spec fn Diary.follows_in(self, place: Int, host: Str, calendar: Calendar) ->
 pub fn Diary.new(calendar: Calendar, home_name: Str) -> Diary {
   claim if succeeds { are_places(result.places, calendar, home_name) }
   claim if succeeds { result.follows(calendar) }
+  claim if succeeds {
+    every trip in calendar.trips { calendar.covers.contains(trip.dates) }
+  }
 
   places = calendar.places(home_name)
   trips = trips_in_order(calendar.trips)

@@ -26,6 +26,10 @@ internal spec fn Period.has(self, date: Date) -> Bool {
   time.epoch_day(@first) <= time.epoch_day(date) <= time.epoch_day(@last)
 }
 
+internal spec fn Period.contains(self, inner: Period) -> Bool {
+  @has(inner.first) and @has(inner.last)
+}
+
 internal spec fn Period.position(self, date: Date) -> Int {
   time.epoch_day(date) - time.epoch_day(@first)
 }

@@ -5,6 +5,7 @@ import ./calendar { Calendar, CalendarProblem }
 import ./dates { Period }
 import ./money { Amount, Money }
 import ./policy { Policy }
+import ./rules
 import ./thresholds { Threshold }
 import ./windows { YearStart }
 import ./withholding { PayKind, Rates, Relief }
@@ -78,6 +79,8 @@ internal fn Tables.jurisdiction(self, name: Str) -> read Jurisdiction {
 
 // Refuses mistakes that would otherwise give a believable but wrong answer.
 pub fn check(case: Case, tables: Tables) fails Problem {
+  claim if succeeds { rules.is_in_tables(case, tables) }
+
   // A misspelled host would silently lose its credit.
   for host, _ in tables.jurisdiction(case.home).credits { _ = tables.jurisdiction(host) }
 

@@ -47,6 +47,7 @@ pub spec fn accounts_for(revised: [RevisedPayment], payments: [Payment]) -> Bool
 
 pub fn revise(tables: Tables, case: Case) -> Revision fails Problem {
   claim if succeeds { accounts_for(result.payments, case.payments) }
+  claim if succeeds { rules.is_in_calendar(case) }
   claim if succeeds { rules.are_findings(result.findings, tables, case) }
   claim if succeeds { rules.are_split(result.payments, tables, case) }
   claim if succeeds { rules.are_taxed(result.payments, tables, case) }

@@ -6,6 +6,20 @@ import ./revision { RevisedPayment, TaxedShare }
 import ./thresholds { Exposure, Finding, Threshold }
 import ./withholding { rounded }
 
+// The calendar covers every trip and every earning period.
+pub spec fn is_in_calendar(case: Case) -> Bool {
+  covers = case.calendar.covers
+  (every trip in case.calendar.trips { covers.contains(trip.dates) })
+    and every payment in case.payments { covers.contains(payment.earned) }
+}
+
+// The tables have every jurisdiction that a payslip names.
+pub spec fn is_in_tables(case: Case, tables: Tables) -> Bool {
+  every payment in case.payments {
+    every entry in payment.recorded { tables.jurisdictions.has(entry.jurisdiction) }
+  }
+}
+
 pub spec fn exposure(case: Case, name: Str, host: Jurisdiction, threshold: Threshold) -> Exposure {
   Exposure { threshold, calendar: case.calendar, host: name, tax_year: host.tax_year_starts }
 }

@@ -28,6 +28,7 @@ pub fn settle(totals: Totals, policy: Policy, employer_already_paid: Money) -> S
 
   // Between them they fund the corrections exactly, and what the employer has paid is deducted.
   claim result.employee_owes + result.employer_owes == totals.due - totals.withheld
+  claim result.employer_already_paid == employer_already_paid
   claim result.employer_owes == result.borne_by.employer - employer_already_paid
 
   extra_cost = totals.due - totals.stay_at_home

@@ -6,12 +6,24 @@ SPEC.md is a short brief, so these were decided without the owner.
   at home, as is usual in tax protection, and not from what the payslips withheld. So the employer
   doesn't pay for tax that she owed anyway and that a payslip missed.
 - **How far back is "the first day"?** The first day of each window in which the threshold was
-  crossed. An earlier visit that shares no such window stays untaxed.
+  crossed. An earlier visit that shares no such window stays untaxed. So does the December part of
+  one unbroken stay that goes over a calendar-year limit in March. The alternative is to reach back
+  to the stay's own first day.
 - **What about days outside the calendar?** They count as no days abroad, though a window may run
   past either end. Payroll has to supply enough history, and run the case again after later travel.
+  Nothing warns if it doesn't: the example's stay is "not crossed" on a calendar that starts on
+  April 1. The alternative is to flag a calendar that starts less than a window before a trip.
 - **Is the employer's payment itself taxed?** It often is, but no gross-up is worked out here.
 - **Are flat rates and one currency enough?** There are no brackets, allowances or exchange rates,
   no thresholds that weight earlier years, and the employee has one home for the whole calendar.
+- **Where does pay for a period of leave belong?** At home, if the period has no workdays, even when
+  she spent all of it with a host that taxes her. One workday there moves the whole payment. The
+  alternative is to follow the surrounding workdays, or her presence.
+- **Should unlikely input be refused?** Today each of these gets a report and no warning: taxed
+  workdays that no listed payment covers, one payslip under two ids, withholding above the gross,
+  an empty workweek, and a threshold that can't be crossed, such as 60 days in 12.
+- **Who calls the library?** Stet programs can. Other languages have to run the command with
+  `--json`, since nothing is exported to them.
 
 ## Rules that must always hold
 1. No cent of pay is lost or made up: each payment's location shares sum to its gross amount.

@@ -80,9 +80,10 @@ given:
   jurisdiction that a payslip names, so none of these is silently left out.
 - **Findings.** Each threshold of each host that she visited has one. It's reported as crossed
   exactly when some window goes over, whether that's a calendar year, a tax year, or a run of days
-  or months from any date, even one outside the calendar. The days are counted as the calendar's
-  trips, workweek, days off and extra workdays say. `crossed_on` and `taxed_from` are the first such
-  days, and `busiest_window` is a window with `most_days`, which no other exceeds.
+  or months from any date. The days are counted as the calendar's trips, workweek, days off and
+  extra workdays say. Days outside the calendar count as none abroad, so with too short a history
+  "not crossed" can be wrong. `crossed_on` is the first day that went over, `taxed_from` is the first
+  workday that's taxed, and `busiest_window` is a window with `most_days`, which no other exceeds.
 - **Shares.** Every payment is in the report, and its shares sum to its gross amount. A host has
   just those workdays of the earning period that she worked there and that one of its thresholds
   reaches, and the home has the rest, whatever the pay date. Each share is less than a cent from its
@@ -97,15 +98,16 @@ given:
   policy says. What employee and employer owe adds up to the corrections' changes. If what's due has
   been withheld and the employer has paid its part, neither owes anything.
 
-Those claims are on `correct` in [work_location.stet](work_location.stet), and
-[src/rules.stet](src/rules.stet) defines the main terms. The proofs rely on what Stet's library
-claims of dates and decimals. They stop at the `Report`, and say nothing of a call that's refused or
-panics.
+Those claims are on `correct` in [work_location.stet](work_location.stet), and on the functions that
+they name, such as `Policy.divide`. [src/rules.stet](src/rules.stet) defines the main terms. The
+proofs rely on what Stet's library claims of dates and decimals. They stop at the `Report`, and say
+nothing of a call that's refused or panics.
 
 Only tested, by examples and on random cases:
 - That valid input gets a report.
 - That a case which is run again after settling finds the same amounts due, and so asks for nothing.
-- That the first of several busiest windows is named, and the order of findings and corrections.
+- That no finding is repeated, that the first of several busiest windows is named, and the order of
+  findings and corrections.
 
 Only tested by examples: who gets an odd cent, the other refusals, the weekdays' names, reading JSON,
 the command's text and JSON, and use from another project. Ranges, indexes and overflow are checked

@@ -1,29 +1,7 @@
 # Notes
 
 ## Open questions
-SPEC.md is a short brief, so these were decided without the owner.
-- **What is the extra cost measured from?** From what the tables would have withheld had she stayed
-  at home, as is usual in tax protection, and not from what the payslips withheld. So the employer
-  doesn't pay for tax that she owed anyway and that a payslip missed.
-- **How far back is "the first day"?** The first day of each window in which the threshold was
-  crossed. An earlier visit that shares no such window stays untaxed. So does the December part of
-  one unbroken stay that goes over a calendar-year limit in March. The alternative is to reach back
-  to the stay's own first day.
-- **What about days outside the calendar?** They count as no days abroad, though a window may run
-  past either end. Payroll has to supply enough history, and run the case again after later travel.
-  Nothing warns if it doesn't: the example's stay is "not crossed" on a calendar that starts on
-  April 1. The alternative is to flag a calendar that starts less than a window before a trip.
-- **Is the employer's payment itself taxed?** It often is, but no gross-up is worked out here.
-- **Are flat rates and one currency enough?** There are no brackets, allowances or exchange rates,
-  no thresholds that weight earlier years, and the employee has one home for the whole calendar.
-- **Where does pay for a period of leave belong?** At home, if the period has no workdays, even when
-  she spent all of it with a host that taxes her. One workday there moves the whole payment. The
-  alternative is to follow the surrounding workdays, or her presence.
-- **Should unlikely input be refused?** Today each of these gets a report and no warning: taxed
-  workdays that no listed payment covers, one payslip under two ids, withholding above the gross,
-  an empty workweek, and a threshold that can't be crossed, such as 60 days in 12.
-- **Who calls the library?** Stet programs can. Other languages have to run the command with
-  `--json`, since nothing is exported to them.
+None.
 
 ## Rules that must always hold
 1. No cent of pay is lost or made up: each payment's location shares sum to its gross amount.
@@ -43,6 +21,8 @@ SPEC.md is a short brief, so these were decided without the owner.
 - An extra workday is worked even during days off. A trip to the home jurisdiction is time at home.
 - A run of months ends just before the same day of its last month, or with that month if it has no
   such day. So one month from January 31 ends on February's last day.
+- Reaching back stops at the crossed window's first day. So the December part of an unbroken stay
+  that goes over a calendar-year limit in March is untaxed.
 - A finding names the first window with the highest count, cut off at the calendar's ends. It never
   names a rolling window that starts before the calendar.
 - A tax year can't begin on February 29, and is named by the calendar year in which it begins.
@@ -53,6 +33,8 @@ SPEC.md is a short brief, so these were decided without the owner.
 - A credit is limited for each payment and host, and what's unused isn't carried anywhere.
 - Costs and savings are netted over the whole case, and the deductible and the cap apply once to it.
   So a later correction has to list the earlier one's payments too.
+- Equal payslips under two ids, and a threshold that can't be crossed, are accepted without a
+  warning, since both can be meant.
 - These are refused: a date in the calendar or an earning period that `covers` leaves out, a name
   that the tables lack (even in the home's credits), a rate that's needed and missing, two rates
   from one day, a repeated payment id, recorded shares that don't sum to the gross, an unknown JSON

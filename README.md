@@ -14,7 +14,7 @@ team supplies every table, and the example's figures are made up.
 
 The example is ten weeks in Portugal, and [example/report.txt](example/report.txt) is its report.
 The command exits with 1 if it refuses the input, 2 for a wrong argument or an unreadable file, and
-3 if output was lost.
+3 if output was lost. Programs in other languages run it with `--json`.
 
 ## The library
 
@@ -70,7 +70,15 @@ up to an optional `employer_cap`. `savings_go_to` is `"employee"` (tax protectio
 | `payments` | Each has an `id`, a `kind` (`"salary"` or `"bonus"`), `paid_on`, the period in which it was `earned`, its `gross`, and what was `recorded`: each jurisdiction's `share` and what was `withheld` for it |
 | `employer_already_paid` | Optional: what the employer bore under earlier corrections. After settling, update this and `recorded`, and a later run asks only for the difference |
 
-[NOTES.md](NOTES.md) has the open questions and the finer rules.
+[NOTES.md](NOTES.md) has the finer rules.
+
+## Limits
+
+- There's no gross-up: what the employer pays isn't itself taxed.
+- Rates are flat, with no brackets or allowances.
+- All amounts are in one currency.
+- She has one home for the whole calendar.
+- No threshold weights the days of earlier years.
 
 ## What's proved, and what's tested
 

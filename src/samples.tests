@@ -1,4 +1,5 @@
-// A small case that tests can vary. She lives in NY, and spends March 2026 in PT.
+// Cases that tests can vary. In the sample she lives in NY, and spends March 2026 in PT.
+import json
 import ./calendar { Calendar }
 import ./dates { Period }
 import ./helpers { date, period, trip }
@@ -52,4 +53,21 @@ pub fn sample_case() -> Case {
 fn paid_at_home(id: Text, kind: PayKind, paid_on: Text, earned: Period, gross: Amount) -> Payment {
   recorded = Recorded { jurisdiction: "NY", share: gross, withheld: gross.div(5, :half_up) }
   Payment { id, kind, paid_on: date(paid_on), earned, gross, recorded: [recorded] }
+}
+
+const tables_json: Str = embed "../example/tables.json"
+const case_json: Str = embed "../example/case.json"
+
+pub fn example_tables() -> Tables { json.decode_strict<Tables>(tables_json) }
+
+pub fn example_case() -> Case { json.decode_strict<Case>(case_json) }
+
+// The example without anything that came before April.
+pub fn example_from_april() -> Case {
+  var case = example_case()
+  case.calendar.covers.first = date("2026-04-01")
+  case.calendar.trips[0].dates.first = date("2026-04-01")
+  case.calendar.days_off.remove(0)
+  case.payments.retain(payment => payment.id == "April" or payment.id == "May")
+  case
 }

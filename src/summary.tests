@@ -1,6 +1,6 @@
 import ./helpers { trip }
 import ./inputs { Case }
-import ./samples { sample_case, sample_tables }
+import ./samples { example_from_april, example_tables, sample_case, sample_tables }
 import ../work_location
 
 test "a section with nothing in it says so" {
@@ -54,4 +54,21 @@ test "a name can't forge a line or drive the terminal" {
   printed = text(work_location.correct(tables, case))
   expect not printed.contains("\u{1b}")
   expect not printed.lines().any(line => line.trim().starts_with("forged"))
+}
+
+// The lines of the report that come before its findings.
+fn opening(case: Case) -> List<Text> {
+  printed = text(work_location.correct(example_tables(), case))
+  printed.cut_text("Thresholds\n").0.lines().map(line => "{line}")
+}
+
+test "a calendar that's too short is pointed out first" {
+  expect opening(example_from_april()) == [
+    "Warnings",
+    "  Earlier travel could make 36 workdays in PT taxable.",
+    "    Supply the calendar from 2025-04-02.",
+    "  Later travel could make 36 workdays in PT taxable.",
+    "    Supply the calendar through 2027-05-21, once that travel is known.",
+    "",
+  ]
 }

@@ -14,6 +14,7 @@ import ./src/revision
 import ./src/rules
 import ./src/settlement
 import ./src/thresholds
+import ./src/warnings
 import ./src/windows
 import ./src/withholding
 
@@ -51,6 +52,9 @@ pub type Problem = inputs.Problem
 pub type CalendarProblem = calendar.CalendarProblem
 
 // The parts of a report.
+pub type Warning = warnings.Warning
+pub type EarlierHistory = warnings.EarlierHistory
+pub type LaterTravel = warnings.LaterTravel
 pub type Finding = thresholds.Finding
 pub type RevisedPayment = revision.RevisedPayment
 pub type TaxedShare = revision.TaxedShare
@@ -61,6 +65,7 @@ pub type Totals = settlement.Totals
 pub type Division = policy.Division
 
 pub data Report {
+  warnings: List<Warning> = [],    // where the input is too thin to trust the rest
   findings: List<Finding>,         // one for each threshold of each place that she visited
   payments: List<RevisedPayment>,  // in the order that they were given
   corrections: List<Correction>,
@@ -83,6 +88,13 @@ pub fn correct(tables: Tables, case: Case) -> Report fails Problem uses nothing 
 
   // No crossed threshold is missed, and none is made up.
   claim if succeeds { rules.are_findings(result.findings, tables, case) }
+
+  // Unless a warning says so, travel outside the calendar can't change who taxes a day in it.
+  claim if succeeds and not result.warnings.any(warning => {
+    warning is :earlier_history_needed(_) | :later_travel_could_reach_back(_)
+  }) {
+    rules.is_long_enough(case, tables)
+  }
 
   // Pay follows the workdays of its earning period, to the places whose thresholds tax them.
   claim if succeeds { rules.are_split(result.payments, tables, case) }

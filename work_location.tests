@@ -2,7 +2,7 @@ import random
 import ./src/inputs { Recorded }
 import ./src/money { Money }
 import ./src/plain
-import ./src/random_cases { Scale, names, random_case, random_tables }
+import ./src/random_cases { Scale, names, random_case, random_tables, shifted }
 import ./src/samples { sample_case, sample_tables }
 import ./src/windows { Window }
 
@@ -219,4 +219,37 @@ test "the order of trips and payments changes no correction" (seed: u32) {
   rng.shuffle(edit case.payments)
   after = correct(tables, case)
   expect after.corrections == before.corrections and after.settlement == before.settlement
+}
+
+// More days abroad never untax a day, so a stay that's longer than any window is the worst case.
+test "travel outside the calendar changes no share, unless a warning said so" (seed: u32) {
+  scale = each(Scale.all)
+  var rng = random.new(seed)
+  (tables, case) = (random_tables(edit rng, scale), random_case(edit rng, scale))
+  report = correct(tables, case)
+  covers = case.calendar.covers
+  for host in names {
+    var longer = copy case
+    edit calendar = longer.calendar
+    calendar.covers = Period {
+      first: shifted(covers.first, -1200),
+      last: shifted(covers.last, 1200),
+    }
+
+    if not report.warnings.any(
+      w => w is :earlier_history_needed(about) and about.jurisdiction == host
+    ) {
+      dates = Period { first: calendar.covers.first, last: shifted(covers.first, -1) }
+      calendar.trips.push(Trip { jurisdiction: host, dates })
+    }
+
+    if not report.warnings.any(
+      w => w is :later_travel_could_reach_back(about) and about.jurisdiction == host
+    ) {
+      dates = Period { first: shifted(covers.last, 1), last: calendar.covers.last }
+      calendar.trips.push(Trip { jurisdiction: host, dates })
+    }
+
+    expect correct(tables, longer).payments == report.payments
+  }
 }

@@ -43,6 +43,17 @@ internal spec fn Calendar.is_working(self, host: Str, date: Date) -> Bool {
   }
 }
 
+// It covers all of `shorter`, and has her present and at work in the same places on those days.
+internal spec fn Calendar.extends(self, shorter: Calendar) -> Bool {
+  @covers.contains(shorter.covers) and every host: Text {
+    every day in 0..shorter.covers.size() {
+      date = shorter.covers.nth(day)
+      @is_present(host, date) == shorter.is_present(host, date)
+        and @is_working(host, date) == shorter.is_working(host, date)
+    }
+  }
+}
+
 spec fn comes_before(a: Period, b: Period) -> Bool { (a.first, a.last) < (b.first, b.last) }
 
 pub type CalendarProblem = outside_calendar(Period) | overlapping_trips(Period, Period)

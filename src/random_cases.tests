@@ -143,4 +143,4 @@ fn name(edit rng: Rng) -> Text { names[rng.below(names.size)] }
 
 fn flip(edit rng: Rng) -> Bool { rng.below(2) == 0 }
 
-fn shifted(day: Date, days: Int) -> Date { Date.from_day_number(day.day_number() + days) }
+pub fn shifted(day: Date, days: Int) -> Date { Date.from_day_number(day.day_number() + days) }

@@ -67,6 +67,19 @@ pub spec fn is_taxed_in(name: Str, day: Int, tables: Tables, case: Case) -> Bool
   }
 }
 
+// Whatever she did before or after the calendar, each host taxes the same days in it.
+pub spec fn is_long_enough(case: Case, tables: Tables) -> Bool {
+  opaque
+  every longer: Case {
+    added = longer.calendar.covers.position(case.calendar.covers.first)
+    not longer.calendar.extends(case.calendar) or every name: Text {
+      name == case.home or every day in 0..case.calendar.covers.size() {
+        host_taxes(name, added + day, tables, longer) == host_taxes(name, day, tables, case)
+      }
+    }
+  }
+}
+
 pub spec fn earning_days(payment: Payment, case: Case) -> [Int] {
   covers = case.calendar.covers
   range_list(covers.position(payment.earned.first), covers.position(payment.earned.last) + 1)

@@ -13,6 +13,9 @@ None.
 5. The employee's part and the employer's part add up to the extra cost, and neither pays more than
    the policy says.
 6. Nobody pays twice: once a correction is settled, running it again asks for nothing more.
+7. Without a warning about earlier history or later travel, no travel before or after the calendar
+   could change any share.
+8. Warnings change no finding, amount or refusal.
 
 ## Other rules
 - Any part of a day on a trip is a day of presence, including weekends and days off.
@@ -25,6 +28,8 @@ None.
   that goes over a calendar-year limit in March is untaxed.
 - A finding names the first window with the highest count, cut off at the calendar's ends. It never
   names a rolling window that starts before the calendar.
+- A window stops at 0000-01-01 and 9999-12-31. So a calendar that begins or ends there gets no
+  warning on that side, since nothing more could be supplied.
 - A tax year can't begin on February 29, and is named by the calendar year in which it begins.
 - The pay date chooses a payment's rates and its tax year, though never its shares.
 - Pay for a period with no workdays stays at home.

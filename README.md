@@ -72,6 +72,28 @@ up to an optional `employer_cap`. `savings_go_to` is `"employee"` (tax protectio
 
 [NOTES.md](NOTES.md) has the finer rules.
 
+## Warnings
+
+The program can't know the facts that it wasn't given, so it warns where the input is too thin to
+trust the answer. A warning changes no finding or amount, and the exit code is still 0. An *untaxed
+workday* is one that she worked with a host, and that none of that host's thresholds taxes.
+
+| `kind` | When | Its facts | What to do |
+|-|-|-|-|
+| `earlier_history_needed` | An untaxed workday is in a window, of one of its host's thresholds, that begins before the calendar | `jurisdiction`, the number of such `workdays`, and the earliest day that those `windows_begin` | Supply the calendar from that day |
+| `later_travel_could_reach_back` | An untaxed workday is in a window, of one of its host's thresholds that reaches back, that ends after the calendar | `jurisdiction`, the number of such `workdays`, and the latest day that those `windows_end` | Supply the calendar through that day, once the travel is known |
+
+Every window counts, whether or not it could still be crossed. Each kind gives at most one warning
+for a host. They're listed by kind, and then by host name.
+
+The text report begins with them, if there are any. `Report.warnings` has them as data, and so does
+the JSON's `warnings` list, which is always there:
+
+    {"kind": "earlier_history_needed", "jurisdiction": "GB", "workdays": 2, "windows_begin": "2025-04-06"}
+
+**Warnings can't reveal a missing trip or bonus.** A report without any is still only as right as
+its input.
+
 ## Limits
 
 - There's no gross-up: what the employer pays isn't itself taxed.

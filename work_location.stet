@@ -153,6 +153,7 @@ pub fn correct(tables: Tables, case: Case) -> Report fails Problem uses nothing 
   }
 
   Report {
+    warnings: revised.warnings,
     findings: revised.findings,
     payments: revised.payments,
     corrections: rows,

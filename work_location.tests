@@ -114,6 +114,13 @@ test "findings agree with the plain version" (seed: u32) {
   expect findings.is_empty()
 }
 
+test "warnings agree with the plain version" (seed: u32) {
+  scale = each(Scale.all)
+  var rng = random.new(seed)
+  (tables, case) = (random_tables(edit rng, scale), random_case(edit rng, scale))
+  expect correct(tables, case).warnings == plain.all_warnings(tables, case)
+}
+
 test "shares and their tax agree with the plain version" (seed: u32) {
   scale = each(Scale.all)
   var rng = random.new(seed)
@@ -252,4 +259,10 @@ test "travel outside the calendar changes no share, unless a warning said so" (s
 
     expect correct(tables, longer).payments == report.payments
   }
+}
+
+test "a report that was saved without a list of warnings can still be read" {
+  report = correct(sample_tables(), sample_case())
+  saved = json.encode(report).replace(`"warnings":[],`, "")
+  expect not saved.contains("warnings") and json.decode_strict<Report>(saved) == report
 }

@@ -1,6 +1,7 @@
 // These tests run the real main on a simulated machine.
 import server/scenarios { CommandResult, run_command, start_command, write_file }
 import ./money
+import ./samples { example_from_april }
 
 const example_tables: Str = embed "../example/tables.json"
 const example_case: Str = embed "../example/case.json"
@@ -24,12 +25,28 @@ test "the example's report" with scenarios {
 test "the example's report, as JSON" with scenarios {
   with_tool(() => {
     report = json.parse(run_command("tables case --json").stdout)
+    expect report.at("warnings").items().count() == 0
     expect report.at("findings").item(1).at("crossed_on").text() == "2026-05-15"
     expect report.at("findings").item(1).at("taxed_from").text() == "2026-03-16"
 
     // 48 of the half year's 125 workdays were in PT.
     bonus_abroad = report.at("payments").item(3).at("shares").item(1)
     expect bonus_abroad.at("amount").decode<money.Money>() == 4608.00
+  })
+}
+
+test "warnings are data in the JSON, and don't change the exit code" with scenarios {
+  with_tool(() => {
+    write_file("short", json.encode(example_from_april()))
+    expect run_command("tables short").exit_code == 0
+
+    printed = run_command("tables short --json")
+    expect printed.exit_code == 0 and printed.stderr == ""
+    expect json.parse(printed.stdout).at("warnings").items().map(item => json.encode(item.tree()))
+      == [
+        `{"kind":"earlier_history_needed","jurisdiction":"PT","workdays":36,"windows_begin":"2025-04-02"}`,
+        `{"kind":"later_travel_could_reach_back","jurisdiction":"PT","workdays":36,"windows_end":"2027-05-21"}`,
+      ]
   })
 }
 

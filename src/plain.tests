@@ -6,6 +6,7 @@ import ./inputs { Case, Payment, Recorded, Tables }
 import ./money { Money }
 import ./revision { RevisedPayment, TaxedShare }
 import ./thresholds { Finding, Threshold }
+import ./warnings { EarlierHistory, LaterTravel, Warning }
 import ./windows { Window, YearStart }
 
 fn has(period: Period, date: Date) -> Bool { period.first <= date <= period.last }
@@ -169,4 +170,58 @@ pub fn correction_rows(tables: Tables, case: Case, revised: [RevisedPayment]) ->
   }
 
   rows
+}
+
+pub fn all_warnings(tables: Tables, case: Case) -> List<Warning> {
+  taxed = taxed_in(tables, case)
+  hosts = tables.jurisdictions.keys().filter(name => name != case.home).sorted()
+  hosts.filter_map(host => earlier_history(tables, case, taxed, host))
+    + hosts.filter_map(host => later_travel(tables, case, taxed, host))
+}
+
+fn untaxed_dates(case: Case, taxed: Map<Date, Text>, host: Str) -> List<Date> {
+  taxed.keys().filter(date => work_place(case, date) == host and taxed[date] != host)
+}
+
+// Tries a window from every day before the calendar.
+fn earlier_history(tables: Tables, case: Case, taxed: Map<Date, Text>, host: Str) -> Warning? {
+  (covers, own) = (case.calendar.covers, tables.jurisdictions[host])
+  untaxed = untaxed_dates(case, taxed, host)
+  var held = Set<Date>(), firsts = List<Date>()
+  for threshold in own.thresholds {
+    window = threshold.window
+    for start in shifted(covers.first, -longest(window)).through(shifted(covers.first, -1)) {
+      inside = untaxed.filter(date => is_in_window(date, start, window, own.tax_year_starts))
+      held.extend(inside)
+      if not inside.is_empty() { firsts.push(start) }
+    }
+  }
+
+  windows_begin = try firsts.min()
+  :earlier_history_needed(EarlierHistory { jurisdiction: host, workdays: held.size, windows_begin })
+}
+
+// Tries each window that holds the day after the calendar, and walks to the end of the last one.
+fn later_travel(tables: Tables, case: Case, taxed: Map<Date, Text>, host: Str) -> Warning? {
+  (after, own) = (shifted(case.calendar.covers.last, 1), tables.jurisdictions[host])
+  untaxed = untaxed_dates(case, taxed, host)
+  var held = Set<Date>(), last = case.calendar.covers.last
+  for threshold in own.thresholds.filter(threshold => threshold.reaches_back) {
+    (window, tax_year) = (threshold.window, own.tax_year_starts)
+    for start in shifted(after, -longest(window)).through(after) {
+      if not is_in_window(after, start, window, tax_year) { continue }
+      inside = untaxed.filter(date => is_in_window(date, start, window, tax_year))
+      held.extend(inside)
+      while not inside.is_empty() and is_in_window(shifted(last, 1), start, window, tax_year) {
+        last = shifted(last, 1)
+      }
+    }
+  }
+
+  if held.is_empty() { return none }
+  :later_travel_could_reach_back(LaterTravel {
+    jurisdiction: host,
+    workdays: held.size,
+    windows_end: last,
+  })
 }

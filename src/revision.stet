@@ -8,11 +8,16 @@ import ./inputs { Case, Jurisdiction, Payment, Problem, Tables }
 import ./money { Amount, Percent }
 import ./rules
 import ./thresholds { Finding }
+import ./warnings { Warning }
 import ./withholding { Charge, PayKind, Terms }
 
 part proofs/revision
 
-pub data Revision { findings: List<Finding>, payments: List<RevisedPayment> }
+pub data Revision {
+  findings: List<Finding>,
+  payments: List<RevisedPayment>,
+  warnings: List<Warning>,
+}
 
 pub data RevisedPayment {
   id: Text,
@@ -57,7 +62,7 @@ pub fn revise(tables: Tables, case: Case) -> Revision fails Problem {
   (findings, assignment) = test_thresholds(tables, diary, supplied)
   payments =
     case.payments.map(payment => revise_payment(payment, tables, diary, assignment, supplied))
-  Revision { findings, payments }
+  Revision { findings, payments, warnings: warnings.find(tables, diary, assignment) }
 }
 
 fn test_thresholds(

@@ -6,15 +6,20 @@ import ./money { Money }
 import ./revision { RevisedPayment }
 import ./settlement { Settlement }
 import ./thresholds { Finding, Threshold }
+import ./warnings { Warning }
 import ../work_location { Report }
 
 pub fn text(report: Report) -> Text {
-  sections = [
+  var sections: List<Text> = [
     section("Thresholds", report.findings.map(finding_lines).join("")),
     section("Payments", payment_table(report.payments)),
     section("Corrections", correction_table(report.corrections)),
     section("Settlement", settlement_table(report.settlement)),
   ]
+
+  if not report.warnings.is_empty() {
+    sections.insert(0, section("Warnings", report.warnings.map(warning_lines).join("")))
+  }
 
   sections.join("\n")
 }
@@ -23,6 +28,23 @@ fn section(title: Str, body: Str) -> Text {
   if body.is_empty() { return "{title}\n  none\n" }
   "{title}\n" + body.lines().map(line => "  {line}\n").join("")
 }
+
+fn warning_lines(warning: Warning) -> Text {
+  (fact, advice): (Text, Text) = match warning {
+    :earlier_history_needed(about) => (
+      "Earlier travel could make {workdays(about.workdays)} in {about.jurisdiction} taxable.",
+      "Supply the calendar from {about.windows_begin}.",
+    )
+    :later_travel_could_reach_back(about) => (
+      "Later travel could make {workdays(about.workdays)} in {about.jurisdiction} taxable.",
+      "Supply the calendar through {about.windows_end}, once that travel is known.",
+    )
+  }
+
+  "{printf.replace_control_chars(fact)}\n  {advice}\n"
+}
+
+fn workdays(count: Int) -> Text { count.with_noun("workday", "workdays") }
 
 fn finding_lines(finding: Finding) -> Text {
   name = printf.replace_control_chars("{finding.jurisdiction}, {finding.threshold.name}")
@@ -34,7 +56,7 @@ fn finding_lines(finding: Finding) -> Text {
 fn rule(threshold: Threshold) -> Text {
   days = match threshold.counts {
     :presence => threshold.more_than.with_noun("day present", "days present")
-    :workdays => threshold.more_than.with_noun("workday", "workdays")
+    :workdays => workdays(threshold.more_than)
   }
 
   window = match threshold.window {

@@ -100,6 +100,57 @@ internal fn Window.spans(self, covers: Period, tax_year: YearStart) -> List<Span
   }
 }
 
+// Some window holds both dates.
+internal spec fn Window.joins(self, date: Date, other: Date, tax_year: YearStart) -> Bool {
+  opaque
+  any anchor: Date {
+    @has(anchor, date, tax_year) and @has(anchor, other, tax_year)
+  }
+}
+
+const first_date = Date { year: 0, month: 1, day: 1 }
+const last_date = Date { year: 9999, month: 12, day: 31 }
+
+// Returns the days of all the windows that hold the date, as far as there are dates.
+internal fn Window.around(self, date: Date, tax_year: YearStart) -> Period {
+  claim every other: Date { result.has(other) == @joins(date, other, tax_year) }
+
+  match self {
+    :calendar_year => year_around(date, YearStart {})
+    :tax_year => year_around(date, tax_year)
+    :rolling_days(length) => days_around(date, length)
+    :rolling_months(length) => months_around(date, length)
+  }
+}
+
+fn year_around(date: Date, start: YearStart) -> Period {
+  claim every other: Date {
+    result.has(other) == (start.year_of(other) == start.year_of(date))
+  }
+
+  year = start.year_of(date)
+  Period {
+    first: Date.of(year, start.month, start.day) else first_date,
+    last: Date.of(year + 1, start.month, start.day)?.plus_days(-1) else last_date,
+  }
+}
+
+fn days_around(date: Date, length: Length) -> Period {
+  Period {
+    first: date.plus_days(1 - length) else first_date,
+    last: date.plus_days(length - 1) else last_date,
+  }
+}
+
+fn months_around(date: Date, length: Length) -> Period {
+  Period {
+    first: date.plus_months(-length)?.plus_days(1) else first_date,
+    last: days_in_months(date, length)
+        .map(days => Date.from_day_number(date.day_number() + days - 1))
+      else last_date,
+  }
+}
+
 fn years(covers: Period, year_start: YearStart) -> List<Span> {
   claim every span in result { is_year(span, covers, year_start) }
   claim every day in 0..covers.size() {

@@ -51,3 +51,25 @@ test "every run of months ends where the plain version's does" {
     expect not plain.is_in_window(covers.date_at(span.end), first, window, april_6)
   }
 }
+
+fn days_joined(window: Window, day: Text) -> Text { "{window.around(date(day), april_6)}" }
+
+test days_joined {
+  :calendar_year, "2026-04-05"      => "2026-01-01 to 2026-12-31"
+  :tax_year, "2026-04-05"           => "2025-04-06 to 2026-04-05"
+  :tax_year, "2026-04-06"           => "2026-04-06 to 2027-04-05"
+  :rolling_days(1), "2026-04-05"    => "2026-04-05 to 2026-04-05"
+  :rolling_days(10), "2026-04-05"   => "2026-03-27 to 2026-04-14"
+  :rolling_months(1), "2026-02-28"  => "2026-01-29 to 2026-03-27"
+  :rolling_months(1), "2026-03-31"  => "2026-03-01 to 2026-04-30"
+  :rolling_months(12), "2028-02-29" => "2027-03-01 to 2029-02-28"
+  :tax_year, "0000-04-05"           => "0000-01-01 to 0000-04-05"
+  :tax_year, "9999-04-06"           => "9999-04-06 to 9999-12-31"
+  :rolling_months(1), "9999-12-01"  => "9999-11-02 to 9999-12-31"
+}
+
+test "the windows around a date stop where dates do" {
+  longest = each(Window.rolling_days(Int.max_value()), Window.rolling_months(Int.max_value()))
+  expect days_joined(longest, each("0000-01-01", "2026-04-05", "9999-12-31"))
+    == "0000-01-01 to 9999-12-31"
+}

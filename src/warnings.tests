@@ -1,0 +1,62 @@
+import ./calendar { Calendar }
+import ./helpers { date, period, trip }
+import ./inputs { Case }
+import ./samples { example_case, example_from_april, example_tables }
+import ../work_location { correct }
+
+fn warned(case: Case) -> List<Warning> { correct(example_tables(), case).warnings }
+
+fn earlier(jurisdiction: Text, workdays: Size, first: Text) -> Warning {
+  :earlier_history_needed(EarlierHistory { jurisdiction, workdays, windows_begin: date(first) })
+}
+
+fn later(jurisdiction: Text, workdays: Size, last: Text) -> Warning {
+  :later_travel_could_reach_back(LaterTravel { jurisdiction, workdays, windows_end: date(last) })
+}
+
+expect warned(example_case()) == []
+
+// GB's tax year begins inside the calendar, and its threshold doesn't reach back.
+test "a short calendar gets warnings, and is still taken at its word" {
+  report = correct(example_tables(), example_from_april())
+  expect report.warnings == [earlier("PT", 36, "2025-04-02"), later("PT", 36, "2027-05-21")]
+  expect report.findings.all(finding => finding.crossed_on is none)
+  expect report.settlement.employee_owes == 0 and report.settlement.employer_owes == 0
+}
+
+test "the dates that the warnings ask for are enough, and a day less isn't" {
+  var case = example_from_april()
+  case.calendar.covers = period("2025-04-02", "2027-05-21")
+  expect warned(case) == []
+
+  case.calendar.covers = period("2025-04-03", "2027-05-20")
+  expect warned(case) == [earlier("PT", 1, "2025-04-02"), later("PT", 1, "2027-05-21")]
+}
+
+test "only the workdays of a tax year that began before the calendar need history" {
+  var case = example_case()
+  case.calendar.trips = [trip("GB", "2026-04-01", "2026-04-10")]
+  expect warned(case) == [earlier("GB", 2, "2025-04-06")]
+}
+
+test "no warning asks for a date that the program wouldn't accept" {
+  var tables = example_tables(), case = example_from_april()
+  tables.jurisdictions["PT"].thresholds[0].window = :rolling_days(Int.max_value())
+  expect correct(tables, case).warnings
+    == [earlier("PT", 36, "0000-01-01"), later("PT", 36, "9999-12-31")]
+
+  case.payments = []
+  case.calendar = Calendar {
+    covers: period("0000-01-01", "0000-01-31"),
+    trips: [trip("PT", "0000-01-03", "0000-01-03")],
+  }
+
+  expect correct(tables, case).warnings == [later("PT", 1, "9999-12-31")]
+
+  case.calendar = Calendar {
+    covers: period("9999-12-01", "9999-12-31"),
+    trips: [trip("PT", "9999-12-31", "9999-12-31")],
+  }
+
+  expect correct(tables, case).warnings == [earlier("PT", 1, "0000-01-01")]
+}

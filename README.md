@@ -114,6 +114,8 @@ given:
   extra workdays say. Days outside the calendar count as none abroad, so with too short a history
   "not crossed" can be wrong. `crossed_on` is the first day that went over, `taxed_from` is the first
   workday that's taxed, and `busiest_window` is a window with `most_days`, which no other exceeds.
+- **A short calendar.** Without a warning about earlier history or later travel, each host taxes the
+  same workdays of the calendar, whatever she did before or after it.
 - **Shares.** Every payment is in the report, and its shares sum to its gross amount. A host has
   just those workdays of the earning period that she worked there and that one of its thresholds
   reaches, and the home has the rest, whatever the pay date. Each share is less than a cent from its
@@ -135,6 +137,8 @@ nothing of a call that's refused or panics.
 
 Only tested, by examples and on random cases:
 - That valid input gets a report.
+- That the warnings are just those described, in that order, with the right counts and dates.
+- That without a calendar warning, other travel wouldn't move even an odd cent.
 - That a case which is run again after settling finds the same amounts due, and so asks for nothing.
 - That no finding is repeated, that the first of several busiest windows is named, and the order of
   findings and corrections.
@@ -144,7 +148,8 @@ the command's text and JSON, and use from another project. Ranges, indexes and o
 at run time.
 
 The random cases are of a few weeks, or of two to four years with rules such as 183 days in any 12
-months. Their findings, shares, tax and corrections are also compared with a slow, plain version.
+months. Their warnings, findings, shares, tax and corrections are also compared with a slow, plain
+version.
 
 test/large.py runs a 50-year career in 200 places, and a calendar of 10,000 years, which takes
 about 1.5 s and 200 MB.

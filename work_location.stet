@@ -90,9 +90,7 @@ pub fn correct(tables: Tables, case: Case) -> Report fails Problem uses nothing 
   claim if succeeds { rules.are_findings(result.findings, tables, case) }
 
   // Unless a warning says so, travel outside the calendar can't change who taxes a day in it.
-  claim if succeeds and not result.warnings.any(warning => {
-    warning is :earlier_history_needed(_) | :later_travel_could_reach_back(_)
-  }) {
+  claim if succeeds and not rules.asks_for_more_calendar(result.warnings) {
     rules.is_long_enough(case, tables)
   }
 

@@ -56,13 +56,16 @@ pub fn revise(tables: Tables, case: Case) -> Revision fails Problem {
   claim if succeeds { rules.are_findings(result.findings, tables, case) }
   claim if succeeds { rules.are_split(result.payments, tables, case) }
   claim if succeeds { rules.are_taxed(result.payments, tables, case) }
+  claim if succeeds and not rules.asks_for_more_calendar(result.warnings) {
+    rules.is_long_enough(case, tables)
+  }
 
   diary = Diary.new(case.calendar, case.home) catch problem { fail Problem.bad_calendar(problem) }
   supplied: ProofOnly<Case> = proof_only(case)
   (findings, assignment) = test_thresholds(tables, diary, supplied)
   payments =
     case.payments.map(payment => revise_payment(payment, tables, diary, assignment, supplied))
-  Revision { findings, payments, warnings: warnings.find(tables, diary, assignment) }
+  Revision { findings, payments, warnings: warnings.find(tables, case, diary, assignment) }
 }
 
 fn test_thresholds(

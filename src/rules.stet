@@ -4,6 +4,7 @@ import ./inputs { Case, Jurisdiction, Payment, Tables }
 import ./money { Percent, is_in_proportion }
 import ./revision { RevisedPayment, TaxedShare }
 import ./thresholds { Exposure, Finding, Threshold }
+import ./warnings { Warning }
 import ./withholding { rounded }
 
 // The calendar covers every trip and every earning period.
@@ -64,6 +65,12 @@ pub spec fn is_taxed_in(name: Str, day: Int, tables: Tables, case: Case) -> Bool
   if name != case.home { return host_taxes(name, day, tables, case) }
   case.calendar.is_workday(case.calendar.covers.nth(day)) and every trip in case.calendar.trips {
     trip.jurisdiction == case.home or not host_taxes(trip.jurisdiction, day, tables, case)
+  }
+}
+
+pub spec fn asks_for_more_calendar(warned: [Warning]) -> Bool {
+  any warning in warned {
+    warning is :earlier_history_needed(_) | :later_travel_could_reach_back(_)
   }
 }
 

@@ -32,6 +32,12 @@ pub data Finding {
 pub Threshold is Json
 pub Finding is Json
 
+// In deciding whether to tax work on `date`, the threshold counts `other`.
+internal spec fn Threshold.looks_at(self, other: Date, date: Date, tax_year: YearStart) -> Bool {
+  @window.joins(date, other, tax_year)
+    and (@reaches_back or time.epoch_day(other) <= time.epoch_day(date))
+}
+
 // One host's threshold, set against the calendar as it was supplied. Its methods say what the
 // threshold means, and only claims use them. A day is a position in the calendar.
 pub data Exposure { threshold: Threshold, calendar: Calendar, host: Text, tax_year: YearStart }

@@ -5,7 +5,12 @@ import time { Date }
 import ./allocation { Assignment }
 import ./calendar { Diary, Place, home }
 import ./dates { Period }
-import ./inputs { Jurisdiction, Problem, Tables }
+import ./inputs { Case, Jurisdiction, Problem, Tables }
+import ./revision { is_assignment, is_diary_of }
+import ./rules
+import ./thresholds { Exposure }
+
+part proofs/warnings
 
 pub type Warning =
   | earlier_history_needed(EarlierHistory)
@@ -20,13 +25,44 @@ pub data LaterTravel { jurisdiction: Text, workdays: Size, windows_end: Date }
 pub Warning is Json { tag = :member("kind") }
 
 // Lists the warnings by kind, and then by host name.
-pub fn find(tables: Tables, diary: Diary, assignment: Assignment) -> List<Warning> fails Problem {
+pub fn find(tables: Tables, case: Case, diary: Diary, assignment: Assignment) -> List<Warning>
+    fails Problem {
+  proved require is_diary_of(diary, case), is_assignment(assignment, diary, tables, case)
+
+  claim if succeeds and not rules.asks_for_more_calendar(result) {
+    rules.is_long_enough(case, tables)
+  }
+
   var earlier = List<Warning>(), later = List<Warning>()
   for place, name in diary.places {
+    invariant rules.asks_for_more_calendar(earlier)
+      or rules.asks_for_more_calendar(later)
+      or every done in 1..place { is_settled(diary.places[done], tables, case) }
+
     if place == home { continue }
 
     host = tables.jurisdiction(name)
-    needs = untaxed_workdays(place, diary, assignment).map(date => deciding_days(date, host))
+    untaxed = untaxed_workdays(place, diary, assignment)
+    needs = untaxed.map(date => deciding_days(date, host))
+    proof if every need in needs { diary.covers.contains(need) } {
+      prove every day in 0..diary.covers.size() {
+        if case.calendar.is_working(name, diary.covers.nth(day))
+            and not rules.host_taxes(name, day, tables, case) {
+          every threshold in host.thresholds {
+            is_decided_inside(rules.exposure(case, name, host, threshold), day)
+          }
+        }
+      } by {
+        prove diary.worked_in[day] == place and assignment.taxed_in[day] != place
+        prove untaxed.has(diary.covers.nth(day))
+        if untaxed.find(diary.covers.nth(day)) is some(at) {
+          prove diary.covers.contains(needs[at])
+        }
+      }
+
+      prove is_settled(name, tables, case)
+    }
+
     if earlier_history(name, needs, diary.covers) is some(facts) {
       earlier.push(:earlier_history_needed(facts))
     }
@@ -36,10 +72,20 @@ pub fn find(tables: Tables, diary: Diary, assignment: Assignment) -> List<Warnin
     }
   }
 
+  proof if not rules.asks_for_more_calendar(earlier) and not rules.asks_for_more_calendar(later) {
+    settled_hosts_suffice(diary.places, tables, case)
+  }
+
   earlier + later
 }
 
 fn untaxed_workdays(host: Place, diary: Diary, assignment: Assignment) -> List<Date> {
+  claim every day, worked in diary.worked_in {
+    if worked == host and assignment.taxed_in.get(day) != some(some(host)) {
+      result.has(diary.covers.nth(day))
+    }
+  }
+
   var dates = List<Date>()
   for day, worked in diary.worked_in {
     if worked == host and assignment.taxed_in[day] != host { dates.push(diary.covers.date_at(day)) }
@@ -50,8 +96,23 @@ fn untaxed_workdays(host: Place, diary: Diary, assignment: Assignment) -> List<D
 
 // Returns the days that the host's thresholds would count in deciding whether to tax this one.
 fn deciding_days(date: Date, host: Jurisdiction) -> Period {
+  claim every threshold in host.thresholds {
+    every other: Date {
+      if threshold.looks_at(other, date, host.tax_year_starts) { result.has(other) }
+    }
+  }
+
   var first = date, last = date
-  for threshold in host.thresholds {
+  for at, threshold in host.thresholds {
+    invariant time.epoch_day(first) <= time.epoch_day(date) <= time.epoch_day(last)
+    invariant every done in host.thresholds[..at] {
+      every other: Date {
+        if done.looks_at(other, date, host.tax_year_starts) {
+          time.epoch_day(first) <= time.epoch_day(other) <= time.epoch_day(last)
+        }
+      }
+    }
+
     windows = threshold.window.around(date, host.tax_year_starts)
     first = min(first, windows.first)
     if threshold.reaches_back { last = max(last, windows.last) }
@@ -62,11 +123,15 @@ fn deciding_days(date: Date, host: Jurisdiction) -> Period {
 
 // `needs` has the deciding days of each of the host's untaxed workdays.
 fn earlier_history(host: Str, needs: [Period], covers: Period) -> EarlierHistory? {
+  claim (result is none) == every need in needs { covers.position(need.first) >= 0 }
+
   firsts = needs.map(need => need.first).filter(first => first < covers.first)
   EarlierHistory { jurisdiction: host, workdays: firsts.size, windows_begin: try firsts.min() }
 }
 
 fn later_travel(host: Str, needs: [Period], covers: Period) -> LaterTravel? {
+  claim (result is none) == every need in needs { covers.position(need.last) < covers.size() }
+
   lasts = needs.map(need => need.last).filter(last => last > covers.last)
   LaterTravel { jurisdiction: host, workdays: lasts.size, windows_end: try lasts.max() }
 }

@@ -1,12 +1,17 @@
 // Why the revised payments keep the rules, though the code works on a diary's numbered places.
 part of revision
 
-spec fn is_diary_of(diary: Diary, case: Case) -> Bool {
+pub spec fn is_diary_of(diary: Diary, case: Case) -> Bool {
   diary.follows(case.calendar) and calendar.are_places(diary.places, case.calendar, case.home)
 }
 
 // Each workday is assigned to one place, which is the one that the rules give.
-spec fn is_assignment(assignment: Assignment, diary: Diary, tables: Tables, case: Case) -> Bool {
+pub spec fn is_assignment(
+  assignment: Assignment,
+  diary: Diary,
+  tables: Tables,
+  case: Case,
+) -> Bool {
   assignment.place_count == diary.places.size
     and assignment.taxed_in.size == diary.worked_in.size
     and every day, taxed in assignment.taxed_in {

@@ -1,6 +1,6 @@
 import ./helpers { trip }
 import ./inputs { Case }
-import ./samples { example_from_april, example_tables, sample_case, sample_tables }
+import ./samples { example_case, example_from_april, example_tables, sample_case, sample_tables }
 import ../work_location
 
 test "a section with nothing in it says so" {
@@ -69,6 +69,17 @@ test "a calendar that's too short is pointed out first" {
     "    Supply the calendar from 2025-04-02.",
     "  Later travel could make 36 workdays in PT taxable.",
     "    Supply the calendar through 2027-05-21, once that travel is known.",
+    "",
+  ]
+}
+
+test "a missing payslip is pointed out" {
+  var case = example_case()
+  case.payments.remove(1)
+  expect opening(case) == [
+    "Warnings",
+    "  No salary covers 20 workdays taxed in PT, from 2026-04-01 to 2026-04-30.",
+    "    Supply the missing payslips, or check the earning periods.",
     "",
   ]
 }

@@ -55,6 +55,7 @@ pub type CalendarProblem = calendar.CalendarProblem
 pub type Warning = warnings.Warning
 pub type EarlierHistory = warnings.EarlierHistory
 pub type LaterTravel = warnings.LaterTravel
+pub type MissingSalary = warnings.MissingSalary
 pub type Finding = thresholds.Finding
 pub type RevisedPayment = revision.RevisedPayment
 pub type TaxedShare = revision.TaxedShare
@@ -93,6 +94,9 @@ pub fn correct(tables: Tables, case: Case) -> Report fails Problem uses nothing 
   claim if succeeds and not rules.asks_for_more_calendar(result.warnings) {
     rules.is_long_enough(case, tables)
   }
+
+  // No host silently goes without the salary for a workday that it taxes.
+  claim if succeeds { rules.flags_missing_salary(result.warnings, tables, case) }
 
   // Pay follows the workdays of its earning period, to the places whose thresholds tax them.
   claim if succeeds { rules.are_split(result.payments, tables, case) }

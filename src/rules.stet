@@ -87,6 +87,31 @@ pub spec fn is_long_enough(case: Case, tables: Tables) -> Bool {
   }
 }
 
+pub spec fn has_salary(day: Int, case: Case) -> Bool {
+  any payment in case.payments {
+    payment.kind == :salary and payment.earned.has(case.calendar.covers.nth(day))
+  }
+}
+
+// Each workday that the host taxes is in a salary's earning period, or within a warning's dates.
+pub spec fn is_paid_or_flagged(name: Str, warned: [Warning], tables: Tables, case: Case) -> Bool {
+  covers = case.calendar.covers
+  every day in 0..covers.size() {
+    not host_taxes(name, day, tables, case) or has_salary(day, case) or any warning in warned {
+      warning is :salary_missing(about)
+        and about.jurisdiction == name
+        and covers.position(about.first) <= day <= covers.position(about.last)
+    }
+  }
+}
+
+pub spec fn flags_missing_salary(warned: [Warning], tables: Tables, case: Case) -> Bool {
+  opaque
+  every trip in case.calendar.trips {
+    trip.jurisdiction == case.home or is_paid_or_flagged(trip.jurisdiction, warned, tables, case)
+  }
+}
+
 pub spec fn earning_days(payment: Payment, case: Case) -> [Int] {
   covers = case.calendar.covers
   range_list(covers.position(payment.earned.first), covers.position(payment.earned.last) + 1)

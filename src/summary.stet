@@ -39,6 +39,11 @@ fn warning_lines(warning: Warning) -> Text {
       "Later travel could make {workdays(about.workdays)} in {about.jurisdiction} taxable.",
       "Supply the calendar through {about.windows_end}, once that travel is known.",
     )
+    :salary_missing(about) => (
+      "No salary covers {workdays(about.workdays)} taxed in {about.jurisdiction},"
+        + " from {about.first} to {about.last}.",
+      "Supply the missing payslips, or check the earning periods.",
+    )
   }
 
   "{printf.replace_control_chars(fact)}\n  {advice}\n"

@@ -15,12 +15,16 @@ part proofs/warnings
 pub type Warning =
   | earlier_history_needed(EarlierHistory)
   | later_travel_could_reach_back(LaterTravel)
+  | salary_missing(MissingSalary)
 
 // A host's untaxed workdays in windows that begin before the calendar, and the earliest first day.
 pub data EarlierHistory { jurisdiction: Text, workdays: Size, windows_begin: Date }
 
 // Its untaxed workdays in windows that reach back from after the calendar, and the latest last day.
 pub data LaterTravel { jurisdiction: Text, workdays: Size, windows_end: Date }
+
+// The workdays that a host taxes and that are in no salary's earning period.
+pub data MissingSalary { jurisdiction: Text, workdays: Size, first: Date, last: Date }
 
 pub Warning is Json { tag = :member("kind") }
 

@@ -15,7 +15,9 @@ None.
 6. Nobody pays twice: once a correction is settled, running it again asks for nothing more.
 7. Without a warning about earlier history or later travel, no travel before or after the calendar
    could change any share.
-8. Warnings change no finding, amount or refusal.
+8. Without a warning about missing salary, every workday that a host taxes is in some salary's
+   earning period.
+9. Warnings change no finding, amount or refusal.
 
 ## Other rules
 - Any part of a day on a trip is a day of presence, including weekends and days off.

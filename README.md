@@ -82,6 +82,7 @@ workday* is one that she worked with a host, and that none of that host's thresh
 |-|-|-|-|
 | `earlier_history_needed` | An untaxed workday is in a window, of one of its host's thresholds, that begins before the calendar | `jurisdiction`, the number of such `workdays`, and the earliest day that those `windows_begin` | Supply the calendar from that day |
 | `later_travel_could_reach_back` | An untaxed workday is in a window, of one of its host's thresholds that reaches back, that ends after the calendar | `jurisdiction`, the number of such `workdays`, and the latest day that those `windows_end` | Supply the calendar through that day, once the travel is known |
+| `salary_missing` | A workday that a host taxes is in no salary's earning period. A bonus doesn't count | `jurisdiction`, the number of such `workdays`, and the `first` and the `last` | Supply the missing payslips |
 
 Every window counts, whether or not it could still be crossed. Each kind gives at most one warning
 for a host. They're listed by kind, and then by host name.
@@ -116,6 +117,8 @@ given:
   workday that's taxed, and `busiest_window` is a window with `most_days`, which no other exceeds.
 - **A short calendar.** Without a warning about earlier history or later travel, each host taxes the
   same workdays of the calendar, whatever she did before or after it.
+- **Missing salary.** Each workday that a host taxes is in a salary's earning period, or else between
+  the dates of a `salary_missing` warning for that host.
 - **Shares.** Every payment is in the report, and its shares sum to its gross amount. A host has
   just those workdays of the earning period that she worked there and that one of its thresholds
   reaches, and the home has the rest, whatever the pay date. Each share is less than a cent from its

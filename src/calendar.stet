@@ -253,7 +253,7 @@ fn Calendar.span_of(self, period: Period) -> Span {
   @covers.span_of(period) else fail CalendarProblem.outside_calendar(period)
 }
 
-fn mark(edit days: List<Bool>, span: Span, value: Bool) {
+pub fn mark(edit days: List<Bool>, span: Span, value: Bool) {
   claim days.size == old days.size
   claim every day in 0..days.size {
     days[day] == if span.start <= day < span.end { value } else { (old days)[day] }

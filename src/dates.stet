@@ -74,3 +74,17 @@ internal fn Period.dates_of(self, span: Span) -> Period {
 
   Period { first: @date_at(span.start), last: @date_at(span.end - 1) }
 }
+
+// Lists the dates whose positions pass the test.
+internal fn Period.dates_where(self, is_wanted: pure fn(Size) -> Bool) -> List<Date> {
+  claim every day in 0..@size() {
+    if is_wanted(day) { result.has(@nth(day)) }
+  }
+
+  var wanted = List<Date>()
+  for day in 0..@size() {
+    if is_wanted(day) { wanted.push(@date_at(day)) }
+  }
+
+  wanted
+}

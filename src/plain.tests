@@ -6,7 +6,7 @@ import ./inputs { Case, Payment, Recorded, Tables }
 import ./money { Money }
 import ./revision { RevisedPayment, TaxedShare }
 import ./thresholds { Finding, Threshold }
-import ./warnings { EarlierHistory, LaterTravel, Warning }
+import ./warnings { EarlierHistory, LaterTravel, MissingSalary, Warning }
 import ./windows { Window, YearStart }
 
 fn has(period: Period, date: Date) -> Bool { period.first <= date <= period.last }
@@ -177,6 +177,7 @@ pub fn all_warnings(tables: Tables, case: Case) -> List<Warning> {
   hosts = tables.jurisdictions.keys().filter(name => name != case.home).sorted()
   hosts.filter_map(host => earlier_history(tables, case, taxed, host))
     + hosts.filter_map(host => later_travel(tables, case, taxed, host))
+    + hosts.filter_map(host => missing_salary(case, taxed, host))
 }
 
 fn untaxed_dates(case: Case, taxed: Map<Date, Text>, host: Str) -> List<Date> {
@@ -224,4 +225,12 @@ fn later_travel(tables: Tables, case: Case, taxed: Map<Date, Text>, host: Str) -
     workdays: held.size,
     windows_end: last,
   })
+}
+
+fn missing_salary(case: Case, taxed: Map<Date, Text>, host: Str) -> Warning? {
+  salaries = case.payments.filter(payment => payment.kind == :salary)
+  dates = taxed.keys()
+    .filter(date => taxed[date] == host and not salaries.any(salary => has(salary.earned, date)))
+  (first, last) = (try dates.first(), try dates.last())
+  :salary_missing(MissingSalary { jurisdiction: host, workdays: dates.size, first, last })
 }

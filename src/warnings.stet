@@ -3,9 +3,9 @@
 import json { Json }
 import time { Date }
 import ./allocation { Assignment }
-import ./calendar { Diary, Place, home }
-import ./dates { Period }
-import ./inputs { Case, Jurisdiction, Problem, Tables }
+import ./calendar { Diary, home }
+import ./dates { Period, Span }
+import ./inputs { Case, Jurisdiction, Payment, Problem, Tables }
 import ./revision { is_assignment, is_diary_of }
 import ./rules
 import ./thresholds { Exposure }
@@ -37,6 +37,24 @@ pub fn find(tables: Tables, case: Case, diary: Diary, assignment: Assignment) ->
     rules.is_long_enough(case, tables)
   }
 
+  claim if succeeds { rules.flags_missing_salary(result, tables, case) }
+
+  short_calendar(tables, case, diary, assignment)
+    + missing_salary(proof_only(tables), case, diary, assignment)
+}
+
+fn short_calendar(
+  tables: Tables,
+  case: Case,
+  diary: Diary,
+  assignment: Assignment,
+) -> List<Warning> {
+  proved require is_diary_of(diary, case), is_assignment(assignment, diary, tables, case)
+
+  claim if succeeds and not rules.asks_for_more_calendar(result) {
+    rules.is_long_enough(case, tables)
+  }
+
   var earlier = List<Warning>(), later = List<Warning>()
   for place, name in diary.places {
     invariant rules.asks_for_more_calendar(earlier)
@@ -46,7 +64,9 @@ pub fn find(tables: Tables, case: Case, diary: Diary, assignment: Assignment) ->
     if place == home { continue }
 
     host = tables.jurisdiction(name)
-    untaxed = untaxed_workdays(place, diary, assignment)
+    untaxed = diary.covers.dates_where(
+      day => diary.worked_in[day] == place and assignment.taxed_in[day] != place
+    )
     needs = untaxed.map(date => deciding_days(date, host))
     proof if every need in needs { diary.covers.contains(need) } {
       prove every day in 0..diary.covers.size() {
@@ -81,21 +101,6 @@ pub fn find(tables: Tables, case: Case, diary: Diary, assignment: Assignment) ->
   }
 
   earlier + later
-}
-
-fn untaxed_workdays(host: Place, diary: Diary, assignment: Assignment) -> List<Date> {
-  claim every day, worked in diary.worked_in {
-    if worked == host and assignment.taxed_in.get(day) != some(some(host)) {
-      result.has(diary.covers.nth(day))
-    }
-  }
-
-  var dates = List<Date>()
-  for day, worked in diary.worked_in {
-    if worked == host and assignment.taxed_in[day] != host { dates.push(diary.covers.date_at(day)) }
-  }
-
-  dates
 }
 
 // Returns the days that the host's thresholds would count in deciding whether to tax this one.
@@ -138,4 +143,65 @@ fn later_travel(host: Str, needs: [Period], covers: Period) -> LaterTravel? {
 
   lasts = needs.map(need => need.last).filter(last => last > covers.last)
   LaterTravel { jurisdiction: host, workdays: lasts.size, windows_end: try lasts.max() }
+}
+
+fn missing_salary(
+  tables: ProofOnly<Tables>,
+  case: Case,
+  diary: Diary,
+  assignment: Assignment,
+) -> List<Warning> {
+  proved require is_diary_of(diary, case), is_assignment(assignment, diary, tables, case)
+
+  claim rules.flags_missing_salary(result, tables, case)
+
+  salaried = salaried_days(case)
+  var found = List<Warning>()
+  for place, name in diary.places {
+    invariant every done in 1..place {
+      rules.is_paid_or_flagged(diary.places[done], found, tables, case)
+    }
+
+    if place == home { continue }
+
+    unpaid =
+      diary.covers.dates_where(day => assignment.taxed_in[day] == place and not salaried[day])
+    if unpaid.min() is some(first) and unpaid.max() is some(last) {
+      found.push(:salary_missing(MissingSalary {
+        jurisdiction: name,
+        workdays: unpaid.size,
+        first,
+        last,
+      }))
+    }
+  }
+
+  found
+}
+
+// Says for each day whether it's in a salary's earning period.
+fn salaried_days(case: Case) -> List<Bool> {
+  spec covers = case.calendar.covers
+
+  claim result.size == covers.size()
+  claim every day, is_salaried in result { is_salaried == rules.has_salary(day, case) }
+
+  var salaried = List.filled(case.calendar.covers.size(), false)
+  for at, payment in case.payments {
+    invariant salaried.size == covers.size() and every day, is_salaried in salaried {
+      is_salaried == any done in case.payments[..at] {
+        done.kind == :salary and done.earned.has(covers.nth(day))
+      }
+    }
+
+    if payment.kind == :salary {
+      calendar.mark(edit salaried, earning_span(payment, case), true)
+    }
+  }
+
+  salaried
+}
+
+fn earning_span(payment: Payment, case: Case) -> Span {
+  case.calendar.covers.span_of(payment.earned) else panic("such a payment was refused")
 }

@@ -1,6 +1,7 @@
 import ./calendar { Calendar }
 import ./helpers { date, period, trip }
 import ./inputs { Case }
+import ./money { Money }
 import ./samples { example_case, example_from_april, example_tables }
 import ../work_location { correct }
 
@@ -59,4 +60,32 @@ test "no warning asks for a date that the program wouldn't accept" {
   }
 
   expect correct(tables, case).warnings == [earlier("PT", 1, "0000-01-01")]
+}
+
+fn unpaid(workdays: Size, first: Text, last: Text) -> Warning {
+  :salary_missing(MissingSalary {
+    jurisdiction: "PT",
+    workdays,
+    first: date(first),
+    last: date(last),
+  })
+}
+
+fn change_in_pt(case: Case) -> Money {
+  correct(example_tables(), case).corrections
+    .filter(row => row.jurisdiction == "PT")
+    .sum(row => row.change)
+}
+
+test "a bonus doesn't stand in for a missing salary" {
+  var case = example_case()
+  case.payments.remove(1)
+  expect warned(case) == [unpaid(20, "2026-04-01", "2026-04-30")]
+  expect change_in_pt(case) == 3997.12
+}
+
+test "a host's gaps in salary make one warning, and untaxed workdays need no salary" {
+  var case = example_case()
+  case.payments = [case.payments[1]]
+  expect warned(case) == [unpaid(28, "2026-03-16", "2026-05-22")]
 }

@@ -1,4 +1,4 @@
-import ./helpers { trip }
+import ./helpers { period, trip }
 import ./inputs { Case }
 import ./samples { example_case, example_from_april, example_tables, sample_case, sample_tables }
 import ../work_location
@@ -80,6 +80,17 @@ test "a missing payslip is pointed out" {
     "Warnings",
     "  No salary covers 20 workdays taxed in PT, from 2026-04-01 to 2026-04-30.",
     "    Supply the missing payslips, or check the earning periods.",
+    "",
+  ]
+}
+
+test "pay that stays at home for want of a workday is pointed out" {
+  var case = example_case()
+  case.calendar.days_off[1] = period("2026-04-01", "2026-04-30")
+  expect opening(case) == [
+    "Warnings",
+    "  Payment April stays at home: the employee was abroad in its period, but had no workdays.",
+    "    Check the workweek and the days off.",
     "",
   ]
 }

@@ -56,6 +56,7 @@ pub type Warning = warnings.Warning
 pub type EarlierHistory = warnings.EarlierHistory
 pub type LaterTravel = warnings.LaterTravel
 pub type MissingSalary = warnings.MissingSalary
+pub type IdlePayment = warnings.IdlePayment
 pub type Finding = thresholds.Finding
 pub type RevisedPayment = revision.RevisedPayment
 pub type TaxedShare = revision.TaxedShare
@@ -97,6 +98,9 @@ pub fn correct(tables: Tables, case: Case) -> Report fails Problem uses nothing 
 
   // No host silently goes without the salary for a workday that it taxes.
   claim if succeeds { rules.flags_missing_salary(result.warnings, tables, case) }
+
+  // Pay for time abroad never silently stays at home for want of a workday.
+  claim if succeeds { rules.flags_idle_payments(result.warnings, case) }
 
   // Pay follows the workdays of its earning period, to the places whose thresholds tax them.
   claim if succeeds { rules.are_split(result.payments, tables, case) }

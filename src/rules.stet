@@ -121,6 +121,22 @@ pub spec fn workdays(payment: Payment, case: Case) -> Int {
   earning_days(payment, case).count(day => case.calendar.is_workday(case.calendar.covers.nth(day)))
 }
 
+pub spec fn is_idle_abroad(payment: Payment, case: Case) -> Bool {
+  workdays(payment, case) == 0 and any day in earning_days(payment, case) {
+    any trip in case.calendar.trips {
+      trip.jurisdiction != case.home and trip.dates.has(case.calendar.covers.nth(day))
+    }
+  }
+}
+
+pub spec fn flags_idle_payments(warned: [Warning], case: Case) -> Bool {
+  opaque
+  every payment in case.payments {
+    not is_idle_abroad(payment, case)
+      or any warning in warned { warning is :no_workdays(about) and about.id == payment.id }
+  }
+}
+
 pub spec fn workdays_taxed_in(name: Str, payment: Payment, tables: Tables, case: Case) -> Int {
   earning_days(payment, case).count(day => is_taxed_in(name, day, tables, case))
 }

@@ -44,6 +44,11 @@ fn warning_lines(warning: Warning) -> Text {
         + " from {about.first} to {about.last}.",
       "Supply the missing payslips, or check the earning periods.",
     )
+    :no_workdays(about) => (
+      "Payment {about.id} stays at home: the employee was abroad in its period,"
+        + " but had no workdays.",
+      "Check the workweek and the days off.",
+    )
   }
 
   "{printf.replace_control_chars(fact)}\n  {advice}\n"

@@ -16,6 +16,7 @@ pub type Warning =
   | earlier_history_needed(EarlierHistory)
   | later_travel_could_reach_back(LaterTravel)
   | salary_missing(MissingSalary)
+  | no_workdays(IdlePayment)
 
 // A host's untaxed workdays in windows that begin before the calendar, and the earliest first day.
 pub data EarlierHistory { jurisdiction: Text, workdays: Size, windows_begin: Date }
@@ -25,6 +26,9 @@ pub data LaterTravel { jurisdiction: Text, workdays: Size, windows_end: Date }
 
 // The workdays that a host taxes and that are in no salary's earning period.
 pub data MissingSalary { jurisdiction: Text, workdays: Size, first: Date, last: Date }
+
+// A payment whose earning period has no workdays, though she was with a host for some of it.
+pub data IdlePayment { id: Text }
 
 pub Warning is Json { tag = :member("kind") }
 

@@ -83,9 +83,10 @@ workday* is one that she worked with a host, and that none of that host's thresh
 | `earlier_history_needed` | An untaxed workday is in a window, of one of its host's thresholds, that begins before the calendar | `jurisdiction`, the number of such `workdays`, and the earliest day that those `windows_begin` | Supply the calendar from that day |
 | `later_travel_could_reach_back` | An untaxed workday is in a window, of one of its host's thresholds that reaches back, that ends after the calendar | `jurisdiction`, the number of such `workdays`, and the latest day that those `windows_end` | Supply the calendar through that day, once the travel is known |
 | `salary_missing` | A workday that a host taxes is in no salary's earning period. A bonus doesn't count | `jurisdiction`, the number of such `workdays`, and the `first` and the `last` | Supply the missing payslips |
+| `no_workdays` | A payment's earning period has no workdays, so it stays at home, though she was with a host on some day of it | The payment's `id` | Check the workweek and the days off |
 
 Every window counts, whether or not it could still be crossed. Each kind gives at most one warning
-for a host. They're listed by kind, and then by host name.
+for a host or payment. They're listed by kind, and then by host name or in the payments' order.
 
 The text report begins with them, if there are any. `Report.warnings` has them as data, and so does
 the JSON's `warnings` list, which is always there:
@@ -119,6 +120,7 @@ given:
   same workdays of the calendar, whatever she did before or after it.
 - **Missing salary.** Each workday that a host taxes is in a salary's earning period, or else between
   the dates of a `salary_missing` warning for that host.
+- **No workdays.** A payment gets a warning if its earning period has a day with a host and no workday.
 - **Shares.** Every payment is in the report, and its shares sum to its gross amount. A host has
   just those workdays of the earning period that she worked there and that one of its thresholds
   reaches, and the home has the rest, whatever the pay date. Each share is less than a cent from its

@@ -190,6 +190,27 @@ pub fn Diary.present_in(self, place: Place) -> List<Bool> {
   present
 }
 
+// Says for each day whether she spent any part of it with a host.
+pub fn Diary.abroad(self) -> List<Bool> {
+  claim result.size == @worked_in.size
+  claim every day, is_away in result {
+    is_away or every place in 1..@places.size { not @is_present(place, day) }
+  }
+
+  var away = List.filled(@worked_in.size, false)
+  for at, stay in @stays {
+    invariant away.size == @worked_in.size and every done in @stays[..at] {
+      every day, is_away in away {
+        is_away or done.place == home or not (done.span.start <= day < done.span.end)
+      }
+    }
+
+    if stay.place != home { mark(edit away, stay.span, true) }
+  }
+
+  away
+}
+
 // Says for each day whether she worked in the place.
 pub fn Diary.working_in(self, place: Place) -> List<Bool> {
   claim result.size == @worked_in.size

@@ -6,7 +6,7 @@ import ./inputs { Case, Payment, Recorded, Tables }
 import ./money { Money }
 import ./revision { RevisedPayment, TaxedShare }
 import ./thresholds { Finding, Threshold }
-import ./warnings { EarlierHistory, LaterTravel, MissingSalary, Warning }
+import ./warnings { EarlierHistory, IdlePayment, LaterTravel, MissingSalary, Warning }
 import ./windows { Window, YearStart }
 
 fn has(period: Period, date: Date) -> Bool { period.first <= date <= period.last }
@@ -178,6 +178,7 @@ pub fn all_warnings(tables: Tables, case: Case) -> List<Warning> {
   hosts.filter_map(host => earlier_history(tables, case, taxed, host))
     + hosts.filter_map(host => later_travel(tables, case, taxed, host))
     + hosts.filter_map(host => missing_salary(case, taxed, host))
+    + case.payments.filter_map(payment => idle_payment(case, payment))
 }
 
 fn untaxed_dates(case: Case, taxed: Map<Date, Text>, host: Str) -> List<Date> {
@@ -233,4 +234,12 @@ fn missing_salary(case: Case, taxed: Map<Date, Text>, host: Str) -> Warning? {
     .filter(date => taxed[date] == host and not salaries.any(salary => has(salary.earned, date)))
   (first, last) = (try dates.first(), try dates.last())
   :salary_missing(MissingSalary { jurisdiction: host, workdays: dates.size, first, last })
+}
+
+fn idle_payment(case: Case, payment: Payment) -> Warning? {
+  dates = payment.earned.first.through(payment.earned.last)
+  away = case.calendar.trips.filter(trip => trip.jurisdiction != case.home)
+  if dates.any(date => work_place(case, date) is not none) { return none }
+  if not dates.any(date => away.any(trip => has(trip.dates, date))) { return none }
+  :no_workdays(IdlePayment { id: payment.id })
 }

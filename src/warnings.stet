@@ -32,7 +32,7 @@ pub data IdlePayment { id: Text }
 
 pub Warning is Json { tag = :member("kind") }
 
-// Lists the warnings by kind, and then by host name.
+// Lists the warnings by kind, and then by host name or in the payments' order.
 pub fn find(tables: Tables, case: Case, diary: Diary, assignment: Assignment) -> List<Warning>
     fails Problem {
   proved require is_diary_of(diary, case), is_assignment(assignment, diary, tables, case)
@@ -42,9 +42,11 @@ pub fn find(tables: Tables, case: Case, diary: Diary, assignment: Assignment) ->
   }
 
   claim if succeeds { rules.flags_missing_salary(result, tables, case) }
+  claim if succeeds { rules.flags_idle_payments(result, case) }
 
   short_calendar(tables, case, diary, assignment)
     + missing_salary(proof_only(tables), case, diary, assignment)
+    + idle_payments(case, diary)
 }
 
 fn short_calendar(
@@ -204,6 +206,41 @@ fn salaried_days(case: Case) -> List<Bool> {
   }
 
   salaried
+}
+
+fn idle_payments(case: Case, diary: Diary) -> List<Warning> {
+  proved require is_diary_of(diary, case)
+
+  claim rules.flags_idle_payments(result, case)
+
+  abroad = diary.abroad()
+  prove every day, is_away in abroad {
+    every trip in case.calendar.trips {
+      if trip.jurisdiction != case.home and trip.dates.has(diary.covers.nth(day)) { is_away }
+    }
+  } by {
+    if diary.places.find(trip.jurisdiction) is some(place) { prove diary.is_present(place, day) }
+  }
+
+  var found = List<Warning>()
+  for at, payment in case.payments {
+    invariant every done in case.payments[..at] {
+      not rules.is_idle_abroad(done, case) or found.has(:no_workdays(IdlePayment { id: done.id }))
+    }
+
+    earned = earning_span(payment, case)
+    is_idle = diary.worked_in[earned.start..earned.end].all(place => place is none)
+    prove if rules.is_idle_abroad(payment, case) { is_idle }
+    prove if rules.is_idle_abroad(payment, case) {
+      any day in earned.start..earned.end { abroad[day] }
+    }
+
+    if is_idle and abroad[earned.start..earned.end].has(true) {
+      found.push(:no_workdays(IdlePayment { id: payment.id }))
+    }
+  }
+
+  found
 }
 
 fn earning_span(payment: Payment, case: Case) -> Span {

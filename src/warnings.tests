@@ -89,3 +89,31 @@ test "a host's gaps in salary make one warning, and untaxed workdays need no sal
   case.payments = [case.payments[1]]
   expect warned(case) == [unpaid(28, "2026-03-16", "2026-05-22")]
 }
+
+fn idle(id: Text) -> Warning { :no_workdays(IdlePayment { id }) }
+
+test "a month of leave abroad gets a warning, and its pay still stays at home" {
+  var case = example_case()
+  case.calendar.days_off[1] = period("2026-04-01", "2026-04-30")
+  expect warned(case) == [idle("April")]
+  expect change_in_pt(case) == 3574.72
+}
+
+test "an empty workweek gets a warning for each payment, in their order" {
+  var case = example_case()
+  case.calendar.workweek = []
+  expect warned(case) == [idle("March"), idle("April"), idle("May"), idle("H1 bonus")]
+}
+
+test "one day with a host is enough for a warning, and a trip home isn't" {
+  var case = example_case()
+  case.calendar.workweek = []
+  case.calendar.trips = [
+    trip("GB", "2026-03-31", "2026-03-31"),
+    trip("US", "2026-04-10", "2026-04-20"),
+  ]
+  expect warned(case) == [idle("March"), idle("H1 bonus")]
+
+  case.calendar.trips[0] = trip("GB", "2026-05-01", "2026-05-01")
+  expect warned(case) == [idle("May"), idle("H1 bonus")]
+}

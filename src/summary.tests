@@ -94,3 +94,14 @@ test "pay that stays at home for want of a workday is pointed out" {
     "",
   ]
 }
+
+test "withholding above the gross is pointed out" {
+  var case = example_case()
+  case.payments[0].recorded[0].withheld = 160_000.00
+  expect opening(case) == [
+    "Warnings",
+    "  Payment March has 160,000.00 withheld on a gross of 8,000.00.",
+    "    Check its recorded withholding against the payslip.",
+    "",
+  ]
+}

@@ -57,6 +57,7 @@ pub type EarlierHistory = warnings.EarlierHistory
 pub type LaterTravel = warnings.LaterTravel
 pub type MissingSalary = warnings.MissingSalary
 pub type IdlePayment = warnings.IdlePayment
+pub type Overwithheld = warnings.Overwithheld
 pub type Finding = thresholds.Finding
 pub type RevisedPayment = revision.RevisedPayment
 pub type TaxedShare = revision.TaxedShare
@@ -101,6 +102,9 @@ pub fn correct(tables: Tables, case: Case) -> Report fails Problem uses nothing 
 
   // Pay for time abroad never silently stays at home for want of a workday.
   claim if succeeds { rules.flags_idle_payments(result.warnings, case) }
+
+  // Nobody is silently credited with more withholding than a payment could have had.
+  claim if succeeds { rules.flags_overwithholding(result.warnings, case.payments) }
 
   // Pay follows the workdays of its earning period, to the places whose thresholds tax them.
   claim if succeeds { rules.are_split(result.payments, tables, case) }

@@ -137,6 +137,19 @@ pub spec fn flags_idle_payments(warned: [Warning], case: Case) -> Bool {
   }
 }
 
+pub spec fn flags_overwithholding(warned: [Warning], payments: [Payment]) -> Bool {
+  opaque
+  every payment in payments {
+    withheld = payment.recorded.sum(entry => entry.withheld.units)
+    withheld <= payment.gross.units or any warning in warned {
+      warning is :withheld_more_than_gross(about)
+        and about.id == payment.id
+        and about.withheld.units == withheld
+        and about.gross == payment.gross
+    }
+  }
+}
+
 pub spec fn workdays_taxed_in(name: Str, payment: Payment, tables: Tables, case: Case) -> Int {
   earning_days(payment, case).count(day => is_taxed_in(name, day, tables, case))
 }

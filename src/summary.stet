@@ -49,6 +49,11 @@ fn warning_lines(warning: Warning) -> Text {
         + " but had no workdays.",
       "Check the workweek and the days off.",
     )
+    :withheld_more_than_gross(about) => (
+      "Payment {about.id} has {written(about.withheld)} withheld"
+        + " on a gross of {written(about.gross)}.",
+      "Check its recorded withholding against the payslip.",
+    )
   }
 
   "{printf.replace_control_chars(fact)}\n  {advice}\n"
@@ -131,4 +136,6 @@ fn titled(titles: List<Text>, rows: List<List<Text>>) -> Text {
   unicode.format_table([titles] + rows, alignments)
 }
 
-fn cells(amounts: [Money]) -> List<Text> { amounts.map(amount => amount.text().with_commas()) }
+fn cells(amounts: [Money]) -> List<Text> { amounts.map(written) }
+
+fn written(amount: Money) -> Text { amount.text().with_commas() }

@@ -6,6 +6,7 @@ import ./allocation { Assignment }
 import ./calendar { Diary, home }
 import ./dates { Period, Span }
 import ./inputs { Case, Jurisdiction, Payment, Problem, Tables }
+import ./money { Amount }
 import ./revision { is_assignment, is_diary_of }
 import ./rules
 import ./thresholds { Exposure }
@@ -17,6 +18,7 @@ pub type Warning =
   | later_travel_could_reach_back(LaterTravel)
   | salary_missing(MissingSalary)
   | no_workdays(IdlePayment)
+  | withheld_more_than_gross(Overwithheld)
 
 // A host's untaxed workdays in windows that begin before the calendar, and the earliest first day.
 pub data EarlierHistory { jurisdiction: Text, workdays: Size, windows_begin: Date }
@@ -29,6 +31,9 @@ pub data MissingSalary { jurisdiction: Text, workdays: Size, first: Date, last: 
 
 // A payment whose earning period has no workdays, though she was with a host for some of it.
 pub data IdlePayment { id: Text }
+
+// `withheld` is the total for all jurisdictions. An adjusting payslip can rightly look like this.
+pub data Overwithheld { id: Text, withheld: Amount, gross: Amount }
 
 pub Warning is Json { tag = :member("kind") }
 

@@ -84,6 +84,7 @@ workday* is one that she worked with a host, and that none of that host's thresh
 | `later_travel_could_reach_back` | An untaxed workday is in a window, of one of its host's thresholds that reaches back, that ends after the calendar | `jurisdiction`, the number of such `workdays`, and the latest day that those `windows_end` | Supply the calendar through that day, once the travel is known |
 | `salary_missing` | A workday that a host taxes is in no salary's earning period. A bonus doesn't count | `jurisdiction`, the number of such `workdays`, and the `first` and the `last` | Supply the missing payslips |
 | `no_workdays` | A payment's earning period has no workdays, so it stays at home, though she was with a host on some day of it | The payment's `id` | Check the workweek and the days off |
+| `withheld_more_than_gross` | A payment's recorded withholding totals more than its gross | The payment's `id`, that total as `withheld`, and its `gross` | Check the payslip. An adjusting one can rightly look like this |
 
 Every window counts, whether or not it could still be crossed. Each kind gives at most one warning
 for a host or payment. They're listed by kind, and then by host name or in the payments' order.
@@ -121,6 +122,8 @@ given:
 - **Missing salary.** Each workday that a host taxes is in a salary's earning period, or else between
   the dates of a `salary_missing` warning for that host.
 - **No workdays.** A payment gets a warning if its earning period has a day with a host and no workday.
+- **Too much withheld.** A payment gets a warning, with both amounts, if its withholding totals more
+  than its gross.
 - **Shares.** Every payment is in the report, and its shares sum to its gross amount. A host has
   just those workdays of the earning period that she worked there and that one of its thresholds
   reaches, and the home has the rest, whatever the pay date. Each share is less than a cent from its

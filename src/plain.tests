@@ -6,7 +6,7 @@ import ./inputs { Case, Payment, Recorded, Tables }
 import ./money { Money }
 import ./revision { RevisedPayment, TaxedShare }
 import ./thresholds { Finding, Threshold }
-import ./warnings { EarlierHistory, IdlePayment, LaterTravel, MissingSalary, Warning }
+import ./warnings { EarlierHistory, IdlePayment, LaterTravel, MissingSalary, Overwithheld, Warning }
 import ./windows { Window, YearStart }
 
 fn has(period: Period, date: Date) -> Bool { period.first <= date <= period.last }
@@ -179,6 +179,7 @@ pub fn all_warnings(tables: Tables, case: Case) -> List<Warning> {
     + hosts.filter_map(host => later_travel(tables, case, taxed, host))
     + hosts.filter_map(host => missing_salary(case, taxed, host))
     + case.payments.filter_map(payment => idle_payment(case, payment))
+    + case.payments.filter_map(overwithheld)
 }
 
 fn untaxed_dates(case: Case, taxed: Map<Date, Text>, host: Str) -> List<Date> {
@@ -242,4 +243,15 @@ fn idle_payment(case: Case, payment: Payment) -> Warning? {
   if dates.any(date => work_place(case, date) is not none) { return none }
   if not dates.any(date => away.any(trip => has(trip.dates, date))) { return none }
   :no_workdays(IdlePayment { id: payment.id })
+}
+
+fn overwithheld(payment: Payment) -> Warning? {
+  var left: Money = payment.gross
+  for entry in payment.recorded { left -= entry.withheld }
+  if left >= 0 { return none }
+  :withheld_more_than_gross(Overwithheld {
+    id: payment.id,
+    withheld: payment.gross - left,
+    gross: payment.gross,
+  })
 }

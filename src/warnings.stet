@@ -48,10 +48,12 @@ pub fn find(tables: Tables, case: Case, diary: Diary, assignment: Assignment) ->
 
   claim if succeeds { rules.flags_missing_salary(result, tables, case) }
   claim if succeeds { rules.flags_idle_payments(result, case) }
+  claim if succeeds { rules.flags_overwithholding(result, case.payments) }
 
   short_calendar(tables, case, diary, assignment)
     + missing_salary(proof_only(tables), case, diary, assignment)
     + idle_payments(case, diary)
+    + overwithheld(case.payments)
 }
 
 fn short_calendar(
@@ -250,4 +252,22 @@ fn idle_payments(case: Case, diary: Diary) -> List<Warning> {
 
 fn earning_span(payment: Payment, case: Case) -> Span {
   case.calendar.covers.span_of(payment.earned) else panic("such a payment was refused")
+}
+
+fn overwithheld(payments: [Payment]) -> List<Warning> {
+  claim rules.flags_overwithholding(result, payments)
+
+  var found = List<Warning>()
+  for payment in payments {
+    withheld = payment.recorded.sum(entry => entry.withheld)
+    if withheld > payment.gross {
+      found.push(:withheld_more_than_gross(Overwithheld {
+        id: payment.id,
+        withheld,
+        gross: payment.gross,
+      }))
+    }
+  }
+
+  found
 }

@@ -1,6 +1,6 @@
 import ./calendar { Calendar }
 import ./helpers { date, period, trip }
-import ./inputs { Case }
+import ./inputs { Case, Recorded }
 import ./money { Money }
 import ./samples { example_case, example_from_april, example_tables }
 import ../work_location { correct }
@@ -116,4 +116,26 @@ test "one day with a host is enough for a warning, and a trip home isn't" {
 
   case.calendar.trips[0] = trip("GB", "2026-05-01", "2026-05-01")
   expect warned(case) == [idle("May"), idle("H1 bonus")]
+}
+
+test "a payment's whole gross may be withheld, in one place or several, but not a cent more" {
+  var case = example_case()
+  abroad: Amount = each(0.00, 3000.00)
+  case.payments[0].recorded[0].withheld = 8000.00 - abroad
+  if abroad > 0 {
+    case.payments[0].recorded.push(Recorded { jurisdiction: "PT", share: 0, withheld: abroad })
+  }
+
+  expect warned(case) == []
+
+  case.payments[0].recorded[0].withheld += 0.01
+  expect warned(case)
+    == [:withheld_more_than_gross(Overwithheld { id: "March", withheld: 8000.01, gross: 8000.00 })]
+}
+
+test "withholding that would overflow is still refused" {
+  var case = example_case()
+  entry = Recorded { jurisdiction: "US", share: 4000.00, withheld: Money.units(Int.max_value()) }
+  case.payments[0].recorded = [entry, entry]
+  expect warned(case) fails :too_much_money
 }

@@ -159,5 +159,5 @@ The random cases are of a few weeks, or of two to four years with rules such as 
 months. Their warnings, findings, shares, tax and corrections are also compared with a slow, plain
 version.
 
-test/large.py runs a 50-year career in 200 places, and a calendar of 10,000 years, which takes
-about 1.5 s and 200 MB.
+test/large.py runs a 50-year career in 200 places, and calendars of 10,000 years, which take up to
+about 1.5 s and 320 MB.

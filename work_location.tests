@@ -96,6 +96,17 @@ test "cases of years fall on both sides of 183 days, in each kind of window" {
   }
 }
 
+test "random cases get each kind of warning, and go without each" {
+  var rng = random.new(1)
+  reports = List.filled_by(200, _ => {
+    (tables, case) = (random_tables(edit rng, :weeks), random_case(edit rng, :weeks))
+    json.encode(correct(tables, case).warnings)
+  })
+
+  kind = each("earlier_history", "later_travel", "salary_missing", "no_workdays", "withheld_more")
+  expect 0 < reports.count(warned => warned.contains(kind)) < reports.size
+}
+
 test "findings agree with the plain version" (seed: u32) {
   scale = each(Scale.all)
   var rng = random.new(seed)

@@ -1,7 +1,8 @@
 // These tests run the real main on a simulated machine.
 import server/scenarios { CommandResult, run_command, start_command, write_file }
+import ./helpers { date, period, trip }
 import ./money
-import ./samples { example_from_april }
+import ./samples
 
 const example_tables: Str = embed "../example/tables.json"
 const example_case: Str = embed "../example/case.json"
@@ -35,17 +36,27 @@ test "the example's report, as JSON" with scenarios {
   })
 }
 
-test "warnings are data in the JSON, and don't change the exit code" with scenarios {
+test "each kind of warning is data in the JSON, and none changes the exit code" with scenarios {
+  var case = samples.example_case()
+  case.calendar.trips.push(trip("GB", "2026-01-05", "2026-01-05"))
+  case.calendar.trips.push(trip("PT", "2027-12-01", "2027-12-01"))
+  case.calendar.covers.last = date("2027-12-31")
+  case.calendar.days_off[1] = period("2026-04-01", "2026-04-30")
+  case.payments[0].recorded[0].withheld = 8000.01
+  case.payments.remove(2)
   with_tool(() => {
-    write_file("short", json.encode(example_from_april()))
-    expect run_command("tables short").exit_code == 0
+    write_file("thin", json.encode(case))
+    expect run_command("tables thin").exit_code == 0
 
-    printed = run_command("tables short --json")
+    printed = run_command("tables thin --json")
     expect printed.exit_code == 0 and printed.stderr == ""
     expect json.parse(printed.stdout).at("warnings").items().map(item => json.encode(item.tree()))
       == [
-        `{"kind":"earlier_history_needed","jurisdiction":"PT","workdays":36,"windows_begin":"2025-04-02"}`,
-        `{"kind":"later_travel_could_reach_back","jurisdiction":"PT","workdays":36,"windows_end":"2027-05-21"}`,
+        `{"kind":"earlier_history_needed","jurisdiction":"GB","workdays":1,"windows_begin":"2025-04-06"}`,
+        `{"kind":"later_travel_could_reach_back","jurisdiction":"PT","workdays":1,"windows_end":"2028-11-30"}`,
+        `{"kind":"salary_missing","jurisdiction":"PT","workdays":16,"first":"2026-05-01","last":"2026-05-22"}`,
+        `{"kind":"no_workdays","id":"April"}`,
+        `{"kind":"withheld_more_than_gross","id":"March","withheld":8000.01,"gross":8000.00}`,
       ]
   })
 }

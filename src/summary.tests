@@ -105,3 +105,13 @@ test "withholding above the gross is pointed out" {
     "",
   ]
 }
+
+test "a name in a warning can't forge a line or drive the terminal" {
+  var case = example_case()
+  case.payments[0].id = "a\nforged\u{1b}"
+  case.payments[0].recorded[0].withheld = 9000.00
+  case.calendar.workweek = []
+  lines = opening(case)
+  expect lines.count(line => line.contains("forged")) == 2
+  expect not lines.any(line => line.contains("\u{1b}") or line.trim().starts_with("forged"))
+}

@@ -13,11 +13,17 @@ def period(first, last):
     return {"first": str(first), "last": str(last)}
 
 
-def make_tables(hosts):
+def make_tables(hosts, more_than=5, windows=WINDOWS):
     rates = [{"since": "0000-01-01", "salary": 21.5}]
     thresholds = [
-        {"name": "t", "counts": "presence", "more_than": 5, "window": window, "reaches_back": True}
-        for window in WINDOWS
+        {
+            "name": "t",
+            "counts": "presence",
+            "more_than": more_than,
+            "window": window,
+            "reaches_back": True,
+        }
+        for window in windows
     ]
     jurisdictions = {host: {"rates": rates, "thresholds": thresholds} for host in hosts}
     jurisdictions["home"] = {"rates": rates, "credits": {host: {"credit": 90} for host in hosts}}
@@ -35,7 +41,7 @@ def make_payment(name, kind, first, last):
     }
 
 
-def check(covers, hosts, start, weeks):
+def make_case(covers, hosts, start, weeks):
     """She spends each week in the next host, and has a weekly salary and one bonus for it all."""
     days = [start + timedelta(weeks=week) for week in range(weeks)]
     spans = [(day, day + timedelta(days=6)) for day in days]
@@ -45,16 +51,25 @@ def check(covers, hosts, start, weeks):
     ]
     payments = [make_payment(str(first), "salary", first, last) for first, last in spans]
     payments.append(make_payment("bonus", "bonus", covers["first"], covers["last"]))
-    case = {"home": "home", "calendar": {"covers": covers, "trips": trips}, "payments": payments}
-    for name, value in [("tables.json", make_tables(hosts)), ("case.json", case)]:
+    return {"home": "home", "calendar": {"covers": covers, "trips": trips}, "payments": payments}
+
+
+def run(tables, case):
+    for name, value in [("tables.json", tables), ("case.json", case)]:
         with open(name, "w") as file:
             json.dump(value, file)
 
     command = [os.environ["PROGRAM"], "tables.json", "case.json"]
     assert b"the employer owes" in subprocess.check_output(command, timeout=120)
     output = subprocess.check_output(command + ["--json"], timeout=120)
-    report = json.loads(output, parse_float=Decimal)
-    assert len(report["payments"]) == len(payments)
+    return json.loads(output, parse_float=Decimal)
+
+
+def check(covers, hosts, start, weeks):
+    case = make_case(covers, hosts, start, weeks)
+    report = run(make_tables(hosts), case)
+    assert report["warnings"] == []
+    assert len(report["payments"]) == len(case["payments"])
     for payment in report["payments"]:
         assert sum(share["amount"] for share in payment["shares"]) == 2000, payment
 
@@ -65,5 +80,32 @@ def check(covers, hosts, start, weeks):
     assert owed == sum(row["change"] for row in report["corrections"]) > 0
 
 
+def check_warnings():
+    """A stay of 9,998 years goes untaxed and then unpaid, and 20,000 weeks go unworked."""
+    covers = period("0000-01-01", "9999-12-31")
+    first, last = date(1, 1, 1), date(9998, 12, 31)
+    trips = [{"jurisdiction": "A", "dates": period(first, last)}]
+    calendar = {"covers": period(first, last), "trips": trips}
+    case = {"home": "home", "calendar": calendar, "payments": []}
+    workdays = sum(1 for day in range((last - first).days + 1) if day % 7 < 5)
+    about = {"jurisdiction": "A", "workdays": workdays}
+
+    never_crossed = make_tables(["A"], 10**7, WINDOWS + [{"rolling_months": 10**6}])
+    assert run(never_crossed, case)["warnings"] == [
+        {"kind": "earlier_history_needed", **about, "windows_begin": covers["first"]},
+        {"kind": "later_travel_could_reach_back", **about, "windows_end": covers["last"]},
+    ]
+    assert run(make_tables(["A"]), case)["warnings"] == [
+        {"kind": "salary_missing", **about, **period(first, last)}
+    ]
+
+    case = make_case(covers, ["A", "B"], date(2000, 1, 3), 20_000)
+    case["calendar"]["workweek"] = []
+    assert run(make_tables(["A", "B"]), case)["warnings"] == [
+        {"kind": "no_workdays", "id": payment["id"]} for payment in case["payments"]
+    ]
+
+
+check_warnings()
 check(period("1980-01-01", "2029-12-31"), [f"H{n}" for n in range(200)], date(1980, 1, 7), 2600)
 check(period("0000-01-01", "9999-12-31"), ["A", "B"], date(2000, 1, 3), 20_000)

@@ -70,3 +70,29 @@ diff - out <<'END'
 500.00 is taxed 150.00, employer 120.00
 add XX: the tables have no jurisdiction XX
 END
+
+# This caller takes a warning apart.
+sed 's/1600.00/9600.00/' "$library/example/case.json" > src/example/case.json
+cat > src/main.stet <<'END'
+import json
+import acme/work_location { Case, Tables }
+
+const tables: Str = embed "example/tables.json"
+const case: Str = embed "example/case.json"
+
+fn main() {
+  report = work_location.correct(json.decode_strict<Tables>(tables), json.decode_strict<Case>(case))
+  for warning in report.warnings {
+    if warning is :withheld_more_than_gross(about) {
+      Console.print("{about.id}: {about.withheld - about.gross} over")
+    }
+  }
+}
+END
+
+stet run src/main.stet > out
+diff - out <<'END'
+March: 1600.00 over
+April: 1600.00 over
+May: 1600.00 over
+END

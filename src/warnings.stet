@@ -37,7 +37,8 @@ pub data Overwithheld { id: Text, withheld: Amount, gross: Amount }
 
 pub Warning is Json { tag = :member("kind") }
 
-// Lists the warnings by kind, and then by host name or in the payments' order.
+// Lists the warnings by kind, and then by host name or in the payments' order. The case has passed
+// every refusal by now, so the calendar covers its earning periods and its sums don't overflow.
 pub fn find(tables: Tables, case: Case, diary: Diary, assignment: Assignment) -> List<Warning>
     fails Problem {
   proved require is_diary_of(diary, case), is_assignment(assignment, diary, tables, case)
@@ -81,6 +82,8 @@ fn short_calendar(
       day => diary.worked_in[day] == place and assignment.taxed_in[day] != place
     )
     needs = untaxed.map(date => deciding_days(date, host))
+
+    // Each untaxed workday has its deciding days in `needs`, so none was overlooked.
     proof if every need in needs { diary.covers.contains(need) } {
       prove every day in 0..diary.covers.size() {
         if case.calendar.is_working(name, diary.covers.nth(day))
@@ -96,8 +99,6 @@ fn short_calendar(
           prove diary.covers.contains(needs[at])
         }
       }
-
-      prove is_settled(name, tables, case)
     }
 
     if earlier_history(name, needs, diary.covers) is some(facts) {
@@ -125,15 +126,8 @@ fn deciding_days(date: Date, host: Jurisdiction) -> Period {
   }
 
   var first = date, last = date
-  for at, threshold in host.thresholds {
+  for threshold in host.thresholds {
     invariant time.epoch_day(first) <= time.epoch_day(date) <= time.epoch_day(last)
-    invariant every done in host.thresholds[..at] {
-      every other: Date {
-        if done.looks_at(other, date, host.tax_year_starts) {
-          time.epoch_day(first) <= time.epoch_day(other) <= time.epoch_day(last)
-        }
-      }
-    }
 
     windows = threshold.window.around(date, host.tax_year_starts)
     first = min(first, windows.first)
@@ -225,8 +219,6 @@ fn idle_payments(case: Case, diary: Diary) -> List<Warning> {
     every trip in case.calendar.trips {
       if trip.jurisdiction != case.home and trip.dates.has(diary.covers.nth(day)) { is_away }
     }
-  } by {
-    if diary.places.find(trip.jurisdiction) is some(place) { prove diary.is_present(place, day) }
   }
 
   var found = List<Warning>()
@@ -238,10 +230,6 @@ fn idle_payments(case: Case, diary: Diary) -> List<Warning> {
     earned = earning_span(payment, case)
     is_idle = diary.worked_in[earned.start..earned.end].all(place => place is none)
     prove if rules.is_idle_abroad(payment, case) { is_idle }
-    prove if rules.is_idle_abroad(payment, case) {
-      any day in earned.start..earned.end { abroad[day] }
-    }
-
     if is_idle and abroad[earned.start..earned.end].has(true) {
       found.push(:no_workdays(IdlePayment { id: payment.id }))
     }

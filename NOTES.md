@@ -40,8 +40,8 @@ None.
 - A credit is limited for each payment and host, and what's unused isn't carried anywhere.
 - Costs and savings are netted over the whole case, and the deductible and the cap apply once to it.
   So a later correction has to list the earlier one's payments too.
-- Equal payslips under two ids, and a threshold that can't be crossed, are accepted without a
-  warning, since both can be meant.
+- Equal payslips under two ids, and a threshold that can't be crossed, are accepted with no
+  warning of their own, since both can be meant. Such a threshold's windows still need history.
 - These are refused: a date in the calendar or an earning period that `covers` leaves out, a name
   that the tables lack (even in the home's credits), a rate that's needed and missing, two rates
   from one day, a repeated payment id, recorded shares that don't sum to the gross, an unknown JSON

@@ -121,7 +121,8 @@ given:
   same workdays of the calendar, whatever she did before or after it.
 - **Missing salary.** Each workday that a host taxes is in a salary's earning period, or else between
   the dates of a `salary_missing` warning for that host.
-- **No workdays.** A payment gets a warning if its earning period has a day with a host and no workday.
+- **No workdays.** A payment gets a warning if its earning period has a day with a host and no
+  workday.
 - **Too much withheld.** A payment gets a warning, with both amounts, if its withholding totals more
   than its gross.
 - **Shares.** Every payment is in the report, and its shares sum to its gross amount. A host has
@@ -145,8 +146,8 @@ nothing of a call that's refused or panics.
 
 Only tested, by examples and on random cases:
 - That valid input gets a report.
-- That the warnings are just those described, in that order, with the right counts and dates.
-- That without a calendar warning, other travel wouldn't move even an odd cent.
+- That no warning is needless or repeated, and the warnings' order, counts and exact dates.
+- That without a warning about earlier history or later travel, such travel moves no odd cent.
 - That a case which is run again after settling finds the same amounts due, and so asks for nothing.
 - That no finding is repeated, that the first of several busiest windows is named, and the order of
   findings and corrections.

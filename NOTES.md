@@ -18,6 +18,11 @@ None.
 8. Without a warning about missing salary, every workday that a host taxes is in some salary's
    earning period.
 9. Warnings change no finding, amount or refusal.
+10. No band is used twice or skipped. Where a jurisdiction's whole tax year goes through one rate's
+    bands, with no other pay, its tax before credits is what those bands give on the year's total, to
+    within half a cent for each payment.
+11. The order in which payments or other pay are listed changes no amount.
+12. Bands and other pay change no finding or share.
 
 ## Other rules
 - Any part of a day on a trip is a day of presence, including weekends and days off.
@@ -30,13 +35,21 @@ None.
   that goes over a calendar-year limit in March is untaxed.
 - A finding names the first window with the highest count, cut off at the calendar's ends. It never
   names a rolling window that starts before the calendar.
-- A window stops at 0000-01-01 and 9999-12-31. So a calendar that begins or ends there gets no
-  warning on that side, since nothing more could be supplied.
+- A window or a tax year stops at 0000-01-01 and 9999-12-31. So no warning asks for travel or salary
+  beyond them, since nothing more could be supplied.
 - A tax year can't begin on February 29, and is named by the calendar year in which it begins.
 - The pay date chooses a payment's rates and its tax year, though never its shares.
 - Pay for a period with no workdays stays at home.
 - Odd cents go to the shares with the largest remainders. A tie goes to the home, and then by name.
-- Tax is rounded for each payment, to the nearest cent and half a cent up.
+- Tax is rounded once for each payment and jurisdiction, however many bands it crosses, to the
+  nearest cent and half a cent up.
+- Where ids decide which payment counts first, they're compared byte by byte. So "10" comes before
+  "9", and "Z" before "a".
+- The working counts the pay below the first `over` as a band, and keeps bands with equal percentages
+  apart. A gross or a host's share of 0 still goes through the bands: it has a working with no band
+  in it, and can raise `year_pay_missing`.
+- Other pay in a host doesn't add to the home's total, so pay that both count needs an entry for each.
+  Equal entries all count, and one for a place that taxes nothing is accepted.
 - A credit is limited for each payment and host, and what's unused isn't carried anywhere.
 - Costs and savings are netted over the whole case, and the deductible and the cap apply once to it.
   So a later correction has to list the earlier one's payments too.
@@ -45,4 +58,6 @@ None.
 - These are refused: a date in the calendar or an earning period that `covers` leaves out, a name
   that the tables lack (even in the home's credits), a rate that's needed and missing, two rates
   from one day, a repeated payment id, recorded shares that don't sum to the gross, an unknown JSON
-  field, negative pay or withholding, and amounts that total over 10^16, where cents could overflow.
+  field, bands whose amounts aren't above 0 and strictly rising (even in a rate that's never used),
+  negative pay, other pay or withholding, and a case whose amounts, with its other pay, total over
+  10^16, where cents could overflow.

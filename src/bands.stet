@@ -1,0 +1,47 @@
+// Taxes a payment by bands, on top of the pay that came before it in the tax year.
+import json { Json }
+import ./money { Amount, Money, Percent }
+
+// `percent` applies to the year's pay above `over`, up to the next band's.
+pub data Band { over: Money, percent: Percent }
+
+pub type Bands = List<Band>
+  where are_rising(it), "the bands' amounts must be above 0 and strictly rising"
+
+// How a rate taxes one kind of pay. `base` applies below the first band, so with none it's flat.
+pub data Schedule { base: Percent, bands: read Bands }
+
+// The part of a payment that fell in one band.
+pub data BandPart { pay: Amount, percent: Percent }
+
+pub Band is Json
+
+fn are_rising(bands: [Band]) -> Bool {
+  every at, band in bands {
+    band.over > if at == 0 { 0 } else { bands[at - 1].over }
+  }
+}
+
+// Splits `pay` among the bands that get some, when the year has had `before` already.
+pub fn Schedule.parts(self, before: Amount, pay: Amount) -> List<BandPart> {
+  after = before + pay
+  var parts = List<BandPart>(), reached: Money = before, percent = @base
+  for band in @bands {
+    if band.over >= after { break }
+    if band.over > reached {
+      parts.push(BandPart { pay: band.over - reached, percent })
+      reached = band.over
+    }
+
+    percent = band.percent
+  }
+
+  if after > reached { parts.push(BandPart { pay: after - reached, percent }) }
+  parts
+}
+
+// Adds the parts' tax exactly, and then rounds to the nearest cent, and half a cent up.
+pub fn tax_on(parts: [BandPart]) -> Amount {
+  millionths = parts.sum(part => i128(part.pay.units) * part.percent.units)
+  Money.units(Int((millionths + 500_000) / 1_000_000))
+}

@@ -4,6 +4,7 @@
 pub module
 
 import json { Json }
+import ./src/bands
 import ./src/calendar
 import ./src/corrections { Cell }
 import ./src/dates
@@ -29,6 +30,8 @@ pub type Tables = inputs.Tables
 pub type Jurisdiction = inputs.Jurisdiction
 pub type Rates = withholding.Rates
 pub type Rate = withholding.Rate
+pub type Bands = bands.Bands
+pub type Band = bands.Band
 pub type Relief = withholding.Relief
 pub type YearStart = windows.YearStart
 pub type Threshold = thresholds.Threshold
@@ -113,7 +116,7 @@ pub fn correct(tables: Tables, case: Case) -> Report fails Problem uses nothing 
   claim if succeeds { rules.are_taxed(result.payments, tables, case) }
   claim if succeeds {
     result.settlement.totals.stay_at_home.units
-      == case.payments.sum(payment => rules.home_tax(payment, tables, case.home))
+      == case.payments.sum(payment => rules.home_tax(payment, tables, case))
   }
 
   // Each correction totals the payments in its jurisdiction and tax year.

@@ -22,6 +22,26 @@ fn are_rising(bands: [Band]) -> Bool {
   }
 }
 
+pub fn Schedule.is_flat(self) -> Bool { @bands.is_empty() }
+
+// The tax on a year's first `cents`, in millionths of a cent. Each band changes the percentage on
+// all the pay above it.
+pub spec fn Schedule.exact_tax(self, cents: Int) -> Int {
+  cents * @base.units + range_list(0, @bands.size).sum(at => @step_at(at, cents))
+}
+
+spec fn Schedule.step_at(self, at: Int, cents: Int) -> Int {
+  band = @bands.get(at) else return 0
+  max(cents - band.over.units, 0) * (band.percent.units - @percent_below(at).units)
+}
+
+spec fn Schedule.percent_below(self, at: Int) -> Percent { @bands.get(at - 1)?.percent else @base }
+
+// What `cents` more add to the tax on the year's pay, to the nearest cent and half a cent up.
+pub spec fn Schedule.added_tax(self, before: Int, cents: Int) -> Int {
+  (@exact_tax(before + cents) - @exact_tax(before) + 500_000) / 1_000_000
+}
+
 // Splits `pay` among the bands that get some, when the year has had `before` already.
 pub fn Schedule.parts(self, before: Amount, pay: Amount) -> List<BandPart> {
   after = before + pay

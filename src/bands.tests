@@ -1,3 +1,9 @@
+import ./helpers { date }
+import ./samples { banded_pt, banded_us, example_case, example_tables }
+import ./windows { YearStart }
+import ./withholding { Rate }
+import ../work_location { Report, correct }
+
 const rising: Bands = [Band { over: 4000, percent: 25 }, Band { over: 15_000, percent: 45 }]
 
 fn split(before: Amount, pay: Amount) -> List<(Amount, Percent)> {
@@ -27,3 +33,79 @@ test "bands have to be above 0 and strictly rising" {
 }
 
 expect json.try_decode<Bands>(json.encode(rising)) == rising
+
+// The example's payments are March, April, May and a bonus, and PT has the second share of each.
+fn pt_taxes(report: Report) -> List<Amount> {
+  report.payments.map(payment => payment.shares[1].charge.host_tax)
+}
+
+fn home_taxes(report: Report) -> List<Money> {
+  report.payments.map(payment => payment.shares.sum(share => share.charge.home_tax))
+}
+
+test "a host's bands follow its corrected shares, through to the settlement" {
+  report = correct(banded_pt(), example_case())
+  expect pt_taxes(report) == [90.91, 2000.00, 2215.59, 2073.60]
+  expect report.payments[0].shares[1].charge.credit == 90.91
+  expect report.corrections.map(row => row.change) == [6380.10, -3923.72]
+  expect report.settlement.extra_cost == 2456.38
+  expect report.settlement.employee_owes == 691.28 and report.settlement.employer_owes == 1765.10
+  expect report.warnings == []
+
+  var case = example_case()
+  case.payments.reverse()
+  backward = correct(banded_pt(), case)
+  expect backward.payments == report.payments.reversed()
+  expect backward.corrections == report.corrections and backward.settlement == report.settlement
+}
+
+test "a bonus with its own percentage stays flat, and adds to the total after that day's salary" {
+  var tables = banded_pt(), case = example_case()
+  tables.jurisdictions["PT"].rates[0].bonus = 30
+  case.payments[3].paid_on = date("2026-04-30")
+  report = correct(tables, case)
+  expect pt_taxes(report) == [90.91, 2000.00, 2742.86, 1382.40] and report.warnings == []
+}
+
+test "the total starts again with the jurisdiction's own tax year" {
+  var tables = banded_pt()
+  tables.jurisdictions["PT"].tax_year_starts = YearStart { month: 4, day: 6 }
+  report = correct(tables, example_case())
+  expect pt_taxes(report) == [90.91, 1000.00, 1523.81, 1892.65] and report.warnings == []
+  expect report.corrections[..2].map(row => "{row.jurisdiction} {row.tax_year} {row.due}")
+    == ["PT 2025 90.91", "PT 2026 4416.46"]
+}
+
+test "the total carries on into a new rate, even from a flat one" {
+  var tables = banded_pt()
+  ceiling = Rate {
+    since: date("2026-05-01"),
+    salary: 10,
+    bands: [Band { over: 20_000, percent: 0 }],
+  }
+
+  tables.jurisdictions["PT"].rates.push(ceiling)
+  report = correct(tables, example_case())
+  expect pt_taxes(report) == [90.91, 2000.00, 609.52, 154.11] and report.warnings == []
+
+  tables.jurisdictions["PT"].rates[0].bands = []
+  expect pt_taxes(correct(tables, example_case())) == [0.00, 0.00, 609.52, 154.11]
+}
+
+test "the home's bands count each whole gross" {
+  report = correct(banded_us(), example_case())
+  expect home_taxes(report) == [800.00, 800.00, 1600.00, 2400.00]
+  expect report.settlement.totals.stay_at_home == 5600.00
+}
+
+test "bands that all have the flat rate's percentage change no amount" {
+  var tables = example_tables()
+  flat = correct(tables, example_case())
+  tables.jurisdictions["PT"].rates[0].bands = [
+    Band { over: 0.02, percent: 25 },
+    Band { over: 0.04, percent: 25 },
+  ]
+  report = correct(tables, example_case())
+  expect pt_taxes(report)[0] == 1090.91
+  expect report == flat
+}

@@ -104,6 +104,28 @@ test "a case that the library refuses gets a reason and no report" with scenario
   })
 }
 
+// Runs the example with these bands in PT's rate.
+fn run_with_bands(overs: [Int]) -> CommandResult {
+  bands = overs.map(over => `{"over": ` + "{over}" + `, "percent": 25}`).join(", ")
+  run_edited(`"bonus": 30`, `"bonus": 30, "bands": [` + bands + "]")
+}
+
+test "bands that aren't above 0 and strictly rising are refused" with scenarios {
+  overs: List<Int> = each([15_000, 4000], [4000, 4000], [0])
+  with_tool(() => {
+    expect run_with_bands(overs) == refusal(
+      `t: "jurisdictions.*.rates[0].bands, line 9": `
+        + "the bands' amounts must be above 0 and strictly rising"
+    )
+  })
+}
+
+test "an empty list of bands is a flat rate" with scenarios {
+  with_tool(() => {
+    expect run_with_bands([]) == CommandResult { stdout: example_report }
+  })
+}
+
 test "a missing file or operand exits with 2" with scenarios {
   with_tool(() => {
     expect run_command("tables x")

@@ -2,14 +2,16 @@
 import json { Json }
 import time { Date }
 import ./allocation { Assignment, Share }
+import ./bands { Schedule }
 import ./calendar { Diary, Place, home }
 import ./dates { Period }
 import ./inputs { Case, Jurisdiction, Payment, Problem, Tables }
-import ./money { Amount, Percent }
+import ./money { Amount }
 import ./rules
 import ./thresholds { Finding }
 import ./warnings { Warning }
 import ./withholding { Charge, PayKind, Terms }
+import ./year_pay { Entry, Turn, YearPay }
 
 part proofs/revision
 
@@ -31,6 +33,13 @@ pub data RevisedPayment {
 pub data TaxedShare { jurisdiction: Text, workdays: Size, amount: Amount, charge: Charge }
 
 pub RevisedPayment is Json
+
+// A payment that has been split, with a levy for each share. It can't be taxed until the others
+// have been split too, since their shares decide its bands.
+type Draft { shares: List<Share>, levies: List<Levy> }
+
+// What one jurisdiction taxes of a payment, and how. That's a host's share, or the home's gross.
+type Levy { entry: Entry, schedule: Schedule }
 
 internal spec fn RevisedPayment.repeats(self, payment: Payment) -> Bool {
   @id == payment.id
@@ -66,8 +75,12 @@ pub fn revise(tables: Tables, case: Case) -> Revision fails Problem {
   diary = Diary.new(case.calendar, case.home) catch problem { fail Problem.bad_calendar(problem) }
   supplied: ProofOnly<Case> = proof_only(case)
   (findings, assignment) = test_thresholds(tables, diary, supplied)
-  payments =
-    case.payments.map(payment => revise_payment(payment, tables, diary, assignment, supplied))
+  drafts = case.payments.map(payment => split_payment(payment, tables, diary, assignment))
+  totals = YearPay.new(drafts.flat_map(draft => draft.levies.map(levy => levy.entry)))
+  payments = List.filled_by(drafts.size, at => {
+    tax_payment(case.payments[at], drafts[at], totals, tables, diary.places)
+  })
+
   Revision { findings, payments, warnings: warnings.find(tables, case, diary, assignment) }
 }
 
@@ -136,65 +149,67 @@ fn test_thresholds(
   (findings, assignment)
 }
 
-fn revise_payment(
-  payment: Payment,
-  tables: Tables,
-  diary: Diary,
-  assignment: Assignment,
-  case: ProofOnly<Case>,
-) -> RevisedPayment {
-  proved require is_diary_of(diary, case), is_assignment(assignment, diary, tables, case)
+fn split_payment(payment: Payment, tables: Tables, diary: Diary, assignment: Assignment) -> Draft {
+  claim if succeeds { result.shares.sum(share => share.amount) == payment.gross }
 
-  claim if succeeds { rules.follows_workdays(result.shares, payment, tables, case) }
+  // The shares are the earning period's, so the pay date has no part in them.
   claim if succeeds {
-    rules.follows_rates(result.shares, payment, tables, case.home)
+    diary.covers.span_of(payment.earned) is some(span)
+      and result.shares == without_idle_hosts(assignment.split(payment.gross, span))
   }
 
+  earned =
+    diary.covers.span_of(payment.earned) else fail Problem.earned_outside_calendar(payment.id)
+
+  shares = without_idle_hosts(assignment.split(payment.gross, earned))
+  abroad = shares[1..].map(share => levy(diary.places[share.place], share.amount, payment, tables))
+  Draft { shares, levies: [levy(diary.places[home], payment.gross, payment, tables)] + abroad }
+}
+
+fn levy(jurisdiction: Str, pay: Amount, payment: Payment, tables: Tables) -> Levy {
+  claim if succeeds { rules.rate(jurisdiction, payment, tables) == result.schedule }
+
+  own = tables.jurisdiction(jurisdiction)
+  schedule = withholding.rate_on(own.rates, payment.paid_on, payment.kind)
+    else fail Problem.no_rate(jurisdiction, payment.paid_on)
+
+  turn = Turn {
+    jurisdiction,
+    tax_year: own.tax_year_starts.year_of(payment.paid_on),
+    paid_on: payment.paid_on,
+    source: match payment.kind {
+      :salary => :salary
+      :bonus => :bonus
+    },
+    id: payment.id,
+  }
+
+  Levy { entry: Entry { turn, pay }, schedule }
+}
+
+fn Levy.tax(self, totals: YearPay) -> Amount {
+  if @schedule.is_flat() { return money.percent_of(@entry.pay, @schedule.base) }
+  bands.tax_on(@schedule.parts(totals.before(@entry.turn), @entry.pay))
+}
+
+fn tax_payment(
+  payment: Payment,
+  draft: Draft,
+  totals: YearPay,
+  tables: Tables,
+  places: [Text],
+) -> RevisedPayment {
   claim if succeeds {
-    result.repeats(payment) and result.shares.sum(share => share.amount) == payment.gross
+    result.repeats(payment) and are_same(result.shares, draft.shares, places)
   }
 
   claim if succeeds {
     every share in result.shares { share.charge.credit <= share.charge.home_tax }
   }
 
-  // The shares are the earning period's, so the pay date has no part in them.
-  claim if succeeds {
-    diary.covers.span_of(payment.earned) is some(span)
-      and are_same(
-        result.shares,
-        without_idle_hosts(assignment.split(payment.gross, span)),
-        diary.places,
-      )
-  }
-
-  earned =
-    diary.covers.span_of(payment.earned) else fail Problem.earned_outside_calendar(payment.id)
-
-  by_place = assignment.split(payment.gross, earned)
-  shares = without_idle_hosts(by_place)
-  terms = shares.map(share => terms_of(share, payment, tables, diary))
-  proof terms_keep_sum(terms, shares)
-  charges = withholding.charges(rate_for(payment, diary.places[home], tables), terms)
-  taxed = taxed_shares(shares, charges, diary.places)
-  prove rules.follows_workdays(taxed, payment, tables, case) by {
-    prove every place, name in diary.places {
-      by_place[place].workdays == rules.workdays_taxed_in(name, payment, tables, case)
-    } by {
-      place_counts_same(assignment, diary, tables, case, place, earned.start, earned.end)
-    }
-
-    workdays_count_same(assignment, diary, tables, case, earned.start, earned.end)
-    prove taxed.sum(share => share.workdays) == rules.workdays(payment, case)
-    prove rules.are_home_then_hosts(taxed, case)
-  }
-
-  prove taxed.sum(share => share.charge.home_tax.units)
-    == charges.sum(charge => charge.home_tax.units)
-  prove every at, share in taxed { rules.is_charged(share, payment, tables, case.home) } by {
-    prove are_terms(terms[at], shares[at], payment, tables, diary.places)
-  }
-
+  taxes = draft.levies.map(levy => levy.tax(totals))
+  terms = List.filled_by(taxes.size, at => terms_of(draft.shares[at], taxes[at], tables, places))
+  taxed = taxed_shares(draft.shares, withholding.charges(taxes[0], terms), places)
   RevisedPayment {
     id: payment.id,
     kind: payment.kind,
@@ -244,22 +259,15 @@ fn taxed_shares(shares: [Share], charges: [Charge], places: [Text]) -> List<Taxe
   })
 }
 
-fn terms_of(share: Share, payment: Payment, tables: Tables, diary: Diary) -> Terms {
-  claim if succeeds { are_terms(result, share, payment, tables, diary.places) }
+fn terms_of(share: Share, tax: Amount, tables: Tables, places: [Text]) -> Terms {
+  claim if succeeds { are_terms(result, share, tax, tables, places) }
 
   if share.place == home { return Terms { share: share.amount } }
 
-  host = diary.places[share.place]
+  credits = tables.jurisdiction(places[home]).credits
   Terms {
     share: share.amount,
-    host_rate: rate_for(payment, host, tables),
-    relief: tables.jurisdiction(diary.places[home]).credits.get(host) else withholding.no_relief,
+    host_tax: tax,
+    relief: credits.get(places[share.place]) else withholding.no_relief,
   }
-}
-
-fn rate_for(payment: Payment, jurisdiction: Str, tables: Tables) -> Percent {
-  claim if succeeds { rules.rate(jurisdiction, payment, tables) == result }
-
-  withholding.rate_on(tables.jurisdiction(jurisdiction).rates, payment.paid_on, payment.kind)
-    else fail Problem.no_rate(jurisdiction, payment.paid_on)
 }

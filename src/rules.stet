@@ -1,11 +1,13 @@
 // What a report has to say, in terms of just the tables and the case that were supplied. Only
 // claims use these. A day is a position in the calendar.
+import time { Date }
+import ./bands { Schedule }
 import ./inputs { Case, Jurisdiction, Payment, Tables }
-import ./money { Percent, is_in_proportion }
+import ./money { is_in_proportion }
 import ./revision { RevisedPayment, TaxedShare }
 import ./thresholds { Exposure, Finding, Threshold }
 import ./warnings { Warning }
-import ./withholding { rounded }
+import ./withholding
 
 // The calendar covers every trip and every earning period.
 pub spec fn is_in_calendar(case: Case) -> Bool {
@@ -186,14 +188,64 @@ pub spec fn are_split(revised: [RevisedPayment], tables: Tables, case: Case) -> 
   }
 }
 
-pub spec fn rate(name: Str, payment: Payment, tables: Tables) -> Percent? {
+pub spec fn rate(name: Str, payment: Payment, tables: Tables) -> Schedule? {
   withholding.rate_on((try tables.jurisdictions.get(name)).rates, payment.paid_on, payment.kind)
 }
 
-// The home's tax on a whole payment, in cents. The calendar has no part in it.
-pub spec fn home_tax(payment: Payment, tables: Tables, home: Str) -> Int {
+pub spec fn tax_year(name: Str, date: Date, tables: Tables) -> Int? {
+  (try tables.jurisdictions.get(name)).tax_year_starts.year_of(date)
+}
+
+// Payments count in order of pay date, then salary before bonus, then id.
+pub spec fn comes_before(one: Payment, other: Payment) -> Bool {
+  if one.paid_on != other.paid_on { return one.paid_on < other.paid_on }
+  if one.kind != other.kind { one.kind == :salary } else { one.id < other.id }
+}
+
+// The cents that a jurisdiction counts of payment `at`: the home its gross, and a host its share.
+pub spec fn pay_in(name: Str, at: Int, revised: [RevisedPayment], case: Case) -> Int {
+  payment = case.payments.get(at) else return 0
+  if name == case.home { return payment.gross.units }
+
+  split = revised.get(at) else return 0
+  split.shares.sum(share => if share.jurisdiction == name { share.amount.units } else { 0 })
+}
+
+// The jurisdiction's total for the tax year before this payment, in cents.
+pub spec fn pay_before(
+  name: Str,
+  payment: Payment,
+  revised: [RevisedPayment],
+  tables: Tables,
+  case: Case,
+) -> Int {
   opaque
-  rounded(payment.gross.units, rate(home, payment, tables) else 0)
+  year = tax_year(name, payment.paid_on, tables)
+  range_list(0, case.payments.size).sum(at => {
+    other = case.payments[at]
+    is_counted = tax_year(name, other.paid_on, tables) == year and comes_before(other, payment)
+    if is_counted { pay_in(name, at, revised, case) } else { 0 }
+  })
+}
+
+// The jurisdiction's tax on that many cents of the payment, before credits.
+pub spec fn tax(
+  name: Str,
+  cents: Int,
+  payment: Payment,
+  revised: [RevisedPayment],
+  tables: Tables,
+  case: Case,
+) -> Int {
+  opaque
+  schedule = rate(name, payment, tables) else return 0
+  schedule.added_tax(pay_before(name, payment, revised, tables, case), cents)
+}
+
+// The home's tax on a whole payment, in cents. The calendar and the shares have no part in it.
+pub spec fn home_tax(payment: Payment, tables: Tables, case: Case) -> Int {
+  opaque
+  tax(case.home, payment.gross.units, payment, [], tables, case)
 }
 
 // The home taxes the whole payment, and each host taxes its share and earns the home's credit for
@@ -201,33 +253,41 @@ pub spec fn home_tax(payment: Payment, tables: Tables, home: Str) -> Int {
 pub spec fn follows_rates(
   shares: [TaxedShare],
   payment: Payment,
+  revised: [RevisedPayment],
   tables: Tables,
-  home: Str,
+  case: Case,
 ) -> Bool {
-  tax = home_tax(payment, tables, home)
-  rate(home, payment, tables) is not none
-    and shares.sum(share => share.charge.home_tax.units) == tax
+  at_home = home_tax(payment, tables, case)
+  rate(case.home, payment, tables) is not none
+    and shares.sum(share => share.charge.home_tax.units) == at_home
     and every share in shares {
-      is_charged(share, payment, tables, home)
+      is_charged(share, payment, revised, tables, case)
         and is_in_proportion(
-          share.charge.home_tax.units, tax, share.amount.units, payment.gross.units,
+          share.charge.home_tax.units, at_home, share.amount.units, payment.gross.units,
         )
     }
 }
 
-pub spec fn is_charged(share: TaxedShare, payment: Payment, tables: Tables, home: Str) -> Bool {
-  if share.jurisdiction == home {
+pub spec fn is_charged(
+  share: TaxedShare,
+  payment: Payment,
+  revised: [RevisedPayment],
+  tables: Tables,
+  case: Case,
+) -> Bool {
+  host = share.jurisdiction
+  if host == case.home {
     return share.charge.host_tax == 0 and share.charge.credit == 0
   }
 
-  rate(share.jurisdiction, payment, tables) is some(percent)
-    and share.charge.host_tax.units == rounded(share.amount.units, percent)
-    and tables.jurisdictions.get(home) is some(residence)
-    and share.charge.is_credited_by(residence.credits.get(share.jurisdiction) else :credit(0))
+  rate(host, payment, tables) is not none
+    and share.charge.host_tax.units == tax(host, share.amount.units, payment, revised, tables, case)
+    and tables.jurisdictions.get(case.home) is some(residence)
+    and share.charge.is_credited_by(residence.credits.get(host) else :credit(0))
 }
 
 pub spec fn are_taxed(revised: [RevisedPayment], tables: Tables, case: Case) -> Bool {
   revised.size == case.payments.size and every at, payment in case.payments {
-    follows_rates(revised[at].shares, payment, tables, case.home)
+    follows_rates(revised[at].shares, payment, revised, tables, case)
   }
 }

@@ -1,5 +1,6 @@
 // Cases that tests can vary. In the sample she lives in NY, and spends March 2026 in PT.
 import json
+import ./bands { Band, Bands }
 import ./calendar { Calendar }
 import ./dates { Period }
 import ./helpers { date, period, trip }
@@ -70,4 +71,20 @@ pub fn example_from_april() -> Case {
   case.calendar.days_off.remove(0)
   case.payments.retain(payment => payment.id == "April" or payment.id == "May")
   case
+}
+
+// The example's tables, where PT has an allowance and two bands.
+pub fn banded_pt() -> Tables {
+  var tables = example_tables()
+  bands: Bands = [Band { over: 4000, percent: 25 }, Band { over: 15_000, percent: 45 }]
+  tables.jurisdictions["PT"].rates = [Rate { since: date("2026-01-01"), salary: 0, bands }]
+  tables
+}
+
+// The example's tables, where the home has bands.
+pub fn banded_us() -> Tables {
+  var tables = example_tables()
+  bands: Bands = [Band { over: 16_000, percent: 20 }, Band { over: 70_000, percent: 30 }]
+  tables.jurisdictions["US"].rates = [Rate { since: date("2026-01-01"), salary: 10, bands }]
+  tables
 }

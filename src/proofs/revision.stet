@@ -91,20 +91,14 @@ proof fn workdays_count_same(
   }
 }
 
-spec fn are_terms(
-  terms: Terms,
-  share: Share,
-  payment: Payment,
-  tables: Tables,
-  places: [Text],
-) -> Bool {
+spec fn are_terms(terms: Terms, share: Share, tax: Amount, tables: Tables, places: [Text]) -> Bool {
   if share.place == home {
-    return terms == Terms { share: share.amount, host_rate: 0, relief: :credit(0) }
+    return terms == Terms { share: share.amount, host_tax: 0, relief: :credit(0) }
   }
 
   terms.share == share.amount
     and places.get(share.place) is some(host)
-    and rules.rate(host, payment, tables) == terms.host_rate
+    and terms.host_tax == tax
     and tables.jurisdictions.get(places[home]) is some(residence)
     and terms.relief == (residence.credits.get(host) else :credit(0))
 }

@@ -49,6 +49,7 @@ pub type Weekday = calendar.Weekday
 pub type Payment = inputs.Payment
 pub type PayKind = withholding.PayKind
 pub type Recorded = inputs.Recorded
+pub type OtherPay = inputs.OtherPay
 
 // Why a case is refused.
 pub type Problem = inputs.Problem
@@ -87,7 +88,7 @@ pub fn correct(tables: Tables, case: Case) -> Report fails Problem uses nothing 
   }
 
   // The claims below see only the calendar's days and the tables' jurisdictions. So a trip, an
-  // earning period or a withholding that's outside them must never get a report.
+  // earning period, a withholding or other pay that's outside them must never get a report.
   claim if succeeds {
     rules.is_in_calendar(case) and rules.is_in_tables(case, tables)
   }

@@ -1,4 +1,4 @@
-import ./helpers { date }
+import ./helpers { date, other_pay }
 import ./samples { banded_pt, banded_us, example_case, example_tables }
 import ./windows { YearStart }
 import ./withholding { Rate }
@@ -108,4 +108,37 @@ test "bands that all have the flat rate's percentage change no amount" {
   report = correct(tables, example_case())
   expect pt_taxes(report)[0] == 1090.91
   expect report == flat
+}
+
+test "other pay counts in its own year, before that day's payments, and has no correction" {
+  var case = example_case()
+  case.other_pay = [
+    other_pay("PT", "2026-03-31", 4000),
+    other_pay("PT", "2025-12-31", 50_000),
+    other_pay("PT", "2026-09-16", 50_000),
+  ]
+
+  report = correct(banded_pt(), case)
+  expect pt_taxes(report) == [1090.91, 2272.73, 2742.86, 2073.60] and report.warnings == []
+
+  in_pt = report.corrections.filter(row => row.jurisdiction == "PT")
+  expect in_pt.map(row => "{row.tax_year} {row.corrected_pay} {row.change}")
+    == ["2026 23066.88 8180.10"]
+}
+
+test "other pay at home raises the cost of staying there, and the limit on a credit" {
+  var case = example_case()
+  case.other_pay = [other_pay("US", "2026-02-27", 16_000), other_pay("US", "2026-08-31", 24_000)]
+  report = correct(banded_us(), case)
+  expect home_taxes(report) == [1600.00, 1600.00, 1600.00, 3000.00] and report.warnings == []
+  expect report.settlement.totals.stay_at_home == 7800.00
+  expect report.payments[3].shares[1].charge.credit == 1152.00
+  expect report.settlement.employee_owes == 790.67 and report.settlement.employer_owes == 722.67
+}
+
+test "other pay adds to no other jurisdiction's total" {
+  (tables, elsewhere) = each((banded_pt(), "US"), (banded_pt(), "GB"), (banded_us(), "PT"))
+  var case = example_case()
+  case.other_pay = [other_pay(elsewhere, "2026-04-10", 50_000)]
+  expect correct(tables, case) == correct(tables, example_case())
 }

@@ -2,6 +2,8 @@
 import time { Date }
 import ./calendar { Trip }
 import ./dates { Period }
+import ./inputs { OtherPay }
+import ./money { Amount }
 
 pub fn date(text: Text) -> Date { Date.parse(text) else panic("a test's date is valid") }
 
@@ -9,6 +11,10 @@ pub fn period(first: Text, last: Text) -> Period { Period { first: date(first), 
 
 pub fn trip(jurisdiction: Text, first: Text, last: Text) -> Trip {
   Trip { jurisdiction, dates: period(first, last) }
+}
+
+pub fn other_pay(jurisdiction: Text, paid_on: Text, amount: Amount) -> OtherPay {
+  OtherPay { jurisdiction, paid_on: date(paid_on), amount }
 }
 
 // Draws a row of days, with # for true and . for false.

@@ -27,6 +27,7 @@ pub data Case {
   payments: List<Payment>,
   // What the employer has borne of these payments' tax, under earlier corrections.
   employer_already_paid: Money = 0,
+  other_pay: List<OtherPay> = [],
 }
 
 // The salary or a bonus from one payslip.
@@ -41,6 +42,9 @@ pub data Payment {
 
 // What payroll has assigned to one jurisdiction so far, and withheld for it.
 pub data Recorded { jurisdiction: Text, share: Amount, withheld: Amount }
+
+// Pay that the case doesn't list. It uses up one jurisdiction's bands, and is never taxed here.
+pub data OtherPay { jurisdiction: Text, paid_on: Date, amount: Amount }
 
 pub Tables is Json
 pub Case is Json
@@ -98,6 +102,11 @@ pub fn check(case: Case, tables: Tables) fails Problem {
 
     if unassigned != 0 { fail Problem.recorded_shares_differ(payment.id) }
     total += payment.gross.units
+  }
+
+  for other in case.other_pay {
+    _ = tables.jurisdiction(other.jurisdiction)
+    total += other.amount.units
   }
 
   if total > max_total.units { fail Problem.too_much_money }

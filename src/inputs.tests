@@ -1,12 +1,14 @@
+import ./helpers { other_pay }
 import ./samples { sample_case, sample_tables }
 
 expect check(sample_case(), sample_tables()) succeeds
 
 test "a misspelled jurisdiction is refused" {
   var tables = sample_tables(), case = sample_case()
-  match each(0..3) {
+  match each(0..4) {
     0 => case.home = "XX"
     1 => case.payments[0].recorded[0].jurisdiction = "XX"
+    2 => case.other_pay = [other_pay("XX", "2026-01-01", 0)]
     else => tables.jurisdictions["NY"].credits["XX"] = :exemption
   }
 
@@ -35,5 +37,15 @@ test "amounts that could overflow are refused" {
     }
   }
 
+  expect check(case, sample_tables()) fails :too_much_money
+}
+
+// The sample's own pay and withholding come to 7,440.00.
+test "other pay counts toward the limit on a case's amounts" {
+  var case = sample_case()
+  case.other_pay = [other_pay("PT", "1999-01-01", max_total - 7440.00)]
+  expect check(case, sample_tables()) succeeds
+
+  case.other_pay.push(other_pay("NY", "2026-01-01", each(0.01, Money.units(Int.max_value()))))
   expect check(case, sample_tables()) fails :too_much_money
 }

@@ -126,6 +126,22 @@ test "an empty list of bands is a flat rate" with scenarios {
   })
 }
 
+fn run_with_other_pay(jurisdiction: Str, amount: Str) -> CommandResult {
+  entry = `{"jurisdiction": "` + jurisdiction + `", "paid_on": "2026-01-01", "amount": ` + amount
+  run_edited(`"home": "US"`, `"home": "US", "other_pay": [` + entry + "}]")
+}
+
+test "other pay that's in an unknown place, negative or too large is refused" with scenarios {
+  with_tool(() => {
+    expect run_with_other_pay("US", "1") == CommandResult { stdout: example_report }
+    expect run_with_other_pay("FR", "1") == refusal("the tables have no jurisdiction FR")
+    expect run_with_other_pay("US", "-0.01")
+      == refusal(`c: "other_pay[0].amount": must be at least 0`)
+    expect run_with_other_pay("US", "10000000000000000")
+      == refusal("the amounts add up to more than 10,000,000,000,000,000.00")
+  })
+}
+
 test "a missing file or operand exits with 2" with scenarios {
   with_tool(() => {
     expect run_command("tables x")

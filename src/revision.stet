@@ -5,7 +5,7 @@ import ./allocation { Assignment, Share }
 import ./bands { Schedule }
 import ./calendar { Diary, Place, home }
 import ./dates { Period }
-import ./inputs { Case, Jurisdiction, Payment, Problem, Tables }
+import ./inputs { Case, Jurisdiction, OtherPay, Payment, Problem, Tables }
 import ./money { Amount }
 import ./rules
 import ./thresholds { Finding }
@@ -76,7 +76,7 @@ pub fn revise(tables: Tables, case: Case) -> Revision fails Problem {
   supplied: ProofOnly<Case> = proof_only(case)
   (findings, assignment) = test_thresholds(tables, diary, supplied)
   drafts = case.payments.map(payment => split_payment(payment, tables, diary, assignment))
-  totals = YearPay.new(drafts.flat_map(draft => draft.levies.map(levy => levy.entry)))
+  totals = count_pay(drafts, tables, case)
   payments = List.filled_by(drafts.size, at => {
     tax_payment(case.payments[at], drafts[at], totals, tables, diary.places)
   })
@@ -185,6 +185,23 @@ fn levy(jurisdiction: Str, pay: Amount, payment: Payment, tables: Tables) -> Lev
   }
 
   Levy { entry: Entry { turn, pay }, schedule }
+}
+
+fn count_pay(drafts: [Draft], tables: Tables, case: Case) -> YearPay {
+  listed = drafts.flat_map(draft => draft.levies.map(levy => levy.entry))
+  YearPay.new(listed + case.other_pay.map(other => other_entry(other, tables)))
+}
+
+fn other_entry(other: OtherPay, tables: Tables) -> Entry {
+  turn = Turn {
+    jurisdiction: other.jurisdiction,
+    tax_year: tables.jurisdiction(other.jurisdiction).tax_year_starts.year_of(other.paid_on),
+    paid_on: other.paid_on,
+    source: :other_pay,
+    id: "",
+  }
+
+  Entry { turn, pay: other.amount }
 }
 
 fn Levy.tax(self, totals: YearPay) -> Amount {

@@ -16,11 +16,12 @@ pub spec fn is_in_calendar(case: Case) -> Bool {
     and every payment in case.payments { covers.contains(payment.earned) }
 }
 
-// The tables have every jurisdiction that a payslip names.
+// The tables have every jurisdiction that a payslip or other pay names.
 pub spec fn is_in_tables(case: Case, tables: Tables) -> Bool {
-  every payment in case.payments {
-    every entry in payment.recorded { tables.jurisdictions.has(entry.jurisdiction) }
-  }
+  (every other in case.other_pay { tables.jurisdictions.has(other.jurisdiction) })
+    and every payment in case.payments {
+      every entry in payment.recorded { tables.jurisdictions.has(entry.jurisdiction) }
+    }
 }
 
 pub spec fn exposure(case: Case, name: Str, host: Jurisdiction, threshold: Threshold) -> Exposure {
@@ -221,7 +222,14 @@ pub spec fn pay_before(
 ) -> Int {
   opaque
   year = tax_year(name, payment.paid_on, tables)
-  range_list(0, case.payments.size).sum(at => {
+  unlisted = case.other_pay.sum(other => {
+    is_counted = other.jurisdiction == name
+      and tax_year(name, other.paid_on, tables) == year
+      and other.paid_on <= payment.paid_on
+    if is_counted { other.amount.units } else { 0 }
+  })
+
+  unlisted + range_list(0, case.payments.size).sum(at => {
     other = case.payments[at]
     is_counted = tax_year(name, other.paid_on, tables) == year and comes_before(other, payment)
     if is_counted { pay_in(name, at, revised, case) } else { 0 }

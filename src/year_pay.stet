@@ -3,9 +3,9 @@ import time { Date }
 import ./money { Amount, Money }
 
 // On one day, pay counts in this order.
-pub type Source = salary | bonus
+pub type Source = other_pay | salary | bonus
 
-// Where some pay counts, and when.
+// Where some pay counts, and when. Other pay has no id, so it's empty.
 pub data Turn { jurisdiction: Str, tax_year: Int, paid_on: Date, source: Source, id: Str }
 
 pub data Entry { turn: Turn, pay: Amount }

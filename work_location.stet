@@ -66,6 +66,8 @@ pub type Finding = thresholds.Finding
 pub type RevisedPayment = revision.RevisedPayment
 pub type TaxedShare = revision.TaxedShare
 pub type Charge = withholding.Charge
+pub type Working = bands.Working
+pub type BandPart = bands.BandPart
 pub type Correction = corrections.Correction
 pub type Settlement = settlement.Settlement
 pub type Totals = settlement.Totals
@@ -75,6 +77,7 @@ pub data Report {
   warnings: List<Warning> = [],    // where the input is too thin to trust the rest
   findings: List<Finding>,         // one for each threshold of each place that she visited
   payments: List<RevisedPayment>,  // in the order that they were given
+  bands: List<Working> = [],       // in the order of the payments and their shares
   corrections: List<Correction>,
   settlement: Settlement,
 }
@@ -170,6 +173,7 @@ pub fn correct(tables: Tables, case: Case) -> Report fails Problem uses nothing 
     warnings: revised.warnings,
     findings: revised.findings,
     payments: revised.payments,
+    bands: revised.bands,
     corrections: rows,
     settlement: settlement.settle(totals, tables.policy, case.employer_already_paid),
   }

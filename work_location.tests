@@ -277,3 +277,9 @@ test "a report that was saved without a list of warnings can still be read" {
   saved = json.encode(report).replace(`"warnings":[],`, "")
   expect not saved.contains("warnings") and json.decode_strict<Report>(saved) == report
 }
+
+test "a report that was saved without the working for bands can still be read" {
+  report = correct(sample_tables(), sample_case())
+  saved = json.encode(report).replace(`"bands":[],`, "")
+  expect not saved.contains("bands") and json.decode_strict<Report>(saved) == report
+}

@@ -14,15 +14,23 @@ pub data Schedule { base: Percent, bands: read Bands }
 // The part of a payment that fell in one band.
 pub data BandPart { pay: Amount, percent: Percent }
 
+// How one jurisdiction's bands taxed a payment.
+pub data Working {
+  id: Text,  // the payment's
+  jurisdiction: Text,
+  tax_year: Int,
+  total_before: Amount,
+  parts: List<BandPart>,
+}
+
 pub Band is Json
+pub Working is Json
 
 fn are_rising(bands: [Band]) -> Bool {
   every at, band in bands {
     band.over > if at == 0 { 0 } else { bands[at - 1].over }
   }
 }
-
-pub fn Schedule.is_flat(self) -> Bool { @bands.is_empty() }
 
 // The tax on a year's first `cents`, in millionths of a cent. Each band changes the percentage on
 // all the pay above it.

@@ -56,6 +56,7 @@ test "a host's bands follow its corrected shares, through to the settlement" {
   case.payments.reverse()
   backward = correct(banded_pt(), case)
   expect backward.payments == report.payments.reversed()
+  expect backward.bands == report.bands.reversed()
   expect backward.corrections == report.corrections and backward.settlement == report.settlement
 }
 
@@ -65,6 +66,8 @@ test "a bonus with its own percentage stays flat, and adds to the total after th
   case.payments[3].paid_on = date("2026-04-30")
   report = correct(tables, case)
   expect pt_taxes(report) == [90.91, 2000.00, 2742.86, 1382.40] and report.warnings == []
+  expect report.bands.map(working => "{working.id} {working.total_before}")
+    == ["March 0.00", "April 4363.64", "May 16971.64"]
 }
 
 test "the total starts again with the jurisdiction's own tax year" {
@@ -72,6 +75,7 @@ test "the total starts again with the jurisdiction's own tax year" {
   tables.jurisdictions["PT"].tax_year_starts = YearStart { month: 4, day: 6 }
   report = correct(tables, example_case())
   expect pt_taxes(report) == [90.91, 1000.00, 1523.81, 1892.65] and report.warnings == []
+  expect report.bands.map(working => working.tax_year) == [2025, 2026, 2026, 2026]
   expect report.corrections[..2].map(row => "{row.jurisdiction} {row.tax_year} {row.due}")
     == ["PT 2025 90.91", "PT 2026 4416.46"]
 }
@@ -107,7 +111,7 @@ test "bands that all have the flat rate's percentage change no amount" {
   ]
   report = correct(tables, example_case())
   expect pt_taxes(report)[0] == 1090.91
-  expect report == flat
+  expect Report { ..report, bands: [] } == flat
 }
 
 test "other pay counts in its own year, before that day's payments, and has no correction" {

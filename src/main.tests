@@ -27,12 +27,23 @@ test "the example's report, as JSON" with scenarios {
   with_tool(() => {
     report = json.parse(run_command("tables case --json").stdout)
     expect report.at("warnings").items().count() == 0
+    expect report.at("bands").items().count() == 0
     expect report.at("findings").item(1).at("crossed_on").text() == "2026-05-15"
     expect report.at("findings").item(1).at("taxed_from").text() == "2026-03-16"
 
     // 48 of the half year's 125 workdays were in PT.
     bonus_abroad = report.at("payments").item(3).at("shares").item(1)
     expect bonus_abroad.at("amount").decode<money.Money>() == 4608.00
+  })
+}
+
+test "the working for bands is data in the JSON" with scenarios {
+  with_tool(() => {
+    write_file("banded", json.encode(samples.banded_pt()))
+    report = json.parse(run_command("banded case --json").stdout)
+    expect json.encode(report.at("bands").item(2).tree())
+      == `{"id":"May","jurisdiction":"PT","tax_year":2026,"total_before":12363.64,`
+        + `"parts":[{"pay":2636.36,"percent":25.0000},{"pay":3458.88,"percent":45.0000}]}`
   })
 }
 

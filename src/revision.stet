@@ -2,7 +2,7 @@
 import json { Json }
 import time { Date }
 import ./allocation { Assignment, Share }
-import ./bands { Schedule }
+import ./bands { Schedule, Working }
 import ./calendar { Diary, Place, home }
 import ./dates { Period }
 import ./inputs { Case, Jurisdiction, OtherPay, Payment, Problem, Tables }
@@ -18,6 +18,7 @@ part proofs/revision
 pub data Revision {
   findings: List<Finding>,
   payments: List<RevisedPayment>,
+  bands: List<Working>,
   warnings: List<Warning>,
 }
 
@@ -81,7 +82,12 @@ pub fn revise(tables: Tables, case: Case) -> Revision fails Problem {
     tax_payment(case.payments[at], drafts[at], totals, tables, diary.places)
   })
 
-  Revision { findings, payments, warnings: warnings.find(tables, case, diary, assignment) }
+  Revision {
+    findings,
+    payments,
+    bands: workings(drafts, totals),
+    warnings: warnings.find(tables, case, diary, assignment),
+  }
 }
 
 fn test_thresholds(
@@ -204,9 +210,28 @@ fn other_entry(other: OtherPay, tables: Tables) -> Entry {
   Entry { turn, pay: other.amount }
 }
 
+// A flat rate has no working.
+fn Levy.working(self, totals: YearPay) -> Working? {
+  if @schedule.bands.is_empty() { return none }
+
+  turn = @entry.turn
+  total_before = totals.before(turn)
+  Working {
+    id: turn.id,
+    jurisdiction: turn.jurisdiction,
+    tax_year: turn.tax_year,
+    total_before,
+    parts: @schedule.parts(total_before, @entry.pay),
+  }
+}
+
 fn Levy.tax(self, totals: YearPay) -> Amount {
-  if @schedule.is_flat() { return money.percent_of(@entry.pay, @schedule.base) }
-  bands.tax_on(@schedule.parts(totals.before(@entry.turn), @entry.pay))
+  working = @working(totals) else return money.percent_of(@entry.pay, @schedule.base)
+  bands.tax_on(working.parts)
+}
+
+fn workings(drafts: [Draft], totals: YearPay) -> List<Working> {
+  drafts.flat_map(draft => draft.levies.filter_map(levy => levy.working(totals)))
 }
 
 fn tax_payment(

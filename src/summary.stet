@@ -1,6 +1,7 @@
 // Writes a report for people to read.
 import printf
 import unicode { Align }
+import ./bands { Working }
 import ./corrections { Correction }
 import ./money { Money }
 import ./revision { RevisedPayment }
@@ -16,6 +17,10 @@ pub fn text(report: Report) -> Text {
     section("Corrections", correction_table(report.corrections)),
     section("Settlement", settlement_table(report.settlement)),
   ]
+
+  if not report.bands.is_empty() {
+    sections.insert(2, section("Bands", band_table(report.bands)))
+  }
 
   if not report.warnings.is_empty() {
     sections.insert(0, section("Warnings", report.warnings.map(warning_lines).join("")))
@@ -102,6 +107,25 @@ fn payment_table(payments: [RevisedPayment]) -> Text {
   }
 
   titled(["payment", "place", "workdays", "share", "host tax", "home tax", "credit"], rows)
+}
+
+fn band_table(workings: [Working]) -> Text {
+  var rows = List<List<Text>>()
+  for working in workings {
+    label: List<Text> = [
+      working.id,
+      working.jurisdiction,
+      "{working.tax_year}",
+      written(working.total_before),
+    ]
+    if working.parts.is_empty() { rows.push(label + cells([0])) }
+    for at, part in working.parts {
+      start = if at == 0 { label } else { List<Text>.filled(label.size, "") }
+      rows.push(start + [written(part.pay), "{part.percent.text().without_trailing_zeros()}%"])
+    }
+  }
+
+  titled(["payment", "place", "tax year", "total before", "pay", "taxed at"], rows)
 }
 
 fn correction_table(corrections: [Correction]) -> Text {

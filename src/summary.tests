@@ -1,6 +1,9 @@
 import ./helpers { period, trip }
-import ./inputs { Case }
-import ./samples { example_case, example_from_april, example_tables, sample_case, sample_tables }
+import ./inputs { Case, Tables }
+import ./samples {
+  banded_pt, banded_us, example_case, example_from_april, example_tables, sample_case,
+  sample_tables,
+}
 import ../work_location
 
 test "a section with nothing in it says so" {
@@ -113,5 +116,49 @@ test "a name in a warning can't forge a line or drive the terminal" {
   case.calendar.workweek = []
   lines = opening(case)
   expect lines.count(line => line.contains("forged")) == 2
+  expect not lines.any(line => line.contains("\u{1b}") or line.trim().starts_with("forged"))
+}
+
+// The lines between the payments and the corrections.
+fn band_lines(tables: Tables, case: Case) -> List<Text> {
+  sections = text(work_location.correct(tables, case)).split_text("\n\n").map(part => "{part}")
+  at = sections.find_where(part => part.starts_with("Payments\n")) else panic("it's always there")
+  sections[at + 1].lines().map(line => "{line}")
+}
+
+test "the working for bands follows the payments" {
+  expect band_lines(banded_pt(), example_case()) == [
+    "Bands",
+    "  payment   place  tax year  total before       pay  taxed at",
+    "  March     PT         2026          0.00  4,000.00        0%",
+    "                                             363.64       25%",
+    "  April     PT         2026      4,363.64  8,000.00       25%",
+    "  May       PT         2026     12,363.64  2,636.36       25%",
+    "                                           3,458.88       45%",
+    "  H1 bonus  PT         2026     18,458.88  4,608.00       45%",
+  ]
+}
+
+test "the home's working comes first, and a payment of nothing still has a line" {
+  var tables = banded_pt(), case = example_case()
+  tables.jurisdictions["US"] = banded_us().jurisdictions["US"]
+  tables.jurisdictions["US"].rates[0].salary = 10.0625
+  case.payments.truncate(2)
+  case.payments[1].gross = 0
+  case.payments[1].recorded = []
+  expect band_lines(tables, case)[2..] == [
+    "  March    US         2026          0.00  8,000.00  10.0625%",
+    "  March    PT         2026          0.00  4,000.00        0%",
+    "                                            363.64       25%",
+    "  April    US         2026      8,000.00      0.00",
+    "  April    PT         2026      4,363.64      0.00",
+  ]
+}
+
+test "a name in the working can't forge a line or drive the terminal" {
+  var case = example_case()
+  case.payments[0].id = "a\nforged\u{1b}"
+  lines = band_lines(banded_pt(), case)
+  expect lines.count(line => line.contains("forged")) == 1
   expect not lines.any(line => line.contains("\u{1b}") or line.trim().starts_with("forged"))
 }

@@ -62,6 +62,7 @@ pub type LaterTravel = warnings.LaterTravel
 pub type MissingSalary = warnings.MissingSalary
 pub type IdlePayment = warnings.IdlePayment
 pub type Overwithheld = warnings.Overwithheld
+pub type MissingYearPay = warnings.MissingYearPay
 pub type Finding = thresholds.Finding
 pub type RevisedPayment = revision.RevisedPayment
 pub type TaxedShare = revision.TaxedShare

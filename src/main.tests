@@ -57,9 +57,10 @@ test "each kind of warning is data in the JSON, and none changes the exit code" 
   case.payments.remove(2)
   with_tool(() => {
     write_file("thin", json.encode(case))
-    expect run_command("tables thin").exit_code == 0
+    write_file("banded", json.encode(samples.banded_us()))
+    expect run_command("banded thin").exit_code == 0
 
-    printed = run_command("tables thin --json")
+    printed = run_command("banded thin --json")
     expect printed.exit_code == 0 and printed.stderr == ""
     expect json.parse(printed.stdout).at("warnings").items().map(item => json.encode(item.tree()))
       == [
@@ -68,6 +69,7 @@ test "each kind of warning is data in the JSON, and none changes the exit code" 
         `{"kind":"salary_missing","jurisdiction":"PT","workdays":16,"first":"2026-05-01","last":"2026-05-22"}`,
         `{"kind":"no_workdays","id":"April"}`,
         `{"kind":"withheld_more_than_gross","id":"March","withheld":8000.01,"gross":8000.00}`,
+        `{"kind":"year_pay_missing","tax_year":2026,"first":"2026-01-01"}`,
       ]
   })
 }

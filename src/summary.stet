@@ -59,6 +59,11 @@ fn warning_lines(warning: Warning) -> Text {
         + " on a gross of {written(about.gross)}.",
       "Check its recorded withholding against the payslip.",
     )
+    :year_pay_missing(about) => (
+      "The home's bands may be missing pay for tax year {about.tax_year}:"
+        + " no salary covers {about.first}.",
+      "Supply the missing payslips, or the home's other pay for that year, even if it's 0.",
+    )
   }
 
   "{printf.replace_control_chars(fact)}\n  {advice}\n"

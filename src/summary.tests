@@ -162,3 +162,12 @@ test "a name in the working can't forge a line or drive the terminal" {
   expect lines.count(line => line.contains("forged")) == 1
   expect not lines.any(line => line.contains("\u{1b}") or line.trim().starts_with("forged"))
 }
+
+test "pay that the home's bands may be missing is pointed out" {
+  expect text(work_location.correct(banded_us(), example_case())).lines()[..4] == [
+    "Warnings",
+    "  The home's bands may be missing pay for tax year 2026: no salary covers 2026-01-01.",
+    "    Supply the missing payslips, or the home's other pay for that year, even if it's 0.",
+    "",
+  ]
+}

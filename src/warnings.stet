@@ -10,6 +10,8 @@ import ./money { Amount }
 import ./revision { is_assignment, is_diary_of }
 import ./rules
 import ./thresholds { Exposure }
+import ./windows { Window }
+import ./withholding
 
 part proofs/warnings
 
@@ -19,6 +21,7 @@ pub type Warning =
   | salary_missing(MissingSalary)
   | no_workdays(IdlePayment)
   | withheld_more_than_gross(Overwithheld)
+  | year_pay_missing(MissingYearPay)
 
 // A host's untaxed workdays in windows that begin before the calendar, and the earliest first day.
 pub data EarlierHistory { jurisdiction: Text, workdays: Size, windows_begin: Date }
@@ -34,6 +37,9 @@ pub data IdlePayment { id: Text }
 
 // `withheld` is the total for all jurisdictions. An adjusting payslip can rightly look like this.
 pub data Overwithheld { id: Text, withheld: Amount, gross: Amount }
+
+// A tax year in which the home's bands may start too low, and its first day that no salary covers.
+pub data MissingYearPay { tax_year: Int, first: Date }
 
 pub Warning is Json { tag = :member("kind") }
 
@@ -51,10 +57,12 @@ pub fn find(tables: Tables, case: Case, diary: Diary, assignment: Assignment) ->
   claim if succeeds { rules.flags_idle_payments(result, case) }
   claim if succeeds { rules.flags_overwithholding(result, case.payments) }
 
+  salaried = salaried_days(case)
   short_calendar(tables, case, diary, assignment)
-    + missing_salary(proof_only(tables), case, diary, assignment)
+    + missing_salary(proof_only(tables), case, diary, assignment, salaried)
     + idle_payments(case, diary)
     + overwithheld(case.payments)
+    + missing_year_pay(tables, case, salaried)
 }
 
 fn short_calendar(
@@ -157,12 +165,13 @@ fn missing_salary(
   case: Case,
   diary: Diary,
   assignment: Assignment,
+  salaried: [Bool],
 ) -> List<Warning> {
   proved require is_diary_of(diary, case), is_assignment(assignment, diary, tables, case)
+  proved require are_salaried_days(salaried, case)
 
   claim rules.flags_missing_salary(result, tables, case)
 
-  salaried = salaried_days(case)
   var found = List<Warning>()
   for place, name in diary.places {
     invariant every done in 1..place {
@@ -186,12 +195,16 @@ fn missing_salary(
   found
 }
 
+spec fn are_salaried_days(salaried: [Bool], case: Case) -> Bool {
+  salaried.size == case.calendar.covers.size()
+    and every day, is_salaried in salaried { is_salaried == rules.has_salary(day, case) }
+}
+
 // Says for each day whether it's in a salary's earning period.
 fn salaried_days(case: Case) -> List<Bool> {
   spec covers = case.calendar.covers
 
-  claim result.size == covers.size()
-  claim every day, is_salaried in result { is_salaried == rules.has_salary(day, case) }
+  claim are_salaried_days(result, case)
 
   var salaried = List.filled(case.calendar.covers.size(), false)
   for at, payment in case.payments {
@@ -258,4 +271,37 @@ fn overwithheld(payments: [Payment]) -> List<Warning> {
   }
 
   found
+}
+
+fn missing_year_pay(tables: Tables, case: Case, salaried: [Bool]) -> List<Warning> {
+  own = tables.jurisdiction(case.home)
+  at_home = case.other_pay.filter(other => other.jurisdiction == case.home)
+  supplied_years = Set.of(at_home.map(other => own.tax_year_starts.year_of(other.paid_on)))
+
+  var gaps = Map<Int, Date>()
+  for payment in case.payments {
+    schedule = withholding.rate_on(own.rates, payment.paid_on, payment.kind)
+      else panic("such a payment was refused")
+    tax_year = own.tax_year_starts.year_of(payment.paid_on)
+    if schedule.bands.is_empty() or supplied_years.has(tax_year) { continue }
+
+    year = Window.tax_year.around(payment.paid_on, own.tax_year_starts)
+    if first_gap(year.first, payment.paid_on, case.calendar.covers, salaried) is some(first) {
+      gaps[tax_year] = first
+    }
+  }
+
+  gaps.keys()
+    .sorted()
+    .map(tax_year => Warning.year_pay_missing(MissingYearPay { tax_year, first: gaps[tax_year] }))
+}
+
+// Returns the first day from `start`, and before `end`, that has no salary. No day outside the
+// calendar has one, since the calendar covers every earning period.
+fn first_gap(start: Date, end: Date, covers: Period, salaried: [Bool]) -> Date? {
+  for day in start.day_number()..end.day_number() {
+    if salaried.get(day - covers.first.day_number()) != true { return Date.from_day_number(day) }
+  }
+
+  none
 }

@@ -1,8 +1,9 @@
 import ./calendar { Calendar }
-import ./helpers { date, period, trip }
-import ./inputs { Case, Recorded }
+import ./helpers { date, other_pay, period, trip }
+import ./inputs { Case, Recorded, Tables }
 import ./money { Money }
-import ./samples { example_case, example_from_april, example_tables }
+import ./samples { banded_us, example_case, example_from_april, example_tables }
+import ./windows { YearStart }
 import ../work_location { correct }
 
 fn warned(case: Case) -> List<Warning> { correct(example_tables(), case).warnings }
@@ -138,4 +139,58 @@ test "withholding that would overflow is still refused" {
   entry = Recorded { jurisdiction: "US", share: 4000.00, withheld: Money.units(Int.max_value()) }
   case.payments[0].recorded = [entry, entry]
   expect warned(case) fails :too_much_money
+}
+
+fn year_gap(tax_year: Int, first: Text) -> Warning {
+  :year_pay_missing(MissingYearPay { tax_year, first: date(first) })
+}
+
+test "the home's bands need the year's earlier pay, and an entry of 0 says that there was none" {
+  var case = example_case()
+  report = correct(banded_us(), case)
+  expect report.warnings == [year_gap(2026, "2026-01-01")]
+
+  case.other_pay = [other_pay("US", each("2026-01-01", "2026-12-31"), 0)]
+  expect correct(banded_us(), case) == work_location.Report { ..report, warnings: [] }
+}
+
+test "other pay in another place or year doesn't answer for the home's year" {
+  var case = example_case()
+  case.other_pay = [other_pay("PT", "2026-01-01", 1), other_pay("US", "2025-12-31", 1)]
+  expect correct(banded_us(), case).warnings == [year_gap(2026, "2026-01-01")]
+}
+
+test "other pay doesn't stand in for a missing salary" {
+  var case = example_case()
+  case.payments.remove(1)
+  case.other_pay = [other_pay(each("PT", "US"), "2026-04-30", 8000)]
+  expect warned(case) == [unpaid(20, "2026-04-01", "2026-04-30")]
+}
+
+// Salary covers January to May. The bonus's earning period covers June too, but isn't salary.
+test "a gap counts only if it's before the pay date of something that goes through the bands" {
+  var tables = banded_us(), case = example_case()
+  case.payments[0].earned.first = date("2026-01-01")
+  case.payments[3].paid_on = date("2026-06-01")
+  expect correct(tables, case).warnings == []
+
+  case.payments[3].paid_on = date("2026-06-02")
+  expect correct(tables, case).warnings == [year_gap(2026, "2026-06-01")]
+
+  tables.jurisdictions["US"].rates[0].bonus = 22
+  expect correct(tables, case).warnings == []
+}
+
+test "each of the home's tax years gets one warning, in order, even outside the calendar" {
+  var tables = banded_us(), case = example_case()
+  tables.jurisdictions["US"].tax_year_starts = YearStart { month: 4, day: 6 }
+  for _, edit jurisdiction in tables.jurisdictions {
+    jurisdiction.rates[0].since = date("0000-01-01")
+  }
+
+  case.payments[0].paid_on = date("9999-12-31")
+  case.payments[1].paid_on = date("2026-07-01")
+  case.payments[2].paid_on = date("0000-01-02")
+  expect correct(tables, case).warnings
+    == [year_gap(-1, "0000-01-01"), year_gap(2026, "2026-06-01"), year_gap(9999, "9999-04-06")]
 }

@@ -78,6 +78,13 @@ test "the most money that's accepted doesn't overflow when it's taxed twice in f
   case.payments[0].gross = most
   case.payments[0].recorded = [Recorded { jurisdiction: "NY", share: most, withheld: 0 }]
   expect owed(tables, case) == (most, most)
+
+  highest = Band { over: Money.units(Int.max_value()), percent: 0 }
+  for _, edit jurisdiction in tables.jurisdictions {
+    jurisdiction.rates[0].bands = [Band { over: 0.01, percent: 100 }, highest]
+  }
+
+  expect owed(tables, case) == (most, most)
 }
 
 // The comparisons below would say little if long rules were always crossed, or never.
@@ -103,7 +110,14 @@ test "random cases get each kind of warning, and go without each" {
     json.encode(correct(tables, case).warnings)
   })
 
-  kind = each("earlier_history", "later_travel", "salary_missing", "no_workdays", "withheld_more")
+  kind = each(
+    "earlier_history",
+    "later_travel",
+    "salary_missing",
+    "no_workdays",
+    "withheld_more",
+    "year_pay",
+  )
   expect 0 < reports.count(warned => warned.contains(kind)) < reports.size
 }
 
@@ -137,11 +151,12 @@ test "shares and their tax agree with the plain version" (seed: u32) {
   var rng = random.new(seed)
   (tables, case) = (random_tables(edit rng, scale), random_case(edit rng, scale))
   taxed = plain.taxed_in(tables, case)
-  for at, revised in correct(tables, case).payments {
+  payments = correct(tables, case).payments
+  for at, revised in payments {
     payment = case.payments[at]
     gross = payment.gross.units
     workdays = names.sum(name => plain.workdays(taxed, payment, name))
-    home_tax = plain.tax(gross, tables, case.home, payment)
+    home_tax = plain.tax(tables, case, payments, at, case.home)
     expect revised.shares.sum(share => share.amount) == payment.gross
     expect revised.shares.sum(share => share.workdays) == workdays
     expect revised.shares.sum(share => share.charge.home_tax.units) == home_tax
@@ -156,7 +171,7 @@ test "shares and their tax agree with the plain version" (seed: u32) {
         continue
       }
 
-      expect charge.host_tax.units == plain.tax(cents, tables, share.jurisdiction, payment)
+      expect charge.host_tax.units == plain.tax(tables, case, payments, at, share.jurisdiction)
       expect charge.credit.units
         == match tables.jurisdictions[case.home].credits.get(share.jurisdiction) {
           none => 0
@@ -168,6 +183,36 @@ test "shares and their tax agree with the plain version" (seed: u32) {
         }
     }
   }
+}
+
+test "the working for bands agrees with the plain version" (seed: u32) {
+  scale = each(Scale.all)
+  var rng = random.new(seed)
+  (tables, case) = (random_tables(edit rng, scale), random_case(edit rng, scale))
+  report = correct(tables, case)
+  expect report.bands == plain.workings(tables, case, report.payments)
+}
+
+fn untaxed_shares(report: Report) -> List<Text> {
+  report.payments
+    .flat_map(payment => payment.shares)
+    .map(share => "{share.jurisdiction} {share.workdays} {share.amount}")
+}
+
+test "bands and other pay change no finding or share" (seed: u32) {
+  scale = each(Scale.all)
+  var rng = random.new(seed)
+  var tables = random_tables(edit rng, scale), case = random_case(edit rng, scale)
+  banded = correct(tables, case)
+  for _, edit jurisdiction in tables.jurisdictions {
+    jurisdiction.rates = jurisdiction.rates.map(rate => Rate { ..rate, bands: [] })
+  }
+
+  flat = correct(tables, case)
+  expect flat.findings == banded.findings and untaxed_shares(flat) == untaxed_shares(banded)
+
+  case.other_pay = []
+  expect correct(tables, case) == flat
 }
 
 test "the corrections account for all pay and tax, and the two parties fund them" (seed: u32) {
@@ -227,7 +272,7 @@ test "the stay-at-home tax is what's due with no trips" (seed: u32) {
   expect stayed.totals.due == traveled.totals.stay_at_home and stayed.extra_cost == 0
 }
 
-test "the order of trips and payments changes no correction" (seed: u32) {
+test "the order of trips, payments and other pay changes no amount" (seed: u32) {
   scale = each(Scale.all)
   var rng = random.new(seed)
   tables = random_tables(edit rng, scale)
@@ -235,7 +280,10 @@ test "the order of trips and payments changes no correction" (seed: u32) {
   before = correct(tables, case)
   rng.shuffle(edit case.calendar.trips)
   rng.shuffle(edit case.payments)
+  rng.shuffle(edit case.other_pay)
   after = correct(tables, case)
+  expect after.payments.sorted_by(payment => payment.id[..]) == before.payments
+  expect after.bands.sorted_by(working => working.id[..]) == before.bands
   expect after.corrections == before.corrections and after.settlement == before.settlement
 }
 

@@ -1,5 +1,6 @@
 // A slow and obvious version of the rules, on dates and names. It shares only types with the code.
 import time { Date }
+import ./bands { Band, BandPart, Working }
 import ./corrections { Correction }
 import ./dates { Period }
 import ./inputs { Case, Payment, Recorded, Tables }
@@ -7,6 +8,7 @@ import ./money { Money }
 import ./revision { RevisedPayment, TaxedShare }
 import ./thresholds { Finding, Threshold }
 import ./warnings { EarlierHistory, IdlePayment, LaterTravel, MissingSalary, Overwithheld, Warning }
+import ./warnings { MissingYearPay }
 import ./windows { Window, YearStart }
 
 fn has(period: Period, date: Date) -> Bool { period.first <= date <= period.last }
@@ -114,16 +116,69 @@ pub fn workdays(taxed: Map<Date, Text>, payment: Payment, jurisdiction: Str) -> 
   taxed.count((date, place) => place == jurisdiction and has(payment.earned, date))
 }
 
-// Returns the tax on an amount, both in cents.
-pub fn tax(cents: Int, tables: Tables, jurisdiction: Str, payment: Payment) -> Int {
-  var percent = 0
+// Lists the percentages that apply to a payment, from a band over 0. A flat rate has just that one.
+fn steps(tables: Tables, jurisdiction: Str, payment: Payment) -> List<Band> {
+  var found = List<Band>()
   for rate in tables.jurisdictions[jurisdiction].rates.sorted_by(rate => rate.since) {
     if rate.since > payment.paid_on { break }
-    percent = rate.salary.units
-    if payment.kind == :bonus and rate.bonus is some(bonus) { percent = bonus.units }
+    found = [Band { over: 0, percent: rate.salary }] + rate.bands
+    if payment.kind == :bonus and rate.bonus is some(percent) {
+      found = [Band { over: 0, percent }]
+    }
   }
 
-  (cents * percent + 500_000) / 1_000_000
+  found
+}
+
+fn counted_pay(case: Case, jurisdiction: Str, payment: RevisedPayment) -> Money {
+  if jurisdiction == case.home { return payment.gross }
+  payment.shares.filter(share => share.jurisdiction == jurisdiction).sum(share => share.amount)
+}
+
+// Adds up the year afresh for payment `at`, and then sees how much of it each band overlaps.
+fn working(tables: Tables, case: Case, revised: [RevisedPayment], at: Int, name: Str) -> Working {
+  payment = case.payments[at]
+  year = tax_year(tables, name, payment.paid_on)
+  var before: Money = 0
+  for other in case.other_pay.filter(other => other.jurisdiction == name) {
+    if other.paid_on <= payment.paid_on and tax_year(tables, name, other.paid_on) == year {
+      before += other.amount
+    }
+  }
+
+  for other in revised.sorted_by(other => (other.paid_on, other.kind == :bonus, other.id[..])) {
+    if other.id == payment.id { break }
+    if tax_year(tables, name, other.paid_on) == year { before += counted_pay(case, name, other) }
+  }
+
+  after = before + counted_pay(case, name, revised[at])
+  all = steps(tables, name, payment)
+  var parts = List<BandPart>()
+  for step, band in all {
+    pay = min(after, all.get(step + 1)?.over else after) - max(before, band.over)
+    if pay > 0 { parts.push(BandPart { pay, percent: band.percent }) }
+  }
+
+  Working { id: payment.id, jurisdiction: name, tax_year: year, total_before: before, parts }
+}
+
+// Returns a jurisdiction's tax on payment `at`, in cents. It reads no tax from `revised`.
+pub fn tax(tables: Tables, case: Case, revised: [RevisedPayment], at: Int, name: Str) -> Int {
+  parts = working(tables, case, revised, at, name).parts
+  (parts.sum(part => part.pay.units * part.percent.units) + 500_000) / 1_000_000
+}
+
+pub fn workings(tables: Tables, case: Case, revised: [RevisedPayment]) -> List<Working> {
+  var found = List<Working>()
+  for at, payment in case.payments {
+    for share in revised[at].shares {
+      if steps(tables, share.jurisdiction, payment).size > 1 {
+        found.push(working(tables, case, revised, at, share.jurisdiction))
+      }
+    }
+  }
+
+  found
 }
 
 // Goes back to the day on which the date's tax year began.
@@ -180,6 +235,7 @@ pub fn all_warnings(tables: Tables, case: Case) -> List<Warning> {
     + hosts.filter_map(host => missing_salary(case, taxed, host))
     + case.payments.filter_map(payment => idle_payment(case, payment))
     + case.payments.filter_map(overwithheld)
+    + missing_year_pay(tables, case)
 }
 
 fn untaxed_dates(case: Case, taxed: Map<Date, Text>, host: Str) -> List<Date> {
@@ -254,4 +310,28 @@ fn overwithheld(payment: Payment) -> Warning? {
     withheld: payment.gross - left,
     gross: payment.gross,
   })
+}
+
+// Walks back from each pay date to the start of its tax year.
+fn missing_year_pay(tables: Tables, case: Case) -> List<Warning> {
+  salaries = case.payments.filter(payment => payment.kind == :salary)
+  at_home = case.other_pay.filter(other => other.jurisdiction == case.home)
+  start = tables.jurisdictions[case.home].tax_year_starts
+  var gaps = List<MissingYearPay>()
+  for payment in case.payments.filter(payment => steps(tables, case.home, payment).size > 1) {
+    year = tax_year(tables, case.home, payment.paid_on)
+    if at_home.any(other => tax_year(tables, case.home, other.paid_on) == year) { continue }
+
+    var date = payment.paid_on
+    while (date.month, date.day) != (start.month, start.day) {
+      date = shifted(date, -1)
+      if not salaries.any(salary => has(salary.earned, date)) {
+        gaps.push(MissingYearPay { tax_year: year, first: date })
+      }
+    }
+  }
+
+  gaps.sort_by(gap => gap.first)
+  gaps.dedup_by(gap => gap.tax_year)
+  gaps.map(gap => Warning.year_pay_missing(gap))
 }

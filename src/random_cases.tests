@@ -1,10 +1,11 @@
 // Valid cases that are small enough for the plain version. Each begins near a New Year.
 import random { Rng }
 import time { Date }
+import ./bands { Band, Bands }
 import ./calendar { Calendar, Trip, Weekday }
 import ./dates { Period }
 import ./helpers { date }
-import ./inputs { Case, Jurisdiction, Payment, Recorded, Tables }
+import ./inputs { Case, Jurisdiction, OtherPay, Payment, Recorded, Tables }
 import ./money { Amount, Money, Percent }
 import ./policy { Policy }
 import ./thresholds { Threshold }
@@ -45,8 +46,13 @@ pub fn random_case(edit rng: Rng, scale: Scale) -> Case {
   Case {
     home: name(edit rng),
     calendar,
-    payments: List.filled_by(1 + rng.below(4), at => payment(edit rng, "{at}", covers, scale)),
+    payments: List.filled_by(1 + rng.below(6), at => payment(edit rng, "{at}", covers, scale)),
     employer_already_paid: amount(edit rng) - amount(edit rng),
+    other_pay: List.filled_by(rng.below(4), _ => OtherPay {
+      jurisdiction: name(edit rng),
+      paid_on: pay_date(edit rng, covers, scale),
+      amount: amount(edit rng),
+    }),
   }
 }
 
@@ -55,6 +61,7 @@ fn jurisdiction(edit rng: Rng, scale: Scale) -> Jurisdiction {
     since,
     salary: percent(edit rng),
     bonus: if flip(edit rng) { percent(edit rng) } else { none },
+    bands: if flip(edit rng) { random_bands(edit rng) } else { [] },
   })
 
   var made = Jurisdiction {
@@ -65,6 +72,16 @@ fn jurisdiction(edit rng: Rng, scale: Scale) -> Jurisdiction {
 
   for host in names.filter(_ => rng.below(4) > 0) {
     made.credits[host] = if flip(edit rng) { :credit(percent(edit rng)) } else { :exemption }
+  }
+
+  made
+}
+
+fn random_bands(edit rng: Rng) -> Bands {
+  var made = List<Band>(), over: Money = 0
+  for _ in 0..1 + rng.below(3) {
+    over += amount(edit rng) + 0.01
+    made.push(Band { over, percent: percent(edit rng) })
   }
 
   made
@@ -117,12 +134,21 @@ fn payment(edit rng: Rng, take id: Text, covers: Period, scale: Scale) -> Paymen
   Payment {
     id,
     kind: if flip(edit rng) { :salary } else { :bonus },
-    paid_on: shifted(covers.first, rng.below(scale.max_days + 20)),
+    paid_on: pay_date(edit rng, covers, scale),
     earned: period_in(edit rng, covers),
     gross: shares[0] + shares[1],
     recorded: shares.map(share => {
       Recorded { jurisdiction: name(edit rng), share, withheld: amount(edit rng) }
     }),
+  }
+}
+
+// A third fall on one day, where kinds and ids decide the order.
+fn pay_date(edit rng: Rng, covers: Period, scale: Scale) -> Date {
+  if rng.below(3) == 0 {
+    covers.last
+  } else {
+    shifted(covers.first, rng.below(scale.max_days + 20))
   }
 }
 

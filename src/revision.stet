@@ -194,6 +194,11 @@ fn levy(jurisdiction: Str, pay: Amount, payment: Payment, tables: Tables) -> Lev
 }
 
 fn count_pay(drafts: [Draft], tables: Tables, case: Case) -> YearPay {
+  // Flat rates never ask for a total, so they're spared the sorting.
+  if drafts.all(draft => draft.levies.all(levy => levy.schedule.bands.is_empty())) {
+    return YearPay.new([])
+  }
+
   listed = drafts.flat_map(draft => draft.levies.map(levy => levy.entry))
   YearPay.new(listed + case.other_pay.map(other => other_entry(other, tables)))
 }

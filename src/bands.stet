@@ -2,6 +2,8 @@
 import json { Json }
 import ./money { Amount, Money, Percent }
 
+part proofs/bands
+
 // `percent` applies to the year's pay above `over`, up to the next band's.
 pub data Band { over: Money, percent: Percent }
 
@@ -50,11 +52,24 @@ pub spec fn Schedule.added_tax(self, before: Int, cents: Int) -> Int {
   (@exact_tax(before + cents) - @exact_tax(before) + 500_000) / 1_000_000
 }
 
+pub spec fn exact_tax_on(parts: [BandPart]) -> Int {
+  parts.sum(part => part.pay.units * part.percent.units)
+}
+
 // Splits `pay` among the bands that get some, when the year has had `before` already.
 pub fn Schedule.parts(self, before: Amount, pay: Amount) -> List<BandPart> {
+  claim result.sum(part => part.pay.units) == pay.units
+  claim exact_tax_on(result) == @exact_tax(before.units + pay.units) - @exact_tax(before.units)
+
   after = before + pay
   var parts = List<BandPart>(), reached: Money = before, percent = @base
-  for band in @bands {
+  for at, band in @bands {
+    invariant percent == @percent_below(at) and before <= reached <= after
+    invariant at == 0 or @bands[at - 1].over <= reached
+    invariant parts.sum(part => part.pay.units) == reached.units - before.units
+    invariant exact_tax_on(parts) == @exact_tax(reached.units) - @exact_tax(before.units)
+
+    proof is_flat_within_band(self, at, reached.units, min(band.over, after).units)
     if band.over >= after { break }
     if band.over > reached {
       parts.push(BandPart { pay: band.over - reached, percent })
@@ -64,12 +79,15 @@ pub fn Schedule.parts(self, before: Amount, pay: Amount) -> List<BandPart> {
     percent = band.percent
   }
 
+  proof is_flat_within_band(self, @bands.size, reached.units, after.units)
   if after > reached { parts.push(BandPart { pay: after - reached, percent }) }
   parts
 }
 
 // Adds the parts' tax exactly, and then rounds to the nearest cent, and half a cent up.
 pub fn tax_on(parts: [BandPart]) -> Amount {
+  claim result.units == (exact_tax_on(parts) + 500_000) / 1_000_000
+
   millionths = parts.sum(part => i128(part.pay.units) * part.percent.units)
   Money.units(Int((millionths + 500_000) / 1_000_000))
 }

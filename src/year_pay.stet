@@ -2,6 +2,8 @@
 import time { Date }
 import ./money { Amount, Money }
 
+part proofs/year_pay
+
 // On one day, pay counts in this order.
 pub type Source = other_pay | salary | bonus
 
@@ -12,18 +14,45 @@ pub data Entry { turn: Turn, pay: Amount }
 
 // `totals[at]` is the pay of all the entries before `entries[at]`, whatever their year.
 pub type YearPay { entries: List<Entry>, totals: List<Money> }
+  claim are_in_order(@entries)
+  claim @totals.size == @entries.size + 1
+    and every at, total in @totals { total.units == @entries[..at].sum(entry => entry.pay.units) }
+
+// The cents that this entry adds to the total before that turn.
+pub spec fn Entry.cents_before(self, turn: Turn) -> Int {
+  if @turn.year() == turn.year() and @turn.order() < turn.order() { @pay.units } else { 0 }
+}
+
+pub spec fn YearPay.cents_before(self, turn: Turn) -> Int {
+  @entries.sum(entry => entry.cents_before(turn))
+}
 
 pub fn YearPay.new(take entries: List<Entry>) -> YearPay {
+  claim every turn: Turn {
+    result.cents_before(turn) == (old entries).sum(entry => entry.cents_before(turn))
+  }
+
   entries.sort_by(entry => entry.turn.order())
   var totals: List<Money> = [0]
-  for at, entry in entries { totals.push(totals[at] + entry.pay) }
+  for at, entry in entries {
+    invariant totals.size == at + 1
+      and every done, total in totals { total.units == entries[..done].sum(each => each.pay.units) }
+
+    totals.push(totals[at] + entry.pay)
+  }
+
   YearPay { entries, totals }
 }
 
 // Returns the pay that the turn's jurisdiction has counted in that tax year, before the turn.
 pub fn YearPay.before(self, turn: Turn) -> Amount {
+  claim result.units == @cents_before(turn)
+
   start = @entries.partition_point(entry => entry.turn.year() < turn.year())
   end = @entries.partition_point(entry => entry.turn.order() < turn.order())
+  prove @entries.is_partitioned(entry => entry.turn.year() < turn.year())
+  prove @entries.is_partitioned(entry => entry.turn.order() < turn.order())
+  proof only_run_counts(@entries, turn, start, end)
   @totals[end] - @totals[start]
 }
 

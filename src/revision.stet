@@ -13,7 +13,7 @@ import ./warnings { Warning }
 import ./withholding { Charge, PayKind, Terms }
 import ./year_pay { Entry, Turn, YearPay }
 
-part proofs/revision
+part proofs/levies, proofs/revision
 
 pub data Revision {
   findings: List<Finding>,
@@ -76,18 +76,10 @@ pub fn revise(tables: Tables, case: Case) -> Revision fails Problem {
   diary = Diary.new(case.calendar, case.home) catch problem { fail Problem.bad_calendar(problem) }
   supplied: ProofOnly<Case> = proof_only(case)
   (findings, assignment) = test_thresholds(tables, diary, supplied)
-  drafts = case.payments.map(payment => split_payment(payment, tables, diary, assignment))
-  totals = count_pay(drafts, tables, case)
-  payments = List.filled_by(drafts.size, at => {
-    tax_payment(case.payments[at], drafts[at], totals, tables, diary.places)
-  })
-
-  Revision {
-    findings,
-    payments,
-    bands: workings(drafts, totals),
-    warnings: warnings.find(tables, case, diary, assignment),
-  }
+  drafts = case.payments.map(payment => split_payment(payment, tables, diary, assignment, supplied))
+  (payments, workings) = tax_payments(drafts, tables, case, diary.places)
+  warned = warnings.find(tables, case, diary, assignment)
+  Revision { findings, payments, bands: workings, warnings: warned }
 }
 
 fn test_thresholds(
@@ -155,8 +147,19 @@ fn test_thresholds(
   (findings, assignment)
 }
 
-fn split_payment(payment: Payment, tables: Tables, diary: Diary, assignment: Assignment) -> Draft {
-  claim if succeeds { result.shares.sum(share => share.amount) == payment.gross }
+fn split_payment(
+  payment: Payment,
+  tables: Tables,
+  diary: Diary,
+  assignment: Assignment,
+  case: ProofOnly<Case>,
+) -> Draft {
+  proved require is_diary_of(diary, case), is_assignment(assignment, diary, tables, case)
+
+  claim if succeeds { is_draft_of(result, payment, tables, case, diary.places) }
+  claim if succeeds {
+    will_follow_workdays(result.shares, payment, tables, case, diary.places)
+  }
 
   // The shares are the earning period's, so the pay date has no part in them.
   claim if succeeds {
@@ -167,13 +170,33 @@ fn split_payment(payment: Payment, tables: Tables, diary: Diary, assignment: Ass
   earned =
     diary.covers.span_of(payment.earned) else fail Problem.earned_outside_calendar(payment.id)
 
-  shares = without_idle_hosts(assignment.split(payment.gross, earned))
+  by_place = assignment.split(payment.gross, earned)
+  shares = without_idle_hosts(by_place)
+  prove every taxed: List<TaxedShare> {
+    if are_same(taxed, shares, diary.places) {
+      rules.follows_workdays(taxed, payment, tables, case)
+    }
+  } by {
+    prove every place, name in diary.places {
+      by_place[place].workdays == rules.workdays_taxed_in(name, payment, tables, case)
+    } by {
+      place_counts_same(assignment, diary, tables, case, place, earned.start, earned.end)
+    }
+
+    workdays_count_same(assignment, diary, tables, case, earned.start, earned.end)
+    sums_are_same(taxed, shares, diary.places)
+    prove taxed.sum(share => share.workdays) == rules.workdays(payment, case)
+    prove rules.are_home_then_hosts(taxed, case)
+  }
+
   abroad = shares[1..].map(share => levy(diary.places[share.place], share.amount, payment, tables))
   Draft { shares, levies: [levy(diary.places[home], payment.gross, payment, tables)] + abroad }
 }
 
 fn levy(jurisdiction: Str, pay: Amount, payment: Payment, tables: Tables) -> Levy {
-  claim if succeeds { rules.rate(jurisdiction, payment, tables) == result.schedule }
+  claim if succeeds {
+    is_levy(result, jurisdiction, payment, tables) and result.entry.pay == pay
+  }
 
   own = tables.jurisdiction(jurisdiction)
   schedule = withholding.rate_on(own.rates, payment.paid_on, payment.kind)
@@ -193,17 +216,78 @@ fn levy(jurisdiction: Str, pay: Amount, payment: Payment, tables: Tables) -> Lev
   Levy { entry: Entry { turn, pay }, schedule }
 }
 
+fn tax_payments(
+  drafts: [Draft],
+  tables: Tables,
+  case: Case,
+  places: [Text],
+) -> (List<RevisedPayment>, List<Working>) {
+  proved require are_drafts(drafts, tables, case, places)
+
+  claim if succeeds { accounts_for(result.0, case.payments) }
+  claim if succeeds { keep_shares(result.0, drafts, places) }
+  claim if succeeds { rules.are_taxed(result.0, tables, case) }
+
+  totals = count_pay(drafts, tables, case)
+  payments = List.filled_by(drafts.size, at => {
+    tax_payment(case.payments[at], drafts[at], totals, tables, case, places)
+  })
+
+  prove every at, payment in case.payments {
+    rules.follows_rates(payments[at].shares, payment, payments, tables, case)
+  } by {
+    prove every levy in drafts[at].levies {
+      is_assessed(levy, totals, payment, payments, tables, case)
+    } by {
+      totals_give_tax(levy, totals, payment, drafts, payments, tables, case, places)
+    }
+
+    charges_follow_rates(
+      payments[at].shares,
+      drafts[at],
+      totals,
+      payment,
+      payments,
+      tables,
+      case,
+      places,
+    )
+  }
+
+  (payments, drafts.flat_map(draft => draft.levies.filter_map(levy => levy.working(totals))))
+}
+
 fn count_pay(drafts: [Draft], tables: Tables, case: Case) -> YearPay {
+  claim if succeeds { counts_all_pay(result, drafts, tables, case) }
+
   // Flat rates never ask for a total, so they're spared the sorting.
   if drafts.all(draft => draft.levies.all(levy => levy.schedule.bands.is_empty())) {
     return YearPay.new([])
   }
 
   listed = drafts.flat_map(draft => draft.levies.map(levy => levy.entry))
-  YearPay.new(listed + case.other_pay.map(other => other_entry(other, tables)))
+  unlisted = case.other_pay.map(other => other_entry(other, tables))
+  prove every turn: Turn {
+    unlisted.sum(entry => entry.cents_before(turn))
+      == case.other_pay.sum(other => other_cents_before(other, turn, tables))
+  }
+
+  prove every turn: Turn {
+    listed.sum(entry => entry.cents_before(turn)) == drafts.sum(draft => draft.cents_before(turn))
+  } by {
+    entries_keep_sum(drafts, turn)
+  }
+
+  YearPay.new(listed + unlisted)
 }
 
 fn other_entry(other: OtherPay, tables: Tables) -> Entry {
+  claim if succeeds {
+    every later: Turn {
+      result.cents_before(later) == other_cents_before(other, later, tables)
+    }
+  }
+
   turn = Turn {
     jurisdiction: other.jurisdiction,
     tax_year: tables.jurisdiction(other.jurisdiction).tax_year_starts.year_of(other.paid_on),
@@ -231,12 +315,10 @@ fn Levy.working(self, totals: YearPay) -> Working? {
 }
 
 fn Levy.tax(self, totals: YearPay) -> Amount {
+  claim result.units == @tax_cents(totals)
+
   working = @working(totals) else return money.percent_of(@entry.pay, @schedule.base)
   bands.tax_on(working.parts)
-}
-
-fn workings(drafts: [Draft], totals: YearPay) -> List<Working> {
-  drafts.flat_map(draft => draft.levies.filter_map(levy => levy.working(totals)))
 }
 
 fn tax_payment(
@@ -244,8 +326,13 @@ fn tax_payment(
   draft: Draft,
   totals: YearPay,
   tables: Tables,
+  case: Case,
   places: [Text],
 ) -> RevisedPayment {
+  proved require is_draft_of(draft, payment, tables, case, places)
+
+  claim if succeeds { are_charged(result.shares, draft, totals, tables, case) }
+  claim if succeeds { result.shares.sum(share => share.amount) == payment.gross }
   claim if succeeds {
     result.repeats(payment) and are_same(result.shares, draft.shares, places)
   }
@@ -256,7 +343,15 @@ fn tax_payment(
 
   taxes = draft.levies.map(levy => levy.tax(totals))
   terms = List.filled_by(taxes.size, at => terms_of(draft.shares[at], taxes[at], tables, places))
-  taxed = taxed_shares(draft.shares, withholding.charges(taxes[0], terms), places)
+  proof terms_keep_sum(terms, draft.shares)
+  charges = withholding.charges(taxes[0], terms)
+  taxed = taxed_shares(draft.shares, charges, places)
+  prove taxed.sum(share => share.charge.home_tax.units)
+    == charges.sum(charge => charge.home_tax.units)
+  prove every at, share in taxed { is_charged(share, draft.levies[at], totals, tables, case) } by {
+    prove are_terms(terms[at], draft.shares[at], taxes[at], tables, places)
+  }
+
   RevisedPayment {
     id: payment.id,
     kind: payment.kind,

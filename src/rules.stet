@@ -203,6 +203,11 @@ pub spec fn comes_before(one: Payment, other: Payment) -> Bool {
   if one.kind != other.kind { one.kind == :salary } else { one.id < other.id }
 }
 
+pub spec fn counts_before(name: Str, one: Payment, other: Payment, tables: Tables) -> Bool {
+  tax_year(name, one.paid_on, tables) == tax_year(name, other.paid_on, tables)
+    and comes_before(one, other)
+}
+
 // The cents that a jurisdiction counts of payment `at`: the home its gross, and a host its share.
 pub spec fn pay_in(name: Str, at: Int, revised: [RevisedPayment], case: Case) -> Int {
   payment = case.payments.get(at) else return 0
@@ -230,8 +235,7 @@ pub spec fn pay_before(
   })
 
   unlisted + range_list(0, case.payments.size).sum(at => {
-    other = case.payments[at]
-    is_counted = tax_year(name, other.paid_on, tables) == year and comes_before(other, payment)
+    is_counted = counts_before(name, case.payments[at], payment, tables)
     if is_counted { pay_in(name, at, revised, case) } else { 0 }
   })
 }

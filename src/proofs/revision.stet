@@ -108,3 +108,23 @@ proof fn terms_keep_sum(terms: [Terms], shares: [Share]) {
 
   claim terms.sum(each => each.share.units) == shares.sum(share => share.amount.units)
 }
+
+proof fn sums_are_same(taxed: [TaxedShare], shares: [Share], places: [Text]) {
+  require are_same(taxed, shares, places)
+
+  claim taxed.sum(share => share.workdays) == shares.sum(share => share.workdays)
+}
+
+// The shares keep the rules for workdays, whatever their tax turns out to be.
+spec fn will_follow_workdays(
+  shares: [Share],
+  payment: Payment,
+  tables: Tables,
+  case: Case,
+  places: [Text],
+) -> Bool {
+  opaque
+  every taxed: List<TaxedShare> {
+    if are_same(taxed, shares, places) { rules.follows_workdays(taxed, payment, tables, case) }
+  }
+}

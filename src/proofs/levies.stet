@@ -1,0 +1,226 @@
+// Why the levies come to the tax that the rules give, though the code sorts the year's pay once
+// where the rules add it up for each payment.
+part of revision
+
+spec fn is_levy(levy: Levy, name: Str, payment: Payment, tables: Tables) -> Bool {
+  turn = levy.entry.turn
+  rules.rate(name, payment, tables) == levy.schedule
+    and turn.jurisdiction == name
+    and rules.tax_year(name, payment.paid_on, tables) == turn.tax_year
+    and turn.paid_on == payment.paid_on
+    and turn.source == (if payment.kind == :salary { year_pay.Source.salary } else { :bonus })
+    and turn.id == payment.id
+}
+
+// The shares sum to the gross, only the first is the home's, and each has its levy.
+spec fn is_draft_of(
+  draft: Draft,
+  payment: Payment,
+  tables: Tables,
+  case: Case,
+  places: [Text],
+) -> Bool {
+  draft.shares.size > 0
+    and draft.levies.size == draft.shares.size
+    and draft.shares.sum(share => share.amount) == payment.gross
+    and every at, share in draft.shares {
+      places.get(share.place) is some(name)
+        and (at == 0) == (share.place == home)
+        and (at == 0) == (name == case.home)
+        and is_levy(draft.levies[at], name, payment, tables)
+        and draft.levies[at].entry.pay == if at == 0 { payment.gross } else { share.amount }
+    }
+}
+
+spec fn are_drafts(drafts: [Draft], tables: Tables, case: Case, places: [Text]) -> Bool {
+  drafts.size == case.payments.size and every at, payment in case.payments {
+    is_draft_of(drafts[at], payment, tables, case, places)
+  }
+}
+
+spec fn keep_shares(revised: [RevisedPayment], drafts: [Draft], places: [Text]) -> Bool {
+  revised.size == drafts.size
+    and every at, draft in drafts { are_same(revised[at].shares, draft.shares, places) }
+}
+
+spec fn Draft.cents_before(self, turn: Turn) -> Int {
+  @levies.sum(levy => levy.entry.cents_before(turn))
+}
+
+spec fn other_cents_before(other: OtherPay, turn: Turn, tables: Tables) -> Int {
+  own = tables.jurisdictions.get(other.jurisdiction) else return 0
+  earlier = Turn {
+    jurisdiction: other.jurisdiction,
+    tax_year: own.tax_year_starts.year_of(other.paid_on),
+    paid_on: other.paid_on,
+    source: :other_pay,
+    id: "",
+  }
+
+  Entry { turn: earlier, pay: other.amount }.cents_before(turn)
+}
+
+spec fn counts_all_pay(totals: YearPay, drafts: [Draft], tables: Tables, case: Case) -> Bool {
+  opaque
+  drafts.all(draft => draft.levies.all(levy => levy.schedule.bands.is_empty()))
+    or every turn: Turn {
+      totals.cents_before(turn)
+        == drafts.sum(draft => draft.cents_before(turn))
+          + case.other_pay.sum(other => other_cents_before(other, turn, tables))
+    }
+}
+
+proof fn entries_keep_sum(drafts: [Draft], turn: Turn) {
+  claim drafts
+      .flat_map(draft => draft.levies.map(levy => levy.entry))
+      .sum(entry => entry.cents_before(turn))
+    == drafts.sum(draft => draft.cents_before(turn))
+}
+
+spec fn Levy.tax_cents(self, totals: YearPay) -> Int {
+  @schedule.added_tax(totals.cents_before(@entry.turn), @entry.pay.units)
+}
+
+spec fn is_charged(
+  share: TaxedShare,
+  levy: Levy,
+  totals: YearPay,
+  tables: Tables,
+  case: Case,
+) -> Bool {
+  if share.jurisdiction == case.home {
+    return share.charge.host_tax == 0 and share.charge.credit == 0
+  }
+
+  share.charge.host_tax.units == levy.tax_cents(totals)
+    and tables.jurisdictions.get(case.home) is some(residence)
+    and share.charge.is_credited_by(residence.credits.get(share.jurisdiction) else :credit(0))
+}
+
+spec fn are_charged(
+  shares: [TaxedShare],
+  draft: Draft,
+  totals: YearPay,
+  tables: Tables,
+  case: Case,
+) -> Bool {
+  opaque
+  at_home = draft.levies.first() else return false
+  tax = at_home.tax_cents(totals)
+  shares.size == draft.levies.size
+    and shares.sum(share => share.charge.home_tax.units) == tax
+    and every at, share in shares {
+      is_charged(share, draft.levies[at], totals, tables, case)
+        and money.is_in_proportion(
+          share.charge.home_tax.units, tax, share.amount.units, at_home.entry.pay.units,
+        )
+    }
+}
+
+// The levy has the rules' tax, and their total too if it needs one.
+spec fn is_assessed(
+  levy: Levy,
+  totals: YearPay,
+  payment: Payment,
+  revised: [RevisedPayment],
+  tables: Tables,
+  case: Case,
+) -> Bool {
+  name = levy.entry.turn.jurisdiction
+  tax = levy.tax_cents(totals)
+  tax == rules.tax(name, levy.entry.pay.units, payment, revised, tables, case)
+    and (name != case.home or tax == rules.home_tax(payment, tables, case))
+    and (levy.schedule.bands.is_empty()
+      or totals.cents_before(levy.entry.turn)
+        == rules.pay_before(name, payment, revised, tables, case))
+}
+
+proof fn draft_counts_same(
+  levy: Levy,
+  payment: Payment,
+  at: Int,
+  draft: Draft,
+  revised: [RevisedPayment],
+  tables: Tables,
+  case: Case,
+  places: [Text],
+) {
+  spec turn = levy.entry.turn
+  spec name = turn.jurisdiction
+
+  require is_levy(levy, name, payment, tables)
+  require 0 <= at < case.payments.size, revised.size == case.payments.size
+  require is_draft_of(draft, case.payments[at], tables, case, places)
+  require are_same(revised[at].shares, draft.shares, places)
+
+  spec is_counted = rules.counts_before(name, case.payments[at], payment, tables)
+  claim draft.cents_before(turn)
+    == if is_counted { rules.pay_in(name, at, revised, case) } else { 0 }
+
+  shares = revised[at].shares
+  prove every index, each in draft.levies {
+    each.entry.cents_before(turn)
+      == if is_counted and shares[index].jurisdiction == name { each.entry.pay.units } else { 0 }
+  }
+
+  if not is_counted {
+    sum_bounds(draft.levies, each => each.entry.cents_before(turn), 0, 0)
+  } else if name == case.home {
+    sum_bounds(draft.levies[1..], each => each.entry.cents_before(turn), 0, 0)
+  } else {
+    prove draft.levies.map(each => each.entry.cents_before(turn))
+      == shares.map(share => if share.jurisdiction == name { share.amount.units } else { 0 })
+  }
+}
+
+proof fn totals_give_tax(
+  levy: Levy,
+  totals: YearPay,
+  payment: Payment,
+  drafts: [Draft],
+  revised: [RevisedPayment],
+  tables: Tables,
+  case: Case,
+  places: [Text],
+) {
+  spec turn = levy.entry.turn
+  spec name = turn.jurisdiction
+
+  require is_levy(levy, name, payment, tables), any draft in drafts { draft.levies.has(levy) }
+  require are_drafts(drafts, tables, case, places), keep_shares(revised, drafts, places)
+  require name != case.home or levy.entry.pay == payment.gross
+  require counts_all_pay(totals, drafts, tables, case)
+
+  claim is_assessed(levy, totals, payment, revised, tables, case)
+
+  prove rules.pay_before(case.home, payment, [], tables, case)
+    == rules.pay_before(case.home, payment, revised, tables, case)
+
+  if not levy.schedule.bands.is_empty() {
+    prove every at, draft in drafts {
+      is_counted = rules.counts_before(name, case.payments[at], payment, tables)
+      draft.cents_before(turn) == if is_counted { rules.pay_in(name, at, revised, case) } else { 0 }
+    } by {
+      draft_counts_same(levy, payment, at, draft, revised, tables, case, places)
+    }
+
+    prove totals.cents_before(turn) == rules.pay_before(name, payment, revised, tables, case)
+  }
+}
+
+proof fn charges_follow_rates(
+  shares: [TaxedShare],
+  draft: Draft,
+  totals: YearPay,
+  payment: Payment,
+  revised: [RevisedPayment],
+  tables: Tables,
+  case: Case,
+  places: [Text],
+) {
+  require is_draft_of(draft, payment, tables, case, places), are_same(shares, draft.shares, places)
+  require are_charged(shares, draft, totals, tables, case)
+  require every levy in draft.levies { is_assessed(levy, totals, payment, revised, tables, case) }
+
+  claim rules.follows_rates(shares, payment, revised, tables, case)
+}

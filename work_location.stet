@@ -124,6 +124,9 @@ pub fn correct(tables: Tables, case: Case) -> Report fails Problem uses nothing 
       == case.payments.sum(payment => rules.home_tax(payment, tables, case))
   }
 
+  // No band is used twice or skipped, however the year's pay is divided into payments.
+  claim if succeeds { rules.uses_each_band_once(result.payments, tables, case) }
+
   // Each correction totals the payments in its jurisdiction and tax year.
   claim if succeeds {
     corrections.are_totals(result.corrections, tables, case, result.payments)
@@ -156,6 +159,7 @@ pub fn correct(tables: Tables, case: Case) -> Report fails Problem uses nothing 
 
   inputs.check(case, tables)
   revised = revision.revise(tables, case)
+  proof rules.no_band_is_reused(revised.payments, tables, case)
   rows = corrections.compare(tables, case, revised.payments)
   prove every row in rows { row.due >= 0 } by {
     cell = Cell { jurisdiction: row.jurisdiction, tax_year: row.tax_year, column: :due }

@@ -49,7 +49,7 @@ spec fn Schedule.percent_below(self, at: Int) -> Percent { @bands.get(at - 1)?.p
 
 // What `cents` more add to the tax on the year's pay, to the nearest cent and half a cent up.
 pub spec fn Schedule.added_tax(self, before: Int, cents: Int) -> Int {
-  (@exact_tax(before + cents) - @exact_tax(before) + 500_000) / 1_000_000
+  (@exact_tax(before + cents) - @exact_tax(before) + 500_000).floor_div(1_000_000)
 }
 
 pub spec fn exact_tax_on(parts: [BandPart]) -> Int {

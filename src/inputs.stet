@@ -83,13 +83,18 @@ internal fn Tables.jurisdiction(self, name: Str) -> read Jurisdiction {
 
 // Refuses mistakes that would otherwise give a believable but wrong answer.
 pub fn check(case: Case, tables: Tables) fails Problem {
-  claim if succeeds { rules.is_in_tables(case, tables) }
+  claim if succeeds {
+    rules.is_in_tables(case, tables) and rules.has_distinct_ids(case)
+  }
 
   // A misspelled host would silently lose its credit.
   for host, _ in tables.jurisdiction(case.home).credits { _ = tables.jurisdiction(host) }
 
   var ids = Set<Text>(), total = i128(case.employer_already_paid.units).abs()
-  for payment in case.payments {
+  for at, payment in case.payments {
+    invariant every done in case.payments[..at] { ids.has(done.id) }
+    invariant case.payments[..at].all_distinct(done => done.id)
+
     if ids.has(payment.id) { fail Problem.repeated_payment(payment.id) }
     ids.add(payment.id)
 

@@ -2,12 +2,14 @@
 // claims use these. A day is a position in the calendar.
 import time { Date }
 import ./bands { Schedule }
-import ./inputs { Case, Jurisdiction, Payment, Tables }
+import ./inputs { Case, Jurisdiction, OtherPay, Payment, Tables }
 import ./money { is_in_proportion }
 import ./revision { RevisedPayment, TaxedShare }
 import ./thresholds { Exposure, Finding, Threshold }
 import ./warnings { Warning }
 import ./withholding
+
+part proofs/rules
 
 // The calendar covers every trip and every earning period.
 pub spec fn is_in_calendar(case: Case) -> Bool {
@@ -22,6 +24,10 @@ pub spec fn is_in_tables(case: Case, tables: Tables) -> Bool {
     and every payment in case.payments {
       every entry in payment.recorded { tables.jurisdictions.has(entry.jurisdiction) }
     }
+}
+
+pub spec fn has_distinct_ids(case: Case) -> Bool {
+  case.payments.all_distinct(payment => payment.id)
 }
 
 pub spec fn exposure(case: Case, name: Str, host: Jurisdiction, threshold: Threshold) -> Exposure {
@@ -217,6 +223,27 @@ pub spec fn pay_in(name: Str, at: Int, revised: [RevisedPayment], case: Case) ->
   split.shares.sum(share => if share.jurisdiction == name { share.amount.units } else { 0 })
 }
 
+// What payment `at` adds to the jurisdiction's total before this payment.
+pub spec fn earlier_cents(
+  name: Str,
+  at: Int,
+  payment: Payment,
+  revised: [RevisedPayment],
+  tables: Tables,
+  case: Case,
+) -> Int {
+  other = case.payments.get(at) else return 0
+  if counts_before(name, other, payment, tables) { pay_in(name, at, revised, case) } else { 0 }
+}
+
+// Other pay counts before that day's payments.
+pub spec fn other_cents(name: Str, other: OtherPay, payment: Payment, tables: Tables) -> Int {
+  is_counted = other.jurisdiction == name
+    and tax_year(name, other.paid_on, tables) == tax_year(name, payment.paid_on, tables)
+    and other.paid_on <= payment.paid_on
+  if is_counted { other.amount.units } else { 0 }
+}
+
 // The jurisdiction's total for the tax year before this payment, in cents.
 pub spec fn pay_before(
   name: Str,
@@ -226,18 +253,9 @@ pub spec fn pay_before(
   case: Case,
 ) -> Int {
   opaque
-  year = tax_year(name, payment.paid_on, tables)
-  unlisted = case.other_pay.sum(other => {
-    is_counted = other.jurisdiction == name
-      and tax_year(name, other.paid_on, tables) == year
-      and other.paid_on <= payment.paid_on
-    if is_counted { other.amount.units } else { 0 }
-  })
-
-  unlisted + range_list(0, case.payments.size).sum(at => {
-    is_counted = counts_before(name, case.payments[at], payment, tables)
-    if is_counted { pay_in(name, at, revised, case) } else { 0 }
-  })
+  unlisted = case.other_pay.sum(other => other_cents(name, other, payment, tables))
+  listed = range_list(0, case.payments.size)
+  unlisted + listed.sum(at => earlier_cents(name, at, payment, revised, tables, case))
 }
 
 // The jurisdiction's tax on that many cents of the payment, before credits.
@@ -301,5 +319,82 @@ pub spec fn is_charged(
 pub spec fn are_taxed(revised: [RevisedPayment], tables: Tables, case: Case) -> Bool {
   revised.size == case.payments.size and every at, payment in case.payments {
     follows_rates(revised[at].shares, payment, revised, tables, case)
+  }
+}
+
+// The tax that the report gives a jurisdiction on payment `at`, before credits.
+pub spec fn tax_in(name: Str, at: Int, revised: [RevisedPayment], case: Case) -> Int {
+  taxed = revised.get(at) else return 0
+  if name == case.home {
+    return taxed.shares.sum(share => share.charge.home_tax.units)
+  }
+
+  taxed.shares.sum(share => if share.jurisdiction == name {
+    share.charge.host_tax.units
+  } else {
+    0
+  })
+}
+
+// The jurisdiction has a share of payment `at`, which was paid in that tax year of its own.
+pub spec fn is_in_year(
+  name: Str,
+  year: Int,
+  at: Int,
+  revised: [RevisedPayment],
+  tables: Tables,
+  case: Case,
+) -> Bool {
+  case.payments.get(at) is some(payment)
+    and tax_year(name, payment.paid_on, tables) == year
+    and revised.get(at) is some(taxed)
+    and taxed.shares.any(share => share.jurisdiction == name)
+}
+
+// The jurisdiction's whole tax year goes through one schedule, with no other pay.
+pub spec fn is_whole_year(
+  name: Str,
+  year: Int,
+  schedule: Schedule,
+  revised: [RevisedPayment],
+  tables: Tables,
+  case: Case,
+) -> Bool {
+  (every other in case.other_pay {
+    other.jurisdiction != name or tax_year(name, other.paid_on, tables) != year
+  })
+    and every at, payment in case.payments {
+      if is_in_year(name, year, at, revised, tables, case) {
+        rate(name, payment, tables) == schedule
+      }
+    }
+}
+
+// The year's tax is the schedule's on its total pay, to within half a cent for each payment.
+pub spec fn is_taxed_as_one(
+  name: Str,
+  year: Int,
+  schedule: Schedule,
+  revised: [RevisedPayment],
+  tables: Tables,
+  case: Case,
+) -> Bool {
+  paid = range_list(0, case.payments.size)
+    .filter(at => is_in_year(name, year, at, revised, tables, case))
+  charged = paid.sum(at => tax_in(name, at, revised, case))
+  exact = schedule.exact_tax(paid.sum(at => pay_in(name, at, revised, case)))
+  (charged * 1_000_000 - exact).abs() <= paid.size * 500_000
+}
+
+pub spec fn uses_each_band_once(revised: [RevisedPayment], tables: Tables, case: Case) -> Bool {
+  opaque
+  every name: Text {
+    every year: Int {
+      every schedule: Schedule {
+        if is_whole_year(name, year, schedule, revised, tables, case) {
+          is_taxed_as_one(name, year, schedule, revised, tables, case)
+        }
+      }
+    }
   }
 }

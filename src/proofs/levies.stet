@@ -198,12 +198,21 @@ proof fn totals_give_tax(
 
   if not levy.schedule.bands.is_empty() {
     prove every at, draft in drafts {
-      is_counted = rules.counts_before(name, case.payments[at], payment, tables)
-      draft.cents_before(turn) == if is_counted { rules.pay_in(name, at, revised, case) } else { 0 }
+      draft.cents_before(turn) == rules.earlier_cents(name, at, payment, revised, tables, case)
     } by {
       draft_counts_same(levy, payment, at, draft, revised, tables, case, places)
     }
 
+    listed = range_list(0, case.payments.size)
+    prove drafts.map(draft => draft.cents_before(turn))
+      == listed.map(at => rules.earlier_cents(name, at, payment, revised, tables, case))
+    prove drafts.sum(draft => draft.cents_before(turn))
+      == listed.sum(at => rules.earlier_cents(name, at, payment, revised, tables, case))
+    sum_same(
+      case.other_pay,
+      other => other_cents_before(other, turn, tables),
+      other => rules.other_cents(name, other, payment, tables),
+    )
     prove totals.cents_before(turn) == rules.pay_before(name, payment, revised, tables, case)
   }
 }

@@ -114,6 +114,9 @@ pub fn correct(tables: Tables, case: Case) -> Report fails Problem uses nothing 
   // Nobody is silently credited with more withholding than a payment could have had.
   claim if succeeds { rules.flags_overwithholding(result.warnings, case.payments) }
 
+  // The home's bands never silently start from a year with a gap in its salary.
+  claim if succeeds { rules.flags_missing_year_pay(result.warnings, tables, case) }
+
   // Pay follows the workdays of its earning period, to the places whose thresholds tax them.
   claim if succeeds { rules.are_split(result.payments, tables, case) }
 
@@ -126,6 +129,11 @@ pub fn correct(tables: Tables, case: Case) -> Report fails Problem uses nothing 
 
   // No band is used twice or skipped, however the year's pay is divided into payments.
   claim if succeeds { rules.uses_each_band_once(result.payments, tables, case) }
+
+  // Payroll can check each figure that came from bands.
+  claim if succeeds {
+    rules.shows_working(result.bands, result.payments, tables, case)
+  }
 
   // Each correction totals the payments in its jurisdiction and tax year.
   claim if succeeds {

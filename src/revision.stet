@@ -66,9 +66,14 @@ pub fn revise(tables: Tables, case: Case) -> Revision fails Problem {
   claim if succeeds { rules.are_findings(result.findings, tables, case) }
   claim if succeeds { rules.are_split(result.payments, tables, case) }
   claim if succeeds { rules.are_taxed(result.payments, tables, case) }
+  claim if succeeds {
+    rules.shows_working(result.bands, result.payments, tables, case)
+  }
+
   claim if succeeds { rules.flags_missing_salary(result.warnings, tables, case) }
   claim if succeeds { rules.flags_idle_payments(result.warnings, case) }
   claim if succeeds { rules.flags_overwithholding(result.warnings, case.payments) }
+  claim if succeeds { rules.flags_missing_year_pay(result.warnings, tables, case) }
   claim if succeeds and not rules.asks_for_more_calendar(result.warnings) {
     rules.is_long_enough(case, tables)
   }
@@ -227,34 +232,16 @@ fn tax_payments(
   claim if succeeds { accounts_for(result.0, case.payments) }
   claim if succeeds { keep_shares(result.0, drafts, places) }
   claim if succeeds { rules.are_taxed(result.0, tables, case) }
+  claim if succeeds { rules.shows_working(result.1, result.0, tables, case) }
 
   totals = count_pay(drafts, tables, case)
   payments = List.filled_by(drafts.size, at => {
     tax_payment(case.payments[at], drafts[at], totals, tables, case, places)
   })
 
-  prove every at, payment in case.payments {
-    rules.follows_rates(payments[at].shares, payment, payments, tables, case)
-  } by {
-    prove every levy in drafts[at].levies {
-      is_assessed(levy, totals, payment, payments, tables, case)
-    } by {
-      totals_give_tax(levy, totals, payment, drafts, payments, tables, case, places)
-    }
-
-    charges_follow_rates(
-      payments[at].shares,
-      drafts[at],
-      totals,
-      payment,
-      payments,
-      tables,
-      case,
-      places,
-    )
-  }
-
-  (payments, drafts.flat_map(draft => draft.levies.filter_map(levy => levy.working(totals))))
+  workings = list_workings(drafts, totals)
+  proof levies_keep_rules(workings, drafts, totals, payments, tables, case, places)
+  (payments, workings)
 }
 
 fn count_pay(drafts: [Draft], tables: Tables, case: Case) -> YearPay {
@@ -301,6 +288,9 @@ fn other_entry(other: OtherPay, tables: Tables) -> Entry {
 
 // A flat rate has no working.
 fn Levy.working(self, totals: YearPay) -> Working? {
+  claim (result is none) == @schedule.bands.is_empty()
+  claim if result is some(working) { @is_shown_by(working, totals) }
+
   if @schedule.bands.is_empty() { return none }
 
   turn = @entry.turn
@@ -319,6 +309,12 @@ fn Levy.tax(self, totals: YearPay) -> Amount {
 
   working = @working(totals) else return money.percent_of(@entry.pay, @schedule.base)
   bands.tax_on(working.parts)
+}
+
+fn list_workings(drafts: [Draft], totals: YearPay) -> List<Working> {
+  claim are_shown_by(drafts, result, totals)
+
+  drafts.flat_map(draft => draft.levies.filter_map(levy => levy.working(totals)))
 }
 
 fn tax_payment(

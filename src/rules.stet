@@ -1,7 +1,7 @@
 // What a report has to say, in terms of just the tables and the case that were supplied. Only
 // claims use these. A day is a position in the calendar.
 import time { Date }
-import ./bands { Schedule }
+import ./bands { Schedule, Working }
 import ./inputs { Case, Jurisdiction, OtherPay, Payment, Tables }
 import ./money { is_in_proportion }
 import ./revision { RevisedPayment, TaxedShare }
@@ -159,6 +159,44 @@ pub spec fn flags_overwithholding(warned: [Warning], payments: [Payment]) -> Boo
   }
 }
 
+pub spec fn is_salaried(date: Date, case: Case) -> Bool {
+  any payment in case.payments { payment.kind == :salary and payment.earned.has(date) }
+}
+
+// The payment goes through the home's bands, and the home has no other pay in that tax year.
+pub spec fn relies_on_payslips(payment: Payment, tables: Tables, case: Case) -> Bool {
+  year = tax_year(case.home, payment.paid_on, tables)
+  goes_through_bands(case.home, payment, tables) and every other in case.other_pay {
+    other.jurisdiction != case.home or tax_year(case.home, other.paid_on, tables) != year
+  }
+}
+
+// Each earlier day of the payment's tax year has a salary, or else that year has a warning from no
+// later a day.
+pub spec fn is_year_paid_or_flagged(
+  payment: Payment,
+  warned: [Warning],
+  tables: Tables,
+  case: Case,
+) -> Bool {
+  year = tax_year(case.home, payment.paid_on, tables)
+  every date: Date {
+    if date < payment.paid_on and tax_year(case.home, date, tables) == year {
+      is_salaried(date, case) or any warning in warned {
+        warning is :year_pay_missing(about) and about.tax_year == year and about.first <= date
+      }
+    }
+  }
+}
+
+pub spec fn flags_missing_year_pay(warned: [Warning], tables: Tables, case: Case) -> Bool {
+  opaque
+  every payment in case.payments {
+    not relies_on_payslips(payment, tables, case)
+      or is_year_paid_or_flagged(payment, warned, tables, case)
+  }
+}
+
 pub spec fn workdays_taxed_in(name: Str, payment: Payment, tables: Tables, case: Case) -> Int {
   earning_days(payment, case).count(day => is_taxed_in(name, day, tables, case))
 }
@@ -197,6 +235,10 @@ pub spec fn are_split(revised: [RevisedPayment], tables: Tables, case: Case) -> 
 
 pub spec fn rate(name: Str, payment: Payment, tables: Tables) -> Schedule? {
   withholding.rate_on((try tables.jurisdictions.get(name)).rates, payment.paid_on, payment.kind)
+}
+
+pub spec fn goes_through_bands(name: Str, payment: Payment, tables: Tables) -> Bool {
+  rate(name, payment, tables) is some(schedule) and schedule.bands.size > 0
 }
 
 pub spec fn tax_year(name: Str, date: Date, tables: Tables) -> Int? {
@@ -319,6 +361,41 @@ pub spec fn is_charged(
 pub spec fn are_taxed(revised: [RevisedPayment], tables: Tables, case: Case) -> Bool {
   revised.size == case.payments.size and every at, payment in case.payments {
     follows_rates(revised[at].shares, payment, revised, tables, case)
+  }
+}
+
+// The working starts from the year's total, and its parts come to the pay and to its tax.
+pub spec fn is_working(
+  working: Working,
+  share: TaxedShare,
+  payment: Payment,
+  revised: [RevisedPayment],
+  tables: Tables,
+  case: Case,
+) -> Bool {
+  name = share.jurisdiction
+  cents = if name == case.home { payment.gross.units } else { share.amount.units }
+  working.id == payment.id
+    and working.jurisdiction == name
+    and working.tax_year == tax_year(name, payment.paid_on, tables)
+    and working.total_before.units == pay_before(name, payment, revised, tables, case)
+    and working.parts.sum(part => part.pay.units) == cents
+    and (bands.exact_tax_on(working.parts) + 500_000) / 1_000_000
+      == tax(name, cents, payment, revised, tables, case)
+}
+
+pub spec fn shows_working(
+  workings: [Working],
+  revised: [RevisedPayment],
+  tables: Tables,
+  case: Case,
+) -> Bool {
+  opaque
+  revised.size == case.payments.size and every at, payment in case.payments {
+    every share in revised[at].shares {
+      not goes_through_bands(share.jurisdiction, payment, tables)
+        or any working in workings { is_working(working, share, payment, revised, tables, case) }
+    }
   }
 }
 

@@ -56,6 +56,7 @@ pub fn find(tables: Tables, case: Case, diary: Diary, assignment: Assignment) ->
   claim if succeeds { rules.flags_missing_salary(result, tables, case) }
   claim if succeeds { rules.flags_idle_payments(result, case) }
   claim if succeeds { rules.flags_overwithholding(result, case.payments) }
+  claim if succeeds { rules.flags_missing_year_pay(result, tables, case) }
 
   salaried = salaried_days(case)
   short_calendar(tables, case, diary, assignment)
@@ -274,32 +275,66 @@ fn overwithheld(payments: [Payment]) -> List<Warning> {
 }
 
 fn missing_year_pay(tables: Tables, case: Case, salaried: [Bool]) -> List<Warning> {
+  proved require are_salaried_days(salaried, case)
+
+  claim if succeeds { rules.flags_missing_year_pay(result, tables, case) }
+
   own = tables.jurisdiction(case.home)
   at_home = case.other_pay.filter(other => other.jurisdiction == case.home)
   supplied_years = Set.of(at_home.map(other => own.tax_year_starts.year_of(other.paid_on)))
 
   var gaps = Map<Int, Date>()
-  for payment in case.payments {
+  for at, payment in case.payments {
+    invariant every year, first in gaps { is_paid_until(first, year, own, case) }
+    invariant every done in case.payments[..at] {
+      year = own.tax_year_starts.year_of(done.paid_on)
+      not rules.relies_on_payslips(done, tables, case)
+        or gaps.has(year)
+        or is_paid_until(done.paid_on, year, own, case)
+    }
+
     schedule = withholding.rate_on(own.rates, payment.paid_on, payment.kind)
       else panic("such a payment was refused")
     tax_year = own.tax_year_starts.year_of(payment.paid_on)
     if schedule.bands.is_empty() or supplied_years.has(tax_year) { continue }
 
     year = Window.tax_year.around(payment.paid_on, own.tax_year_starts)
-    if first_gap(year.first, payment.paid_on, case.calendar.covers, salaried) is some(first) {
+    if first_gap(year.first, payment.paid_on, case, salaried) is some(first) {
       gaps[tax_year] = first
     }
   }
 
-  gaps.keys()
-    .sorted()
-    .map(tax_year => Warning.year_pay_missing(MissingYearPay { tax_year, first: gaps[tax_year] }))
+  year_warnings(gaps)
+}
+
+fn year_warnings(gaps: Map<Int, Date>) -> List<Warning> {
+  claim every tax_year, first in gaps {
+    result.has(:year_pay_missing(MissingYearPay { tax_year, first }))
+  }
+
+  var found = List<Warning>()
+  for tax_year in gaps.keys().sorted() {
+    found.push(:year_pay_missing(MissingYearPay { tax_year, first: gaps[tax_year] }))
+  }
+
+  found
 }
 
 // Returns the first day from `start`, and before `end`, that has no salary. No day outside the
 // calendar has one, since the calendar covers every earning period.
-fn first_gap(start: Date, end: Date, covers: Period, salaried: [Bool]) -> Date? {
+fn first_gap(start: Date, end: Date, case: Case, salaried: [Bool]) -> Date? {
+  proved require are_salaried_days(salaried, case)
+
+  claim every date: Date {
+    if start <= date < (result else end) { rules.is_salaried(date, case) }
+  }
+
+  covers = case.calendar.covers
   for day in start.day_number()..end.day_number() {
+    invariant every date: Date {
+      if time.epoch_day(start) <= time.epoch_day(date) < day { rules.is_salaried(date, case) }
+    }
+
     if salaried.get(day - covers.first.day_number()) != true { return Date.from_day_number(day) }
   }
 

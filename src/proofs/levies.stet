@@ -233,3 +233,69 @@ proof fn charges_follow_rates(
 
   claim rules.follows_rates(shares, payment, revised, tables, case)
 }
+
+spec fn Levy.is_shown_by(self, working: Working, totals: YearPay) -> Bool {
+  turn = @entry.turn
+  working.id == turn.id
+    and working.jurisdiction == turn.jurisdiction
+    and working.tax_year == turn.tax_year
+    and working.total_before.units == totals.cents_before(turn)
+    and working.parts.sum(part => part.pay.units) == @entry.pay.units
+    and (bands.exact_tax_on(working.parts) + 500_000) / 1_000_000 == @tax_cents(totals)
+}
+
+spec fn are_shown_by(drafts: [Draft], workings: [Working], totals: YearPay) -> Bool {
+  every draft in drafts {
+    every levy in draft.levies {
+      levy.schedule.bands.is_empty()
+        or any working in workings { levy.is_shown_by(working, totals) }
+    }
+  }
+}
+
+proof fn levies_keep_rules(
+  workings: [Working],
+  drafts: [Draft],
+  totals: YearPay,
+  revised: [RevisedPayment],
+  tables: Tables,
+  case: Case,
+  places: [Text],
+) {
+  require are_drafts(drafts, tables, case, places), keep_shares(revised, drafts, places)
+  require counts_all_pay(totals, drafts, tables, case), are_shown_by(drafts, workings, totals)
+  require every at, draft in drafts { are_charged(revised[at].shares, draft, totals, tables, case) }
+
+  claim rules.are_taxed(revised, tables, case)
+  claim rules.shows_working(workings, revised, tables, case)
+
+  prove every at, payment in case.payments {
+    every levy in drafts[at].levies { is_assessed(levy, totals, payment, revised, tables, case) }
+  } by {
+    totals_give_tax(levy, totals, payment, drafts, revised, tables, case, places)
+  }
+
+  prove every at, payment in case.payments {
+    rules.follows_rates(revised[at].shares, payment, revised, tables, case)
+  } by {
+    shares = revised[at].shares
+    charges_follow_rates(shares, drafts[at], totals, payment, revised, tables, case, places)
+  }
+
+  prove every at, payment in case.payments {
+    every index, share in revised[at].shares {
+      not rules.goes_through_bands(share.jurisdiction, payment, tables) or any working in workings {
+        rules.is_working(working, share, payment, revised, tables, case)
+      }
+    }
+  } by {
+    own = drafts[at].levies[index]
+    prove is_levy(own, share.jurisdiction, payment, tables)
+    prove is_assessed(own, totals, payment, revised, tables, case)
+    prove every working in workings {
+      if own.is_shown_by(working, totals) {
+        rules.is_working(working, share, payment, revised, tables, case)
+      }
+    }
+  }
+}

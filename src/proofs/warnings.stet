@@ -136,3 +136,12 @@ proof fn settled_hosts_suffice(places: [Text], tables: Tables, case: Case) {
     host_taxes_same(name, day, tables, case, longer)
   }
 }
+
+// Each day of the home's tax year before `end` has a salary.
+spec fn is_paid_until(end: Date, year: Int, residence: Jurisdiction, case: Case) -> Bool {
+  every date: Date {
+    if date < end and residence.tax_year_starts.year_of(date) == year {
+      rules.is_salaried(date, case)
+    }
+  }
+}

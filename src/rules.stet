@@ -475,3 +475,34 @@ pub spec fn uses_each_band_once(revised: [RevisedPayment], tables: Tables, case:
     }
   }
 }
+
+// A payment, and the cents that one jurisdiction counts of it.
+spec data Counted { payment: Payment, cents: Int }
+
+spec fn all_counted(name: Str, revised: [RevisedPayment], case: Case) -> [Counted] {
+  range_list(0, case.payments.size)
+    .map(at => Counted { payment: case.payments[at], cents: pay_in(name, at, revised, case) })
+}
+
+// Given the same shares, a payment has the same tax however the payments and other pay are listed.
+pub proof fn order_changes_no_tax(
+  name: Str,
+  cents: Int,
+  payment: Payment,
+  tables: Tables,
+  case: Case,
+  revised: [RevisedPayment],
+  shuffled: Case,
+  shuffled_revised: [RevisedPayment],
+) {
+  spec counted = all_counted(name, revised, case)
+  spec recounted = all_counted(name, shuffled_revised, shuffled)
+
+  require is_permutation(counted, recounted), is_permutation(case.other_pay, shuffled.other_pay)
+
+  claim tax(name, cents, payment, revised, tables, case)
+    == tax(name, cents, payment, shuffled_revised, tables, shuffled)
+
+  total_is_of_counted(name, payment, revised, tables, case)
+  total_is_of_counted(name, payment, shuffled_revised, tables, shuffled)
+}

@@ -1,9 +1,6 @@
 // Why taxing each payment on top of the earlier ones comes to the tax on the year's total.
 part of rules
 
-// A payment, and the cents that one jurisdiction counts of it.
-spec data Counted { payment: Payment, cents: Int }
-
 spec fn cents_before(payment: Payment, year: [Counted]) -> Int {
   year.sum(other => if comes_before(other.payment, payment) { other.cents } else { 0 })
 }
@@ -163,4 +160,17 @@ pub proof fn no_band_is_reused(revised: [RevisedPayment], tables: Tables, case: 
   } by {
     whole_year_adds_up(name, year, schedule, revised, tables, case)
   }
+}
+
+proof fn total_is_of_counted(
+  name: Str,
+  payment: Payment,
+  revised: [RevisedPayment],
+  tables: Tables,
+  case: Case,
+) {
+  claim pay_before(name, payment, revised, tables, case)
+    == case.other_pay.sum(other => other_cents(name, other, payment, tables))
+      + all_counted(name, revised, case)
+        .sum(one => if counts_before(name, one.payment, payment, tables) { one.cents } else { 0 })
 }

@@ -1,5 +1,5 @@
 #!/usr/bin/env python3
-"""Runs the built program on a whole career, and on a calendar of every date that there is."""
+"""Runs the built program on a whole career, a calendar of every date, and many bands."""
 import json
 import os
 import subprocess
@@ -106,6 +106,39 @@ def check_warnings():
     ]
 
 
+def check_bands():
+    """20,000 payments and as many entries of other pay climb through 10,000 bands in one day."""
+    week = date(2000, 1, 3), date(2000, 1, 9)
+    case = make_case(period(*week), ["A"], week[0], 1)
+    case["payments"] = [make_payment(f"{n:05}", "salary", *week) for n in reversed(range(20_000))]
+    case["other_pay"] = [{"jurisdiction": "home", "paid_on": str(week[1]), "amount": 1}] * 20_000
+    tables = make_tables(["A"])
+    bands = [{"over": 4000 * n, "percent": n % 100} for n in range(1, 10_001)]
+    for jurisdiction in tables["jurisdictions"].values():
+        jurisdiction["rates"] = [{"since": "0000-01-01", "salary": 0, "bands": bands}]
+
+    report = run(tables, case)
+    assert report["warnings"] == [] and len(report["bands"]) == 40_000
+    for working in report["bands"]:
+        other_pay = 20_000 if working["jurisdiction"] == "home" else 0
+        assert working["total_before"] == other_pay + 2000 * int(working["id"]), working
+    assert report["corrections"][0]["due"] == sum(40 * (n % 100) for n in range(10_000))
+
+    # Each of 9,999 years has salary for all but its last two days.
+    years = range(1, 10_000)
+    payments = [
+        make_payment(str(year), "salary", date(year, 1, 1), date(year, 12, 29))
+        | {"paid_on": str(date(year, 12, 31))}
+        for year in years
+    ]
+    calendar = {"covers": period("0000-01-01", "9999-12-31"), "trips": []}
+    assert run(tables, {"home": "home", "calendar": calendar, "payments": payments})["warnings"] == [
+        {"kind": "year_pay_missing", "tax_year": year, "first": str(date(year, 12, 30))}
+        for year in years
+    ]
+
+
+check_bands()
 check_warnings()
 check(period("1980-01-01", "2029-12-31"), [f"H{n}" for n in range(200)], date(1980, 1, 7), 2600)
 check(period("0000-01-01", "9999-12-31"), ["A", "B"], date(2000, 1, 3), 20_000)

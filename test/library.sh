@@ -96,3 +96,27 @@ March: 1600.00 over
 April: 1600.00 over
 May: 1600.00 over
 END
+
+# This caller adds bands and other pay in code, and reads the working.
+cat > src/main.stet <<'END'
+import json
+import acme/work_location { Band, Case, OtherPay, Tables }
+
+const tables_json: Str = embed "example/tables.json"
+const case_json: Str = embed "example/case.json"
+
+fn main() {
+  var tables = json.decode_strict<Tables>(tables_json), case = json.decode_strict<Case>(case_json)
+  tables.jurisdictions["PT"].rates[0].bands = [Band { over: 5000, percent: 45 }]
+  case.other_pay = [OtherPay { jurisdiction: "PT", paid_on: case.payments[0].paid_on, amount: 1000 }]
+  for part in work_location.correct(tables, case).bands[0].parts {
+    Console.print("{part.pay} at {part.percent}")
+  }
+}
+END
+
+stet run src/main.stet > out
+diff - out <<'END'
+4000.00 at 25.0000
+363.64 at 45.0000
+END

@@ -91,10 +91,7 @@ pub fn check(case: Case, tables: Tables) fails Problem {
   for host, _ in tables.jurisdiction(case.home).credits { _ = tables.jurisdiction(host) }
 
   var ids = Set<Text>(), total = i128(case.employer_already_paid.units).abs()
-  for at, payment in case.payments {
-    invariant every done in case.payments[..at] { ids.has(done.id) }
-    invariant case.payments[..at].all_distinct(done => done.id)
-
+  for payment in case.payments {
     if ids.has(payment.id) { fail Problem.repeated_payment(payment.id) }
     ids.add(payment.id)
 

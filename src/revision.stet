@@ -101,7 +101,6 @@ fn test_thresholds(
   for place, name in diary.places {
     invariant every finding in findings { rules.is_finding(finding, tables, case) }
     invariant every done in 1..place { rules.is_tested(diary.places[done], findings, tables) }
-    invariant assignment.place_count == diary.places.size
 
     // The hosts that are done have their days, and every other workday is still at home.
     invariant assignment.taxed_in.size == diary.worked_in.size

@@ -503,6 +503,7 @@ pub proof fn order_changes_no_tax(
   claim tax(name, cents, payment, revised, tables, case)
     == tax(name, cents, payment, shuffled_revised, tables, shuffled)
 
-  total_is_of_counted(name, payment, revised, tables, case)
+  // Each total is made of sums, which don't depend on order.
   total_is_of_counted(name, payment, shuffled_revised, tables, shuffled)
+  total_is_of_counted(name, payment, revised, tables, case)
 }

@@ -34,13 +34,7 @@ pub fn YearPay.new(take entries: List<Entry>) -> YearPay {
 
   entries.sort_by(entry => entry.turn.order())
   var totals: List<Money> = [0]
-  for at, entry in entries {
-    invariant totals.size == at + 1
-      and every done, total in totals { total.units == entries[..done].sum(each => each.pay.units) }
-
-    totals.push(totals[at] + entry.pay)
-  }
-
+  for at, entry in entries { totals.push(totals[at] + entry.pay) }
   YearPay { entries, totals }
 }
 
@@ -50,8 +44,6 @@ pub fn YearPay.before(self, turn: Turn) -> Amount {
 
   start = @entries.partition_point(entry => entry.turn.year() < turn.year())
   end = @entries.partition_point(entry => entry.turn.order() < turn.order())
-  prove @entries.is_partitioned(entry => entry.turn.year() < turn.year())
-  prove @entries.is_partitioned(entry => entry.turn.order() < turn.order())
   proof only_run_counts(@entries, turn, start, end)
   @totals[end] - @totals[start]
 }

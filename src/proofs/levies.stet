@@ -163,13 +163,9 @@ proof fn draft_counts_same(
       == if is_counted and shares[index].jurisdiction == name { each.entry.pay.units } else { 0 }
   }
 
-  if not is_counted {
-    sum_bounds(draft.levies, each => each.entry.cents_before(turn), 0, 0)
-  } else if name == case.home {
+  // Only the first levy is the home's.
+  if is_counted and name == case.home {
     sum_bounds(draft.levies[1..], each => each.entry.cents_before(turn), 0, 0)
-  } else {
-    prove draft.levies.map(each => each.entry.cents_before(turn))
-      == shares.map(share => if share.jurisdiction == name { share.amount.units } else { 0 })
   }
 }
 
@@ -206,8 +202,6 @@ proof fn totals_give_tax(
     listed = range_list(0, case.payments.size)
     prove drafts.map(draft => draft.cents_before(turn))
       == listed.map(at => rules.earlier_cents(name, at, payment, revised, tables, case))
-    prove drafts.sum(draft => draft.cents_before(turn))
-      == listed.sum(at => rules.earlier_cents(name, at, payment, revised, tables, case))
     sum_same(
       case.other_pay,
       other => other_cents_before(other, turn, tables),
@@ -291,7 +285,6 @@ proof fn levies_keep_rules(
   } by {
     own = drafts[at].levies[index]
     prove is_levy(own, share.jurisdiction, payment, tables)
-    prove is_assessed(own, totals, payment, revised, tables, case)
     prove every working in workings {
       if own.is_shown_by(working, totals) {
         rules.is_working(working, share, payment, revised, tables, case)

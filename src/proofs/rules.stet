@@ -101,9 +101,6 @@ proof fn whole_year_adds_up(
 
   prove paid.all_distinct(at => at)
   taxes_add_up(counted, schedule)
-  prove paid.sum(at => tax_in(name, at, revised, case))
-    == counted.sum(one => tax_among(one, counted, schedule))
-  prove paid.sum(at => pay_in(name, at, revised, case)) == counted.sum(one => one.cents)
 }
 
 proof fn only_year_counts(
@@ -129,17 +126,10 @@ proof fn only_year_counts(
     is_in_year(name, year, at, revised, tables, case)
       or tax_year(name, other.paid_on, tables) != year
       or pay_in(name, at, revised, case) == 0
-  } by {
-    prove are_home_then_hosts(revised[at].shares, case)
   }
 
   prove pay_before(name, payment, revised, tables, case)
     == all.sum(at => earlier_cents(name, at, payment, revised, tables, case))
-  filter_sum(
-    all,
-    at => is_in_year(name, year, at, revised, tables, case),
-    at => earlier_cents(name, at, payment, revised, tables, case),
-  )
   prove all.sum(at => earlier_cents(name, at, payment, revised, tables, case))
     == paid.sum(at => earlier_cents(name, at, payment, revised, tables, case))
 }

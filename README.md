@@ -45,7 +45,7 @@ includes both days.
 
 | Field | Meaning |
 |-|-|
-| `rates` | A `salary` percentage, and optionally a `bonus` one, for what's paid `since` a date |
+| `rates` | A `salary` percentage, and optionally a `bonus` one and [`bands`](#bands), for what's paid `since` a date |
 | `tax_year_starts` | A `month` and `day`, or January 1 if it's left out |
 | `thresholds` | When a visitor becomes taxable. Crossing any one is enough, and a place that she visited needs at least one. `"more_than": 0` taxes every day |
 | `credits` | What a resident is let off, by host: `{"credit": 100}` for that percentage of the host's tax, or `"exemption"`. A host that's left out earns nothing |
@@ -69,8 +69,33 @@ up to an optional `employer_cap`. `savings_go_to` is `"employee"` (tax protectio
 | `calendar` | The period that it `covers`, her `trips`, and optionally her `workweek` (`["mon", …, "fri"]` by default), `days_off` (periods) and `extra_workdays` (dates) |
 | `payments` | Each has an `id`, a `kind` (`"salary"` or `"bonus"`), `paid_on`, the period in which it was `earned`, its `gross`, and what was `recorded`: each jurisdiction's `share` and what was `withheld` for it |
 | `employer_already_paid` | Optional: what the employer bore under earlier corrections. After settling, update this and `recorded`, and a later run asks only for the difference |
+| `other_pay` | Optional: pay that uses up bands and isn't in `payments`, each with a `jurisdiction`, `paid_on` and an `amount` |
 
 [NOTES.md](NOTES.md) has the finer rules.
+
+## Bands
+
+    {"since": "2026-01-01", "salary": 0, "bands": [{"over": 4000, "percent": 25}, {"over": 15000, "percent": 45}]}
+
+Each percentage applies to the year's pay above its `over`, up to the next band's, and `salary`
+applies below the first. So 0 gives an allowance at the bottom, or a ceiling at the top. The amounts
+have to be above 0 and strictly rising. Like a negative amount, bands that aren't are refused when
+they're read from JSON, and panic if you build them in code.
+
+Each jurisdiction keeps a running total, from 0 in each of its tax years. The home counts each whole
+gross, and a host its corrected shares. Payments count by pay date, then salary before bonus, then
+id, and each is taxed on top of the total so far. A bonus with its own percentage stays flat, but
+adds to the total. The total carries on when a new rate begins.
+
+An entry of `other_pay` adds to just its jurisdiction's total, before that day's payments. It's never
+taxed or reallocated, and its date needn't be in the calendar.
+
+Wherever a payment goes through bands, the report shows the working, in the order of the payments and
+their shares. The home's is for the whole gross. The text has it in a "Bands" section, if there's
+any. `Report.bands` has it as data, and so does the JSON's `bands` list, which is always there:
+
+    {"id": "May", "jurisdiction": "PT", "tax_year": 2026, "total_before": 12363.64,
+     "parts": [{"pay": 2636.36, "percent": 25.0000}, {"pay": 3458.88, "percent": 45.0000}]}
 
 ## Warnings
 
@@ -85,22 +110,24 @@ workday* is one that she worked with a host, and that none of that host's thresh
 | `salary_missing` | A workday that a host taxes is in no salary's earning period. A bonus doesn't count | `jurisdiction`, the number of such `workdays`, and the `first` and the `last` | Supply the missing payslips |
 | `no_workdays` | A payment's earning period has no workdays, so it stays at home, though she was with a host on some day of it | The payment's `id` | Check the workweek and the days off |
 | `withheld_more_than_gross` | A payment's recorded withholding totals more than its gross | The payment's `id`, that total as `withheld`, and its `gross` | Check the payslip. An adjusting one can rightly look like this |
+| `year_pay_missing` | A payment goes through the home's bands, an earlier day of that tax year is in no salary's earning period, and the home has no `other_pay` in that year | The `tax_year`, and the `first` such day | Supply the missing payslips, or the home's `other_pay`. An entry of 0 says that there was none |
 
 Every window counts, whether or not it could still be crossed. Each kind gives at most one warning
-for a host or payment. They're listed by kind, and then by host name or in the payments' order.
+for a host, payment or tax year. They're listed by kind, and then by host name, in the payments'
+order or by year.
 
 The text report begins with them, if there are any. `Report.warnings` has them as data, and so does
 the JSON's `warnings` list, which is always there:
 
     {"kind": "earlier_history_needed", "jurisdiction": "GB", "workdays": 2, "windows_begin": "2025-04-06"}
 
-**Warnings can't reveal a missing trip or bonus.** A report without any is still only as right as
-its input.
+**Warnings can't reveal a missing trip or bonus, or `other_pay` that's incomplete.** A report without
+any is still only as right as its input.
 
 ## Limits
 
 - There's no gross-up: what the employer pays isn't itself taxed.
-- Rates are flat, with no brackets or allowances.
+- Bands are for the whole tax year, so an allowance goes to the first pay, and isn't spread by month.
 - All amounts are in one currency.
 - She has one home for the whole calendar.
 - No threshold weights the days of earlier years.
@@ -110,7 +137,7 @@ its input.
 Proved of every report that `correct` returns, in terms of the tables and the case that it was
 given:
 - **The input.** The calendar covers every trip and earning period, and the tables have every
-  jurisdiction that a payslip names, so none of these is silently left out.
+  jurisdiction that a payslip or other pay names, so none of these is silently left out.
 - **Findings.** Each threshold of each host that she visited has one. It's reported as crossed
   exactly when some window goes over, whether that's a calendar year, a tax year, or a run of days
   or months from any date. The days are counted as the calendar's trips, workweek, days off and
@@ -125,13 +152,24 @@ given:
   workday.
 - **Too much withheld.** A payment gets a warning, with both amounts, if its withholding totals more
   than its gross.
+- **Missing pay for the year.** If a payment goes through the home's bands, and the home has no other
+  pay in that tax year, then each earlier day of that year is in a salary's earning period, or else
+  the year has a warning from that day or an earlier one.
 - **Shares.** Every payment is in the report, and its shares sum to its gross amount. A host has
   just those workdays of the earning period that she worked there and that one of its thresholds
   reaches, and the home has the rest, whatever the pay date. Each share is less than a cent from its
   exact fraction, and pay for no workdays stays at home.
 - **Tax.** The home taxes the whole payment and each host its share, at the latest rate that had
-  begun on the pay date. Each credit is what the home's table gives, no credit exceeds the home's
-  tax on the same share, and what's due is never negative.
+  begun on the pay date. With bands, that's what the pay adds to their tax on the jurisdiction's
+  total for the year so far, other pay included, rounded once. Each credit is what the home's table
+  gives, no credit exceeds the home's tax on the same share, and what's due is never negative.
+- **No band is used twice or skipped.** Where a jurisdiction's whole tax year goes through one rate's
+  bands, with no other pay, its tax before credits is what those bands give on the year's total, to
+  within half a cent for each payment.
+- **Order.** Given the same shares, the order in which payments and other pay are listed changes no
+  jurisdiction's tax on a payment, before credits.
+- **The working.** Wherever a payment goes through bands, it has a working with the right tax year
+  and total before it, whose parts add up to the pay and come to the tax.
 - **Corrections.** Each has the pay and tax of the payments in its jurisdiction and tax year. None
   is repeated, and none is missing unless all of its amounts would be 0.
 - **The settlement.** It starts from the corrections' totals, and `stay_at_home` is the home's tax
@@ -149,6 +187,10 @@ Only tested, by examples and on random cases:
 - That no warning is needless or repeated, and the warnings' order, counts and exact dates.
 - That without a warning about earlier history or later travel, such travel moves no odd cent.
 - That a case which is run again after settling finds the same amounts due, and so asks for nothing.
+- That the order of payments and other pay changes no other amount, such as a share's odd cent.
+- That bands and other pay change no finding or share, and that other pay changes nothing without
+  bands.
+- That each part of a working is one band's, that no working is needless, and the workings' order.
 - That no finding is repeated, that the first of several busiest windows is named, and the order of
   findings and corrections.
 
@@ -157,8 +199,8 @@ the command's text and JSON, and use from another project. Ranges, indexes and o
 at run time.
 
 The random cases are of a few weeks, or of two to four years with rules such as 183 days in any 12
-months. Their warnings, findings, shares, tax and corrections are also compared with a slow, plain
-version.
+months. Their warnings, findings, shares, tax, working and corrections are also compared with a
+slow, plain version.
 
-test/large.py runs a 50-year career in 200 places, and calendars of 10,000 years, which take up to
-about 1.5 s and 320 MB.
+test/large.py runs a 50-year career in 200 places, calendars of 10,000 years, and 20,000 payments
+through 10,000 bands, which take up to about 1.5 s and 320 MB.

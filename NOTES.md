@@ -1,7 +1,9 @@
 # Notes
 
 ## Open questions
-None.
+- May a pool take a share's credit above the home's tax on that share? The ticket for pools names no
+  limit on what a share gets, and none of its cases reaches one. Rule 4 is kept, so a share is filled
+  only up to that tax, and the rest goes to the next share or lapses.
 
 ## Rules that must always hold
 1. No cent of pay is lost or made up: each payment's location shares sum to its gross amount.
@@ -23,6 +25,10 @@ None.
     within half a cent for each payment.
 11. The order in which payments or other pay are listed changes no amount.
 12. Bands and other pay change no finding or share.
+13. No host tax is credited twice. In each of the home's tax years, a host's credits total no more
+    than the table's percentage of each of its taxes, rounded, added up.
+14. Pooling never lowers a credit, and changes no finding, share, tax before credits, working or
+    warning.
 
 ## Other rules
 - Any part of a day on a trip is a day of presence, including weekends and days off.
@@ -50,7 +56,11 @@ None.
   in it, and can raise `year_pay_missing`.
 - Other pay in a host doesn't add to the home's total, so pay that both count needs an entry for each.
   Equal entries all count, and one for a place that taxes nothing is accepted.
-- A credit is limited for each payment and host, and what's unused isn't carried anywhere.
+- A credit is limited for each payment and host. What's cut off is lost, unless the home pools
+  credits, and even then it never goes to another host or another of the home's tax years.
+- Whether a payment lost credit is judged for each host. So one that lost some of one host's credit
+  can still draw on another host's pool.
+- A pool has only the case's payments. Other pay neither adds to it nor draws on it.
 - Costs and savings are netted over the whole case, and the deductible and the cap apply once to it.
   So a later correction has to list the earlier one's payments too.
 - Equal payslips under two ids, and a threshold that can't be crossed, are accepted with no

@@ -48,6 +48,13 @@ pub fn YearPay.before(self, turn: Turn) -> Amount {
   @totals[end] - @totals[start]
 }
 
+// Returns all the pay that the turn's jurisdiction counts in that tax year.
+pub fn YearPay.whole_year(self, turn: Turn) -> Amount {
+  start = @entries.partition_point(entry => entry.turn.year() < turn.year())
+  end = @entries.partition_point(entry => entry.turn.year() <= turn.year())
+  @totals[end] - @totals[start]
+}
+
 fn Turn.year(self) -> (Str, Int) { (@jurisdiction, @tax_year) }
 
 fn Turn.order(self) -> (Str, Int, Date, Int, Str) {

@@ -27,3 +27,16 @@ test "each jurisdiction has its own total for each tax year" {
   expect year_pay.before(late) == 1
   expect year_pay.before(Turn { ..late, jurisdiction: "FR" }) == 0
 }
+
+test "a whole year has its earlier and later pay, and no other year's or jurisdiction's" {
+  (early, late) = (turn("2026-03-01", :salary, "a"), turn("2026-09-01", :salary, "b"))
+  year_pay = YearPay.new([
+    Entry { turn: early, pay: 1 },
+    Entry { turn: late, pay: 2 },
+    Entry { turn: Turn { ..early, tax_year: each(2025, 2027) }, pay: 4 },
+    Entry { turn: Turn { ..early, jurisdiction: each("GB", "US") }, pay: 8 },
+  ])
+
+  expect year_pay.whole_year(each(early, late)) == 3
+  expect year_pay.whole_year(Turn { ..late, jurisdiction: "FR" }) == 0
+}

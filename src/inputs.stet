@@ -18,6 +18,7 @@ pub data Jurisdiction {
   tax_year_starts: YearStart = YearStart {},
   thresholds: List<Threshold> = [],    // for visitors. Crossing any one is enough.
   credits: Map<Text, Relief> = Map(),  // for residents, by host. A host that's left out earns none.
+  pools_credits: Bool = false,         // for residents, over each of its own tax years
 }
 
 // One employee's corrected calendar, and what she has been paid.

@@ -155,6 +155,30 @@ test "other pay that's in an unknown place, negative or too large is refused" wi
   })
 }
 
+test "a credit includes its part of the pool, in the text and in the JSON" with scenarios {
+  with_tool(() => {
+    write_file("pooled", json.encode(samples.pooled_allowance()))
+    expect run_command("pooled case").stdout.contains("4,363.64     87.27    872.73    743.24\n")
+
+    march = json.parse(run_command("pooled case --json").stdout).at("payments").item(0)
+    expect json.encode(march.at("shares").item(1).at("charge").tree())
+      == `{"home_tax":872.73,"host_tax":87.27,"credit":743.24}`
+  })
+}
+
+fn run_with_pooling(value: Str) -> CommandResult {
+  run_edited(`"credits"`, `"pools_credits": ` + value + `, "credits"`)
+}
+
+test "pools_credits has to be true or false" with scenarios {
+  with_tool(() => {
+    expect run_with_pooling("true") == CommandResult { stdout: example_report }
+    expect run_with_pooling("false") == CommandResult { stdout: example_report }
+    expect run_with_pooling(`"yes"`)
+      == refusal(`t: "jurisdictions.*.pools_credits, line 6": must be true or false`)
+  })
+}
+
 test "a missing file or operand exits with 2" with scenarios {
   with_tool(() => {
     expect run_command("tables x")

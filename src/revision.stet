@@ -7,11 +7,12 @@ import ./calendar { Diary, Place, home }
 import ./dates { Period }
 import ./inputs { Case, Jurisdiction, OtherPay, Payment, Problem, Tables }
 import ./money { Amount }
+import ./pools
 import ./rules
 import ./thresholds { Finding }
 import ./warnings { Warning }
 import ./withholding { Charge, PayKind, Terms }
-import ./year_pay { Entry, Turn, YearPay }
+import ./year_pay { Entry, Source, Turn, YearPay }
 
 part proofs/levies, proofs/revision
 
@@ -210,10 +211,7 @@ fn levy(jurisdiction: Str, pay: Amount, payment: Payment, tables: Tables) -> Lev
     jurisdiction,
     tax_year: own.tax_year_starts.year_of(payment.paid_on),
     paid_on: payment.paid_on,
-    source: match payment.kind {
-      :salary => :salary
-      :bonus => :bonus
-    },
+    source: Source.for_kind(payment.kind),
     id: payment.id,
   }
 
@@ -234,9 +232,14 @@ fn tax_payments(
   claim if succeeds { rules.shows_working(result.1, result.0, tables, case) }
 
   totals = count_pay(drafts, tables, case)
-  payments = List.filled_by(drafts.size, at => {
+  var payments = List.filled_by(drafts.size, at => {
     tax_payment(case.payments[at], drafts[at], totals, tables, case, places)
   })
+
+  residence = tables.jurisdiction(case.home)
+  if residence.pools_credits {
+    payments = pools.pool_credits(payments, case.home, residence)
+  }
 
   workings = list_workings(drafts, totals)
   proof levies_keep_rules(workings, drafts, totals, payments, tables, case, places)

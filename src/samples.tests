@@ -88,3 +88,12 @@ pub fn banded_us() -> Tables {
   tables.jurisdictions["US"].rates = [Rate { since: date("2026-01-01"), salary: 10, bands }]
   tables
 }
+
+// The example's tables, where PT has an allowance and the home pools credits.
+pub fn pooled_allowance() -> Tables {
+  var tables = example_tables()
+  bands: Bands = [Band { over: 4000, percent: 24 }]
+  tables.jurisdictions["PT"].rates = [Rate { since: date("2026-01-01"), salary: 0, bands }]
+  tables.jurisdictions["US"].pools_credits = true
+  tables
+}

@@ -1,11 +1,20 @@
-// Keeps each jurisdiction's running total of pay, from 0 in each of its own tax years.
+// Keeps each jurisdiction's running total of pay, from 0 in each of its own tax years. Pools of
+// credit count in the same order, so they keep their totals this way too.
 import time { Date }
 import ./money { Amount, Money }
+import ./withholding { PayKind }
 
 part proofs/year_pay
 
 // On one day, pay counts in this order.
 pub type Source = other_pay | salary | bonus
+
+pub fn Source.for_kind(kind: PayKind) -> Source {
+  match kind {
+    :salary => :salary
+    :bonus => :bonus
+  }
+}
 
 // Where some pay counts, and when. Other pay has no id, so it's empty.
 pub data Turn { jurisdiction: Str, tax_year: Int, paid_on: Date, source: Source, id: Str }

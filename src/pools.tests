@@ -1,0 +1,158 @@
+import ./bands { Band }
+import ./helpers { date }
+import ./inputs { Tables }
+import ./money { Money }
+import ./samples { example_case, example_tables, pooled_allowance }
+import ./windows { YearStart }
+import ./withholding { Rate }
+import ../work_location { Report, correct }
+
+// PT takes more than US of each salary, and less of the bonus.
+fn low_bonus_rate() -> Tables {
+  var tables = pooled_allowance()
+  tables.jurisdictions["PT"].rates = [Rate { since: date("2026-01-01"), salary: 22, bonus: 10 }]
+  tables
+}
+
+// The example's payments are March, April, May and a bonus.
+fn charges_of(host: Str, report: Report) -> List<Charge> {
+  report.payments
+    .flat_map(payment => payment.shares.filter(share => share.jurisdiction == host))
+    .map(share => share.charge)
+}
+
+fn credits(host: Str, report: Report) -> List<Amount> {
+  charges_of(host, report).map(charge => charge.credit)
+}
+
+// The extra cost, and what the employee and the employer owe.
+fn costs(report: Report) -> (Money, Money, Money) {
+  settled = report.settlement
+  (settled.extra_cost, settled.employee_owes, settled.employer_owes)
+}
+
+test "credit that's cut off goes back to an earlier payment, however they're listed" {
+  report = correct(pooled_allowance(), example_case())
+  expect charges_of("PT", report).map(charge => charge.host_tax)
+    == [87.27, 1920.00, 1462.86, 1105.92]
+  expect credits("PT", report) == [743.24, 1600.00, 1219.05, 1013.76]
+  expect report.corrections.map(row => row.change) == [4576.05, -4576.05]
+  expect costs(report) == (0, 0, 0)
+
+  var case = example_case()
+  case.payments.reverse()
+  backward = correct(pooled_allowance(), case)
+  expect backward.payments == report.payments.reversed()
+  expect backward.corrections == report.corrections and backward.settlement == report.settlement
+}
+
+test "only the home's choice to pool matters" {
+  var tables = pooled_allowance()
+  tables.jurisdictions["US"].pools_credits = false
+  tables.jurisdictions["PT"].pools_credits = true
+  report = correct(tables, example_case())
+  expect credits("PT", report)[0] == 87.27 and costs(report) == (655.97, 331.19, 324.78)
+}
+
+test "a pool has only the table's percentage of the host's tax" {
+  var tables = pooled_allowance()
+  tables.jurisdictions["US"].credits["PT"] = :credit(90)
+  report = correct(tables, example_case())
+  expect credits("PT", report) == [304.06, 1600.00, 1219.05, 995.33]
+  expect costs(report) == (457.61, 291.52, 166.09)
+}
+
+test "credit goes on to a later payment, but lapses with its year" {
+  report = correct(low_bonus_rate(), example_case())
+  expect charges_of("PT", report).map(charge => charge.host_tax)
+    == [960.00, 1760.00, 1340.95, 460.80]
+  expect credits("PT", report) == [872.73, 1600.00, 1219.05, 829.97]
+  expect report.settlement.extra_cost == 0
+
+  var case = example_case()
+  case.payments[3].paid_on = date("2027-01-15")
+  lapsed = correct(low_bonus_rate(), case)
+  expect credits("PT", lapsed)[3] == 460.80 and lapsed.settlement.extra_cost == 369.17
+}
+
+fn bonus_credit_and_cost(with_april_year: Text) -> (Amount, Money) {
+  var tables = low_bonus_rate()
+  tables.jurisdictions[with_april_year].tax_year_starts = YearStart { month: 4, day: 6 }
+  report = correct(tables, example_case())
+  (credits("PT", report)[3], report.settlement.extra_cost)
+}
+
+test "a pool follows the home's tax year, and not the host's" {
+  expect bonus_credit_and_cost("US") == (742.70, 87.27)
+  expect bonus_credit_and_cost("PT") == (829.97, 0)
+}
+
+fn with_gb_credited(take tables: Tables) -> Tables {
+  tables.jurisdictions["GB"].thresholds[0].more_than = 0
+  tables.jurisdictions["GB"].rates[0].salary = 10
+  tables.jurisdictions["US"].credits["GB"] = :credit(100)
+  tables
+}
+
+test "one host's pool never goes to another" {
+  report = correct(with_gb_credited(low_bonus_rate()), example_case())
+  expect credits("GB", report) == [114.29, 28.80]
+  expect credits("PT", report) == [872.73, 1600.00, 1219.05, 829.97]
+  expect report.corrections.first_where(row => row.jurisdiction == "US")?.change == -4664.84
+}
+
+// GB takes 144.00 of the bonus, where US takes 63.36.
+test "a payment can lose one host's credit, and draw on another's pool" {
+  var tables = with_gb_credited(low_bonus_rate())
+  tables.jurisdictions["GB"].rates[0].bonus = 50
+  report = correct(tables, example_case())
+  expect credits("GB", report) == [194.93, 63.36]
+  expect credits("PT", report) == [872.73, 1600.00, 1219.05, 829.97]
+}
+
+test "pooling changes nothing if every payment loses some credit" {
+  var tables = example_tables()
+  tables.jurisdictions["US"].pools_credits = true
+  expect correct(tables, example_case()) == correct(example_tables(), example_case())
+}
+
+test "an exemption, or a host that's left out, has no pool" {
+  var tables = pooled_allowance()
+  tables.jurisdictions["US"].credits["PT"] = :exemption
+  expect credits("PT", correct(tables, example_case())) == [872.73, 1600.00, 1219.05, 1013.76]
+
+  _ = tables.jurisdictions["US"].credits.swap_remove("PT")
+  expect credits("PT", correct(tables, example_case())) == [0, 0, 0, 0]
+}
+
+// PT takes no salary and half of the bonus, which puts 1,290.24 in the pool.
+fn high_bonus_rate() -> Tables {
+  var tables = pooled_allowance()
+  tables.jurisdictions["PT"].rates = [Rate { since: date("2026-01-01"), salary: 0, bonus: 50 }]
+  tables
+}
+
+test "a share is filled only up to the home's tax, and the rest goes to the next" {
+  expect credits("PT", correct(high_bonus_rate(), example_case())) == [872.73, 417.51, 0, 1013.76]
+}
+
+test "what no share has room for lapses, so withholding is never negative" {
+  var tables = pooled_allowance()
+  tables.jurisdictions["PT"].rates[0].bands = [Band { over: 4000, percent: 100 }]
+  report = correct(tables, example_case())
+  expect credits("PT", report) == [872.73, 1600.00, 1219.05, 1013.76]
+  expect report.corrections.map(row => row.due) == [19_066.88, 2734.46]
+}
+
+test "on one day, salary draws on a pool before a bonus, and then ids decide" {
+  var case = example_case()
+  case.payments[0].paid_on = case.payments[1].paid_on
+  expect credits("PT", correct(high_bonus_rate(), case)) == [0, 1290.24, 0, 1013.76]
+
+  // Only March is taxed in PT, and loses 87.27. The bonus's id comes before May's.
+  var tables = low_bonus_rate()
+  tables.jurisdictions["PT"].rates.push(Rate { since: date("2026-04-01"), salary: 0 })
+  case = example_case()
+  for at in [2, 3] { case.payments[at].paid_on = date("2026-04-15") }
+  expect credits("PT", correct(tables, case)) == [872.73, 0, 87.27, 0]
+}

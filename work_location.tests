@@ -172,15 +172,7 @@ test "shares and their tax agree with the plain version" (seed: u32) {
       }
 
       expect charge.host_tax.units == plain.tax(tables, case, payments, at, share.jurisdiction)
-      expect charge.credit.units
-        == match tables.jurisdictions[case.home].credits.get(share.jurisdiction) {
-          none => 0
-          some(:exemption) => charge.home_tax.units
-          some(:credit(percent)) => min(
-            charge.home_tax.units,
-            (charge.host_tax.units * percent.units + 500_000) / 1_000_000,
-          )
-        }
+      expect charge.credit.units == plain.credits(tables, case, payments, share.jurisdiction)[at]
     }
   }
 }

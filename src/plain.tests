@@ -168,6 +168,38 @@ pub fn tax(tables: Tables, case: Case, revised: [RevisedPayment], at: Int, name:
   (parts.sum(part => part.pay.units * part.percent.units) + 500_000) / 1_000_000
 }
 
+// Returns a host's credit on each payment, in cents. It reads no credit from `revised`.
+pub fn credits(tables: Tables, case: Case, revised: [RevisedPayment], host: Str) -> List<Int> {
+  shares = revised.map(payment => payment.shares.filter(share => share.jurisdiction == host))
+  limits = shares.map(own => own.sum(share => share.charge.home_tax.units))
+  residence = tables.jurisdictions[case.home]
+  relief = residence.credits.get(host) else return limits.map(_ => 0)
+  :credit(percent) = relief else return limits
+
+  earned = shares.map(own => {
+    (own.sum(share => share.charge.host_tax.units) * percent.units + 500_000) / 1_000_000
+  })
+
+  var given = List.filled_by(revised.size, at => min(earned[at], limits[at]))
+  if not residence.pools_credits { return given }
+
+  years = revised.map(payment => tax_year(tables, case.home, payment.paid_on))
+  in_order = List
+    .filled_by(revised.size, at => at)
+    .sorted_by(at => (revised[at].paid_on, revised[at].kind == :bonus, revised[at].id[..]))
+  for year in Set.of(years) {
+    paid = in_order.filter(at => years[at] == year)
+    var pool = paid.sum(at => earned[at] - given[at])
+    for at in paid.filter(at => given[at] == earned[at]) {
+      added = min(pool, limits[at] - given[at])
+      given[at] += added
+      pool -= added
+    }
+  }
+
+  given
+}
+
 pub fn workings(tables: Tables, case: Case, revised: [RevisedPayment]) -> List<Working> {
   var found = List<Working>()
   for at, payment in case.payments {

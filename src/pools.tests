@@ -1,7 +1,10 @@
+import random
 import ./bands { Band }
 import ./helpers { date }
-import ./inputs { Tables }
+import ./inputs { Case, Tables }
 import ./money { Money }
+import ./plain
+import ./random_cases { Scale, names, random_pooled }
 import ./samples { example_case, example_tables, pooled_allowance }
 import ./windows { YearStart }
 import ./withholding { Rate }
@@ -155,4 +158,66 @@ test "on one day, salary draws on a pool before a bonus, and then ids decide" {
   case = example_case()
   for at in [2, 3] { case.payments[at].paid_on = date("2026-04-15") }
   expect credits("PT", correct(tables, case)) == [872.73, 0, 87.27, 0]
+}
+
+fn unpooled(take tables: Tables, case: Case) -> Report {
+  tables.jurisdictions[case.home].pools_credits = false
+  correct(tables, case)
+}
+
+fn all_charges(report: Report) -> List<Charge> {
+  report.payments.flat_map(payment => payment.shares.map(share => share.charge))
+}
+
+// The tests below would say little if pools were always empty, or always too big.
+test "random pools fill some shares, and run out partway through others" {
+  scale = each(Scale.all)
+  var rng = random.new(1), filled = 0, partly_filled = 0
+  for _ in 0..100 {
+    (tables, case) = random_pooled(edit rng, scale)
+    before = all_charges(unpooled(tables, case))
+    for at, charge in all_charges(correct(tables, case)) {
+      if charge.credit == before[at].credit { continue }
+      if charge.credit == charge.home_tax { filled += 1 } else { partly_filled += 1 }
+    }
+  }
+
+  expect filled >= 30 and partly_filled >= 30
+}
+
+test "pooled credits agree with the plain version, however the payments are listed" (seed: u32) {
+  var rng = random.new(seed)
+  (tables, case) = random_pooled(edit rng, each(Scale.all))
+  payments = correct(tables, case).payments
+  for host in names.filter(name => name != case.home) {
+    given = payments.map(payment => {
+      payment.shares.filter(share => share.jurisdiction == host).sum(own => own.charge.credit.units)
+    })
+
+    expect given == plain.credits(tables, case, payments, host)
+  }
+
+  var shuffled = copy case
+  rng.shuffle(edit shuffled.payments)
+  expect correct(tables, shuffled).payments.sorted_by(payment => payment.id[..])
+    == payments.sorted_by(payment => payment.id[..])
+}
+
+test "pooling lowers no credit, and changes no finding, share, tax, working or warning" (
+  seed: u32,
+) {
+  var rng = random.new(seed)
+  (tables, case) = random_pooled(edit rng, each(Scale.all))
+  before = unpooled(tables, case)
+  var after = correct(tables, case)
+  for at, edit payment in after.payments {
+    for index, edit share in payment.shares {
+      credit = before.payments[at].shares[index].charge.credit
+      expect credit <= share.charge.credit <= share.charge.home_tax
+      share.charge.credit = credit
+    }
+  }
+
+  expect Report { ..after, corrections: before.corrections, settlement: before.settlement }
+    == before
 }

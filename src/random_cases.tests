@@ -56,6 +56,22 @@ pub fn random_case(edit rng: Rng, scale: Scale) -> Case {
   }
 }
 
+// Few of those cases move any credit. In these the home pools, and each host taxes every day.
+pub fn random_pooled(edit rng: Rng, scale: Scale) -> (Tables, Case) {
+  var tables = random_tables(edit rng, scale), case = random_case(edit rng, scale)
+  tables.jurisdictions[case.home].pools_credits = true
+  for host in names {
+    tables.jurisdictions[host].thresholds[0].more_than = 0
+    if flip(edit rng) { tables.jurisdictions[case.home].credits[host] = :credit(100) }
+  }
+
+  for at in case.payments.size..24 {
+    case.payments.push(payment(edit rng, "{at}", case.calendar.covers, scale))
+  }
+
+  (tables, case)
+}
+
 fn jurisdiction(edit rng: Rng, scale: Scale) -> Jurisdiction {
   rates = [date("2027-02-01"), date("2020-01-01"), date("2028-01-15")].map(since => Rate {
     since,
@@ -68,6 +84,7 @@ fn jurisdiction(edit rng: Rng, scale: Scale) -> Jurisdiction {
     rates,
     tax_year_starts: year_start(edit rng, scale),
     thresholds: List.filled_by(1 + rng.below(2), at => threshold(edit rng, "{at}", scale)),
+    pools_credits: flip(edit rng),
   }
 
   for host in names.filter(_ => rng.below(4) > 0) {

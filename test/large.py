@@ -1,5 +1,5 @@
 #!/usr/bin/env python3
-"""Runs the built program on a whole career, a calendar of every date, and many bands."""
+"""Runs the built program on a whole career, a calendar of every date, many bands and big pools."""
 import json
 import os
 import subprocess
@@ -138,7 +138,33 @@ def check_bands():
     ]
 
 
+def check_pools():
+    """Five hosts share 20,000 payments, and what the last 5,000 lose fills the first 7,500."""
+    hosts = list("ABCDE")
+    week = date(2000, 1, 3), date(2000, 1, 9)
+    days = [week[0] + timedelta(days=n) for n in range(5)]
+    trips = [{"jurisdiction": host, "dates": period(day, day)} for host, day in zip(hosts, days)]
+    payments = [make_payment(f"{n:05}", "salary", *week) for n in reversed(range(20_000))]
+    calendar = {"covers": period(*week), "trips": trips}
+
+    # The home takes 86 of a share of 400. A host takes nothing at first, and then 215.
+    tables = make_tables(hosts, more_than=0)
+    tables["jurisdictions"]["home"]["pools_credits"] = True
+    rate = {"since": "0000-01-01", "salary": 0, "bands": [{"over": 400 * 15_000, "percent": 53.75}]}
+    for host in hosts:
+        tables["jurisdictions"][host]["rates"] = [rate]
+        tables["jurisdictions"]["home"]["credits"][host] = {"credit": 100}
+
+    report = run(tables, {"home": "home", "calendar": calendar, "payments": payments})
+    assert len(report["payments"]) == 20_000
+    for payment in report["payments"]:
+        credit = 0 if 7500 <= int(payment["id"]) < 15_000 else 86
+        assert [share["charge"]["credit"] for share in payment["shares"]] == [0] + [credit] * 5
+    assert report["settlement"]["extra_cost"] == 0
+
+
 check_bands()
+check_pools()
 check_warnings()
 check(period("1980-01-01", "2029-12-31"), [f"H{n}" for n in range(200)], date(1980, 1, 7), 2600)
 check(period("0000-01-01", "9999-12-31"), ["A", "B"], date(2000, 1, 3), 20_000)

@@ -11,6 +11,7 @@ import ./src/dates
 import ./src/inputs
 import ./src/money
 import ./src/policy
+import ./src/pools
 import ./src/revision
 import ./src/rules
 import ./src/settlement
@@ -120,12 +121,15 @@ pub fn correct(tables: Tables, case: Case) -> Report fails Problem uses nothing 
   // Pay follows the workdays of its earning period, to the places whose thresholds tax them.
   claim if succeeds { rules.are_split(result.payments, tables, case) }
 
-  // Tax and credits are the tables', and staying at home would have cost the home's tax on all pay.
+  // Tax is the tables', and staying at home would have cost the home's tax on all pay.
   claim if succeeds { rules.are_taxed(result.payments, tables, case) }
   claim if succeeds {
     result.settlement.totals.stay_at_home.units
       == case.payments.sum(payment => rules.home_tax(payment, tables, case))
   }
+
+  // Each credit is the home's table's, with its part of a pool if the home pools credits.
+  claim if succeeds { pools.are_credited(result.payments, tables, case) }
 
   // No band is used twice or skipped, however the year's pay is divided into payments.
   claim if succeeds { rules.uses_each_band_once(result.payments, tables, case) }

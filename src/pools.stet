@@ -1,49 +1,84 @@
 // Pools each host's credits over the home's tax year. What one share's credit loses to its limit
 // goes to that host's shares that are still under theirs, earliest first.
-import ./inputs { Jurisdiction }
+import ./inputs { Case, Jurisdiction, Payment, Tables }
 import ./money { Amount, percent_of }
 import ./revision { RevisedPayment, TaxedShare }
-import ./withholding { Charge }
+import ./rules
+import ./withholding { Charge, Relief }
 import ./year_pay { Entry, Source, Turn, YearPay }
 
+part credit_rules, proofs/pools
+
+// The jurisdiction that gives the credits, and its own entry in the tables.
+pub data Home { name: Text, own: Jurisdiction }
+
 // A share has at most one of these: credit that was cut off, or home tax that's left to credit.
-pub type Side = cut_off | room
+type Side = cut_off | room
 
 // Running totals of each side. A turn's jurisdiction is the host, but its tax year is the home's.
 type Pools { cut_off: YearPay, room: YearPay }
 
-// Returns the payments with each pool added to their credits. `residence` is the home's table.
-pub fn pool_credits(
-  payments: [RevisedPayment],
-  home: Str,
-  residence: Jurisdiction,
-) -> List<RevisedPayment> {
-  pools = Pools {
-    cut_off: count(:cut_off, payments, home, residence),
-    room: count(:room, payments, home, residence),
+// Returns the payments with each pool added to their credits.
+pub fn pool_credits(payments: [RevisedPayment], home: Home) -> List<RevisedPayment> {
+  proved require home.are_unpooled(payments)
+
+  claim differ_only_in_credits(result, payments)
+  claim home.are_pooled(result)
+
+  pools = Pools { cut_off: count(:cut_off, payments, home), room: count(:room, payments, home) }
+  pooled = payments.map(payment => RevisedPayment {
+    ..payment,
+    shares: payment.shares.map(share => pools.top_up(share, payment, home)),
+  })
+
+  proof top_ups_keep_rules(pooled, payments, pools, home)
+  pooled
+}
+
+fn count(side: Side, payments: [RevisedPayment], home: Home) -> YearPay {
+  proved require home.are_unpooled(payments)
+
+  claim counts_all(result, side, payments, home)
+
+  var all = List<Entry>()
+  for at, payment in payments {
+    invariant every turn: Turn {
+      all.sum(entry => entry.cents_before(turn))
+        == payments[..at].sum(done => side.cents_before(done, turn, home))
+    }
+
+    invariant every turn: Turn {
+      all.sum(entry => entry.cents_in_year(turn))
+        == payments[..at].sum(done => side.cents_in_year(done, turn, home))
+    }
+
+    all.append(entries(side, payment, home))
   }
 
-  payments.map(payment => RevisedPayment {
-    ..payment,
-    shares: payment.shares.map(share => pools.top_up(share, payment, home, residence)),
-  })
+  YearPay.new(all)
 }
 
-fn count(side: Side, payments: [RevisedPayment], home: Str, residence: Jurisdiction) -> YearPay {
-  YearPay.new(payments.flat_map(payment => entries(side, payment, home, residence)))
-}
+fn entries(side: Side, payment: RevisedPayment, home: Home) -> List<Entry> {
+  proved require every share in payment.shares { home.is_unpooled(share) }
 
-fn entries(side: Side, payment: RevisedPayment, home: Str, residence: Jurisdiction) -> List<Entry> {
-  payment.shares.filter_map(share => {
-    pay = measure(side, share, home, residence)
-    if pay > 0 { Entry { turn: turn_of(share, payment, residence), pay } } else { none }
+  claim every turn: Turn {
+    result.sum(entry => entry.cents_before(turn)) == side.cents_before(payment, turn, home)
+      and result.sum(entry => entry.cents_in_year(turn)) == side.cents_in_year(payment, turn, home)
+  } by {
+    entries_add_up(result, side, payment, turn, home)
+  }
+
+  payment.shares.map(share => {
+    Entry { turn: turn_of(share, payment, home), pay: measure(side, share, home) }
   })
 }
 
 // The home's own share, an exemption and a host that's left out have no part in any pool.
-fn measure(side: Side, share: TaxedShare, home: Str, residence: Jurisdiction) -> Amount {
-  if share.jurisdiction == home { return 0 }
-  some(:credit(percent)) = residence.credits.get(share.jurisdiction) else return 0
+fn measure(side: Side, share: TaxedShare, home: Home) -> Amount {
+  claim if home.is_unpooled(share) { result.units == home.cents(side.figure(), share) }
+
+  if share.jurisdiction == home.name { return 0 }
+  some(:credit(percent)) = home.own.credits.get(share.jurisdiction) else return 0
 
   charge = share.charge
   match side {
@@ -52,10 +87,10 @@ fn measure(side: Side, share: TaxedShare, home: Str, residence: Jurisdiction) ->
   }
 }
 
-fn turn_of(share: TaxedShare, payment: RevisedPayment, residence: Jurisdiction) -> Turn {
+fn turn_of(share: TaxedShare, payment: RevisedPayment, home: Home) -> Turn {
   Turn {
     jurisdiction: share.jurisdiction,
-    tax_year: residence.tax_year_starts.year_of(payment.paid_on),
+    tax_year: home.own.tax_year_starts.year_of(payment.paid_on),
     paid_on: payment.paid_on,
     source: Source.for_kind(payment.kind),
     id: payment.id,
@@ -63,17 +98,13 @@ fn turn_of(share: TaxedShare, payment: RevisedPayment, residence: Jurisdiction) 
 }
 
 // The earlier shares are filled first, and this one takes what it has room for of the rest.
-fn Pools.top_up(
-  self,
-  share: TaxedShare,
-  payment: RevisedPayment,
-  home: Str,
-  residence: Jurisdiction,
-) -> TaxedShare {
-  room = measure(:room, share, home, residence)
+fn Pools.top_up(self, share: TaxedShare, payment: RevisedPayment, home: Home) -> TaxedShare {
+  claim if home.is_unpooled(share) { @tops_up(result, share, payment, home) }
+
+  room = measure(:room, share, home)
   if room == 0 { return share }
 
-  turn = turn_of(share, payment, residence)
+  turn = turn_of(share, payment, home)
   left = max(@cut_off.whole_year(turn) - @room.before(turn), 0)
   credit = share.charge.credit + min(left, room)
   TaxedShare { ..share, charge: Charge { ..share.charge, credit } }

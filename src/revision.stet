@@ -7,7 +7,7 @@ import ./calendar { Diary, Place, home }
 import ./dates { Period }
 import ./inputs { Case, Jurisdiction, OtherPay, Payment, Problem, Tables }
 import ./money { Amount }
-import ./pools
+import ./pools { Home }
 import ./rules
 import ./thresholds { Finding }
 import ./warnings { Warning }
@@ -67,6 +67,7 @@ pub fn revise(tables: Tables, case: Case) -> Revision fails Problem {
   claim if succeeds { rules.are_findings(result.findings, tables, case) }
   claim if succeeds { rules.are_split(result.payments, tables, case) }
   claim if succeeds { rules.are_taxed(result.payments, tables, case) }
+  claim if succeeds { pools.are_credited(result.payments, tables, case) }
   claim if succeeds {
     rules.shows_working(result.bands, result.payments, tables, case)
   }
@@ -229,6 +230,7 @@ fn tax_payments(
   claim if succeeds { accounts_for(result.0, case.payments) }
   claim if succeeds { keep_shares(result.0, drafts, places) }
   claim if succeeds { rules.are_taxed(result.0, tables, case) }
+  claim if succeeds { pools.are_credited(result.0, tables, case) }
   claim if succeeds { rules.shows_working(result.1, result.0, tables, case) }
 
   totals = count_pay(drafts, tables, case)
@@ -236,9 +238,11 @@ fn tax_payments(
     tax_payment(case.payments[at], drafts[at], totals, tables, case, places)
   })
 
-  residence = tables.jurisdiction(case.home)
-  if residence.pools_credits {
-    payments = pools.pool_credits(payments, case.home, residence)
+  residence = Home { name: case.home, own: tables.jurisdiction(case.home) }
+  if residence.own.pools_credits {
+    spec unpooled = payments
+    payments = pools.pool_credits(payments, residence)
+    proof pooling_keeps_levies(payments, unpooled, residence, drafts, totals, case, places)
   }
 
   workings = list_workings(drafts, totals)
@@ -329,7 +333,7 @@ fn tax_payment(
 ) -> RevisedPayment {
   proved require is_draft_of(draft, payment, tables, case, places)
 
-  claim if succeeds { are_charged(result.shares, draft, totals, tables, case) }
+  claim if succeeds { are_charged(result.shares, draft, totals, case) }
   claim if succeeds { result.shares.sum(share => share.amount) == payment.gross }
   claim if succeeds {
     result.repeats(payment) and are_same(result.shares, draft.shares, places)
@@ -339,6 +343,10 @@ fn tax_payment(
     every share in result.shares { share.charge.credit <= share.charge.home_tax }
   }
 
+  claim if succeeds and pools.home_of(tables, case) is some(residence) {
+    every share in result.shares { residence.is_unpooled(share) }
+  }
+
   taxes = draft.levies.map(levy => levy.tax(totals))
   terms = List.filled_by(taxes.size, at => terms_of(draft.shares[at], taxes[at], tables, places))
   proof terms_keep_sum(terms, draft.shares)
@@ -346,7 +354,13 @@ fn tax_payment(
   taxed = taxed_shares(draft.shares, charges, places)
   prove taxed.sum(share => share.charge.home_tax.units)
     == charges.sum(charge => charge.home_tax.units)
-  prove every at, share in taxed { is_charged(share, draft.levies[at], totals, tables, case) } by {
+  prove every at, share in taxed { is_charged(share, draft.levies[at], totals, case) } by {
+    prove are_terms(terms[at], draft.shares[at], taxes[at], tables, places)
+  }
+
+  prove every at, share in taxed {
+    pools.home_of(tables, case) is some(residence) and residence.is_unpooled(share)
+  } by {
     prove are_terms(terms[at], draft.shares[at], taxes[at], tables, places)
   }
 

@@ -320,8 +320,8 @@ pub spec fn home_tax(payment: Payment, tables: Tables, case: Case) -> Int {
   tax(case.home, payment.gross.units, payment, [], tables, case)
 }
 
-// The home taxes the whole payment, and each host taxes its share and earns the home's credit for
-// it.
+// The home taxes the whole payment, and each host taxes its share. credit_rules.stet has the rules
+// for the hosts' credits.
 pub spec fn follows_rates(
   shares: [TaxedShare],
   payment: Payment,
@@ -354,8 +354,6 @@ pub spec fn is_charged(
 
   rate(host, payment, tables) is not none
     and share.charge.host_tax.units == tax(host, share.amount.units, payment, revised, tables, case)
-    and tables.jurisdictions.get(case.home) is some(residence)
-    and share.charge.is_credited_by(residence.credits.get(host) else :credit(0))
 }
 
 pub spec fn are_taxed(revised: [RevisedPayment], tables: Tables, case: Case) -> Bool {

@@ -36,7 +36,20 @@ pub spec fn YearPay.cents_before(self, turn: Turn) -> Int {
   @entries.sum(entry => entry.cents_before(turn))
 }
 
+// The cents that this entry adds to the whole of that turn's year.
+pub spec fn Entry.cents_in_year(self, turn: Turn) -> Int {
+  if @turn.year() == turn.year() { @pay.units } else { 0 }
+}
+
+pub spec fn YearPay.cents_in_year(self, turn: Turn) -> Int {
+  @entries.sum(entry => entry.cents_in_year(turn))
+}
+
 pub fn YearPay.new(take entries: List<Entry>) -> YearPay {
+  claim every turn: Turn {
+    result.cents_in_year(turn) == (old entries).sum(entry => entry.cents_in_year(turn))
+  }
+
   claim every turn: Turn {
     result.cents_before(turn) == (old entries).sum(entry => entry.cents_before(turn))
   }
@@ -53,14 +66,17 @@ pub fn YearPay.before(self, turn: Turn) -> Amount {
 
   start = @entries.partition_point(entry => entry.turn.year() < turn.year())
   end = @entries.partition_point(entry => entry.turn.order() < turn.order())
-  proof only_run_counts(@entries, turn, start, end)
+  proof only_run_counts(@entries, entry => entry.cents_before(turn), start, end)
   @totals[end] - @totals[start]
 }
 
 // Returns all the pay that the turn's jurisdiction counts in that tax year.
 pub fn YearPay.whole_year(self, turn: Turn) -> Amount {
+  claim result.units == @cents_in_year(turn)
+
   start = @entries.partition_point(entry => entry.turn.year() < turn.year())
   end = @entries.partition_point(entry => entry.turn.year() <= turn.year())
+  proof only_run_counts(@entries, entry => entry.cents_in_year(turn), start, end)
   @totals[end] - @totals[start]
 }
 

@@ -81,36 +81,22 @@ spec fn Levy.tax_cents(self, totals: YearPay) -> Int {
   @schedule.added_tax(totals.cents_before(@entry.turn), @entry.pay.units)
 }
 
-spec fn is_charged(
-  share: TaxedShare,
-  levy: Levy,
-  totals: YearPay,
-  tables: Tables,
-  case: Case,
-) -> Bool {
+spec fn is_charged(share: TaxedShare, levy: Levy, totals: YearPay, case: Case) -> Bool {
   if share.jurisdiction == case.home {
     return share.charge.host_tax == 0 and share.charge.credit == 0
   }
 
   share.charge.host_tax.units == levy.tax_cents(totals)
-    and tables.jurisdictions.get(case.home) is some(residence)
-    and share.charge.is_credited_by(residence.credits.get(share.jurisdiction) else :credit(0))
 }
 
-spec fn are_charged(
-  shares: [TaxedShare],
-  draft: Draft,
-  totals: YearPay,
-  tables: Tables,
-  case: Case,
-) -> Bool {
+spec fn are_charged(shares: [TaxedShare], draft: Draft, totals: YearPay, case: Case) -> Bool {
   opaque
   at_home = draft.levies.first() else return false
   tax = at_home.tax_cents(totals)
   shares.size == draft.levies.size
     and shares.sum(share => share.charge.home_tax.units) == tax
     and every at, share in shares {
-      is_charged(share, draft.levies[at], totals, tables, case)
+      is_charged(share, draft.levies[at], totals, case)
         and money.is_in_proportion(
           share.charge.home_tax.units, tax, share.amount.units, at_home.entry.pay.units,
         )
@@ -222,7 +208,7 @@ proof fn charges_follow_rates(
   places: [Text],
 ) {
   require is_draft_of(draft, payment, tables, case, places), are_same(shares, draft.shares, places)
-  require are_charged(shares, draft, totals, tables, case)
+  require are_charged(shares, draft, totals, case)
   require every levy in draft.levies { is_assessed(levy, totals, payment, revised, tables, case) }
 
   claim rules.follows_rates(shares, payment, revised, tables, case)
@@ -258,7 +244,7 @@ proof fn levies_keep_rules(
 ) {
   require are_drafts(drafts, tables, case, places), keep_shares(revised, drafts, places)
   require counts_all_pay(totals, drafts, tables, case), are_shown_by(drafts, workings, totals)
-  require every at, draft in drafts { are_charged(revised[at].shares, draft, totals, tables, case) }
+  require every at, draft in drafts { are_charged(revised[at].shares, draft, totals, case) }
 
   claim rules.are_taxed(revised, tables, case)
   claim rules.shows_working(workings, revised, tables, case)
@@ -290,5 +276,58 @@ proof fn levies_keep_rules(
         rules.is_working(working, share, payment, revised, tables, case)
       }
     }
+  }
+}
+
+// Every payment has its shares and its tax. Pooling keeps this true.
+spec fn are_levied(
+  revised: [RevisedPayment],
+  drafts: [Draft],
+  totals: YearPay,
+  case: Case,
+  places: [Text],
+) -> Bool {
+  accounts_for(revised, case.payments)
+    and keep_shares(revised, drafts, places)
+    and every at, draft in drafts { are_charged(revised[at].shares, draft, totals, case) }
+}
+
+proof fn pooling_keeps_charges(
+  after: [TaxedShare],
+  before: [TaxedShare],
+  draft: Draft,
+  totals: YearPay,
+  case: Case,
+) {
+  require pools.are_same_but_credits(after, before), are_charged(before, draft, totals, case)
+  require every share in after { share.jurisdiction != case.home or share.charge.credit == 0 }
+
+  claim are_charged(after, draft, totals, case)
+  claim after.sum(share => share.amount) == before.sum(share => share.amount)
+
+  prove after.sum(share => share.charge.home_tax.units)
+    == before.sum(share => share.charge.home_tax.units)
+}
+
+proof fn pooling_keeps_levies(
+  after: [RevisedPayment],
+  before: [RevisedPayment],
+  residence: Home,
+  drafts: [Draft],
+  totals: YearPay,
+  case: Case,
+  places: [Text],
+) {
+  require are_levied(before, drafts, totals, case, places), residence.name == case.home
+  require pools.differ_only_in_credits(after, before), residence.are_pooled(after)
+
+  claim are_levied(after, drafts, totals, case, places)
+
+  prove every at, draft in drafts {
+    are_charged(after[at].shares, draft, totals, case)
+      and after[at].shares.sum(share => share.amount)
+        == before[at].shares.sum(share => share.amount)
+  } by {
+    pooling_keeps_charges(after[at].shares, before[at].shares, draft, totals, case)
   }
 }

@@ -5,12 +5,12 @@ spec fn are_in_order(entries: [Entry]) -> Bool {
   entries.sorted((one, other) => one.turn.order() < other.turn.order())
 }
 
-proof fn only_run_counts(entries: [Entry], turn: Turn, start: Int, end: Int) {
+proof fn only_run_counts(entries: [Entry], cents: fn(Entry) -> Int, start: Int, end: Int) {
   require 0 <= start <= end <= entries.size
   require every at, entry in entries {
-    entry.cents_before(turn) == if start <= at < end { entry.pay.units } else { 0 }
+    cents(entry) == if start <= at < end { entry.pay.units } else { 0 }
   }
 
-  claim entries.sum(entry => entry.cents_before(turn))
+  claim entries.sum(cents)
     == entries[..end].sum(entry => entry.pay.units) - entries[..start].sum(entry => entry.pay.units)
 }

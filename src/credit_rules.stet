@@ -1,0 +1,117 @@
+// What a report's credits have to be, given its tax before credits. Only claims use these.
+part of pools
+
+pub spec type Figure =
+  | given     // the credit in the report
+  | unpooled  // the table's credit, limited to the home's tax on the share
+  | cut_off   // what that limit took
+  | room      // what a pool could add within that limit
+
+// The cents of credit that the home's table gives a share, before any limit.
+spec fn Home.earned(self, share: TaxedShare) -> Int {
+  if share.jurisdiction == @name { return 0 }
+  match @own.credits.get(share.jurisdiction) {
+    some(:credit(percent)) => withholding.rounded(share.charge.host_tax.units, percent)
+    some(:exemption) => share.charge.home_tax.units
+    none => 0
+  }
+}
+
+spec fn Home.has_pool(self, host: Str) -> Bool {
+  host != @name and @own.credits.get(host) is some(:credit(_))
+}
+
+spec fn Home.cents(self, figure: Figure, share: TaxedShare) -> Int {
+  claim result >= 0
+
+  limit = share.charge.home_tax.units
+  unpooled = min(@earned(share), limit)
+  match figure {
+    :given => share.charge.credit.units
+    :unpooled => unpooled
+    :cut_off => @earned(share) - unpooled
+    :room => if @has_pool(share.jurisdiction) { limit - unpooled } else { 0 }
+  }
+}
+
+spec fn Home.host_cents(self, figure: Figure, host: Str, payment: RevisedPayment) -> Int {
+  payment.shares.sum(share => if share.jurisdiction == host { @cents(figure, share) } else { 0 })
+}
+
+spec fn Home.year_of(self, payment: RevisedPayment) -> Int {
+  @own.tax_year_starts.year_of(payment.paid_on)
+}
+
+// All that's cut off the host's credits in one of the home's tax years.
+spec fn Home.pool(self, host: Str, year: Int, revised: [RevisedPayment]) -> Int {
+  opaque
+  revised.sum(other => if @year_of(other) == year { @host_cents(:cut_off, host, other) } else { 0 })
+}
+
+// Pools go in the same order as bands, in which what was recorded has no part.
+spec fn as_payment(revised: RevisedPayment) -> Payment {
+  Payment {
+    id: revised.id,
+    kind: revised.kind,
+    paid_on: revised.paid_on,
+    earned: revised.earned,
+    gross: revised.gross,
+    recorded: [],
+  }
+}
+
+spec fn Home.draws_before(self, one: RevisedPayment, other: RevisedPayment) -> Bool {
+  @year_of(one) == @year_of(other) and rules.comes_before(as_payment(one), as_payment(other))
+}
+
+spec fn Home.room_before(
+  self,
+  host: Str,
+  payment: RevisedPayment,
+  revised: [RevisedPayment],
+) -> Int {
+  opaque
+  revised.sum(other => if @draws_before(other, payment) {
+    @host_cents(:room, host, other)
+  } else {
+    0
+  })
+}
+
+pub spec fn Home.is_unpooled(self, share: TaxedShare) -> Bool {
+  @cents(:given, share) == @cents(:unpooled, share)
+}
+
+// The share has also taken all that it has room for, of what the earlier payments left in the pool.
+spec fn Home.is_pooled(
+  self,
+  share: TaxedShare,
+  payment: RevisedPayment,
+  revised: [RevisedPayment],
+) -> Bool {
+  host = share.jurisdiction
+  left = max(@pool(host, @year_of(payment), revised) - @room_before(host, payment, revised), 0)
+  @cents(:given, share) == @cents(:unpooled, share) + min(left, @cents(:room, share))
+}
+
+pub spec fn Home.are_unpooled(self, revised: [RevisedPayment]) -> Bool {
+  every payment in revised {
+    every share in payment.shares { @is_unpooled(share) }
+  }
+}
+
+pub spec fn Home.are_pooled(self, revised: [RevisedPayment]) -> Bool {
+  every payment in revised {
+    every share in payment.shares { @is_pooled(share, payment, revised) }
+  }
+}
+
+pub spec fn home_of(tables: Tables, case: Case) -> Home? {
+  Home { name: case.home, own: try tables.jurisdictions.get(case.home) }
+}
+
+pub spec fn are_credited(revised: [RevisedPayment], tables: Tables, case: Case) -> Bool {
+  opaque
+  home = home_of(tables, case) else return false
+  if home.own.pools_credits { home.are_pooled(revised) } else { home.are_unpooled(revised) }
+}

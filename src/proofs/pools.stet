@@ -1,0 +1,162 @@
+// Why two sets of running totals give each share the part of its pool that the rules do.
+part of pools
+
+spec fn Side.figure(self) -> Figure {
+  if self == :cut_off { :cut_off } else { :room }
+}
+
+spec fn Side.cents_in_year(self, payment: RevisedPayment, turn: Turn, home: Home) -> Int {
+  opaque
+  if home.year_of(payment) != turn.tax_year { return 0 }
+  home.host_cents(@figure(), turn.jurisdiction, payment)
+}
+
+spec fn is_before(payment: RevisedPayment, turn: Turn) -> Bool {
+  source = Source.for_kind(payment.kind)
+  if payment.paid_on != turn.paid_on { return payment.paid_on < turn.paid_on }
+  if source != turn.source { Int(source) < Int(turn.source) } else { payment.id < turn.id }
+}
+
+spec fn Side.cents_before(self, payment: RevisedPayment, turn: Turn, home: Home) -> Int {
+  opaque
+  if is_before(payment, turn) { @cents_in_year(payment, turn, home) } else { 0 }
+}
+
+proof fn entries_add_up(
+  made: [Entry],
+  side: Side,
+  payment: RevisedPayment,
+  turn: Turn,
+  home: Home,
+) {
+  require made.size == payment.shares.size
+  require every at, share in payment.shares {
+    made[at].turn == turn_of(share, payment, home)
+      and made[at].pay.units == home.cents(side.figure(), share)
+  }
+
+  claim made.sum(entry => entry.cents_in_year(turn)) == side.cents_in_year(payment, turn, home)
+  claim made.sum(entry => entry.cents_before(turn)) == side.cents_before(payment, turn, home)
+
+  if home.year_of(payment) == turn.tax_year {
+    prove made.map(entry => entry.cents_in_year(turn)) == payment.shares.map(share => {
+      if share.jurisdiction == turn.jurisdiction { home.cents(side.figure(), share) } else { 0 }
+    })
+  } else {
+    sum_bounds(made, entry => entry.cents_in_year(turn), 0, 0)
+  }
+
+  if is_before(payment, turn) {
+    sum_same(made, entry => entry.cents_before(turn), entry => entry.cents_in_year(turn))
+  } else {
+    sum_bounds(made, entry => entry.cents_before(turn), 0, 0)
+  }
+}
+
+spec fn counts_all(totals: YearPay, side: Side, payments: [RevisedPayment], home: Home) -> Bool {
+  opaque
+  every turn: Turn {
+    totals.cents_before(turn) == payments.sum(payment => side.cents_before(payment, turn, home))
+      and totals.cents_in_year(turn)
+        == payments.sum(payment => side.cents_in_year(payment, turn, home))
+  }
+}
+
+spec fn is_same_but_credit(after: TaxedShare, before: TaxedShare) -> Bool {
+  after == TaxedShare { ..before, charge: Charge { ..before.charge, credit: after.charge.credit } }
+}
+
+pub spec fn are_same_but_credits(after: [TaxedShare], before: [TaxedShare]) -> Bool {
+  after.size == before.size and every at, share in before { is_same_but_credit(after[at], share) }
+}
+
+pub spec fn differ_only_in_credits(after: [RevisedPayment], before: [RevisedPayment]) -> Bool {
+  after.size == before.size and every at, payment in before {
+    as_payment(after[at]) == as_payment(payment)
+      and are_same_but_credits(after[at].shares, payment.shares)
+  }
+}
+
+spec fn Pools.tops_up(
+  self,
+  after: TaxedShare,
+  share: TaxedShare,
+  payment: RevisedPayment,
+  home: Home,
+) -> Bool {
+  turn = turn_of(share, payment, home)
+  left = max(@cut_off.cents_in_year(turn) - @room.cents_before(turn), 0)
+  is_same_but_credit(after, share)
+    and after.charge.credit.units
+      == home.cents(:unpooled, share) + min(left, home.cents(:room, share))
+}
+
+// What's cut off and what's free depend only on the tax, so pooling changes neither.
+proof fn side_is_kept(
+  side: Side,
+  host: Str,
+  after: RevisedPayment,
+  before: RevisedPayment,
+  home: Home,
+) {
+  require are_same_but_credits(after.shares, before.shares)
+
+  claim home.host_cents(side.figure(), host, after) == home.host_cents(side.figure(), host, before)
+}
+
+proof fn totals_are_the_rules(
+  share: TaxedShare,
+  at: Int,
+  pooled: [RevisedPayment],
+  payments: [RevisedPayment],
+  pools: Pools,
+  home: Home,
+) {
+  require 0 <= at < payments.size, differ_only_in_credits(pooled, payments)
+  require counts_all(pools.cut_off, :cut_off, payments, home)
+  require counts_all(pools.room, :room, payments, home)
+
+  spec host = share.jurisdiction
+  spec turn = turn_of(share, payments[at], home)
+  claim pools.cut_off.cents_in_year(turn) == home.pool(host, home.year_of(pooled[at]), pooled)
+  claim pools.room.cents_before(turn) == home.room_before(host, pooled[at], pooled)
+
+  year = home.year_of(pooled[at])
+  prove every index, other in pooled {
+    Side.cut_off.cents_in_year(payments[index], turn, home)
+      == if home.year_of(other) == year { home.host_cents(:cut_off, host, other) } else { 0 }
+  } by {
+    side_is_kept(:cut_off, host, other, payments[index], home)
+  }
+
+  prove every index, other in pooled {
+    Side.room.cents_before(payments[index], turn, home)
+      == if home.draws_before(other, pooled[at]) { home.host_cents(:room, host, other) } else { 0 }
+  } by {
+    side_is_kept(:room, host, other, payments[index], home)
+  }
+}
+
+proof fn top_ups_keep_rules(
+  pooled: [RevisedPayment],
+  payments: [RevisedPayment],
+  pools: Pools,
+  home: Home,
+) {
+  require differ_only_in_credits(pooled, payments)
+  require counts_all(pools.cut_off, :cut_off, payments, home)
+  require counts_all(pools.room, :room, payments, home)
+  require every at, payment in payments {
+    every index, share in payment.shares {
+      pools.tops_up(pooled[at].shares[index], share, payment, home)
+    }
+  }
+
+  claim home.are_pooled(pooled)
+
+  prove every at, payment in pooled {
+    every index, share in payment.shares { home.is_pooled(share, payment, pooled) }
+  } by {
+    totals_are_the_rules(payments[at].shares[index], at, pooled, payments, pools, home)
+  }
+}

@@ -115,3 +115,46 @@ pub spec fn are_credited(revised: [RevisedPayment], tables: Tables, case: Case) 
   home = home_of(tables, case) else return false
   if home.own.pools_credits { home.are_pooled(revised) } else { home.are_unpooled(revised) }
 }
+
+// The host's shares of the payments in one of the home's tax years.
+spec fn Home.shares_in(self, host: Str, year: Int, revised: [RevisedPayment]) -> [TaxedShare] {
+  revised
+    .filter(payment => @year_of(payment) == year)
+    .flat_map(payment => payment.shares.filter(share => share.jurisdiction == host))
+}
+
+// The year's credits are at most the table's percentage of the host's taxes. With pooling they're
+// all of that, or else all of the home's tax on the host's shares.
+spec fn Home.credits_once(self, host: Str, year: Int, revised: [RevisedPayment]) -> Bool {
+  some(:credit(percent)) = @own.credits.get(host) else return true
+  shares = @shares_in(host, year, revised)
+  given = shares.sum(share => share.charge.credit.units)
+  earned = shares.sum(share => withholding.rounded(share.charge.host_tax.units, percent))
+  home_tax = shares.sum(share => share.charge.home_tax.units)
+  given <= earned and (not @own.pools_credits or given == min(earned, home_tax))
+}
+
+pub spec fn credits_each_tax_once(revised: [RevisedPayment], tables: Tables, case: Case) -> Bool {
+  opaque
+  home = home_of(tables, case) else return false
+  every host: Text {
+    every year: Int { host == case.home or home.credits_once(host, year, revised) }
+  }
+}
+
+// No share has less credit than it earns by itself, and just that if its host has no pool.
+pub spec fn lowers_no_credit(revised: [RevisedPayment], tables: Tables, case: Case) -> Bool {
+  opaque
+  residence = tables.jurisdictions.get(case.home) else return false
+  every payment in revised {
+    every share in payment.shares {
+      charge = share.charge
+      share.jurisdiction == case.home or match residence.credits.get(share.jurisdiction) {
+        some(:credit(percent)) => charge.credit.units
+          >= min(withholding.rounded(charge.host_tax.units, percent), charge.home_tax.units)
+        some(:exemption) => charge.credit == charge.home_tax
+        none => charge.credit == 0
+      }
+    }
+  }
+}

@@ -3,11 +3,11 @@
 import ./inputs { Case, Jurisdiction, Payment, Tables }
 import ./money { Amount, percent_of }
 import ./revision { RevisedPayment, TaxedShare }
-import ./rules
+import ./rules { Counted }
 import ./withholding { Charge, Relief }
 import ./year_pay { Entry, Source, Turn, YearPay }
 
-part credit_rules, proofs/pools
+part credit_rules, proofs/credit_rules, proofs/pools
 
 // The jurisdiction that gives the credits, and its own entry in the tables.
 pub data Home { name: Text, own: Jurisdiction }

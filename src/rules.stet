@@ -475,7 +475,7 @@ pub spec fn uses_each_band_once(revised: [RevisedPayment], tables: Tables, case:
 }
 
 // A payment, and the cents that one jurisdiction counts of it.
-spec data Counted { payment: Payment, cents: Int }
+pub spec data Counted { payment: Payment, cents: Int }
 
 spec fn all_counted(name: Str, revised: [RevisedPayment], case: Case) -> [Counted] {
   range_list(0, case.payments.size)

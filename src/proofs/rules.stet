@@ -1,7 +1,7 @@
 // Why taxing each payment on top of the earlier ones comes to the tax on the year's total.
 part of rules
 
-spec fn cents_before(payment: Payment, year: [Counted]) -> Int {
+pub spec fn cents_before(payment: Payment, year: [Counted]) -> Int {
   year.sum(other => if comes_before(other.payment, payment) { other.cents } else { 0 })
 }
 
@@ -9,7 +9,7 @@ spec fn tax_among(one: Counted, year: [Counted], schedule: Schedule) -> Int {
   schedule.added_tax(cents_before(one.payment, year), one.cents)
 }
 
-spec fn find_latest(year: [Counted]) -> Int {
+pub spec fn find_latest(year: [Counted]) -> Int {
   claim year.size == 0 or 0 <= result < year.size
   claim every other in year { not comes_before(year[result].payment, other.payment) }
 

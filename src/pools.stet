@@ -42,6 +42,7 @@ fn count(side: Side, payments: [RevisedPayment], home: Home) -> YearPay {
 
   var all = List<Entry>()
   for at, payment in payments {
+    // The entries give both totals that a share asks for: before its turn, and in its whole year.
     invariant every turn: Turn {
       all.sum(entry => entry.cents_before(turn))
         == payments[..at].sum(done => side.cents_before(done, turn, home))

@@ -17,7 +17,8 @@ proof fn draws_add_up(year: [Counted], pool: Int) {
   if year.size > 0 {
     at = rules.find_latest(year)
     rest = year.without(at)
-    prove every one in rest { rules.comes_before(one.payment, year[at].payment) }
+
+    // Leaving out the latest changes nothing that comes before any of the others.
     prove every one in rest {
       rules.cents_before(one.payment, year) == rules.cents_before(one.payment, rest)
     }
@@ -52,8 +53,6 @@ proof fn payment_draws_once(
   shares = payment.shares
   if shares.find_where(share => share.jurisdiction == host) is some(own) {
     prove every share in shares.without(own) { share.jurisdiction != host }
-    prove home.host_cents(:given, host, payment) == home.cents(:given, shares[own])
-    prove home.host_cents(:unpooled, host, payment) == home.cents(:unpooled, shares[own])
     prove home.host_cents(:room, host, payment) == home.cents(:room, shares[own])
   }
 }
@@ -94,7 +93,6 @@ proof fn pool_is_used_once(host: Str, year: Int, revised: [RevisedPayment], home
     prove home.room_before(host, payment, revised) == rules.cents_before(as_payment(payment), rooms)
   }
 
-  prove paid.all_distinct(payment => payment.id)
   draws_add_up(rooms, pool)
 }
 
@@ -142,10 +140,8 @@ pub proof fn credits_do_no_harm(revised: [RevisedPayment], tables: Tables, case:
   claim credits_each_tax_once(revised, tables, case)
   claim lowers_no_credit(revised, tables, case)
 
-  prove revised.all_distinct(payment => payment.id)
   prove every at, payment in revised { has_distinct_shares(payment) } by {
     prove rules.follows_workdays(payment.shares, case.payments[at], tables, case)
-    prove rules.are_home_then_hosts(payment.shares, case)
   }
 
   if home_of(tables, case) is some(home) {

@@ -271,11 +271,6 @@ proof fn levies_keep_rules(
   } by {
     own = drafts[at].levies[index]
     prove is_levy(own, share.jurisdiction, payment, tables)
-    prove every working in workings {
-      if own.is_shown_by(working, totals) {
-        rules.is_working(working, share, payment, revised, tables, case)
-      }
-    }
   }
 }
 
@@ -304,9 +299,6 @@ proof fn pooling_keeps_charges(
 
   claim are_charged(after, draft, totals, case)
   claim after.sum(share => share.amount) == before.sum(share => share.amount)
-
-  prove after.sum(share => share.charge.home_tax.units)
-    == before.sum(share => share.charge.home_tax.units)
 }
 
 proof fn pooling_keeps_levies(

@@ -42,14 +42,6 @@ proof fn entries_add_up(
     prove made.map(entry => entry.cents_in_year(turn)) == payment.shares.map(share => {
       if share.jurisdiction == turn.jurisdiction { home.cents(side.figure(), share) } else { 0 }
     })
-  } else {
-    sum_bounds(made, entry => entry.cents_in_year(turn), 0, 0)
-  }
-
-  if is_before(payment, turn) {
-    sum_same(made, entry => entry.cents_before(turn), entry => entry.cents_in_year(turn))
-  } else {
-    sum_bounds(made, entry => entry.cents_before(turn), 0, 0)
   }
 }
 
@@ -125,8 +117,6 @@ proof fn totals_are_the_rules(
   prove every index, other in pooled {
     Side.cut_off.cents_in_year(payments[index], turn, home)
       == if home.year_of(other) == year { home.host_cents(:cut_off, host, other) } else { 0 }
-  } by {
-    side_is_kept(:cut_off, host, other, payments[index], home)
   }
 
   prove every index, other in pooled {

@@ -49,6 +49,7 @@ includes both days.
 | `tax_year_starts` | A `month` and `day`, or January 1 if it's left out |
 | `thresholds` | When a visitor becomes taxable. Crossing any one is enough, and a place that she visited needs at least one. `"more_than": 0` taxes every day |
 | `credits` | What a resident is let off, by host: `{"credit": 100}` for that percentage of the host's tax, or `"exemption"`. A host that's left out earns nothing |
+| `pools_credits` | Whether a resident's credits are [pooled](#pooled-credits) over the tax year. It's `false` if it's left out, and only the home's matters |
 
 A threshold has a `name`, `counts` either `"presence"` or `"workdays"`, and is crossed by `more_than`
 that many in one `window`: `"calendar_year"`, `"tax_year"`, `{"rolling_days": N}` or
@@ -96,6 +97,21 @@ any. `Report.bands` has it as data, and so does the JSON's `bands` list, which i
 
     {"id": "May", "jurisdiction": "PT", "tax_year": 2026, "total_before": 12363.64,
      "parts": [{"pay": 2636.36, "percent": 25.0000}, {"pay": 3458.88, "percent": 45.0000}]}
+
+## Pooled credits
+
+A host with an allowance takes little from the first payment and a lot from later ones, whose credits
+are then cut off at the home's tax. If the home has `"pools_credits": true`, what's cut off goes into
+a pool: that's the table's percentage of the host's tax, rounded, less the credit given. Each host has
+one pool for each of the home's tax years, and the pay date puts a payment in a year.
+
+The pool goes to that host's shares of that year's payments that lost nothing, earliest first, in the
+order in which payments count for bands. So credit can move to an earlier payment or a later one.
+**Each share is filled only up to the home's tax on it,** and what the year doesn't use lapses. An
+exemption, or a host that the home's credits leave out, has no pool.
+
+A share's `credit` includes what it got from the pool, so it can be more than that share's host tax.
+The home's corrections and the settlement follow from those credits.
 
 ## Warnings
 
@@ -161,8 +177,13 @@ given:
   exact fraction, and pay for no workdays stays at home.
 - **Tax.** The home taxes the whole payment and each host its share, at the latest rate that had
   begun on the pay date. With bands, that's what the pay adds to their tax on the jurisdiction's
-  total for the year so far, other pay included, rounded once. Each credit is what the home's table
-  gives, no credit exceeds the home's tax on the same share, and what's due is never negative.
+  total for the year so far, other pay included, rounded once.
+- **Credits.** Without pooling, each credit is what the home's table gives. With it, each also has
+  all that it has room for of what earlier payments left in its pool, so pooling never lowers one. No
+  credit exceeds the home's tax on the same share, and what's due is never negative.
+- **No host tax is credited twice.** Where the table credits a percentage, a host's credits in each
+  of the home's tax years total no more than that percentage of each of its taxes, rounded, added up.
+  With pooling they total just that, or the home's tax on that host's shares if that's less.
 - **No band is used twice or skipped.** Where a jurisdiction's whole tax year goes through one rate's
   bands, with no other pay, its tax before credits is what those bands give on the year's total, to
   within half a cent for each payment.
@@ -178,16 +199,19 @@ given:
   been withheld and the employer has paid its part, neither owes anything.
 
 Those claims are on `correct` in [work_location.stet](work_location.stet), and on the functions that
-they name, such as `Policy.divide`. [src/rules.stet](src/rules.stet) defines the main terms. The
-proofs rely on what Stet's library claims of dates and decimals. They stop at the `Report`, and say
-nothing of a call that's refused or panics.
+they name, such as `Policy.divide`. [src/rules.stet](src/rules.stet) and
+[src/credit_rules.stet](src/credit_rules.stet) define the main terms. The proofs rely on what Stet's
+library claims of dates and decimals. They stop at the `Report`, and say nothing of a call that's
+refused or panics.
 
 Only tested, by examples and on random cases:
 - That valid input gets a report.
 - That no warning is needless or repeated, and the warnings' order, counts and exact dates.
 - That without a warning about earlier history or later travel, such travel moves no odd cent.
 - That a case which is run again after settling finds the same amounts due, and so asks for nothing.
-- That the order of payments and other pay changes no other amount, such as a share's odd cent.
+- That the order of payments and other pay changes no other amount, such as a share's odd cent or a
+  pooled credit.
+- That turning pooling on changes no finding, share, tax before credits, working or warning.
 - That bands and other pay change no finding or share, and that other pay changes nothing without
   bands.
 - That each part of a working is one band's, that no working is needless, and the workings' order.
@@ -199,8 +223,8 @@ the command's text and JSON, and use from another project. Ranges, indexes and o
 at run time.
 
 The random cases are of a few weeks, or of two to four years with rules such as 183 days in any 12
-months. Their warnings, findings, shares, tax, working and corrections are also compared with a
-slow, plain version.
+months. Their warnings, findings, shares, tax, credits, working and corrections are also compared
+with a slow, plain version.
 
 test/large.py runs a 50-year career in 200 places, calendars of 10,000 years, and 20,000 payments
-through 10,000 bands, which take up to about 1.5 s and 320 MB.
+through 10,000 bands or five hosts' pools, which take up to about 1.5 s and 370 MB.

@@ -137,8 +137,11 @@ the JSON's `warnings` list, which is always there:
 
     {"kind": "earlier_history_needed", "jurisdiction": "GB", "workdays": 2, "windows_begin": "2025-04-06"}
 
-**Warnings can't reveal a missing trip or bonus, or `other_pay` that's incomplete.** A report without
-any is still only as right as its input.
+**A report without warnings is still only as right as its input.** Warnings can't reveal:
+- a missing trip or bonus, or `other_pay` that's incomplete
+- a missing salary that was earned at home in one tax year and paid in the next, though the home's
+  bands should count it
+- pay from outside the calendar that a host's bands or a pool should have counted.
 
 ## Limits
 
@@ -150,40 +153,42 @@ any is still only as right as its input.
 
 ## What's proved, and what's tested
 
-Proved of every report that `correct` returns, in terms of the tables and the case that it was
-given:
+These are proved of every report that `correct` returns. They cover only the travel and pay that the
+case lists, so a "year" is just the case's part of it. If you split a year between two cases, they
+share no pool, and the second uses the bands again unless you give it `other_pay`.
+[There may be no warning](#warnings).
 - **The input.** The calendar covers every trip and earning period, and the tables have every
   jurisdiction that a payslip or other pay names, so none of these is silently left out.
 - **Findings.** Each threshold of each host that she visited has one. It's reported as crossed
   exactly when some window goes over, whether that's a calendar year, a tax year, or a run of days
   or months from any date. The days are counted as the calendar's trips, workweek, days off and
-  extra workdays say. Days outside the calendar count as none abroad, so with too short a history
-  "not crossed" can be wrong. `crossed_on` is the first day that went over, `taxed_from` is the first
-  workday that's taxed, and `busiest_window` is a window with `most_days`, which no other exceeds.
+  extra workdays say. `crossed_on` is the first day that went over, `taxed_from` is the first workday
+  that's taxed, and `busiest_window` is a window with the highest count, `most_days`.
 - **A short calendar.** Without a warning about earlier history or later travel, each host taxes the
-  same workdays of the calendar, whatever she did before or after it.
+  same workdays of the calendar, whatever she did before or after it. The findings could still
+  change: days outside the calendar count as none abroad, so a crossing can be missed or dated late.
 - **Missing salary.** Each workday that a host taxes is in a salary's earning period, or else between
   the dates of a `salary_missing` warning for that host.
 - **No workdays.** A payment gets a warning if its earning period has a day with a host and no
   workday.
 - **Too much withheld.** A payment gets a warning, with both amounts, if its withholding totals more
   than its gross.
-- **Missing pay for the year.** If a payment goes through the home's bands, and the home has no other
-  pay in that tax year, then each earlier day of that year is in a salary's earning period, or else
-  the year has a warning from that day or an earlier one.
+- **A gap in the year's salary.** A tax year gets a warning if a payment goes through the home's bands
+  and an earlier day of that year is in no salary's earning period, unless the home has other pay in
+  that year. The warning's date is no later than that day.
 - **Shares.** Every payment is in the report, and its shares sum to its gross amount. A host has
   just those workdays of the earning period that she worked there and that one of its thresholds
   reaches, and the home has the rest, whatever the pay date. Each share is less than a cent from its
   exact fraction, and pay for no workdays stays at home.
 - **Tax.** The home taxes the whole payment and each host its share, at the latest rate that had
-  begun on the pay date. With bands, that's what the pay adds to their tax on the jurisdiction's
-  total for the year so far, other pay included, rounded once.
-- **Credits.** Without pooling, each credit is what the home's table gives. With it, each also has
-  all that it has room for of what earlier payments left in its pool, so pooling never lowers one. No
-  credit exceeds the home's tax on the same share, and what's due is never negative.
+  begun on the pay date. With bands, the pay is taxed on top of the jurisdiction's total for the year
+  so far, other pay included, and the tax is rounded once.
+- **Credits.** Each credit is what the home's table gives, up to the home's tax on that share. With
+  pooling, what's cut off anywhere in the home's tax year then fills that host's other shares up to
+  the same limit, earliest first. So pooling never lowers a credit, and what's due is never negative.
 - **No host tax is credited twice.** Where the table credits a percentage, a host's credits in each
   of the home's tax years total no more than that percentage of each of its taxes, rounded, added up.
-  With pooling they total just that, or the home's tax on that host's shares if that's less.
+  With pooling they total exactly that, or the home's tax on that host's shares if that's less.
 - **No band is used twice or skipped.** Where a jurisdiction's whole tax year goes through one rate's
   bands, with no other pay, its tax before credits is what those bands give on the year's total, to
   within half a cent for each payment.
@@ -193,16 +198,16 @@ given:
   and total before it, whose parts add up to the pay and come to the tax.
 - **Corrections.** Each has the pay and tax of the payments in its jurisdiction and tax year. None
   is repeated, and none is missing unless all of its amounts would be 0.
-- **The settlement.** It starts from the corrections' totals, and `stay_at_home` is the home's tax
-  on all the payments. The two parts of the extra cost add up to it, and the employer's is what the
-  policy says. What employee and employer owe adds up to the corrections' changes. If what's due has
-  been withheld and the employer has paid its part, neither owes anything.
+- **The settlement.** The extra cost is all that's due, less the home's tax on all the payments before
+  credits. The employer bears what the policy says, and she bears the rest. What the two owe adds up
+  to the corrections' changes. If what's due has been withheld and the employer has paid its part,
+  neither owes anything.
 
 Those claims are on `correct` in [work_location.stet](work_location.stet), and on the functions that
-they name, such as `Policy.divide`. [src/rules.stet](src/rules.stet) and
-[src/credit_rules.stet](src/credit_rules.stet) define the main terms. The proofs rely on what Stet's
-library claims of dates and decimals. They stop at the `Report`, and say nothing of a call that's
-refused or panics.
+they name, such as `Policy.divide`. The one about order is `order_changes_no_tax` in
+[src/rules.stet](src/rules.stet). That file and [src/credit_rules.stet](src/credit_rules.stet) define
+the main terms. The proofs rely on what Stet's library claims of dates and decimals. They stop at the
+`Report`, and say nothing of a call that's refused or panics.
 
 Only tested, by examples and on random cases:
 - That valid input gets a report.

@@ -57,3 +57,57 @@ Three more were put to the owner after an earlier review, and still behave as NO
   to March 31.
 - With all of April off, its 8,000.00 stays at home, with a warning. One extra workday moves all of
   it to PT.
+
+## 2027-01-08, at bc6adb8 (a second look at the same code)
+
+**No bug found.**
+
+### What I tried
+- The warnings, which the last model left out: 6,000 random cases against my own Python model, which
+  lists every window of every workday. Each of the six kinds came up in over 900 cases, and all their
+  counts, dates and order agreed, as did the shares. In the 3,508 that asked for more calendar,
+  supplying just those dates ended the request. In the other 2,492, adding 400 days of travel at each
+  end moved no cent.
+- 500 chains of four corrections, each settled before the next, with bands, pools, caps and savings.
+  At every step, each party had paid what one direct correction asks. The last took all the travel
+  back, and left both at 0.
+- About 60 other ways to write the JSON, such as two windows in one, `{"exemption": false}`, amounts
+  as strings or with exponents, timestamps, a byte-order mark, UTF-16 and Latin-1. Also pipes, a link,
+  swapped files, the report as input, wide characters in ids, and amounts at the limit taxed at 100%.
+  Each was read rightly or refused, but see 6 below.
+- The library from another project, editing valid bands, rates, periods and amounts in place to make
+  them invalid. Each panicked at the caller's edit, so none reached `correct`.
+- Size: 20,000 rates with 20,000 payments took 2 s. As many thresholds, trips with days off, or
+  50-year earning periods took under 1 s.
+
+### For the owner to decide
+These are besides the last review's. None breaks a written rule, and none gets a warning. They use the
+example's tables and case, with the changes named. "Settled" means that `recorded` has been updated to
+the example's report.
+
+1. **Should a trip home take the work of her last day abroad?** GB's threshold is more than 29
+   workdays and reaches back, the calendar runs to 2027-04-05, and her only trip is to GB from April
+   13 to May 22. GB is due 5,830.10. Also list her time in US from May 22, the day she flew back, and
+   GB is "not crossed" and due nothing. NOTES.md gives a shared day's work to the later trip, so
+   listing time at home isn't the same as leaving it out.
+2. **Should back pay hide a missing payslip?** Leave April's out, and add a salary of 300 earned from
+   March 1 to May 31 and paid on June 30. `salary_missing` goes, and PT's change is 4,054.26, not
+   6,054.26. README.md doesn't list this among what warnings can't reveal.
+3. **Should a missing payslip get a warning when a correction takes pay away from a host?** Settled,
+   her only trip turns out to be PT's, ending on April 24, and the calendar covers 2025 to 2027. PT
+   has to give back 5,997.12. Without April's payslip it's 3,997.12, since `salary_missing` looks only
+   at the days that a host still taxes. README.md doesn't list this either.
+4. **Should `employer_already_paid` be checked against the payslips?** Settled, but with that optional
+   field left out, the employer pays its 833.26 again, to her. With it typed as 83326, far more than
+   all the withholding of 8,731.58, she owes 82,492.74.
+5. **Should other pay that matches a payment's share get a warning?** With the last review's allowance,
+   give March's 4,363.64 as PT's `other_pay` on March 31, and leave it there when March's payslip is
+   added. PT's tax is 5,536.05, not 4,576.05.
+6. **Should `tax_year_starts` need both its fields?** Either may be left out, and is then 1, so GB's
+   `{"day": 6}` means January 6. With her only trip to GB from March 16 to May 24, and a calendar from
+   2025-01-01, GB is then due 3,449.30, not 763.12.
+7. **Should a home that no payslip names get a warning?** With `"home": "PT"`, US gives back all its
+   7,440.00, she owes 2,160.00, and the employer nothing.
+8. **Should a refusal of the tables name the jurisdiction?** With PT's salary rate at 250, it says
+   `"jurisdictions.*.rates[0].salary": must be 0 to 100`. With no name or line, payroll has to search
+   every jurisdiction.

@@ -1,4 +1,7 @@
 import ./helpers { date, drawn, period, trip }
+import ./money { Money }
+import ./samples { example_case, example_tables }
+import ../work_location { Report, correct }
 
 // Two weeks, from a Monday to a Sunday.
 fn fortnight(take trips: List<Trip>) -> Calendar {
@@ -72,4 +75,54 @@ test "dates outside the calendar are refused" {
   )
 
   expect Diary.new(calendar, "NY") fails :outside_calendar(_)
+}
+
+fn due_in(jurisdiction: Str, report: Report) -> Money {
+  report.corrections.filter(row => row.jurisdiction == jurisdiction).sum(row => row.due)
+}
+
+test "a host keeps the work of the day that she flew home" {
+  var tables = example_tables(), case = example_case()
+  edit threshold = tables.jurisdictions["GB"].thresholds[0]
+  threshold.more_than = 29
+  threshold.reaches_back = true
+  case.calendar.covers.last = date("2027-04-05")
+  case.calendar.trips = [
+    trip("GB", "2026-04-13", "2026-05-22"),
+    trip("US", "2026-05-22", "2026-12-31"),
+  ]
+
+  report = correct(tables, case)
+  expect report.findings[0].most_days == 30
+  expect report.findings[0].crossed_on == date("2026-05-22")
+  expect due_in("GB", report) == 5830.10
+  expect report.settlement.employee_owes == 771.49 and report.settlement.employer_owes == 2085.96
+
+  case.calendar.trips[1].dates.first = date("2026-05-21")
+  expect correct(tables, case) fails :bad_calendar(:overlapping_trips(_, _))
+
+  case.calendar.trips[1] = trip("US", "2026-05-22", "2027-04-06")
+  expect correct(tables, case) fails :bad_calendar(:outside_calendar(_))
+}
+
+test "listing the example's time at home leaves its report as it is" {
+  var case = example_case()
+  case.calendar.trips.push(trip("US", "2026-01-01", "2026-03-16"))
+  case.calendar.trips.push(trip("US", "2026-05-27", "2026-12-31"))
+  report = correct(example_tables(), case)
+  expect report.findings[0].most_days == 3
+  expect report == correct(example_tables(), example_case())
+}
+
+test "the later of two hosts gets the work of a day that ends at home" {
+  var case = example_case()
+  case.calendar.trips = [
+    trip("PT", "2026-03-16", "2026-05-22"),
+    trip("GB", "2026-05-22", "2026-05-22"),
+    trip("US", "2026-05-22", "2026-05-31"),
+  ]
+
+  report = correct(example_tables(), case)
+  expect report.findings[0].most_days == 1
+  expect due_in("PT", report) == 5873.08
 }

@@ -279,6 +279,17 @@ test "the order of trips, payments and other pay changes no amount" (seed: u32) 
   expect after.corrections == before.corrections and after.settlement == before.settlement
 }
 
+// A third of a random case's trips are to her home, and half begin on the day that another ends.
+test "trips home change nothing in a report" (seed: u32) {
+  scale = each(Scale.all)
+  var rng = random.new(seed)
+  tables = random_tables(edit rng, scale)
+  var case = random_case(edit rng, scale)
+  listed = correct(tables, case)
+  case.calendar.trips.retain(trip => trip.jurisdiction != case.home)
+  expect correct(tables, case) == listed
+}
+
 // More days abroad never untax a day, so a stay that's longer than any window is the worst case.
 test "travel outside the calendar changes no share, unless a warning said so" (seed: u32) {
   scale = each(Scale.all)

@@ -125,6 +125,13 @@ pub fn Diary.new(calendar: Calendar, home_name: Str) -> Diary {
     every trip in calendar.trips { calendar.covers.contains(trip.dates) }
   }
 
+  // The home never gets the work of a day that she spent any part of with a host.
+  claim if succeeds {
+    every day, worked in result.worked_in {
+      worked != home or every place in 1..result.places.size { not result.is_present(place, day) }
+    }
+  }
+
   places = calendar.places(home_name)
   trips = trips_in_order(calendar.trips)
   stays = trips.map(trip => Stay {

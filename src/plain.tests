@@ -15,14 +15,14 @@ fn has(period: Period, date: Date) -> Bool { period.first <= date <= period.last
 
 fn shifted(date: Date, days: Int) -> Date { Date.from_day_number(date.day_number() + days) }
 
-// Returns none on a day off. Of the trips that share a day, the last one gets its work.
+// Returns none on a day off. Of the trips to hosts that share a day, the last one gets its work.
 fn work_place(case: Case, date: Date) -> Text? {
   calendar = case.calendar
   is_usual = calendar.workweek.any(weekday => Int(weekday) + 1 == date.weekday())
   is_off = calendar.days_off.any(period => has(period, date))
   if not calendar.extra_workdays.has(date) and (is_off or not is_usual) { return none }
 
-  trips = calendar.trips.filter(trip => has(trip.dates, date))
+  trips = calendar.trips.filter(trip => trip.jurisdiction != case.home and has(trip.dates, date))
   trips.max_by(trip => (trip.dates.first, trip.dates.last))?.jurisdiction else case.home
 }
 

@@ -29,12 +29,14 @@
     than the table's percentage of each of its taxes, rounded, added up.
 14. Pooling never lowers a credit, and changes no finding, share, tax before credits, working or
     warning.
+15. Where a case with trips home is accepted, its report is the same as without them.
 
 ## Other rules
 - Any part of a day on a trip is a day of presence, including weekends and days off.
-- One trip may begin on the day that another ends. That day is presence in both places, and its work
-  goes to the later trip. Any other overlap is refused, as are two trips with the same dates.
-- An extra workday is worked even during days off. A trip to the home jurisdiction is time at home.
+- One trip may begin on the day that another ends. That day is presence in both places. Between hosts
+  its work goes to the later trip, and a trip home never takes it from a host.
+- Any other overlap is refused, as are two trips with the same dates, even if one is a trip home.
+- An extra workday is worked even during days off.
 - A run of months ends just before the same day of its last month, or with that month if it has no
   such day. So one month from January 31 ends on February's last day.
 - Reaching back stops at the crossed window's first day. So the December part of an unbroken stay

@@ -34,22 +34,24 @@ internal spec fn Calendar.is_present(self, host: Str, date: Date) -> Bool {
   any trip in @trips { trip.jurisdiction == host and trip.dates.has(date) }
 }
 
-// Of the trips that share a workday, the last one gets its work.
-internal spec fn Calendar.is_working(self, host: Str, date: Date) -> Bool {
+// Of the trips to hosts that share a workday, the last one gets its work.
+internal spec fn Calendar.is_working(self, host: Str, date: Date, home_name: Str) -> Bool {
   @is_workday(date) and any trip in @trips {
     trip.jurisdiction == host and trip.dates.has(date) and not any other in @trips {
-      other.dates.has(date) and comes_before(trip.dates, other.dates)
+      other.jurisdiction != home_name
+        and other.dates.has(date)
+        and comes_before(trip.dates, other.dates)
     }
   }
 }
 
 // It covers all of `shorter`, and has her present and at work in the same places on those days.
-internal spec fn Calendar.extends(self, shorter: Calendar) -> Bool {
+internal spec fn Calendar.extends(self, shorter: Calendar, home_name: Str) -> Bool {
   @covers.contains(shorter.covers) and every host: Text {
     every day in 0..shorter.covers.size() {
       date = shorter.covers.nth(day)
       @is_present(host, date) == shorter.is_present(host, date)
-        and @is_working(host, date) == shorter.is_working(host, date)
+        and @is_working(host, date, home_name) == shorter.is_working(host, date, home_name)
     }
   }
 }
@@ -108,13 +110,21 @@ pub spec fn Diary.follows(self, calendar: Calendar) -> Bool {
     and (every day, worked in @worked_in {
       (worked is not none) == calendar.is_workday(@covers.nth(day))
     })
-    and every place in 1..@places.size { @follows_in(place, @places[place], calendar) }
+    and every place in 1..@places.size {
+      @follows_in(place, @places[place], calendar, @places[home])
+    }
 }
 
-pub spec fn Diary.follows_in(self, place: Int, host: Str, calendar: Calendar) -> Bool {
+pub spec fn Diary.follows_in(
+  self,
+  place: Int,
+  host: Str,
+  calendar: Calendar,
+  home_name: Str,
+) -> Bool {
   every day, worked in @worked_in {
     @is_present(place, day) == calendar.is_present(host, calendar.covers.nth(day))
-      and (worked == place) == calendar.is_working(host, calendar.covers.nth(day))
+      and (worked == place) == calendar.is_working(host, calendar.covers.nth(day), home_name)
   }
 }
 
@@ -167,7 +177,7 @@ fn Calendar.places(self, home_name: Str) -> List<Text> {
   places
 }
 
-// The stays are in order, so the work of a travel day goes to the place that she arrived in.
+// The stays are in order, so the work of a travel day goes to the last host that she was with.
 fn work_places(workdays: [Bool], stays: [Stay]) -> List<Place?> {
   claim result.size == workdays.size
   claim every day, place in result {
@@ -176,6 +186,7 @@ fn work_places(workdays: [Bool], stays: [Stay]) -> List<Place?> {
 
   var worked_in: List<Place?> = workdays.map(works => if works { home } else { none })
   for stay in stays {
+    if stay.place == home { continue }
     for day in stay.span.start..stay.span.end {
       if worked_in[day] is not none { worked_in[day] = stay.place }
     }

@@ -31,7 +31,13 @@ pub spec fn has_distinct_ids(case: Case) -> Bool {
 }
 
 pub spec fn exposure(case: Case, name: Str, host: Jurisdiction, threshold: Threshold) -> Exposure {
-  Exposure { threshold, calendar: case.calendar, host: name, tax_year: host.tax_year_starts }
+  Exposure {
+    threshold,
+    calendar: case.calendar,
+    home_name: case.home,
+    host: name,
+    tax_year: host.tax_year_starts,
+  }
 }
 
 // Each threshold of each place that she visited has a finding, and every finding is right.
@@ -88,7 +94,8 @@ pub spec fn is_long_enough(case: Case, tables: Tables) -> Bool {
   opaque
   every longer: Case {
     added = longer.calendar.covers.position(case.calendar.covers.first)
-    not longer.calendar.extends(case.calendar) or every name: Text {
+    is_longer = longer.home == case.home and longer.calendar.extends(case.calendar, case.home)
+    not is_longer or every name: Text {
       name == case.home or every day in 0..case.calendar.covers.size() {
         host_taxes(name, added + day, tables, longer) == host_taxes(name, day, tables, case)
       }

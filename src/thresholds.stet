@@ -40,7 +40,13 @@ internal spec fn Threshold.looks_at(self, other: Date, date: Date, tax_year: Yea
 
 // One host's threshold, set against the calendar as it was supplied. Its methods say what the
 // threshold means, and only claims use them. A day is a position in the calendar.
-pub data Exposure { threshold: Threshold, calendar: Calendar, host: Text, tax_year: YearStart }
+pub data Exposure {
+  threshold: Threshold,
+  calendar: Calendar,
+  home_name: Text,
+  host: Text,
+  tax_year: YearStart,
+}
 
 pub spec fn Exposure.size(self) -> Int { @calendar.covers.size() }
 
@@ -48,7 +54,7 @@ pub spec fn Exposure.counts(self, day: Int) -> Bool {
   opaque
   match @threshold.counts {
     :presence => @calendar.is_present(@host, @calendar.covers.nth(day))
-    :workdays => @calendar.is_working(@host, @calendar.covers.nth(day))
+    :workdays => @calendar.is_working(@host, @calendar.covers.nth(day), @home_name)
   }
 }
 
@@ -66,7 +72,7 @@ pub spec fn Exposure.count(self, anchor: Date, end: Int) -> Int {
 // rule reaches back, and otherwise by that day.
 pub spec fn Exposure.taxes(self, day: Int) -> Bool {
   opaque
-  @calendar.is_working(@host, @calendar.covers.nth(day)) and any anchor: Date {
+  @calendar.is_working(@host, @calendar.covers.nth(day), @home_name) and any anchor: Date {
     @window_has(anchor, day)
       and @count(anchor, if @threshold.reaches_back { @size() } else { day + 1 })
         > @threshold.more_than
@@ -122,6 +128,7 @@ pub spec fn Exposure.is_laid_out(
     and @tax_year == tax_year
     and diary.follows(@calendar)
     and home < place < diary.places.size
+    and diary.places[home] == @home_name
     and diary.places[place] == @host
 }
 
@@ -200,7 +207,7 @@ internal fn Threshold.apply(self, diary: Diary, place: Place, tax_year: YearStar
       exposure.is_met_by(Outcome { finding, taxable }, diary, place)
     }
   } by {
-    prove diary.follows_in(place, exposure.host, exposure.calendar)
+    prove diary.follows_in(place, exposure.host, exposure.calendar, exposure.home_name)
     busiest_is_peak(exposure, tally.counted, windows, busiest, finding.busiest_window)
     first_over_is_crossing(exposure, tally.counted, windows, crossed_on, finding.crossed_on)
     prove every day, worked in diary.worked_in {

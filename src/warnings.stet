@@ -95,7 +95,7 @@ fn short_calendar(
     // Each untaxed workday has its deciding days in `needs`, so none was overlooked.
     proof if every need in needs { diary.covers.contains(need) } {
       prove every day in 0..diary.covers.size() {
-        if case.calendar.is_working(name, diary.covers.nth(day))
+        if case.calendar.is_working(name, diary.covers.nth(day), case.home)
             and not rules.host_taxes(name, day, tables, case) {
           every threshold in host.thresholds {
             is_decided_inside(rules.exposure(case, name, host, threshold), day)

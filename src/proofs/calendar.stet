@@ -1,20 +1,18 @@
 // Why a diary says what its calendar does.
 part of calendar
 
-// The position of the last stay that has the day, or -1 if none does.
+spec fn Stay.is_abroad_on(self, day: Int) -> Bool {
+  @place != home and @span.start <= day < @span.end
+}
+
+// The position of the last stay with a host that has the day, or -1 if none does.
 spec fn last_stay(stays: [Stay], day: Int) -> Int {
   claim -1 <= result < stays.size
-  claim if result >= 0 { stays[result].span.start <= day < stays[result].span.end }
-  claim every at in result + 1..stays.size {
-    not (stays[at].span.start <= day < stays[at].span.end)
-  }
+  claim if result >= 0 { stays[result].is_abroad_on(day) }
+  claim every at in result + 1..stays.size { not stays[at].is_abroad_on(day) }
 
   last = stays.last() else return -1
-  if last.span.start <= day < last.span.end {
-    stays.size - 1
-  } else {
-    last_stay(stays[..stays.size - 1], day)
-  }
+  if last.is_abroad_on(day) { stays.size - 1 } else { last_stay(stays[..stays.size - 1], day) }
 }
 
 spec fn last_place(stays: [Stay], day: Int) -> Place {
@@ -38,12 +36,25 @@ spec fn are_stays(diary: Diary, trips: [Trip]) -> Bool {
   }
 }
 
-proof fn last_trip_works(calendar: Calendar, trips: [Trip], last: Int, host: Str, date: Date) {
+proof fn last_trip_works(
+  calendar: Calendar,
+  trips: [Trip],
+  last: Int,
+  host: Str,
+  date: Date,
+  home_name: Str,
+) {
   require is_permutation(trips, calendar.trips), are_in_order(trips), -1 <= last < trips.size
-  require if last >= 0 { trips[last].dates.has(date) }
-  require every at in last + 1..trips.size { not trips[at].dates.has(date) }
+  require host != home_name
+  require if last >= 0 {
+    trips[last].jurisdiction != home_name and trips[last].dates.has(date)
+  }
 
-  claim calendar.is_working(host, date)
+  require every at in last + 1..trips.size {
+    trips[at].jurisdiction == home_name or not trips[at].dates.has(date)
+  }
+
+  claim calendar.is_working(host, date, home_name)
     == (calendar.is_workday(date) and last >= 0 and trips[last].jurisdiction == host)
 }
 
@@ -65,7 +76,8 @@ proof fn stays_follow_trips(diary: Diary, calendar: Calendar, home_name: Str, tr
     every day, worked in diary.worked_in {
       diary.is_present(place, day)
           == calendar.is_present(diary.places[place], calendar.covers.nth(day))
-        and (worked == place) == calendar.is_working(diary.places[place], calendar.covers.nth(day))
+        and (worked == place)
+          == calendar.is_working(diary.places[place], calendar.covers.nth(day), home_name)
     }
   } by {
     date = calendar.covers.nth(day)
@@ -77,6 +89,11 @@ proof fn stays_follow_trips(diary: Diary, calendar: Calendar, home_name: Str, tr
       (stay.place == place) == (trips[at].jurisdiction == diary.places[place])
     }
 
-    last_trip_works(calendar, trips, last_stay(diary.stays, day), diary.places[place], date)
+    prove every at, stay in diary.stays {
+      (stay.place == home) == (trips[at].jurisdiction == home_name)
+    }
+
+    last = last_stay(diary.stays, day)
+    last_trip_works(calendar, trips, last, diary.places[place], date, home_name)
   }
 }

@@ -142,6 +142,7 @@ proof fn counts_agree(exposure: Exposure, counted: [Bool], windows: [Span], end:
 
 proof fn listed_windows_tax(exposure: Exposure, counted: [Bool], windows: [Span], day: Int) {
   spec rule = exposure.threshold
+  spec date = exposure.calendar.covers.nth(day)
   spec is_taxable = any window in windows {
     makes_taxable(counted, window, rule.more_than, rule.reaches_back, day)
   }
@@ -149,8 +150,7 @@ proof fn listed_windows_tax(exposure: Exposure, counted: [Bool], windows: [Span]
   require stand_for(counted, windows, exposure), 0 <= day < counted.size
 
   claim exposure.taxes(day)
-    == (exposure.calendar.is_working(exposure.host, exposure.calendar.covers.nth(day))
-      and is_taxable)
+    == (exposure.calendar.is_working(exposure.host, date, exposure.home_name) and is_taxable)
 
   end = if rule.reaches_back { counted.size } else { day + 1 }
   counts_agree(exposure, counted, windows, end)

@@ -13,7 +13,7 @@ spec fn is_decided_inside(exposure: Exposure, day: Int) -> Bool {
 spec fn is_settled(name: Str, tables: Tables, case: Case) -> Bool {
   opaque
   tables.jurisdictions.get(name) is some(host) and every day in 0..case.calendar.covers.size() {
-    not case.calendar.is_working(name, case.calendar.covers.nth(day))
+    not case.calendar.is_working(name, case.calendar.covers.nth(day), case.home)
       or rules.host_taxes(name, day, tables, case)
       or every threshold in host.thresholds {
         is_decided_inside(rules.exposure(case, name, host, threshold), day)
@@ -23,9 +23,10 @@ spec fn is_settled(name: Str, tables: Tables, case: Case) -> Bool {
 
 spec fn is_extension(long: Exposure, short: Exposure, added: Int) -> Bool {
   long.threshold == short.threshold
+    and long.home_name == short.home_name
     and long.host == short.host
     and long.tax_year == short.tax_year
-    and long.calendar.extends(short.calendar)
+    and long.calendar.extends(short.calendar, short.home_name)
     and added == long.calendar.covers.position(short.calendar.covers.first)
 }
 
@@ -56,7 +57,7 @@ proof fn threshold_taxes_same(long: Exposure, short: Exposure, added: Int, day: 
 
   claim if short.taxes(day) { long.taxes(added + day) }
   claim if long.taxes(added + day) {
-    short.calendar.is_working(short.host, short.calendar.covers.nth(day))
+    short.calendar.is_working(short.host, short.calendar.covers.nth(day), short.home_name)
       and (short.taxes(day) or not is_decided_inside(short, day))
   }
 
@@ -90,7 +91,8 @@ proof fn threshold_taxes_same(long: Exposure, short: Exposure, added: Int, day: 
 proof fn host_taxes_same(name: Str, day: Int, tables: Tables, case: Case, longer: Case) {
   spec added = longer.calendar.covers.position(case.calendar.covers.first)
 
-  require longer.calendar.extends(case.calendar), 0 <= day < case.calendar.covers.size()
+  require longer.home == case.home, longer.calendar.extends(case.calendar, case.home)
+  require 0 <= day < case.calendar.covers.size()
   require is_settled(name, tables, case) or not case.calendar.visits(name)
 
   claim rules.host_taxes(name, added + day, tables, longer)
@@ -125,7 +127,9 @@ proof fn settled_hosts_suffice(places: [Text], tables: Tables, case: Case) {
   prove every longer: Case {
     every name: Text {
       every day in 0..case.calendar.covers.size() {
-        if longer.calendar.extends(case.calendar) and name != case.home {
+        if longer.home == case.home
+            and longer.calendar.extends(case.calendar, case.home)
+            and name != case.home {
           added = longer.calendar.covers.position(case.calendar.covers.first)
           rules.host_taxes(name, added + day, tables, longer)
             == rules.host_taxes(name, day, tables, case)

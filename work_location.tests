@@ -3,28 +3,13 @@ import ./src/inputs { Recorded }
 import ./src/money { Money }
 import ./src/plain
 import ./src/random_cases { Scale, names, random_case, random_tables, shifted }
-import ./src/samples { sample_case, sample_tables }
+import ./src/samples { record_settlement, sample_case, sample_tables }
 import ./src/windows { Window }
 
 // What the employee owes, and then the employer.
 fn owed(tables: Tables, case: Case) -> (Money, Money) {
   settled = correct(tables, case).settlement
   (settled.employee_owes, settled.employer_owes)
-}
-
-// Updates a case as payroll would after acting on its report.
-fn record_settlement(edit case: Case, report: Report) {
-  case.employer_already_paid += report.settlement.employer_owes
-  for at, payment in report.payments {
-    var recorded = payment.shares.map(share => Recorded {
-      jurisdiction: share.jurisdiction,
-      share: share.amount,
-      withheld: share.charge.host_tax,
-    })
-
-    recorded[0].withheld = payment.shares.sum(share => share.charge.home_tax - share.charge.credit)
-    case.payments[at].recorded = recorded
-  }
 }
 
 test "protection puts the extra cost on the employer" {

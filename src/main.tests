@@ -74,6 +74,17 @@ test "each kind of warning is data in the JSON, and none changes the exit code" 
   })
 }
 
+test "a settled case that leaves out what the employer paid gets a warning" with scenarios {
+  settled = json.encode(samples.settled_example())
+  with_tool(() => {
+    write_file("again", settled.replace(`"employer_already_paid":833.26,`, ""))
+    report = json.parse(run_command("tables again --json").stdout)
+    expect report.at("settlement").at("employer_owes").decode<money.Money>() == 833.26
+    expect json.encode(report.at("warnings").tree())
+      == `[{"kind":"employer_payment_unknown","jurisdiction":"PT"}]`
+  })
+}
+
 test "a mistake in a file is refused with its place" with scenarios {
   with_tool(() => {
     write_file("typo", example_tables.replace("deductible", "deductable"))

@@ -9,6 +9,7 @@ import ./money { Amount }
 import ./policy { Policy }
 import ./thresholds { Threshold }
 import ./withholding { PayKind, Rate }
+import ../work_location { Report, correct }
 
 // NY takes 20% and credits PT's tax. PT takes 30%, from the first day, after 20 days in 12 months.
 pub fn sample_tables() -> Tables {
@@ -62,6 +63,27 @@ const case_json: Str = embed "../example/case.json"
 pub fn example_tables() -> Tables { json.decode_strict<Tables>(tables_json) }
 
 pub fn example_case() -> Case { json.decode_strict<Case>(case_json) }
+
+// Updates a case as payroll would after acting on its report.
+pub fn record_settlement(edit case: Case, report: Report) {
+  case.employer_already_paid += report.settlement.employer_owes
+  for at, payment in report.payments {
+    var recorded = payment.shares.map(share => Recorded {
+      jurisdiction: share.jurisdiction,
+      share: share.amount,
+      withheld: share.charge.host_tax,
+    })
+
+    recorded[0].withheld = payment.shares.sum(share => share.charge.home_tax - share.charge.credit)
+    case.payments[at].recorded = recorded
+  }
+}
+
+pub fn settled_example() -> Case {
+  var case = example_case()
+  record_settlement(edit case, correct(example_tables(), case))
+  case
+}
 
 // The example without anything that came before April.
 pub fn example_from_april() -> Case {

@@ -64,6 +64,7 @@ pub type MissingSalary = warnings.MissingSalary
 pub type IdlePayment = warnings.IdlePayment
 pub type Overwithheld = warnings.Overwithheld
 pub type MissingYearPay = warnings.MissingYearPay
+pub type UnknownEmployerPayment = warnings.UnknownEmployerPayment
 pub type Finding = thresholds.Finding
 pub type RevisedPayment = revision.RevisedPayment
 pub type TaxedShare = revision.TaxedShare
@@ -118,6 +119,9 @@ pub fn correct(tables: Tables, case: Case) -> Report fails Problem uses nothing 
   // The home's bands never silently start from a year with a gap in its salary.
   claim if succeeds { rules.flags_missing_year_pay(result.warnings, tables, case) }
 
+  // Payslips that may have been settled are never silently taken to have cost the employer nothing.
+  claim if succeeds { rules.flags_unknown_employer_payment(result.warnings, case) }
+
   // Pay follows the workdays of its earning period, to the places whose thresholds tax them.
   claim if succeeds { rules.are_split(result.payments, tables, case) }
 
@@ -165,8 +169,8 @@ pub fn correct(tables: Tables, case: Case) -> Report fails Problem uses nothing 
     settled.totals.withheld == result.corrections.sum(row => row.withheld)
       and settled.totals.due == result.corrections.sum(row => row.due)
       and settled.extra_cost == settled.totals.due - settled.totals.stay_at_home
-      and settled.employer_already_paid == case.employer_already_paid
-      and settled.employer_owes == settled.borne_by.employer - case.employer_already_paid
+      and settled.employer_already_paid == (case.employer_already_paid else 0)
+      and settled.employer_owes == settled.borne_by.employer - settled.employer_already_paid
   }
 
   // What the two parties owe is exactly what the jurisdictions are owed.
@@ -199,6 +203,6 @@ pub fn correct(tables: Tables, case: Case) -> Report fails Problem uses nothing 
     payments: revised.payments,
     bands: revised.bands,
     corrections: rows,
-    settlement: settlement.settle(totals, tables.policy, case.employer_already_paid),
+    settlement: settlement.settle(totals, tables.policy, case.employer_already_paid else 0),
   }
 }

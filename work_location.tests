@@ -102,6 +102,7 @@ test "random cases get each kind of warning, and go without each" {
     "no_workdays",
     "withheld_more",
     "year_pay",
+    "employer_payment",
   )
   expect 0 < reports.count(warned => warned.contains(kind)) < reports.size
 }
@@ -236,6 +237,17 @@ test "no settled case asks for anything more" (seed: u32) {
   expect owed(tables, case) == (0, 0)
   expect correct(tables, case).corrections
     .all(row => row.change == 0 and row.recorded_pay == row.corrected_pay)
+}
+
+test "nobody pays twice without a warning, even if the employer's payment is left out" (seed: u32) {
+  scale = each(Scale.all)
+  var rng = random.new(seed)
+  tables = random_tables(edit rng, scale)
+  var case = random_case(edit rng, scale)
+  record_settlement(edit case, correct(tables, case))
+  case.employer_already_paid = none
+  expect owed(tables, case) == (0, 0)
+    or correct(tables, case).warnings.any(warning => warning is :employer_payment_unknown(_))
 }
 
 test "the stay-at-home tax is what's due with no trips" (seed: u32) {

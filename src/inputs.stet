@@ -26,8 +26,9 @@ pub data Case {
   home: Text,
   calendar: Calendar,
   payments: List<Payment>,
-  // What the employer has borne of these payments' tax, under earlier corrections.
-  employer_already_paid: Money = 0,
+  // What the employer has borne of these payments' tax, under earlier corrections. If it's left
+  // out it counts as 0, which may be wrong once a host is on the payslips.
+  employer_already_paid: Money? = none,
   other_pay: List<OtherPay> = [],
 }
 
@@ -48,7 +49,7 @@ pub data Recorded { jurisdiction: Text, share: Amount, withheld: Amount }
 pub data OtherPay { jurisdiction: Text, paid_on: Date, amount: Amount }
 
 pub Tables is Json
-pub Case is Json
+pub Case is Json { null_is_none = false }
 
 pub type Problem =
   | bad_calendar(CalendarProblem)
@@ -91,7 +92,7 @@ pub fn check(case: Case, tables: Tables) fails Problem {
   // A misspelled host would silently lose its credit.
   for host, _ in tables.jurisdiction(case.home).credits { _ = tables.jurisdiction(host) }
 
-  var ids = Set<Text>(), total = i128(case.employer_already_paid.units).abs()
+  var ids = Set<Text>(), total = i128((case.employer_already_paid else 0).units).abs()
   for payment in case.payments {
     if ids.has(payment.id) { fail Problem.repeated_payment(payment.id) }
     ids.add(payment.id)

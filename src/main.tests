@@ -85,6 +85,13 @@ test "a settled case that leaves out what the employer paid gets a warning" with
   })
 }
 
+test "what the employer paid can't be null" with scenarios {
+  with_tool(() => {
+    expect run_edited(`"home": "US"`, `"home": "US", "employer_already_paid": null`)
+      == refusal(`c: "employer_already_paid": is null`)
+  })
+}
+
 test "a mistake in a file is refused with its place" with scenarios {
   with_tool(() => {
     write_file("typo", example_tables.replace("deductible", "deductable"))

@@ -8,7 +8,7 @@ import ./money { Money }
 import ./revision { RevisedPayment, TaxedShare }
 import ./thresholds { Finding, Threshold }
 import ./warnings { EarlierHistory, IdlePayment, LaterTravel, MissingSalary, Overwithheld, Warning }
-import ./warnings { MissingYearPay }
+import ./warnings { MissingYearPay, UnknownEmployerPayment }
 import ./windows { Window, YearStart }
 
 fn has(period: Period, date: Date) -> Bool { period.first <= date <= period.last }
@@ -268,6 +268,12 @@ pub fn all_warnings(tables: Tables, case: Case) -> List<Warning> {
     + case.payments.filter_map(payment => idle_payment(case, payment))
     + case.payments.filter_map(overwithheld)
     + missing_year_pay(tables, case)
+    + unknown_employer_payment(case, hosts)
+}
+
+fn is_on_payslips(case: Case, host: Str) -> Bool {
+  entries = case.payments.flat_map(payment => payment.recorded)
+  entries.filter(entry => entry.jurisdiction == host).sum(entry => entry.share + entry.withheld) > 0
 }
 
 fn untaxed_dates(case: Case, taxed: Map<Date, Text>, host: Str) -> List<Date> {
@@ -366,4 +372,10 @@ fn missing_year_pay(tables: Tables, case: Case) -> List<Warning> {
   gaps.sort_by(gap => gap.first)
   gaps.dedup_by(gap => gap.tax_year)
   gaps.map(gap => Warning.year_pay_missing(gap))
+}
+
+fn unknown_employer_payment(case: Case, hosts: [Text]) -> List<Warning> {
+  if case.employer_already_paid is not none { return [] }
+  jurisdiction = hosts.first_where(host => is_on_payslips(case, host)) else return []
+  [:employer_payment_unknown(UnknownEmployerPayment { jurisdiction })]
 }

@@ -47,7 +47,7 @@ pub fn random_case(edit rng: Rng, scale: Scale) -> Case {
     home: name(edit rng),
     calendar,
     payments: List.filled_by(1 + rng.below(6), at => payment(edit rng, "{at}", covers, scale)),
-    employer_already_paid: amount(edit rng) - amount(edit rng),
+    employer_already_paid: if flip(edit rng) { amount(edit rng) - amount(edit rng) } else { none },
     other_pay: List.filled_by(rng.below(4), _ => OtherPay {
       jurisdiction: name(edit rng),
       paid_on: pay_date(edit rng, covers, scale),

@@ -76,6 +76,7 @@ pub fn revise(tables: Tables, case: Case) -> Revision fails Problem {
   claim if succeeds { rules.flags_idle_payments(result.warnings, case) }
   claim if succeeds { rules.flags_overwithholding(result.warnings, case.payments) }
   claim if succeeds { rules.flags_missing_year_pay(result.warnings, tables, case) }
+  claim if succeeds { rules.flags_unknown_employer_payment(result.warnings, case) }
   claim if succeeds and not rules.asks_for_more_calendar(result.warnings) {
     rules.is_long_enough(case, tables)
   }

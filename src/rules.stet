@@ -103,6 +103,14 @@ pub spec fn is_long_enough(case: Case, tables: Tables) -> Bool {
   }
 }
 
+pub spec fn is_on_payslips(name: Str, case: Case) -> Bool {
+  name != case.home and any payment in case.payments {
+    any entry in payment.recorded {
+      entry.jurisdiction == name and (entry.share > 0 or entry.withheld > 0)
+    }
+  }
+}
+
 pub spec fn has_salary(day: Int, case: Case) -> Bool {
   any payment in case.payments {
     payment.kind == :salary and payment.earned.has(case.calendar.covers.nth(day))
@@ -201,6 +209,19 @@ pub spec fn flags_missing_year_pay(warned: [Warning], tables: Tables, case: Case
   every payment in case.payments {
     not relies_on_payslips(payment, tables, case)
       or is_year_paid_or_flagged(payment, warned, tables, case)
+  }
+}
+
+// If a host is on the payslips, the case says what the employer has paid, or else a warning names
+// the first such host.
+pub spec fn flags_unknown_employer_payment(warned: [Warning], case: Case) -> Bool {
+  opaque
+  case.employer_already_paid is not none or every name: Text {
+    not is_on_payslips(name, case) or any warning in warned {
+      warning is :employer_payment_unknown(about)
+        and is_on_payslips(about.jurisdiction, case)
+        and about.jurisdiction <= name
+    }
   }
 }
 

@@ -66,7 +66,7 @@ pub fn example_case() -> Case { json.decode_strict<Case>(case_json) }
 
 // Updates a case as payroll would after acting on its report.
 pub fn record_settlement(edit case: Case, report: Report) {
-  case.employer_already_paid += report.settlement.employer_owes
+  case.employer_already_paid = (case.employer_already_paid else 0) + report.settlement.employer_owes
   for at, payment in report.payments {
     var recorded = payment.shares.map(share => Recorded {
       jurisdiction: share.jurisdiction,

@@ -64,6 +64,11 @@ fn warning_lines(warning: Warning) -> Text {
         + " no salary covers {about.first}.",
       "Supply the missing payslips, or the home's other pay for that year, even if it's 0.",
     )
+    :employer_payment_unknown(about) => (
+      "The payslips already record {about.jurisdiction},"
+        + " so the employer may have paid under an earlier correction.",
+      "Supply what the employer has already borne as employer_already_paid, or 0 if nothing.",
+    )
   }
 
   "{printf.replace_control_chars(fact)}\n  {advice}\n"

@@ -22,6 +22,7 @@ pub type Warning =
   | no_workdays(IdlePayment)
   | withheld_more_than_gross(Overwithheld)
   | year_pay_missing(MissingYearPay)
+  | employer_payment_unknown(UnknownEmployerPayment)
 
 // A host's untaxed workdays in windows that begin before the calendar, and the earliest first day.
 pub data EarlierHistory { jurisdiction: Text, workdays: Size, windows_begin: Date }
@@ -41,6 +42,9 @@ pub data Overwithheld { id: Text, withheld: Amount, gross: Amount }
 // A tax year in which the home's bands may start too low, and its first day that no salary covers.
 pub data MissingYearPay { tax_year: Int, first: Date }
 
+// The first host, by name, on the payslips of a case that doesn't say what the employer has borne.
+pub data UnknownEmployerPayment { jurisdiction: Text }
+
 pub Warning is Json { tag = :member("kind") }
 
 // Lists the warnings by kind, and then by host name or in the payments' order. The case has passed
@@ -57,6 +61,7 @@ pub fn find(tables: Tables, case: Case, diary: Diary, assignment: Assignment) ->
   claim if succeeds { rules.flags_idle_payments(result, case) }
   claim if succeeds { rules.flags_overwithholding(result, case.payments) }
   claim if succeeds { rules.flags_missing_year_pay(result, tables, case) }
+  claim if succeeds { rules.flags_unknown_employer_payment(result, case) }
 
   salaried = salaried_days(case)
   short_calendar(tables, case, diary, assignment)

@@ -65,6 +65,7 @@
 - A pool has only the case's payments. Other pay neither adds to it nor draws on it.
 - Costs and savings are netted over the whole case, and the deductible and the cap apply once to it.
   So a later correction has to list the earlier one's payments too.
+- `employer_already_paid` may be left out, but a `null` for it is refused.
 - Equal payslips under two ids, and a threshold that can't be crossed, are accepted with no
   warning of their own, since both can be meant. Such a threshold's windows still need history.
 - These are refused: a date in the calendar or an earning period that `covers` leaves out, a name

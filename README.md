@@ -69,7 +69,7 @@ up to an optional `employer_cap`. `savings_go_to` is `"employee"` (tax protectio
 | `home` | Her home jurisdiction |
 | `calendar` | The period that it `covers`, her `trips`, and optionally her `workweek` (`["mon", …, "fri"]` by default), `days_off` (periods) and `extra_workdays` (dates) |
 | `payments` | Each has an `id`, a `kind` (`"salary"` or `"bonus"`), `paid_on`, the period in which it was `earned`, its `gross`, and what was `recorded`: each jurisdiction's `share` and what was `withheld` for it |
-| `employer_already_paid` | Optional: what the employer bore under earlier corrections. After settling, update this and `recorded`, and a later run asks only for the difference |
+| `employer_already_paid` | Optional: what the employer bore under earlier corrections. If it's left out (`none`, in code), it counts as 0 and may get a [warning](#warnings). After settling, update this and `recorded`, and a later run asks only for the difference |
 | `other_pay` | Optional: pay that uses up bands and isn't in `payments`, each with a `jurisdiction`, `paid_on` and an `amount` |
 
 [NOTES.md](NOTES.md) has the finer rules.
@@ -117,7 +117,9 @@ The home's corrections and the settlement follow from those credits.
 
 The program can't know the facts that it wasn't given, so it warns where the input is too thin to
 trust the answer. A warning changes no finding or amount, and the exit code is still 0. An *untaxed
-workday* is one that she worked with a host, and that none of that host's thresholds taxes.
+workday* is one that she worked with a host, and that none of that host's thresholds taxes. A place
+is *on the payslips* if it isn't her home, and some payment records a share or withholding above 0
+for it.
 
 | `kind` | When | Its facts | What to do |
 |-|-|-|-|
@@ -127,10 +129,11 @@ workday* is one that she worked with a host, and that none of that host's thresh
 | `no_workdays` | A payment's earning period has no workdays, so it stays at home, though she was with a host on some day of it | The payment's `id` | Check the workweek and the days off |
 | `withheld_more_than_gross` | A payment's recorded withholding totals more than its gross | The payment's `id`, that total as `withheld`, and its `gross` | Check the payslip. An adjusting one can rightly look like this |
 | `year_pay_missing` | A payment goes through the home's bands, an earlier day of that tax year is in no salary's earning period, and the home has no `other_pay` in that year | The `tax_year`, and the `first` such day | Supply the missing payslips, or the home's `other_pay`. An entry of 0 says that there was none |
+| `employer_payment_unknown` | `employer_already_paid` is left out, and some place is on the payslips | `jurisdiction`, the first such place by name | Supply what the employer has already borne, or 0 if nothing |
 
 Every window counts, whether or not it could still be crossed. Each kind gives at most one warning
-for a host, payment or tax year. They're listed by kind, and then by host name, in the payments'
-order or by year.
+for a host, payment or tax year, and the last kind one for the whole case. They're listed by kind,
+and then by host name, in the payments' order or by year.
 
 The text report begins with them, if there are any. `Report.warnings` has them as data, and so does
 the JSON's `warnings` list, which is always there:

@@ -54,6 +54,7 @@ test "each kind of warning is data in the JSON, and none changes the exit code" 
   case.calendar.covers.last = date("2027-12-31")
   case.calendar.days_off[1] = period("2026-04-01", "2026-04-30")
   case.payments[0].recorded[0].withheld = 8000.01
+  case.payments[1].recorded[0].jurisdiction = "PT"
   case.payments.remove(2)
   with_tool(() => {
     write_file("thin", json.encode(case))
@@ -70,6 +71,7 @@ test "each kind of warning is data in the JSON, and none changes the exit code" 
         `{"kind":"no_workdays","id":"April"}`,
         `{"kind":"withheld_more_than_gross","id":"March","withheld":8000.01,"gross":8000.00}`,
         `{"kind":"year_pay_missing","tax_year":2026,"first":"2026-01-01"}`,
+        `{"kind":"employer_payment_unknown","jurisdiction":"PT"}`,
       ]
   })
 }

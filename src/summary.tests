@@ -2,7 +2,7 @@ import ./helpers { period, trip }
 import ./inputs { Case, Tables }
 import ./samples {
   banded_pt, banded_us, example_case, example_from_april, example_tables, sample_case,
-  sample_tables,
+  sample_tables, settled_example,
 }
 import ../work_location
 
@@ -168,6 +168,15 @@ test "pay that the home's bands may be missing is pointed out" {
     "Warnings",
     "  The home's bands may be missing pay for tax year 2026: no salary covers 2026-01-01.",
     "    Supply the missing payslips, or the home's other pay for that year, even if it's 0.",
+    "",
+  ]
+}
+
+test "a settlement that may have been forgotten is pointed out" {
+  expect opening(Case { ..settled_example(), employer_already_paid: none }) == [
+    "Warnings",
+    "  The payslips already record PT, so the employer may have paid under an earlier correction.",
+    "    Supply what the employer has already borne as employer_already_paid, or 0 if nothing.",
     "",
   ]
 }

@@ -64,11 +64,13 @@ pub fn find(tables: Tables, case: Case, diary: Diary, assignment: Assignment) ->
   claim if succeeds { rules.flags_unknown_employer_payment(result, case) }
 
   salaried = salaried_days(case)
+  on_payslips = hosts_on_payslips(case)
   short_calendar(tables, case, diary, assignment)
     + missing_salary(proof_only(tables), case, diary, assignment, salaried)
     + idle_payments(case, diary)
     + overwithheld(case.payments)
     + missing_year_pay(tables, case, salaried)
+    + unknown_employer_payment(case, on_payslips)
 }
 
 fn short_calendar(
@@ -344,4 +346,33 @@ fn first_gap(start: Date, end: Date, case: Case, salaried: [Bool]) -> Date? {
   }
 
   none
+}
+
+spec fn are_on_payslips(hosts: Set<Text>, case: Case) -> Bool {
+  every name: Text { hosts.has(name) == rules.is_on_payslips(name, case) }
+}
+
+fn hosts_on_payslips(case: Case) -> Set<Text> {
+  claim are_on_payslips(result, case)
+
+  var hosts = Set<Text>()
+  for payment in case.payments {
+    for entry in payment.recorded {
+      if entry.jurisdiction != case.home and (entry.share > 0 or entry.withheld > 0) {
+        hosts.add(entry.jurisdiction)
+      }
+    }
+  }
+
+  hosts
+}
+
+fn unknown_employer_payment(case: Case, on_payslips: Set<Text>) -> List<Warning> {
+  proved require are_on_payslips(on_payslips, case)
+
+  claim rules.flags_unknown_employer_payment(result, case)
+
+  if case.employer_already_paid is not none { return [] }
+  jurisdiction = on_payslips.keys().min() else return []
+  [:employer_payment_unknown(UnknownEmployerPayment { jurisdiction })]
 }

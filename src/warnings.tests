@@ -2,7 +2,7 @@ import ./calendar { Calendar }
 import ./helpers { date, other_pay, period, trip }
 import ./inputs { Case, Recorded, Tables }
 import ./money { Money }
-import ./samples { banded_us, example_case, example_from_april, example_tables }
+import ./samples { banded_us, example_case, example_from_april, example_tables, settled_example }
 import ./windows { YearStart }
 import ../work_location { correct }
 
@@ -120,7 +120,7 @@ test "one day with a host is enough for a warning, and a trip home isn't" {
 }
 
 test "a payment's whole gross may be withheld, in one place or several, but not a cent more" {
-  var case = example_case()
+  var case = Case { ..example_case(), employer_already_paid: 0 }
   abroad: Amount = each(0.00, 3000.00)
   case.payments[0].recorded[0].withheld = 8000.00 - abroad
   if abroad > 0 {
@@ -193,4 +193,45 @@ test "each of the home's tax years gets one warning, in order, even outside the 
   case.payments[2].paid_on = date("0000-01-02")
   expect correct(tables, case).warnings
     == [year_gap(-1, "0000-01-01"), year_gap(2026, "2026-06-01"), year_gap(9999, "9999-04-06")]
+}
+
+// What the employee owes, and then the employer.
+fn owed(tables: Tables, case: Case) -> (Money, Money) {
+  settled = correct(tables, case).settlement
+  (settled.employee_owes, settled.employer_owes)
+}
+
+fn unknown_payment(jurisdiction: Text) -> Warning {
+  :employer_payment_unknown(UnknownEmployerPayment { jurisdiction })
+}
+
+test "a settled case has to say what the employer paid, and even 0 will do" {
+  var case = settled_example()
+  expect owed(example_tables(), case) == (0, 0)
+  expect warned(case) == []
+
+  case.employer_already_paid = none
+  expect owed(example_tables(), case) == (-833.26, 833.26)
+  expect warned(case) == [unknown_payment("PT")]
+
+  case.employer_already_paid = 0
+  expect owed(example_tables(), case) == (-833.26, 833.26)
+  expect warned(case) == []
+}
+
+test "a cent puts a host on the payslips, and only the first by name gets the warning" {
+  var case = example_case()
+  case.payments[0].recorded.push(Recorded { jurisdiction: "PT", share: 0, withheld: 0 })
+  expect warned(case) == []
+
+  case.payments[0].recorded[1].withheld = 0.01
+  expect warned(case) == [unknown_payment("PT")]
+
+  (share, withheld): (Amount, Amount) = each((0.00, 0.01), (0.01, 0.00))
+  case.payments[2].recorded[0].share -= share
+  case.payments[2].recorded.push(Recorded { jurisdiction: "GB", share, withheld })
+  expect warned(case) == [unknown_payment("GB")]
+
+  case.calendar.trips = []
+  expect warned(case) == [unknown_payment("GB")]
 }

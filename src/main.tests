@@ -137,6 +137,15 @@ test "a case that the library refuses gets a reason and no report" with scenario
   })
 }
 
+test "a tax year's start that lacks its month or its day is refused" with scenarios {
+  (start, missing): (Text, Text) =
+    each((`{"day": 6}`, "month"), (`{"month": 4}`, "day"), (`{}`, "month"))
+  with_tool(() => {
+    expect run_edited(`{ "month": 4, "day": 6 }`, start)
+      == refusal(`t: "jurisdictions.*.tax_year_starts.` + missing + `, line 21": is needed`)
+  })
+}
+
 // Runs the example with these bands in PT's rate.
 fn run_with_bands(overs: [Int]) -> CommandResult {
   bands = overs.map(over => `{"over": ` + "{over}" + `, "percent": 25}`).join(", ")

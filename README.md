@@ -67,7 +67,7 @@ up to an optional `employer_cap`. `savings_go_to` is `"employee"` (tax protectio
 | Field | Meaning |
 |-|-|
 | `home` | Her home jurisdiction |
-| `calendar` | The period that it `covers`, her `trips`, and optionally her `workweek` (`["mon", …, "fri"]` by default), `days_off` (periods) and `extra_workdays` (dates) |
+| `calendar` | The period that it `covers`, and optionally her `trips`, `workweek` (`["mon", …, "fri"]` by default), `days_off` (periods) and `extra_workdays` (dates) |
 | `payments` | Each has an `id`, a `kind` (`"salary"` or `"bonus"`), `paid_on`, the period in which it was `earned`, its `gross`, and what was `recorded`: each jurisdiction's `share` and what was `withheld` for it |
 | `employer_already_paid` | Optional: what the employer bore under earlier corrections. If it's left out (`none`, in code), it counts as 0 and may get a [warning](#warnings). After settling, update this and `recorded`, and a later run asks only for the difference |
 | `other_pay` | Optional: pay that uses up bands and isn't in `payments`, each with a `jurisdiction`, `paid_on` and an `amount` |

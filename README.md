@@ -46,7 +46,7 @@ includes both days.
 | Field | Meaning |
 |-|-|
 | `rates` | A `salary` percentage, and optionally a `bonus` one and [`bands`](#bands), for what's paid `since` a date |
-| `tax_year_starts` | A `month` and `day`, or January 1 if it's left out |
+| `tax_year_starts` | A `month` and a `day`, which are both needed. It's January 1 if it's left out altogether |
 | `thresholds` | When a visitor becomes taxable. Crossing any one is enough, and a place that she visited needs at least one. `"more_than": 0` taxes every day |
 | `credits` | What a resident is let off, by host: `{"credit": 100}` for that percentage of the host's tax, or `"exemption"`. A host that's left out earns nothing |
 | `pools_credits` | Whether a resident's credits are [pooled](#pooled-credits) over the tax year. It's `false` if it's left out, and only the home's matters |

@@ -15,7 +15,7 @@ pub data Tables { jurisdictions: Map<Text, Jurisdiction>, policy: Policy }
 
 pub data Jurisdiction {
   rates: Rates,
-  tax_year_starts: YearStart = YearStart {},
+  tax_year_starts: YearStart = windows.january_1,
   thresholds: List<Threshold> = [],    // for visitors. Crossing any one is enough.
   credits: Map<Text, Relief> = Map(),  // for residents, by host. A host that's left out earns none.
   pools_credits: Bool = false,         // for residents, over each of its own tax years

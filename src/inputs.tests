@@ -1,5 +1,5 @@
 import ./helpers { other_pay }
-import ./samples { banded_pt, sample_case, sample_tables, settled_example }
+import ./samples { banded_pt, example_tables, sample_case, sample_tables, settled_example }
 
 expect check(sample_case(), sample_tables()) succeeds
 
@@ -94,4 +94,8 @@ test "a case needs every field that README.md doesn't call optional" {
   expect optional_members(case) == Set.of<Text>([
     "trips", "workweek", "days_off", "extra_workdays", "employer_already_paid", "other_pay",
   ])
+}
+
+test "a tax year whose start is left out altogether begins on January 1" {
+  expect example_tables().jurisdictions["US"].tax_year_starts == YearStart { month: 1, day: 1 }
 }

@@ -10,7 +10,7 @@ fn outcome(
 ) -> Outcome {
   diary = Diary.new(Calendar { covers: period("2025-12-22", "2026-01-04"), trips }, "NY")
   threshold = Threshold { name: "four days", counts, more_than: 4, window, reaches_back }
-  threshold.apply(diary, 1, YearStart {})
+  threshold.apply(diary, 1, windows.january_1)
 }
 
 test "reaching the limit isn't crossing it" {

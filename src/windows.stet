@@ -6,8 +6,10 @@ import ./dates { Period, Span }
 part proofs/windows
 
 // The day on which a tax year begins. Every year has to have it, which rules out February 29.
-pub data YearStart { month: time.Month = 1, day: time.Day = 1 }
+pub data YearStart { month: time.Month, day: time.Day }
   where day <= time.days_in_month(2001, month), "not every year has that day"
+
+pub const january_1 = YearStart { month: 1, day: 1 }
 
 pub type Length = Int where it >= 1
 
@@ -80,7 +82,7 @@ internal spec fn Window.is_listed_by(
 internal fn Window.spans(self, covers: Period, tax_year: YearStart) -> List<Span> {
   claim @is_listed_by(result, covers, tax_year) by {
     match self {
-      :calendar_year => years_are_listed(self, result, covers, tax_year, YearStart {})
+      :calendar_year => years_are_listed(self, result, covers, tax_year, january_1)
       :tax_year => years_are_listed(self, result, covers, tax_year, tax_year)
       :rolling_days(_) | :rolling_months(_) => runs_are_listed(self, result, covers, tax_year)
     }
@@ -93,7 +95,7 @@ internal fn Window.spans(self, covers: Period, tax_year: YearStart) -> List<Span
   }
 
   match self {
-    :calendar_year => years(covers, YearStart {})
+    :calendar_year => years(covers, january_1)
     :tax_year => years(covers, tax_year)
     :rolling_days(length) => runs_of_days(covers.size(), length)
     :rolling_months(length) => runs_of_months(covers, length)
@@ -116,7 +118,7 @@ internal fn Window.around(self, date: Date, tax_year: YearStart) -> Period {
   claim every other: Date { result.has(other) == @joins(date, other, tax_year) }
 
   match self {
-    :calendar_year => year_around(date, YearStart {})
+    :calendar_year => year_around(date, january_1)
     :tax_year => year_around(date, tax_year)
     :rolling_days(length) => days_around(date, length)
     :rolling_months(length) => months_around(date, length)
@@ -182,7 +184,7 @@ fn runs_of_days(size: Size, length: Length) -> List<Span> {
 fn runs_of_months(covers: Period, length: Length) -> List<Span> {
   claim result.size == covers.size()
   claim every day, span in result {
-    span.start == day and Window.rolling_months(length).is_span(span, covers, YearStart {})
+    span.start == day and Window.rolling_months(length).is_span(span, covers, january_1)
   }
 
   size = covers.size()
@@ -196,7 +198,7 @@ fn runs_of_months(covers: Period, length: Length) -> List<Span> {
 // such day. Returns none if that month is after the year 9999.
 fn days_in_months(first: Date, months: Length) -> Int? {
   claim every date: Date {
-    Window.rolling_months(months).has(first, date, YearStart {})
+    Window.rolling_months(months).has(first, date, january_1)
       == (time.epoch_day(first) <= time.epoch_day(date)
         and if result is some(days) { time.epoch_day(date) < time.epoch_day(first) + days })
   }

@@ -66,7 +66,7 @@ proof fn years_are_listed(
   tax_year: YearStart,
   year_start: YearStart,
 ) {
-  require window is :calendar_year and year_start == YearStart {}
+  require window is :calendar_year and year_start == january_1
     or window is :tax_year and year_start == tax_year
   require every span in spans { is_year(span, covers, year_start) }
   require every day in 0..covers.size() {

@@ -91,6 +91,22 @@ test "a host's gaps in salary make one warning, and untaxed workdays need no sal
   expect warned(case) == [unpaid(28, "2026-03-16", "2026-05-22")]
 }
 
+test "a host that has to give tax back needs the salary for each day that she worked there" {
+  var case = settled_example()
+  case.calendar.covers = period("2025-01-01", "2027-12-31")
+  case.calendar.trips = [trip("PT", "2026-03-16", "2026-04-24")]
+  expect change_in_pt(case) == -5997.12
+  expect warned(case) == []
+
+  case.payments.remove(1)
+  expect change_in_pt(case) == -3997.12
+  expect warned(case) == [unpaid(16, "2026-04-01", "2026-04-24")]
+
+  var unsettled = Case { ..example_case(), calendar: case.calendar }
+  unsettled.payments.remove(1)
+  expect warned(unsettled) == []
+}
+
 fn idle(id: Text) -> Warning { :no_workdays(IdlePayment { id }) }
 
 test "a month of leave abroad gets a warning, and its pay still stays at home" {

@@ -107,7 +107,7 @@ pub fn correct(tables: Tables, case: Case) -> Report fails Problem uses nothing 
     rules.is_long_enough(case, tables)
   }
 
-  // No host silently goes without the salary for a workday that it taxes.
+  // No salary is silently missing for a workday that a host taxes, or may have been paid for.
   claim if succeeds { rules.flags_missing_salary(result.warnings, tables, case) }
 
   // Pay for time abroad never silently stays at home for want of a workday.

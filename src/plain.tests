@@ -325,8 +325,10 @@ fn later_travel(tables: Tables, case: Case, taxed: Map<Date, Text>, host: Str) -
 
 fn missing_salary(case: Case, taxed: Map<Date, Text>, host: Str) -> Warning? {
   salaries = case.payments.filter(payment => payment.kind == :salary)
+  is_recorded = is_on_payslips(case, host)
   dates = taxed.keys()
-    .filter(date => taxed[date] == host and not salaries.any(salary => has(salary.earned, date)))
+    .filter(date => taxed[date] == host or is_recorded and work_place(case, date) == host)
+    .filter(date => not salaries.any(salary => has(salary.earned, date)))
   (first, last) = (try dates.first(), try dates.last())
   :salary_missing(MissingSalary { jurisdiction: host, workdays: dates.size, first, last })
 }

@@ -117,11 +117,18 @@ pub spec fn has_salary(day: Int, case: Case) -> Bool {
   }
 }
 
-// Each workday that the host taxes is in a salary's earning period, or within a warning's dates.
+// A host that's on the payslips may have been paid for a workday that it doesn't tax.
+pub spec fn needs_salary(name: Str, day: Int, tables: Tables, case: Case) -> Bool {
+  host_taxes(name, day, tables, case)
+    or is_on_payslips(name, case)
+      and case.calendar.is_working(name, case.calendar.covers.nth(day), case.home)
+}
+
+// Each day that needs a salary is in one's earning period, or within the dates of a warning.
 pub spec fn is_paid_or_flagged(name: Str, warned: [Warning], tables: Tables, case: Case) -> Bool {
   covers = case.calendar.covers
   every day in 0..covers.size() {
-    not host_taxes(name, day, tables, case) or has_salary(day, case) or any warning in warned {
+    not needs_salary(name, day, tables, case) or has_salary(day, case) or any warning in warned {
       warning is :salary_missing(about)
         and about.jurisdiction == name
         and covers.position(about.first) <= day <= covers.position(about.last)

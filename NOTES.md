@@ -17,8 +17,8 @@
 6. Nobody pays twice: once a correction is settled, running it again asks for nothing more.
 7. Without a warning about earlier history or later travel, no travel before or after the calendar
    could change any share.
-8. Without a warning about missing salary, every workday that a host taxes is in some salary's
-   earning period.
+8. Without a warning about missing salary, every workday that a host taxes, or that she worked with
+   a host that's on the payslips, is in some salary's earning period.
 9. Warnings change no finding, amount or refusal.
 10. No band is used twice or skipped. Where a jurisdiction's whole tax year goes through one rate's
     bands, with no other pay, its tax before credits is what those bands give on the year's total, to

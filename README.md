@@ -125,7 +125,7 @@ for it.
 |-|-|-|-|
 | `earlier_history_needed` | An untaxed workday is in a window, of one of its host's thresholds, that begins before the calendar | `jurisdiction`, the number of such `workdays`, and the earliest day that those `windows_begin` | Supply the calendar from that day |
 | `later_travel_could_reach_back` | An untaxed workday is in a window, of one of its host's thresholds that reaches back, that ends after the calendar | `jurisdiction`, the number of such `workdays`, and the latest day that those `windows_end` | Supply the calendar through that day, once the travel is known |
-| `salary_missing` | A workday that a host taxes is in no salary's earning period. A bonus doesn't count | `jurisdiction`, the number of such `workdays`, and the `first` and the `last` | Supply the missing payslips |
+| `salary_missing` | A workday that a host taxes, or that she worked with a host that's on the payslips, is in no salary's earning period. A bonus doesn't count | `jurisdiction`, the number of such `workdays`, and the `first` and the `last` | Supply the missing payslips |
 | `no_workdays` | A payment's earning period has no workdays, so it stays at home, though she was with a host on some day of it | The payment's `id` | Check the workweek and the days off |
 | `withheld_more_than_gross` | A payment's recorded withholding totals more than its gross | The payment's `id`, that total as `withheld`, and its `gross` | Check the payslip. An adjusting one can rightly look like this |
 | `year_pay_missing` | A payment goes through the home's bands, an earlier day of that tax year is in no salary's earning period, and the home has no `other_pay` in that year | The `tax_year`, and the `first` such day | Supply the missing payslips, or the home's `other_pay`. An entry of 0 says that there was none |

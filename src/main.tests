@@ -67,7 +67,7 @@ test "each kind of warning is data in the JSON, and none changes the exit code" 
       == [
         `{"kind":"earlier_history_needed","jurisdiction":"GB","workdays":1,"windows_begin":"2025-04-06"}`,
         `{"kind":"later_travel_could_reach_back","jurisdiction":"PT","workdays":1,"windows_end":"2028-11-30"}`,
-        `{"kind":"salary_missing","jurisdiction":"PT","workdays":16,"first":"2026-05-01","last":"2026-05-22"}`,
+        `{"kind":"salary_missing","jurisdiction":"PT","workdays":17,"first":"2026-05-01","last":"2027-12-01"}`,
         `{"kind":"no_workdays","id":"April"}`,
         `{"kind":"withheld_more_than_gross","id":"March","withheld":8000.01,"gross":8000.00}`,
         `{"kind":"year_pay_missing","tax_year":2026,"first":"2026-01-01"}`,

@@ -45,7 +45,7 @@ fn warning_lines(warning: Warning) -> Text {
       "Supply the calendar through {about.windows_end}, once that travel is known.",
     )
     :salary_missing(about) => (
-      "No salary covers {workdays(about.workdays)} taxed in {about.jurisdiction},"
+      "No salary covers {workdays(about.workdays)} in {about.jurisdiction},"
         + " from {about.first} to {about.last}.",
       "Supply the missing payslips, or check the earning periods.",
     )

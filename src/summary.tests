@@ -81,7 +81,7 @@ test "a missing payslip is pointed out" {
   case.payments.remove(1)
   expect opening(case) == [
     "Warnings",
-    "  No salary covers 20 workdays taxed in PT, from 2026-04-01 to 2026-04-30.",
+    "  No salary covers 20 workdays in PT, from 2026-04-01 to 2026-04-30.",
     "    Supply the missing payslips, or check the earning periods.",
     "",
   ]

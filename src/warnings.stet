@@ -30,7 +30,8 @@ pub data EarlierHistory { jurisdiction: Text, workdays: Size, windows_begin: Dat
 // Its untaxed workdays in windows that reach back from after the calendar, and the latest last day.
 pub data LaterTravel { jurisdiction: Text, workdays: Size, windows_end: Date }
 
-// The workdays that a host taxes and that are in no salary's earning period.
+// The workdays with a host that are in no salary's earning period. Untaxed ones count only if the
+// host is on the payslips.
 pub data MissingSalary { jurisdiction: Text, workdays: Size, first: Date, last: Date }
 
 // A payment whose earning period has no workdays, though she was with a host for some of it.
@@ -66,7 +67,7 @@ pub fn find(tables: Tables, case: Case, diary: Diary, assignment: Assignment) ->
   salaried = salaried_days(case)
   on_payslips = hosts_on_payslips(case)
   short_calendar(tables, case, diary, assignment)
-    + missing_salary(proof_only(tables), case, diary, assignment, salaried)
+    + missing_salary(proof_only(tables), case, diary, assignment, salaried, on_payslips)
     + idle_payments(case, diary)
     + overwithheld(case.payments)
     + missing_year_pay(tables, case, salaried)
@@ -174,9 +175,10 @@ fn missing_salary(
   diary: Diary,
   assignment: Assignment,
   salaried: [Bool],
+  on_payslips: Set<Text>,
 ) -> List<Warning> {
   proved require is_diary_of(diary, case), is_assignment(assignment, diary, tables, case)
-  proved require are_salaried_days(salaried, case)
+  proved require are_salaried_days(salaried, case), are_on_payslips(on_payslips, case)
 
   claim rules.flags_missing_salary(result, tables, case)
 
@@ -188,8 +190,9 @@ fn missing_salary(
 
     if place == home { continue }
 
-    unpaid =
-      diary.covers.dates_where(day => assignment.taxed_in[day] == place and not salaried[day])
+    // A host that's on the payslips may have tax to give back, for days that it no longer taxes.
+    day_places = if on_payslips.has(name) { diary.worked_in } else { assignment.taxed_in }
+    unpaid = diary.covers.dates_where(day => day_places[day] == place and not salaried[day])
     if unpaid.min() is some(first) and unpaid.max() is some(last) {
       found.push(:salary_missing(MissingSalary {
         jurisdiction: name,

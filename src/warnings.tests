@@ -1,9 +1,11 @@
+import ./bands { Band }
 import ./calendar { Calendar }
 import ./helpers { date, other_pay, period, trip }
 import ./inputs { Case, Recorded, Tables }
 import ./money { Money }
 import ./samples { banded_us, example_case, example_from_april, example_tables, settled_example }
 import ./windows { YearStart }
+import ./withholding { Rate }
 import ../work_location { correct }
 
 fn warned(case: Case) -> List<Warning> { correct(example_tables(), case).warnings }
@@ -250,4 +252,48 @@ test "a cent puts a host on the payslips, and only the first by name gets the wa
 
   case.calendar.trips = []
   expect warned(case) == [unknown_payment("GB")]
+}
+
+// The example's tables, where the home takes 20% of the year's pay above 8,000.
+fn home_allowance() -> Tables {
+  var tables = example_tables()
+  tables.jurisdictions["US"].rates = [
+    Rate { since: date("2025-01-01"), salary: 0, bands: [Band { over: 8000, percent: 20 }] },
+  ]
+
+  tables
+}
+
+fn salary(earned: Period, paid_on: Date, gross: Amount = 8000, withheld: Amount = 0) -> Payment {
+  recorded = Recorded { jurisdiction: "US", share: gross, withheld }
+  Payment { id: "{paid_on}", kind: :salary, paid_on, earned, gross, recorded: [recorded] }
+}
+
+// She stays at home, and December to February are each paid on the 5th of the next month.
+fn paid_in_arrears() -> Case {
+  Case {
+    home: "US",
+    calendar: Calendar { covers: period("2025-12-01", "2026-12-31") },
+    payments: [
+      salary(period("2025-12-01", "2025-12-31"), date("2026-01-05")),
+      salary(period("2026-01-01", "2026-01-31"), date("2026-02-05"), withheld: 1600),
+      salary(period("2026-02-01", "2026-02-28"), date("2026-03-05"), withheld: 1600),
+    ],
+  }
+}
+
+test "pay in arrears needs no payslip that isn't paid yet" {
+  expect owed(home_allowance(), paid_in_arrears()) == (0, 0)
+  expect correct(home_allowance(), paid_in_arrears()).warnings == []
+}
+
+test "pay in arrears needs last year's payslip that was paid in this one, or its other pay" {
+  var case = paid_in_arrears()
+  case.payments.remove(0)
+  expect owed(home_allowance(), case) == (-1600.00, 0)
+  expect correct(home_allowance(), case).warnings == [year_gap(2026, "2025-12-27")]
+
+  case.other_pay = [other_pay("US", "2026-01-05", 8000)]
+  expect owed(home_allowance(), case) == (0, 0)
+  expect correct(home_allowance(), case).warnings == []
 }

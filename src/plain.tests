@@ -352,11 +352,24 @@ fn overwithheld(payment: Payment) -> Warning? {
   })
 }
 
-// Walks back from each pay date to the start of its tax year.
+// Counts up for as long as every salary was paid later still.
+fn delay(salaries: [Payment]) -> Int {
+  if salaries.is_empty() { return 0 }
+
+  var days = 0
+  while days < 31 and salaries.all(salary => salary.paid_on > shifted(salary.earned.last, days)) {
+    days += 1
+  }
+
+  days
+}
+
+// Walks back from each pay date to the start of its tax year, and moves each day by the delay.
 fn missing_year_pay(tables: Tables, case: Case) -> List<Warning> {
   salaries = case.payments.filter(payment => payment.kind == :salary)
   at_home = case.other_pay.filter(other => other.jurisdiction == case.home)
   start = tables.jurisdictions[case.home].tax_year_starts
+  days_back = delay(salaries)
   var gaps = List<MissingYearPay>()
   for payment in case.payments.filter(payment => steps(tables, case.home, payment).size > 1) {
     year = tax_year(tables, case.home, payment.paid_on)
@@ -365,8 +378,9 @@ fn missing_year_pay(tables: Tables, case: Case) -> List<Warning> {
     var date = payment.paid_on
     while (date.month, date.day) != (start.month, start.day) {
       date = shifted(date, -1)
-      if not salaries.any(salary => has(salary.earned, date)) {
-        gaps.push(MissingYearPay { tax_year: year, first: date })
+      moved = shifted(date, -days_back)
+      if not salaries.any(salary => has(salary.earned, moved)) {
+        gaps.push(MissingYearPay { tax_year: year, first: moved })
       }
     }
   }

@@ -193,17 +193,49 @@ pub spec fn relies_on_payslips(payment: Payment, tables: Tables, case: Case) -> 
   }
 }
 
-// Each earlier day of the payment's tax year has a salary, or else that year has a warning from no
-// later a day.
+spec fn days_in_arrears(payment: Payment) -> Int {
+  time.epoch_day(payment.paid_on) - time.epoch_day(payment.earned.last)
+}
+
+// The delay is the fewest days by which a salary is in arrears, from 0 to 31, or 0 with no salary.
+pub spec fn is_delay(delay: Int, case: Case) -> Bool {
+  if not any payment in case.payments { payment.kind == :salary } { return delay == 0 }
+
+  0 <= delay <= 31
+    and (delay == 0 or every payment in case.payments {
+      payment.kind != :salary or days_in_arrears(payment) >= delay
+    })
+    and (delay == 31 or any payment in case.payments {
+      payment.kind == :salary and days_in_arrears(payment) <= delay
+    })
+}
+
+// Pay for the date would come, after the delay, earlier in the home's tax year than the payment.
+pub spec fn is_due_before(
+  date: Date,
+  delay: Int,
+  payment: Payment,
+  tables: Tables,
+  case: Case,
+) -> Bool {
+  any due: Date {
+    time.epoch_day(due) == time.epoch_day(date) + delay
+      and due < payment.paid_on
+      and tax_year(case.home, due, tables) == tax_year(case.home, payment.paid_on, tables)
+  }
+}
+
+// Each such date has a salary, or else the payment's tax year has a warning from no later a day.
 pub spec fn is_year_paid_or_flagged(
   payment: Payment,
+  delay: Int,
   warned: [Warning],
   tables: Tables,
   case: Case,
 ) -> Bool {
   year = tax_year(case.home, payment.paid_on, tables)
   every date: Date {
-    if date < payment.paid_on and tax_year(case.home, date, tables) == year {
+    if is_due_before(date, delay, payment, tables, case) {
       is_salaried(date, case) or any warning in warned {
         warning is :year_pay_missing(about) and about.tax_year == year and about.first <= date
       }
@@ -213,9 +245,11 @@ pub spec fn is_year_paid_or_flagged(
 
 pub spec fn flags_missing_year_pay(warned: [Warning], tables: Tables, case: Case) -> Bool {
   opaque
-  every payment in case.payments {
-    not relies_on_payslips(payment, tables, case)
-      or is_year_paid_or_flagged(payment, warned, tables, case)
+  any delay: Int {
+    is_delay(delay, case) and every payment in case.payments {
+      not relies_on_payslips(payment, tables, case)
+        or is_year_paid_or_flagged(payment, delay, warned, tables, case)
+    }
   }
 }
 

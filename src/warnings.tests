@@ -3,6 +3,7 @@ import ./calendar { Calendar }
 import ./helpers { date, other_pay, period, trip }
 import ./inputs { Case, Recorded, Tables }
 import ./money { Money }
+import ./random_cases { shifted }
 import ./samples { banded_us, example_case, example_from_april, example_tables, settled_example }
 import ./windows { YearStart }
 import ./withholding { Rate }
@@ -296,4 +297,28 @@ test "pay in arrears needs last year's payslip that was paid in this one, or its
   case.other_pay = [other_pay("US", "2026-01-05", 8000)]
   expect owed(home_allowance(), case) == (0, 0)
   expect correct(home_allowance(), case).warnings == []
+}
+
+test "with any steady delay, a year is warned of just when it lacks a payslip that was paid in it" {
+  (delay, length) = (each(0..=31), each(7, 14, 30))
+  tables = home_allowance()
+  covers = period("2025-10-01", "2026-03-31")
+  salaries = List.filled_by(covers.size() / length, at => {
+    earned = covers.dates_of(Span { start: at * length, end: (at + 1) * length })
+    salary(earned, shifted(earned.last, delay))
+  })
+
+  whole = Case {
+    home: "US",
+    calendar: Calendar { covers },
+    payments: salaries,
+    other_pay: [other_pay("US", "2025-01-01", 0)],
+  }
+
+  expect correct(tables, whole).warnings == []
+  for at, left_out in salaries[..salaries.size - 1] {
+    var case = copy whole
+    case.payments.remove(at)
+    expect correct(tables, case).warnings.size == Int(left_out.paid_on.year == 2026)
+  }
 }

@@ -43,8 +43,8 @@
   that goes over a calendar-year limit in March is untaxed.
 - A finding names the first window with the highest count, cut off at the calendar's ends. It never
   names a rolling window that starts before the calendar.
-- A window or a tax year stops at 0000-01-01 and 9999-12-31. So no warning asks for travel or salary
-  beyond them, since nothing more could be supplied.
+- A window or a tax year stops at 0000-01-01 and 9999-12-31, even when the delay moves it back. So no
+  warning asks for travel or salary beyond them, since nothing more could be supplied.
 - A tax year can't begin on February 29, and is named by the calendar year in which it begins.
 - The pay date chooses a payment's rates and its tax year, though never its shares.
 - Pay for a period with no workdays stays at home.

@@ -119,7 +119,8 @@ The program can't know the facts that it wasn't given, so it warns where the inp
 trust the answer. A warning changes no finding or amount, and the exit code is still 0. An *untaxed
 workday* is one that she worked with a host, and that none of that host's thresholds taxes. A place
 is *on the payslips* if it isn't her home, and some payment records a share or withholding above 0
-for it.
+for it. The case's *delay* is the fewest days from any salary's last earning day to its pay date, but
+at least 0 and at most 31. It's 0 with no salary.
 
 | `kind` | When | Its facts | What to do |
 |-|-|-|-|
@@ -128,7 +129,7 @@ for it.
 | `salary_missing` | A workday that a host taxes, or that she worked with a host that's on the payslips, is in no salary's earning period. A bonus doesn't count | `jurisdiction`, the number of such `workdays`, and the `first` and the `last` | Supply the missing payslips |
 | `no_workdays` | A payment's earning period has no workdays, so it stays at home, though she was with a host on some day of it | The payment's `id` | Check the workweek and the days off |
 | `withheld_more_than_gross` | A payment's recorded withholding totals more than its gross | The payment's `id`, that total as `withheld`, and its `gross` | Check the payslip. An adjusting one can rightly look like this |
-| `year_pay_missing` | A payment goes through the home's bands, an earlier day of that tax year is in no salary's earning period, and the home has no `other_pay` in that year | The `tax_year`, and the `first` such day | Supply the missing payslips, or the home's `other_pay`. An entry of 0 says that there was none |
+| `year_pay_missing` | A payment goes through the home's bands, the home has no `other_pay` in that tax year, and a day that it relies on is in no salary's earning period. Those are the days from the year's first to the one before the payment, all moved back by the delay | The `tax_year`, and the `first` such day, which can be before that year | Supply the missing payslips, or the home's `other_pay`. An entry of 0 says that there was none |
 | `employer_payment_unknown` | `employer_already_paid` is left out, and some place is on the payslips | `jurisdiction`, the first such place by name | Supply what the employer has already borne, or 0 if nothing |
 
 Every window counts, whether or not it could still be crossed. Each kind gives at most one warning

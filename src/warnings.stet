@@ -40,7 +40,8 @@ pub data IdlePayment { id: Text }
 // `withheld` is the total for all jurisdictions. An adjusting payslip can rightly look like this.
 pub data Overwithheld { id: Text, withheld: Amount, gross: Amount }
 
-// A tax year in which the home's bands may start too low, and its first day that no salary covers.
+// A tax year in which the home's bands may start too low, and the first day whose salary it lacks.
+// With pay in arrears, that day can be before the year.
 pub data MissingYearPay { tax_year: Int, first: Date }
 
 // The first host, by name, on the payslips of a case that doesn't say what the employer has borne.
@@ -293,14 +294,18 @@ fn missing_year_pay(tables: Tables, case: Case, salaried: [Bool]) -> List<Warnin
   at_home = case.other_pay.filter(other => other.jurisdiction == case.home)
   supplied_years = Set.of(at_home.map(other => own.tax_year_starts.year_of(other.paid_on)))
 
+  delay = pay_delay(case)
   var gaps = Map<Int, Date>()
   for at, payment in case.payments {
-    invariant every year, first in gaps { is_paid_until(first, year, own, case) }
+    invariant every year, first in gaps {
+      is_paid_until(time.epoch_day(first) + delay, year, delay, own, case)
+    }
+
     invariant every done in case.payments[..at] {
       year = own.tax_year_starts.year_of(done.paid_on)
       not rules.relies_on_payslips(done, tables, case)
         or gaps.has(year)
-        or is_paid_until(done.paid_on, year, own, case)
+        or is_paid_until(time.epoch_day(done.paid_on), year, delay, own, case)
     }
 
     schedule = withholding.rate_on(own.rates, payment.paid_on, payment.kind)
@@ -308,13 +313,61 @@ fn missing_year_pay(tables: Tables, case: Case, salaried: [Bool]) -> List<Warnin
     tax_year = own.tax_year_starts.year_of(payment.paid_on)
     if schedule.bands.is_empty() or supplied_years.has(tax_year) { continue }
 
-    year = Window.tax_year.around(payment.paid_on, own.tax_year_starts)
-    if first_gap(year.first, payment.paid_on, case, salaried) is some(first) {
+    if first_gap_in_year(payment.paid_on, delay, own, case, salaried) is some(first) {
       gaps[tax_year] = first
     }
   }
 
-  year_warnings(gaps)
+  found = year_warnings(gaps)
+  prove every payment in case.payments {
+    not rules.relies_on_payslips(payment, tables, case)
+      or rules.is_year_paid_or_flagged(payment, delay, found, tables, case)
+  }
+
+  found
+}
+
+const max_delay = 31
+
+type Delay = Int where 0 <= it <= max_delay
+
+// Bands go by the day that salary is paid. This is how many days earlier it's taken to be earned.
+fn pay_delay(case: Case) -> Delay {
+  claim rules.is_delay(result, case)
+
+  salaries = case.payments.filter(payment => payment.kind == :salary)
+  fewest = salaries.map(salary => time.days_between(salary.earned.last, salary.paid_on)).min()
+  (fewest else 0).clamp(0, max_delay)
+}
+
+// Returns the first day without a salary whose pay would have come earlier in the same tax year.
+fn first_gap_in_year(
+  paid_on: Date,
+  delay: Delay,
+  own: Jurisdiction,
+  case: Case,
+  salaried: [Bool],
+) -> Date? {
+  spec tax_year = own.tax_year_starts.year_of(paid_on)
+
+  proved require are_salaried_days(salaried, case)
+
+  claim if result is some(first) {
+    is_paid_until(time.epoch_day(first) + delay, tax_year, delay, own, case)
+  } else {
+    is_paid_until(time.epoch_day(paid_on), tax_year, delay, own, case)
+  }
+
+  year = Window.tax_year.around(paid_on, own.tax_year_starts)
+  first_gap(moved_back(year.first, delay), moved_back(paid_on, delay), case, salaried)
+}
+
+// Stops at the first date that there is, since no salary can be supplied for an earlier day.
+fn moved_back(date: Date, delay: Delay) -> Date {
+  claim time.epoch_day(result)
+    == max(time.epoch_day(date) - delay, time.epoch_day(windows.first_date))
+
+  date.plus_days(-delay) else windows.first_date
 }
 
 fn year_warnings(gaps: Map<Int, Date>) -> List<Warning> {

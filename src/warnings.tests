@@ -299,6 +299,52 @@ test "pay in arrears needs last year's payslip that was paid in this one, or its
   expect correct(home_allowance(), case).warnings == []
 }
 
+test "the delay is the shortest of any salary's, from 0 to 31 days" {
+  var case = paid_in_arrears()
+  back_pay = salary(period("2026-01-01", "2026-01-31"), date("2026-06-30"), 300, 60)
+  case.payments.push(back_pay)
+  expect correct(home_allowance(), case).warnings == [year_gap(2026, "2026-03-01")]
+
+  case.payments = [back_pay]
+  expect correct(home_allowance(), case).warnings == [year_gap(2026, "2025-12-01")]
+
+  case.payments = [salary(back_pay.earned, date("2026-01-30"))]
+  expect correct(home_allowance(), case).warnings == []
+}
+
+test "a bonus has no part in the delay, which is 0 with no salary" {
+  var case = paid_in_arrears()
+  case.payments[0].kind = :bonus
+  case.payments[0].paid_on = date("2026-01-02")
+  expect correct(home_allowance(), case).warnings == [year_gap(2026, "2025-12-27")]
+
+  case.payments.truncate(1)
+  expect correct(home_allowance(), case).warnings == [year_gap(2026, "2026-01-01")]
+}
+
+test "the delay asks for no salary before the first date that there is" {
+  var tables = home_allowance()
+  tables.jurisdictions["US"].rates[0].since = date("0000-01-01")
+  var case = Case {
+    home: "US",
+    calendar: Calendar { covers: period("0000-01-01", "0001-12-31") },
+    payments: [salary(period("0000-01-01", "0000-01-31"), date("0000-02-05"))],
+  }
+
+  expect correct(tables, case).warnings == []
+
+  case.payments[0].earned.first = date("0000-01-02")
+  expect correct(tables, case).warnings == [year_gap(0, "0000-01-01")]
+
+  // All the days before this bonus move back too far, until it's paid a day later.
+  bonus = Payment { ..case.payments[0], kind: :bonus, paid_on: date("0000-01-06") }
+  case.payments = [bonus, salary(period("0000-12-01", "0000-12-31"), date("0001-01-05"))]
+  expect correct(tables, case).warnings == []
+
+  case.payments[0].paid_on = date("0000-01-07")
+  expect correct(tables, case).warnings == [year_gap(0, "0000-01-01")]
+}
+
 test "with any steady delay, a year is warned of just when it lacks a payslip that was paid in it" {
   (delay, length) = (each(0..=31), each(7, 14, 30))
   tables = home_allowance()

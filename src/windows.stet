@@ -110,7 +110,7 @@ internal spec fn Window.joins(self, date: Date, other: Date, tax_year: YearStart
   }
 }
 
-const first_date = Date { year: 0, month: 1, day: 1 }
+pub const first_date = Date { year: 0, month: 1, day: 1 }
 const last_date = Date { year: 9999, month: 12, day: 31 }
 
 // Returns the days of all the windows that hold the date, as far as there are dates.

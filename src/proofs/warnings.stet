@@ -141,11 +141,21 @@ proof fn settled_hosts_suffice(places: [Text], tables: Tables, case: Case) {
   }
 }
 
-// Each day of the home's tax year before `end` has a salary.
-spec fn is_paid_until(end: Date, year: Int, residence: Jurisdiction, case: Case) -> Bool {
+// Each day has a salary if its pay is due in that tax year of the home's, before day number `end`.
+spec fn is_paid_until(
+  end: Int,
+  year: Int,
+  delay: Int,
+  residence: Jurisdiction,
+  case: Case,
+) -> Bool {
   every date: Date {
-    if date < end and residence.tax_year_starts.year_of(date) == year {
-      rules.is_salaried(date, case)
+    every due: Date {
+      if time.epoch_day(due) < end
+          and time.epoch_day(due) == time.epoch_day(date) + delay
+          and residence.tax_year_starts.year_of(due) == year {
+        rules.is_salaried(date, case)
+      }
     }
   }
 }

@@ -124,7 +124,7 @@ def check_bands():
         assert working["total_before"] == other_pay + 2000 * int(working["id"]), working
     assert report["corrections"][0]["due"] == sum(40 * (n % 100) for n in range(10_000))
 
-    # Each of 9,999 years has salary for all but its last two days.
+    # Each of 9,999 years has salary for all but its last two days, whose pay is due in the next.
     years = range(1, 10_000)
     payments = [
         make_payment(str(year), "salary", date(year, 1, 1), date(year, 12, 29))
@@ -133,8 +133,38 @@ def check_bands():
     ]
     calendar = {"covers": period("0000-01-01", "9999-12-31"), "trips": []}
     assert run(tables, {"home": "home", "calendar": calendar, "payments": payments})["warnings"] == [
-        {"kind": "year_pay_missing", "tax_year": year, "first": str(date(year, 12, 30))}
+        {"kind": "year_pay_missing", "tax_year": year, "first": f"{year - 1:04}-12-30"}
         for year in years
+    ]
+
+
+def check_later_correction():
+    """20,000 weeks have a trip home, and pay in arrears that went to a host which taxes none."""
+    start = date(2000, 1, 3)
+    mondays = [start + timedelta(weeks=week) for week in range(20_000)]
+    case = make_case(period("1999-01-01", "2399-12-31"), ["A"], start, len(mondays))
+    case["calendar"]["trips"] = [
+        {"jurisdiction": place, "dates": period(day + timedelta(first), day + timedelta(last))}
+        for day in mondays
+        for place, first, last in [("A", 0, 4), ("home", 4, 6)]
+    ]
+    for payment, monday in zip(case["payments"], mondays):
+        payment["paid_on"] = str(monday + timedelta(days=11))
+        payment["recorded"][0]["jurisdiction"] = "A"
+
+    # This week is earned in 2000 and paid in 2001.
+    assert case["payments"].pop(51)["earned"] == period("2000-12-25", "2000-12-31")
+    tables = make_tables(["A"], more_than=366)
+    bands = [{"over": 4000, "percent": 20}]
+    tables["jurisdictions"]["home"]["rates"] = [
+        {"since": "0000-01-01", "salary": 0, "bonus": 20, "bands": bands}
+    ]
+    unpaid = period("2000-12-25", "2000-12-29")
+    assert run(tables, case)["warnings"] == [
+        {"kind": "salary_missing", "jurisdiction": "A", "workdays": 5, **unpaid},
+        {"kind": "year_pay_missing", "tax_year": 2000, "first": "1999-12-27"},
+        {"kind": "year_pay_missing", "tax_year": 2001, "first": "2000-12-27"},
+        {"kind": "employer_payment_unknown", "jurisdiction": "A"},
     ]
 
 
@@ -164,6 +194,7 @@ def check_pools():
 
 
 check_bands()
+check_later_correction()
 check_pools()
 check_warnings()
 check(period("1980-01-01", "2029-12-31"), [f"H{n}" for n in range(200)], date(1980, 1, 7), 2600)

@@ -120,3 +120,31 @@ diff - out <<'END'
 4000.00 at 25.0000
 363.64 at 45.0000
 END
+
+# This caller builds a case without the employer's payment, and then supplies it.
+sed 's/"jurisdiction": "US"/"jurisdiction": "PT"/' "$library/example/case.json" > src/example/case.json
+cat > src/main.stet <<'END'
+import json
+import acme/work_location { Case, Tables }
+
+const tables: Str = embed "example/tables.json"
+const case_json: Str = embed "example/case.json"
+
+fn unknown_for(case: Case) -> Text {
+  warnings = work_location.correct(json.decode_strict<Tables>(tables), case).warnings
+  if warnings is [:employer_payment_unknown(about)] { about.jurisdiction } else { "nowhere" }
+}
+
+fn main() {
+  given = json.decode_strict<Case>(case_json)
+  case = Case { home: "US", calendar: given.calendar, payments: given.payments }
+  Console.print(unknown_for(case))
+  Console.print(unknown_for(Case { ..case, employer_already_paid: 0 }))
+}
+END
+
+stet run src/main.stet > out
+diff - out <<'END'
+PT
+nowhere
+END

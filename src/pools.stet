@@ -48,11 +48,6 @@ fn count(side: Side, payments: [RevisedPayment], home: Home) -> YearPay {
         == payments[..at].sum(done => side.cents_before(done, turn, home))
     }
 
-    invariant every turn: Turn {
-      all.sum(entry => entry.cents_in_year(turn))
-        == payments[..at].sum(done => side.cents_in_year(done, turn, home))
-    }
-
     all.append(entries(side, payment, home))
   }
 

@@ -85,14 +85,6 @@ proof fn stays_follow_trips(diary: Diary, calendar: Calendar, home_name: Str, tr
       (stay.span.start <= day < stay.span.end) == trips[at].dates.has(date)
     }
 
-    prove every at, stay in diary.stays {
-      (stay.place == place) == (trips[at].jurisdiction == diary.places[place])
-    }
-
-    prove every at, stay in diary.stays {
-      (stay.place == home) == (trips[at].jurisdiction == home_name)
-    }
-
     last = last_stay(diary.stays, day)
     last_trip_works(calendar, trips, last, diary.places[place], date, home_name)
   }

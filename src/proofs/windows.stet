@@ -80,8 +80,5 @@ proof fn years_are_listed(
   } by {
     nearest = nearest_day(anchor, covers)
     prove any span in spans { span.start <= nearest < span.end }
-    if spans.first_where(span => span.start <= nearest < span.end) is some(year) {
-      prove window.is_inside(anchor, year, covers, tax_year)
-    }
   }
 }

@@ -1,9 +1,7 @@
 # Notes
 
 ## Open questions
-- May a pool take a share's credit above the home's tax on that share? The ticket for pools names no
-  limit on what a share gets, and none of its cases reaches one. Rule 4 is kept, so a share is filled
-  only up to that tax, and the rest goes to the next share or lapses.
+None.
 
 ## Rules that must always hold
 1. No cent of pay is lost or made up: each payment's location shares sum to its gross amount.

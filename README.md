@@ -72,7 +72,8 @@ up to an optional `employer_cap`. `savings_go_to` is `"employee"` (tax protectio
 | `employer_already_paid` | Optional: what the employer bore under earlier corrections. If it's left out (`none`, in code), it counts as 0 and may get a [warning](#warnings). After settling, update this and `recorded`, and a later run asks only for the difference |
 | `other_pay` | Optional: pay that uses up bands and isn't in `payments`, each with a `jurisdiction`, `paid_on` and an `amount` |
 
-[NOTES.md](NOTES.md) has the finer rules.
+Her time at home needn't be listed. A trip home changes nothing in the report, so a host keeps the
+work of the day that she flew back. [NOTES.md](NOTES.md) has the finer rules.
 
 ## Bands
 
@@ -143,9 +144,13 @@ the JSON's `warnings` list, which is always there:
 
 **A report without warnings is still only as right as its input.** Warnings can't reveal:
 - a missing trip or bonus, or `other_pay` that's incomplete
-- a missing salary that was earned at home in one tax year and paid in the next, though the home's
-  bands should count it
-- pay from outside the calendar that a host's bands or a pool should have counted.
+- a missing payslip whose days back pay covers, or whose trip was removed, or that was paid with
+  another delay than the case's
+- that a host has tax to give back, if every payslip that records it is missing
+- a payment that an earlier correction listed, and this case leaves out
+- pay that's listed twice, under two ids or as both a payment and `other_pay`
+- pay from outside the calendar that a host's bands or a pool should have counted
+- a mistyped date, amount or home.
 
 ## Limits
 
@@ -168,18 +173,23 @@ share no pool, and the second uses the bands again unless you give it `other_pay
   or months from any date. The days are counted as the calendar's trips, workweek, days off and
   extra workdays say. `crossed_on` is the first day that went over, `taxed_from` is the first workday
   that's taxed, and `busiest_window` is a window with the highest count, `most_days`.
+- **Trips home.** None takes a day's work from a host. Of the hosts that share a workday, the one
+  with the last trip gets its work.
 - **A short calendar.** Without a warning about earlier history or later travel, each host taxes the
   same workdays of the calendar, whatever she did before or after it. The findings could still
   change: days outside the calendar count as none abroad, so a crossing can be missed or dated late.
-- **Missing salary.** Each workday that a host taxes is in a salary's earning period, or else between
-  the dates of a `salary_missing` warning for that host.
+- **Missing salary.** Each workday that a host taxes, or that she worked with a host that's on the
+  payslips, is in a salary's earning period, or else between the dates of a `salary_missing` warning
+  for that host.
 - **No workdays.** A payment gets a warning if its earning period has a day with a host and no
   workday.
 - **Too much withheld.** A payment gets a warning, with both amounts, if its withholding totals more
   than its gross.
 - **A gap in the year's salary.** A tax year gets a warning if a payment goes through the home's bands
-  and an earlier day of that year is in no salary's earning period, unless the home has other pay in
-  that year. The warning's date is no later than that day.
+  and an earlier day of that year, moved back by the delay, is in no salary's earning period, unless
+  the home has other pay in that year. The warning's date is no later than that moved day.
+- **A forgotten settlement.** If `employer_already_paid` is left out and some place is on the
+  payslips, a warning names the first such place.
 - **Shares.** Every payment is in the report, and its shares sum to its gross amount. A host has
   just those workdays of the earning period that she worked there and that one of its thresholds
   reaches, and the home has the rest, whatever the pay date. Each share is less than a cent from its
@@ -217,7 +227,9 @@ Only tested, by examples and on random cases:
 - That valid input gets a report.
 - That no warning is needless or repeated, and the warnings' order, counts and exact dates.
 - That without a warning about earlier history or later travel, such travel moves no odd cent.
+- That the whole report, with its warnings and odd cents, is the same without the trips home.
 - That a case which is run again after settling finds the same amounts due, and so asks for nothing.
+  If it leaves out `employer_already_paid`, it asks for nothing or has a warning.
 - That the order of payments and other pay changes no other amount, such as a share's odd cent or a
   pooled credit.
 - That turning pooling on changes no finding, share, tax before credits, working or warning.

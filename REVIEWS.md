@@ -1,5 +1,8 @@
 # Reviews
 
+The owner has settled all the questions in the two reviews of 2027-01-08. The first's question 1, and
+the second's 1, 3, 6 and the first half of 4, were faults and are fixed. The rest need no change.
+
 ## 2027-01-08, at a6ade3f (after pooled credits)
 
 **No bug found.**

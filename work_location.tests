@@ -1,51 +1,46 @@
 import random
 import ./src/inputs { Recorded }
 import ./src/money { Money }
+import ./src/outcomes { owed }
 import ./src/plain
 import ./src/random_cases { Scale, names, random_case, random_tables, shifted }
 import ./src/samples { record_settlement, sample_case, sample_tables }
 import ./src/windows { Window }
 
-// What the employee owes, and then the employer.
-fn owed(tables: Tables, case: Case) -> (Money, Money) {
-  settled = correct(tables, case).settlement
-  (settled.employee_owes, settled.employer_owes)
-}
-
 test "protection puts the extra cost on the employer" {
   expect correct(sample_tables(), sample_case()).settlement.totals
     == Totals { withheld: 1240.00, due: 1560.00, stay_at_home: 1240.00 }
 
-  expect owed(sample_tables(), sample_case()) == (0.00, 320.00)
+  expect owed(correct(sample_tables(), sample_case())) == (0.00, 320.00)
 }
 
 test "protection doesn't cover home tax that a payslip missed" {
   var case = sample_case()
   case.payments[0].recorded[0].withheld -= 50.00
-  expect owed(sample_tables(), case) == (50.00, 320.00)
+  expect owed(correct(sample_tables(), case)) == (50.00, 320.00)
 }
 
 test "a saving goes to whoever the policy names" {
   var tables = sample_tables()
   tables.jurisdictions["NY"].credits["PT"] = :exemption
   tables.jurisdictions["PT"].rates[0].salary = 10
-  expect owed(tables, sample_case()) == (-320.00, 0.00)
+  expect owed(correct(tables, sample_case())) == (-320.00, 0.00)
 
   tables.policy.savings_go_to = :employer
-  expect owed(tables, sample_case()) == (0.00, -320.00)
+  expect owed(correct(tables, sample_case())) == (0.00, -320.00)
 }
 
 test "a settled case asks for nothing more, and withdrawing the trip undoes it" {
   var tables = sample_tables(), case = sample_case()
   tables.policy.deductible = 100.00
-  expect owed(tables, case) == (100.00, 220.00)
+  expect owed(correct(tables, case)) == (100.00, 220.00)
 
   record_settlement(edit case, correct(tables, case))
-  expect owed(tables, case) == (0.00, 0.00)
+  expect owed(correct(tables, case)) == (0.00, 0.00)
   expect correct(tables, case).corrections.all(row => row.change == 0)
 
   case.calendar.trips = []
-  expect owed(tables, case) == (-100.00, -220.00)
+  expect owed(correct(tables, case)) == (-100.00, -220.00)
 }
 
 test "a case with no payments still has findings" {
@@ -62,14 +57,14 @@ test "the most money that's accepted doesn't overflow when it's taxed twice in f
   case.payments = [case.payments[1]]
   case.payments[0].gross = most
   case.payments[0].recorded = [Recorded { jurisdiction: "NY", share: most, withheld: 0 }]
-  expect owed(tables, case) == (most, most)
+  expect owed(correct(tables, case)) == (most, most)
 
   highest = Band { over: Money.units(Int.max_value()), percent: 0 }
   for _, edit jurisdiction in tables.jurisdictions {
     jurisdiction.rates[0].bands = [Band { over: 0.01, percent: 100 }, highest]
   }
 
-  expect owed(tables, case) == (most, most)
+  expect owed(correct(tables, case)) == (most, most)
 }
 
 // The comparisons below would say little if long rules were always crossed, or never.
@@ -234,7 +229,7 @@ test "no settled case asks for anything more" (seed: u32) {
   tables = random_tables(edit rng, scale)
   var case = random_case(edit rng, scale)
   record_settlement(edit case, correct(tables, case))
-  expect owed(tables, case) == (0, 0)
+  expect owed(correct(tables, case)) == (0, 0)
   expect correct(tables, case).corrections
     .all(row => row.change == 0 and row.recorded_pay == row.corrected_pay)
 }
@@ -246,7 +241,7 @@ test "nobody pays twice without a warning, even if the employer's payment is lef
   var case = random_case(edit rng, scale)
   record_settlement(edit case, correct(tables, case))
   case.employer_already_paid = none
-  expect owed(tables, case) == (0, 0)
+  expect owed(correct(tables, case)) == (0, 0)
     or correct(tables, case).warnings.any(warning => warning is :employer_payment_unknown(_))
 }
 

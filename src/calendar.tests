@@ -1,7 +1,7 @@
 import ./helpers { date, drawn, period, trip }
-import ./money { Money }
+import ./outcomes { owed, total_in }
 import ./samples { example_case, example_tables }
-import ../work_location { Report, correct }
+import ../work_location { correct }
 
 // Two weeks, from a Monday to a Sunday.
 fn fortnight(take trips: List<Trip>) -> Calendar {
@@ -77,10 +77,6 @@ test "dates outside the calendar are refused" {
   expect Diary.new(calendar, "NY") fails :outside_calendar(_)
 }
 
-fn due_in(jurisdiction: Str, report: Report) -> Money {
-  report.corrections.filter(row => row.jurisdiction == jurisdiction).sum(row => row.due)
-}
-
 test "a host keeps the work of the day that she flew home" {
   var tables = example_tables(), case = example_case()
   edit threshold = tables.jurisdictions["GB"].thresholds[0]
@@ -95,8 +91,8 @@ test "a host keeps the work of the day that she flew home" {
   report = correct(tables, case)
   expect report.findings[0].most_days == 30
   expect report.findings[0].crossed_on == date("2026-05-22")
-  expect due_in("GB", report) == 5830.10
-  expect report.settlement.employee_owes == 771.49 and report.settlement.employer_owes == 2085.96
+  expect total_in("GB", report).due == 5830.10
+  expect owed(report) == (771.49, 2085.96)
 
   case.calendar.trips[1].dates.first = date("2026-05-21")
   expect correct(tables, case) fails :bad_calendar(:overlapping_trips(_, _))
@@ -124,5 +120,5 @@ test "the later of two hosts gets the work of a day that ends at home" {
 
   report = correct(example_tables(), case)
   expect report.findings[0].most_days == 1
-  expect due_in("PT", report) == 5873.08
+  expect total_in("PT", report).due == 5873.08
 }

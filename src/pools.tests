@@ -3,6 +3,7 @@ import ./bands { Band }
 import ./helpers { date }
 import ./inputs { Case, Tables }
 import ./money { Money }
+import ./outcomes { owed }
 import ./plain
 import ./random_cases { Scale, names, random_pooled }
 import ./samples { example_case, example_tables, pooled_allowance }
@@ -28,19 +29,13 @@ fn credits(host: Str, report: Report) -> List<Amount> {
   charges_of(host, report).map(charge => charge.credit)
 }
 
-// The extra cost, and what the employee and the employer owe.
-fn costs(report: Report) -> (Money, Money, Money) {
-  settled = report.settlement
-  (settled.extra_cost, settled.employee_owes, settled.employer_owes)
-}
-
 test "credit that's cut off goes back to an earlier payment, however they're listed" {
   report = correct(pooled_allowance(), example_case())
   expect charges_of("PT", report).map(charge => charge.host_tax)
     == [87.27, 1920.00, 1462.86, 1105.92]
   expect credits("PT", report) == [743.24, 1600.00, 1219.05, 1013.76]
   expect report.corrections.map(row => row.change) == [4576.05, -4576.05]
-  expect costs(report) == (0, 0, 0)
+  expect report.settlement.extra_cost == 0 and owed(report) == (0, 0)
 
   var case = example_case()
   case.payments.reverse()
@@ -54,7 +49,8 @@ test "only the home's choice to pool matters" {
   tables.jurisdictions["US"].pools_credits = false
   tables.jurisdictions["PT"].pools_credits = true
   report = correct(tables, example_case())
-  expect credits("PT", report)[0] == 87.27 and costs(report) == (655.97, 331.19, 324.78)
+  expect credits("PT", report)[0] == 87.27
+  expect report.settlement.extra_cost == 655.97 and owed(report) == (331.19, 324.78)
 }
 
 test "a pool has only the table's percentage of the host's tax" {
@@ -62,7 +58,7 @@ test "a pool has only the table's percentage of the host's tax" {
   tables.jurisdictions["US"].credits["PT"] = :credit(90)
   report = correct(tables, example_case())
   expect credits("PT", report) == [304.06, 1600.00, 1219.05, 995.33]
-  expect costs(report) == (457.61, 291.52, 166.09)
+  expect report.settlement.extra_cost == 457.61 and owed(report) == (291.52, 166.09)
 }
 
 test "credit goes on to a later payment, but lapses with its year" {

@@ -2,13 +2,11 @@
 import json
 import ./bands { Band, Bands }
 import ./calendar { Calendar }
-import ./dates { Period }
-import ./helpers { date, period, trip }
-import ./inputs { Case, Jurisdiction, Payment, Recorded, Tables }
-import ./money { Amount }
+import ./helpers { date, paid_at, period, trip }
+import ./inputs { Case, Jurisdiction, Recorded, Tables }
 import ./policy { Policy }
 import ./thresholds { Threshold }
-import ./withholding { PayKind, Rate }
+import ./withholding { Rate }
 import ../work_location { Report, correct }
 
 // NY takes 20% and credits PT's tax. PT takes 30%, from the first day, after 20 days in 12 months.
@@ -38,6 +36,7 @@ pub fn sample_tables() -> Tables {
 
 // February has 20 workdays and March has 22.
 pub fn sample_case() -> Case {
+  both_months = period("2026-02-01", "2026-03-31")
   Case {
     home: "NY",
     calendar: Calendar {
@@ -45,16 +44,11 @@ pub fn sample_case() -> Case {
       trips: [trip("PT", "2026-03-01", "2026-03-31")],
     },
     payments: [
-      paid_at_home("feb", :salary, "2026-02-27", period("2026-02-01", "2026-02-28"), 1000.00),
-      paid_at_home("mar", :salary, "2026-03-31", period("2026-03-01", "2026-03-31"), 1000.00),
-      paid_at_home("bonus", :bonus, "2027-01-15", period("2026-02-01", "2026-03-31"), 4200.00),
+      paid_at("NY", "feb", period("2026-02-01", "2026-02-28"), date("2026-02-27"), 1000, 200),
+      paid_at("NY", "mar", period("2026-03-01", "2026-03-31"), date("2026-03-31"), 1000, 200),
+      paid_at("NY", "bonus", both_months, date("2027-01-15"), 4200, 840, :bonus),
     ],
   }
-}
-
-fn paid_at_home(id: Text, kind: PayKind, paid_on: Text, earned: Period, gross: Amount) -> Payment {
-  recorded = Recorded { jurisdiction: "NY", share: gross, withheld: gross.div(5, :half_up) }
-  Payment { id, kind, paid_on: date(paid_on), earned, gross, recorded: [recorded] }
 }
 
 const tables_json: Str = embed "../example/tables.json"

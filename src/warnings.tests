@@ -1,8 +1,9 @@
 import ./bands { Band }
 import ./calendar { Calendar }
-import ./helpers { date, other_pay, period, trip }
+import ./helpers { date, other_pay, paid_at, period, trip }
 import ./inputs { Case, Recorded, Tables }
 import ./money { Money }
+import ./outcomes { owed, total_in }
 import ./random_cases { shifted }
 import ./samples { banded_us, example_case, example_from_april, example_tables, settled_example }
 import ./windows { YearStart }
@@ -75,17 +76,11 @@ fn unpaid(workdays: Size, first: Text, last: Text) -> Warning {
   })
 }
 
-fn change_in_pt(case: Case) -> Money {
-  correct(example_tables(), case).corrections
-    .filter(row => row.jurisdiction == "PT")
-    .sum(row => row.change)
-}
-
 test "a bonus doesn't stand in for a missing salary" {
   var case = example_case()
   case.payments.remove(1)
   expect warned(case) == [unpaid(20, "2026-04-01", "2026-04-30")]
-  expect change_in_pt(case) == 3997.12
+  expect total_in("PT", correct(example_tables(), case)).change == 3997.12
 }
 
 test "a host's gaps in salary make one warning, and untaxed workdays need no salary" {
@@ -98,11 +93,11 @@ test "a host that has to give tax back needs the salary for each day that she wo
   var case = settled_example()
   case.calendar.covers = period("2025-01-01", "2027-12-31")
   case.calendar.trips = [trip("PT", "2026-03-16", "2026-04-24")]
-  expect change_in_pt(case) == -5997.12
+  expect total_in("PT", correct(example_tables(), case)).change == -5997.12
   expect warned(case) == []
 
   case.payments.remove(1)
-  expect change_in_pt(case) == -3997.12
+  expect total_in("PT", correct(example_tables(), case)).change == -3997.12
   expect warned(case) == [unpaid(16, "2026-04-01", "2026-04-24")]
 
   var unsettled = Case { ..example_case(), calendar: case.calendar }
@@ -116,7 +111,7 @@ test "a month of leave abroad gets a warning, and its pay still stays at home" {
   var case = example_case()
   case.calendar.days_off[1] = period("2026-04-01", "2026-04-30")
   expect warned(case) == [idle("April")]
-  expect change_in_pt(case) == 3574.72
+  expect total_in("PT", correct(example_tables(), case)).change == 3574.72
 }
 
 test "an empty workweek gets a warning for each payment, in their order" {
@@ -214,27 +209,21 @@ test "each of the home's tax years gets one warning, in order, even outside the 
     == [year_gap(-1, "0000-01-01"), year_gap(2026, "2026-06-01"), year_gap(9999, "9999-04-06")]
 }
 
-// What the employee owes, and then the employer.
-fn owed(tables: Tables, case: Case) -> (Money, Money) {
-  settled = correct(tables, case).settlement
-  (settled.employee_owes, settled.employer_owes)
-}
-
 fn unknown_payment(jurisdiction: Text) -> Warning {
   :employer_payment_unknown(UnknownEmployerPayment { jurisdiction })
 }
 
 test "a settled case has to say what the employer paid, and even 0 will do" {
   var case = settled_example()
-  expect owed(example_tables(), case) == (0, 0)
+  expect owed(correct(example_tables(), case)) == (0, 0)
   expect warned(case) == []
 
   case.employer_already_paid = none
-  expect owed(example_tables(), case) == (-833.26, 833.26)
+  expect owed(correct(example_tables(), case)) == (-833.26, 833.26)
   expect warned(case) == [unknown_payment("PT")]
 
   case.employer_already_paid = 0
-  expect owed(example_tables(), case) == (-833.26, 833.26)
+  expect owed(correct(example_tables(), case)) == (-833.26, 833.26)
   expect warned(case) == []
 }
 
@@ -265,50 +254,45 @@ fn home_allowance() -> Tables {
   tables
 }
 
-fn salary(earned: Period, paid_on: Date, gross: Amount = 8000, withheld: Amount = 0) -> Payment {
-  recorded = Recorded { jurisdiction: "US", share: gross, withheld }
-  Payment { id: "{paid_on}", kind: :salary, paid_on, earned, gross, recorded: [recorded] }
-}
-
 // She stays at home, and December to February are each paid on the 5th of the next month.
 fn paid_in_arrears() -> Case {
   Case {
     home: "US",
     calendar: Calendar { covers: period("2025-12-01", "2026-12-31") },
     payments: [
-      salary(period("2025-12-01", "2025-12-31"), date("2026-01-05")),
-      salary(period("2026-01-01", "2026-01-31"), date("2026-02-05"), withheld: 1600),
-      salary(period("2026-02-01", "2026-02-28"), date("2026-03-05"), withheld: 1600),
+      paid_at("US", "dec", period("2025-12-01", "2025-12-31"), date("2026-01-05"), 8000),
+      paid_at("US", "jan", period("2026-01-01", "2026-01-31"), date("2026-02-05"), 8000, 1600),
+      paid_at("US", "feb", period("2026-02-01", "2026-02-28"), date("2026-03-05"), 8000, 1600),
     ],
   }
 }
 
 test "pay in arrears needs no payslip that isn't paid yet" {
-  expect owed(home_allowance(), paid_in_arrears()) == (0, 0)
+  expect owed(correct(home_allowance(), paid_in_arrears())) == (0, 0)
   expect correct(home_allowance(), paid_in_arrears()).warnings == []
 }
 
 test "pay in arrears needs last year's payslip that was paid in this one, or its other pay" {
   var case = paid_in_arrears()
   case.payments.remove(0)
-  expect owed(home_allowance(), case) == (-1600.00, 0)
+  expect owed(correct(home_allowance(), case)) == (-1600.00, 0)
   expect correct(home_allowance(), case).warnings == [year_gap(2026, "2025-12-27")]
 
   case.other_pay = [other_pay("US", "2026-01-05", 8000)]
-  expect owed(home_allowance(), case) == (0, 0)
+  expect owed(correct(home_allowance(), case)) == (0, 0)
   expect correct(home_allowance(), case).warnings == []
 }
 
 test "the delay is the shortest of any salary's, from 0 to 31 days" {
   var case = paid_in_arrears()
-  back_pay = salary(period("2026-01-01", "2026-01-31"), date("2026-06-30"), 300, 60)
+  back_pay = paid_at("US", "back", period("2026-01-01", "2026-01-31"), date("2026-06-30"), 300, 60)
   case.payments.push(back_pay)
   expect correct(home_allowance(), case).warnings == [year_gap(2026, "2026-03-01")]
 
   case.payments = [back_pay]
   expect correct(home_allowance(), case).warnings == [year_gap(2026, "2025-12-01")]
 
-  case.payments = [salary(back_pay.earned, date("2026-01-30"))]
+  case.payments = [paid_at("US", "jan", back_pay.earned, date("2026-01-30"), 8000)]
   expect correct(home_allowance(), case).warnings == []
 }
 
@@ -328,7 +312,7 @@ test "the delay asks for no salary before the first date that there is" {
   var case = Case {
     home: "US",
     calendar: Calendar { covers: period("0000-01-01", "0001-12-31") },
-    payments: [salary(period("0000-01-01", "0000-01-31"), date("0000-02-05"))],
+    payments: [paid_at("US", "jan", period("0000-01-01", "0000-01-31"), date("0000-02-05"), 8000)],
   }
 
   expect correct(tables, case).warnings == []
@@ -338,7 +322,8 @@ test "the delay asks for no salary before the first date that there is" {
 
   // All the days before this bonus move back too far, until it's paid a day later.
   bonus = Payment { ..case.payments[0], kind: :bonus, paid_on: date("0000-01-06") }
-  case.payments = [bonus, salary(period("0000-12-01", "0000-12-31"), date("0001-01-05"))]
+  december = paid_at("US", "dec", period("0000-12-01", "0000-12-31"), date("0001-01-05"), 8000)
+  case.payments = [bonus, december]
   expect correct(tables, case).warnings == []
 
   case.payments[0].paid_on = date("0000-01-07")
@@ -351,7 +336,7 @@ test "with any steady delay, a year is warned of just when it lacks a payslip th
   covers = period("2025-10-01", "2026-03-31")
   salaries = List.filled_by(covers.size() / length, at => {
     earned = covers.dates_of(Span { start: at * length, end: (at + 1) * length })
-    salary(earned, shifted(earned.last, delay))
+    paid_at("US", "{at}", earned, shifted(earned.last, delay), 8000)
   })
 
   whole = Case {

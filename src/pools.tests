@@ -6,17 +6,16 @@ import ./money { Money }
 import ./outcomes { owed }
 import ./plain
 import ./random_cases { Scale, names, random_pooled }
-import ./samples { example_case, example_tables, pooled_allowance }
+import ./samples { example_case, example_tables, example_with_rate, pooled, pooled_allowance }
 import ./windows { YearStart }
 import ./withholding { Rate }
 import ../work_location { Report, correct }
 
 // PT takes more than US of each salary, and less of the bonus.
-fn low_bonus_rate() -> Tables {
-  var tables = pooled_allowance()
-  tables.jurisdictions["PT"].rates = [Rate { since: date("2026-01-01"), salary: 22, bonus: 10 }]
-  tables
-}
+fn low_bonus_rate() -> Tables { pooled(example_with_rate("PT", salary: 22, bonus: 10)) }
+
+// The bonus puts 1,290.24 in the pool.
+fn high_bonus_rate() -> Tables { pooled(example_with_rate("PT", salary: 0, bonus: 50)) }
 
 // The example's payments are March, April, May and a bonus.
 fn charges_of(host: Str, report: Report) -> List<Charge> {
@@ -122,13 +121,6 @@ test "an exemption, or a host that's left out, has no pool" {
 
   _ = tables.jurisdictions["US"].credits.swap_remove("PT")
   expect credits("PT", correct(tables, example_case())) == [0, 0, 0, 0]
-}
-
-// PT takes no salary and half of the bonus, which puts 1,290.24 in the pool.
-fn high_bonus_rate() -> Tables {
-  var tables = pooled_allowance()
-  tables.jurisdictions["PT"].rates = [Rate { since: date("2026-01-01"), salary: 0, bonus: 50 }]
-  tables
 }
 
 test "a share is filled only up to the home's tax, and the rest goes to the next" {

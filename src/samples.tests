@@ -4,6 +4,7 @@ import ./bands { Band, Bands }
 import ./calendar { Calendar }
 import ./helpers { date, paid_at, period, trip }
 import ./inputs { Case, Jurisdiction, Recorded, Tables }
+import ./money { Percent }
 import ./policy { Policy }
 import ./thresholds { Threshold }
 import ./withholding { Rate }
@@ -89,27 +90,35 @@ pub fn example_from_april() -> Case {
   case
 }
 
-// The example's tables, where PT has an allowance and two bands.
-pub fn banded_pt() -> Tables {
+// The example's tables, with this as one jurisdiction's only rate.
+pub fn example_with_rate(
+  jurisdiction: Str,
+  salary: Percent,
+  bonus: Percent? = none,
+  take bands: Bands = [],
+  since: Text = "2026-01-01",
+) -> Tables {
   var tables = example_tables()
-  bands: Bands = [Band { over: 4000, percent: 25 }, Band { over: 15_000, percent: 45 }]
-  tables.jurisdictions["PT"].rates = [Rate { since: date("2026-01-01"), salary: 0, bands }]
+  tables.jurisdictions[jurisdiction].rates = [Rate { since: date(since), salary, bonus, bands }]
   tables
 }
 
-// The example's tables, where the home has bands.
-pub fn banded_us() -> Tables {
-  var tables = example_tables()
-  bands: Bands = [Band { over: 16_000, percent: 20 }, Band { over: 70_000, percent: 30 }]
-  tables.jurisdictions["US"].rates = [Rate { since: date("2026-01-01"), salary: 10, bands }]
-  tables
-}
-
-// The example's tables, where PT has an allowance and the home pools credits.
-pub fn pooled_allowance() -> Tables {
-  var tables = example_tables()
-  bands: Bands = [Band { over: 4000, percent: 24 }]
-  tables.jurisdictions["PT"].rates = [Rate { since: date("2026-01-01"), salary: 0, bands }]
+// Has the example's home pool its credits.
+pub fn pooled(take tables: Tables) -> Tables {
   tables.jurisdictions["US"].pools_credits = true
   tables
+}
+
+pub fn banded_pt() -> Tables {
+  bands: Bands = [Band { over: 4000, percent: 25 }, Band { over: 15_000, percent: 45 }]
+  example_with_rate("PT", salary: 0, bands: bands)
+}
+
+pub fn banded_us() -> Tables {
+  bands: Bands = [Band { over: 16_000, percent: 20 }, Band { over: 70_000, percent: 30 }]
+  example_with_rate("US", salary: 10, bands: bands)
+}
+
+pub fn pooled_allowance() -> Tables {
+  pooled(example_with_rate("PT", salary: 0, bands: [Band { over: 4000, percent: 24 }]))
 }

@@ -5,9 +5,10 @@ import ./inputs { Case, Recorded, Tables }
 import ./money { Money }
 import ./outcomes { owed, total_in }
 import ./random_cases { shifted }
-import ./samples { banded_us, example_case, example_from_april, example_tables, settled_example }
+import ./samples {
+  banded_us, example_case, example_from_april, example_tables, example_with_rate, settled_example,
+}
 import ./windows { YearStart }
-import ./withholding { Rate }
 import ../work_location { correct }
 
 fn warned(case: Case) -> List<Warning> { correct(example_tables(), case).warnings }
@@ -244,14 +245,8 @@ test "a cent puts a host on the payslips, and only the first by name gets the wa
   expect warned(case) == [unknown_payment("GB")]
 }
 
-// The example's tables, where the home takes 20% of the year's pay above 8,000.
 fn home_allowance() -> Tables {
-  var tables = example_tables()
-  tables.jurisdictions["US"].rates = [
-    Rate { since: date("2025-01-01"), salary: 0, bands: [Band { over: 8000, percent: 20 }] },
-  ]
-
-  tables
+  example_with_rate("US", salary: 0, bands: [Band { over: 8000, percent: 20 }], since: "2025-01-01")
 }
 
 // She stays at home, and December to February are each paid on the 5th of the next month.

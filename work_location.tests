@@ -3,7 +3,7 @@ import ./src/inputs { Recorded }
 import ./src/money { Money }
 import ./src/outcomes { owed }
 import ./src/plain
-import ./src/random_cases { Scale, names, random_case, random_tables, shifted }
+import ./src/random_cases { Scale, inputs_at_each_scale, names, random_inputs, shifted }
 import ./src/samples { record_settlement, sample_case, sample_tables }
 import ./src/windows { Window }
 
@@ -71,7 +71,7 @@ test "the most money that's accepted doesn't overflow when it's taxed twice in f
 test "cases of years fall on both sides of 183 days, in each kind of window" {
   var rng = random.new(1), findings = List<Finding>()
   for _ in 0..100 {
-    (tables, case) = (random_tables(edit rng, :years), random_case(edit rng, :years))
+    (tables, case) = random_inputs(edit rng, :years)
     findings.append(correct(tables, case).findings)
   }
 
@@ -86,7 +86,7 @@ test "cases of years fall on both sides of 183 days, in each kind of window" {
 test "random cases get each kind of warning, and go without each" {
   var rng = random.new(1)
   reports = List.filled_by(200, _ => {
-    (tables, case) = (random_tables(edit rng, :weeks), random_case(edit rng, :weeks))
+    (tables, case) = random_inputs(edit rng, :weeks)
     json.encode(correct(tables, case).warnings)
   })
 
@@ -103,9 +103,7 @@ test "random cases get each kind of warning, and go without each" {
 }
 
 test "findings agree with the plain version" (seed: u32) {
-  scale = each(Scale.all)
-  var rng = random.new(seed)
-  (tables, case) = (random_tables(edit rng, scale), random_case(edit rng, scale))
+  (tables, case) = inputs_at_each_scale(seed)
   var findings = correct(tables, case).findings.reversed()
   for host in names {
     if host == case.home or not case.calendar.trips.any(trip => trip.jurisdiction == host) {
@@ -121,16 +119,12 @@ test "findings agree with the plain version" (seed: u32) {
 }
 
 test "warnings agree with the plain version" (seed: u32) {
-  scale = each(Scale.all)
-  var rng = random.new(seed)
-  (tables, case) = (random_tables(edit rng, scale), random_case(edit rng, scale))
+  (tables, case) = inputs_at_each_scale(seed)
   expect correct(tables, case).warnings == plain.all_warnings(tables, case)
 }
 
 test "shares and their tax agree with the plain version" (seed: u32) {
-  scale = each(Scale.all)
-  var rng = random.new(seed)
-  (tables, case) = (random_tables(edit rng, scale), random_case(edit rng, scale))
+  (tables, case) = inputs_at_each_scale(seed)
   taxed = plain.taxed_in(tables, case)
   payments = correct(tables, case).payments
   for at, revised in payments {
@@ -159,9 +153,7 @@ test "shares and their tax agree with the plain version" (seed: u32) {
 }
 
 test "the working for bands agrees with the plain version" (seed: u32) {
-  scale = each(Scale.all)
-  var rng = random.new(seed)
-  (tables, case) = (random_tables(edit rng, scale), random_case(edit rng, scale))
+  (tables, case) = inputs_at_each_scale(seed)
   report = correct(tables, case)
   expect report.bands == plain.workings(tables, case, report.payments)
 }
@@ -173,9 +165,7 @@ fn untaxed_shares(report: Report) -> List<Text> {
 }
 
 test "bands and other pay change no finding or share" (seed: u32) {
-  scale = each(Scale.all)
-  var rng = random.new(seed)
-  var tables = random_tables(edit rng, scale), case = random_case(edit rng, scale)
+  var (tables, case) = inputs_at_each_scale(seed)
   banded = correct(tables, case)
   for _, edit jurisdiction in tables.jurisdictions {
     jurisdiction.rates = jurisdiction.rates.map(rate => Rate { ..rate, bands: [] })
@@ -189,9 +179,7 @@ test "bands and other pay change no finding or share" (seed: u32) {
 }
 
 test "the corrections account for all pay and tax, and the two parties fund them" (seed: u32) {
-  scale = each(Scale.all)
-  var rng = random.new(seed)
-  (tables, case) = (random_tables(edit rng, scale), random_case(edit rng, scale))
+  (tables, case) = inputs_at_each_scale(seed)
   report = correct(tables, case)
   shares = report.payments.flat_map(payment => payment.shares)
   recorded = case.payments.flat_map(payment => payment.recorded)
@@ -216,18 +204,13 @@ test "the corrections account for all pay and tax, and the two parties fund them
 }
 
 test "each correction has the pay and tax of its own tax year" (seed: u32) {
-  scale = each(Scale.all)
-  var rng = random.new(seed)
-  (tables, case) = (random_tables(edit rng, scale), random_case(edit rng, scale))
+  (tables, case) = inputs_at_each_scale(seed)
   report = correct(tables, case)
   expect report.corrections == plain.correction_rows(tables, case, report.payments)
 }
 
 test "no settled case asks for anything more" (seed: u32) {
-  scale = each(Scale.all)
-  var rng = random.new(seed)
-  tables = random_tables(edit rng, scale)
-  var case = random_case(edit rng, scale)
+  var (tables, case) = inputs_at_each_scale(seed)
   record_settlement(edit case, correct(tables, case))
   expect owed(correct(tables, case)) == (0, 0)
   expect correct(tables, case).corrections
@@ -235,10 +218,7 @@ test "no settled case asks for anything more" (seed: u32) {
 }
 
 test "nobody pays twice without a warning, even if the employer's payment is left out" (seed: u32) {
-  scale = each(Scale.all)
-  var rng = random.new(seed)
-  tables = random_tables(edit rng, scale)
-  var case = random_case(edit rng, scale)
+  var (tables, case) = inputs_at_each_scale(seed)
   record_settlement(edit case, correct(tables, case))
   case.employer_already_paid = none
   expect owed(correct(tables, case)) == (0, 0)
@@ -246,10 +226,7 @@ test "nobody pays twice without a warning, even if the employer's payment is lef
 }
 
 test "the stay-at-home tax is what's due with no trips" (seed: u32) {
-  scale = each(Scale.all)
-  var rng = random.new(seed)
-  tables = random_tables(edit rng, scale)
-  var case = random_case(edit rng, scale)
+  var (tables, case) = inputs_at_each_scale(seed)
   traveled = correct(tables, case).settlement
   case.calendar.trips = []
   stayed = correct(tables, case).settlement
@@ -257,10 +234,8 @@ test "the stay-at-home tax is what's due with no trips" (seed: u32) {
 }
 
 test "the order of trips, payments and other pay changes no amount" (seed: u32) {
-  scale = each(Scale.all)
   var rng = random.new(seed)
-  tables = random_tables(edit rng, scale)
-  var case = random_case(edit rng, scale)
+  var (tables, case) = random_inputs(edit rng, each(Scale.all))
   before = correct(tables, case)
   rng.shuffle(edit case.calendar.trips)
   rng.shuffle(edit case.payments)
@@ -273,10 +248,7 @@ test "the order of trips, payments and other pay changes no amount" (seed: u32) 
 
 // A third of a random case's trips are to her home, and half begin on the day that another ends.
 test "trips home change nothing in a report" (seed: u32) {
-  scale = each(Scale.all)
-  var rng = random.new(seed)
-  tables = random_tables(edit rng, scale)
-  var case = random_case(edit rng, scale)
+  var (tables, case) = inputs_at_each_scale(seed)
   listed = correct(tables, case)
   case.calendar.trips.retain(trip => trip.jurisdiction != case.home)
   expect correct(tables, case) == listed
@@ -284,9 +256,7 @@ test "trips home change nothing in a report" (seed: u32) {
 
 // More days abroad never untax a day, so a stay that's longer than any window is the worst case.
 test "travel outside the calendar changes no share, unless a warning said so" (seed: u32) {
-  scale = each(Scale.all)
-  var rng = random.new(seed)
-  (tables, case) = (random_tables(edit rng, scale), random_case(edit rng, scale))
+  (tables, case) = inputs_at_each_scale(seed)
   report = correct(tables, case)
   covers = case.calendar.covers
   for host in names {

@@ -16,7 +16,7 @@ test "a weekend abroad is presence but not work" {
   expect drawn(diary.working_in(home)) == "###......###.."
 }
 
-test "a travel day is presence in both places, and work where she arrived" {
+test "a travel day between two hosts is presence in both, and work in the later one" {
   trips = [trip("PT", "2026-03-02", "2026-03-04"), trip("ES", "2026-03-04", "2026-03-05")]
   diary = Diary.new(fortnight(each(copy trips[..], trips.reversed())), "NY")
   expect diary.places == ["NY", "ES", "PT"]

@@ -20,7 +20,33 @@ pub table Scale | min_days: Int | max_days: Int | trip_days: Int | gap_days: Int
   years         | 732           | 1500          | 150            | 60
 }
 
-pub fn random_tables(edit rng: Rng, scale: Scale) -> Tables {
+pub fn random_inputs(edit rng: Rng, scale: Scale) -> (Tables, Case) {
+  (random_tables(edit rng, scale), random_case(edit rng, scale))
+}
+
+// The test that calls this runs once for each scale.
+pub fn inputs_at_each_scale(seed: u32) -> (Tables, Case) {
+  var rng = random.new(seed)
+  random_inputs(edit rng, each(Scale.all))
+}
+
+// Few of those cases move any credit. In these the home pools, and each host taxes every day.
+pub fn random_pooled(edit rng: Rng, scale: Scale) -> (Tables, Case) {
+  var (tables, case) = random_inputs(edit rng, scale)
+  tables.jurisdictions[case.home].pools_credits = true
+  for host in names {
+    tables.jurisdictions[host].thresholds[0].more_than = 0
+    if flip(edit rng) { tables.jurisdictions[case.home].credits[host] = :credit(100) }
+  }
+
+  for at in case.payments.size..24 {
+    case.payments.push(payment(edit rng, "{at}", case.calendar.covers, scale))
+  }
+
+  (tables, case)
+}
+
+fn random_tables(edit rng: Rng, scale: Scale) -> Tables {
   policy = Policy {
     employer_percent: percent(edit rng),
     deductible: amount(edit rng),
@@ -31,7 +57,7 @@ pub fn random_tables(edit rng: Rng, scale: Scale) -> Tables {
   Tables { jurisdictions: Map.of(names, name => (name, jurisdiction(edit rng, scale))), policy }
 }
 
-pub fn random_case(edit rng: Rng, scale: Scale) -> Case {
+fn random_case(edit rng: Rng, scale: Scale) -> Case {
   first = shifted(date(if flip(edit rng) { "2026-12-10" } else { "2027-12-10" }), rng.below(30))
   days = scale.min_days + rng.below(scale.max_days - scale.min_days + 1)
   covers = Period { first, last: shifted(first, days - 1) }
@@ -54,22 +80,6 @@ pub fn random_case(edit rng: Rng, scale: Scale) -> Case {
       amount: amount(edit rng),
     }),
   }
-}
-
-// Few of those cases move any credit. In these the home pools, and each host taxes every day.
-pub fn random_pooled(edit rng: Rng, scale: Scale) -> (Tables, Case) {
-  var tables = random_tables(edit rng, scale), case = random_case(edit rng, scale)
-  tables.jurisdictions[case.home].pools_credits = true
-  for host in names {
-    tables.jurisdictions[host].thresholds[0].more_than = 0
-    if flip(edit rng) { tables.jurisdictions[case.home].credits[host] = :credit(100) }
-  }
-
-  for at in case.payments.size..24 {
-    case.payments.push(payment(edit rng, "{at}", case.calendar.covers, scale))
-  }
-
-  (tables, case)
 }
 
 fn jurisdiction(edit rng: Rng, scale: Scale) -> Jurisdiction {

@@ -84,7 +84,8 @@ test "a bonus doesn't stand in for a missing salary" {
   expect total_in("PT", correct(example_tables(), case)).change == 3997.12
 }
 
-test "a host's gaps in salary make one warning, and untaxed workdays need no salary" {
+// GB gets none, since it taxes no workday and isn't on the payslips.
+test "a host's gaps in salary make one warning" {
   var case = example_case()
   case.payments = [case.payments[1]]
   expect warned(case) == [unpaid(28, "2026-03-16", "2026-05-22")]

@@ -4,6 +4,7 @@ import ./src/money { Money }
 import ./src/outcomes { owed }
 import ./src/plain
 import ./src/random_cases { Scale, inputs_at_each_scale, names, random_inputs, shifted }
+import ./src/samples { example_case, example_tables, example_with_rate }
 import ./src/samples { record_settlement, sample_case, sample_tables }
 import ./src/windows { Window }
 
@@ -41,6 +42,28 @@ test "a settled case asks for nothing more, and withdrawing the trip undoes it" 
 
   case.calendar.trips = []
   expect owed(correct(tables, case)) == (-100.00, -220.00)
+}
+
+test "the employee bears what's over the employer's cap" {
+  var tables = example_tables()
+  tables.policy.employer_cap = 500
+  report = correct(tables, example_case())
+  expect report.settlement.extra_cost == 1291.58 and owed(report) == (791.58, 500.00)
+  expect report.warnings == []
+}
+
+test "an employer that has taken a saving doesn't get it again" {
+  var tables = example_with_rate("PT", salary: 10, bonus: 10), case = example_case()
+  tables.jurisdictions["US"].credits["PT"] = :exemption
+  tables.policy.savings_go_to = :employer
+  report = correct(tables, case)
+  expect report.settlement.extra_cost == -2398.86 and owed(report) == (0, -2398.86)
+  expect report.warnings == []
+
+  record_settlement(edit case, report)
+  expect case.employer_already_paid == -2398.86
+  again = correct(tables, case)
+  expect owed(again) == (0, 0) and again.warnings == []
 }
 
 test "a case with no payments still has findings" {

@@ -1,4 +1,6 @@
 import ./helpers { date, other_pay }
+import ./inputs { Payment }
+import ./outcomes { owed, total_in }
 import ./samples { banded_pt, banded_us, example_case, example_tables }
 import ./windows { YearStart }
 import ./withholding { Rate }
@@ -49,7 +51,7 @@ test "a host's bands follow its corrected shares, through to the settlement" {
   expect report.payments[0].shares[1].charge.credit == 90.91
   expect report.corrections.map(row => row.change) == [6380.10, -3923.72]
   expect report.settlement.extra_cost == 2456.38
-  expect report.settlement.employee_owes == 691.28 and report.settlement.employer_owes == 1765.10
+  expect owed(report) == (691.28, 1765.10)
   expect report.warnings == []
 
   var case = example_case()
@@ -68,6 +70,16 @@ test "a bonus with its own percentage stays flat, and adds to the total after th
   expect pt_taxes(report) == [90.91, 2000.00, 2742.86, 1382.40] and report.warnings == []
   expect report.bands.map(working => "{working.id} {working.total_before}")
     == ["March 0.00", "April 4363.64", "May 16971.64"]
+}
+
+test "equal payslips both count, in the order of their ids' bytes" {
+  var tables = example_tables(), case = example_case()
+  tables.jurisdictions["PT"].rates[0].bands = [Band { over: 12_000, percent: 45 }]
+  case.payments[1].id = "a"
+  case.payments.push(Payment { ..case.payments[1], id: "Z" })
+  report = correct(tables, case)
+  expect pt_taxes(report)[4] == 2072.73 and pt_taxes(report)[1] == 3600.00
+  expect total_in("PT", report).due == 10_888.90 and report.warnings == []
 }
 
 test "the total starts again with the jurisdiction's own tax year" {
@@ -137,7 +149,7 @@ test "other pay at home raises the cost of staying there, and the limit on a cre
   expect home_taxes(report) == [1600.00, 1600.00, 1600.00, 3000.00] and report.warnings == []
   expect report.settlement.totals.stay_at_home == 7800.00
   expect report.payments[3].shares[1].charge.credit == 1152.00
-  expect report.settlement.employee_owes == 790.67 and report.settlement.employer_owes == 722.67
+  expect owed(report) == (790.67, 722.67)
 }
 
 test "other pay adds to no other jurisdiction's total" {

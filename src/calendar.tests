@@ -37,6 +37,17 @@ test "days off and extra workdays override the workweek" {
   expect drawn(Diary.new(calendar, "NY").working_in(home)) == "###.....#...##"
 }
 
+test "an extra workday abroad moves pay there, and counts once if it's listed twice" {
+  var case = example_case()
+  case.calendar.extra_workdays = List.filled(each(1, 2), date("2026-03-21"))
+  report = correct(example_tables(), case)
+  (march, bonus) = (report.payments[0].shares[1], report.payments[3].shares[1])
+  expect march.jurisdiction == "PT" and march.workdays == 13 and march.amount == 4521.74
+  expect bonus.jurisdiction == "PT" and bonus.workdays == 49 and bonus.amount == 4666.67
+  expect total_in("PT", report).due == 6054.25 and report.findings[1].most_days == 70
+  expect report.warnings == []
+}
+
 // The code, its claims and the plain version all go by the order of Weekday's cases.
 test "each weekday's name means that day" {
   for day, weekday in [Weekday.mon, :tue, :wed, :thu, :fri, :sat, :sun] {

@@ -137,6 +137,42 @@ test "a case that the library refuses gets a reason and no report" with scenario
   })
 }
 
+test "a trip home with the same dates as a trip abroad is refused" with scenarios {
+  var case = samples.example_case()
+  case.calendar.trips.push(trip("US", "2026-05-24", "2026-05-27"))
+  with_tool(() => {
+    write_file("twice", json.encode(case))
+    expect run_command("tables twice")
+      == refusal("the trips of 2026-05-24 to 2026-05-27 and 2026-05-24 to 2026-05-27 overlap")
+  })
+}
+
+test "a host with no threshold is refused" with scenarios {
+  var tables = samples.example_tables()
+  tables.jurisdictions["GB"].thresholds = []
+  with_tool(() => {
+    write_file("unfinished", json.encode(tables))
+    expect run_command("unfinished case")
+      == refusal("GB was visited, but the tables have no threshold for it")
+  })
+}
+
+test "a fraction of a cent is refused" with scenarios {
+  with_tool(() => {
+    write_file("c", example_case.replace_first("1600.00", "1600.001"))
+    expect run_command("tables c") == refusal(
+      `c: "payments[0].recorded[0].withheld": must have at most 2 digits after the point`
+    )
+  })
+}
+
+test "a tax year that starts on February 29 is refused" with scenarios {
+  with_tool(() => {
+    expect run_edited(`"month": 4, "day": 6`, `"month": 2, "day": 29`)
+      == refusal(`t: "jurisdictions.*.tax_year_starts, line 21": not every year has that day`)
+  })
+}
+
 test "a tax year's start that lacks its month or its day is refused" with scenarios {
   (start, missing): (Text, Text) =
     each((`{"day": 6}`, "month"), (`{"month": 4}`, "day"), (`{}`, "month"))

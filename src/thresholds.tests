@@ -1,5 +1,9 @@
 import ./calendar { Calendar, Trip }
 import ./helpers { date, drawn, period, trip }
+import ./outcomes { total_in }
+import ./samples { example_case, example_tables }
+import ./warnings { MissingSalary }
+import ../work_location { correct }
 
 // Tests the trips against a limit of four days, in two weeks that begin on Monday, December 22.
 fn outcome(
@@ -40,6 +44,21 @@ test "a stay over New Year crosses a rolling window but no calendar year" {
   expect rolling.finding.crossed_on == date("2026-01-02")
   expect rolling.finding.busiest_window == period("2025-12-29", "2026-01-02")
   expect drawn(rolling.taxable) == ".......######."
+}
+
+test "a calendar year doesn't reach back to the December of an unbroken stay" {
+  var tables = example_tables(), case = example_case()
+  tables.jurisdictions["PT"].thresholds[0].window = :calendar_year
+  case.calendar.covers = period("2025-01-01", "2026-12-31")
+  case.calendar.trips = [trip("PT", "2025-12-01", "2026-03-31")]
+  report = correct(tables, case)
+  found = report.findings[0]
+  expect found.most_days == 90 and found.crossed_on == date("2026-03-02")
+  expect found.taxed_from == date("2026-01-05") and total_in("PT", report).due == 3785.60
+
+  (first, last) = (date("2026-01-05"), date("2026-02-27"))
+  expect report.warnings
+    == [:salary_missing(MissingSalary { jurisdiction: "PT", workdays: 40, first, last })]
 }
 
 test "separate trips add up, but only within one window" {

@@ -28,7 +28,7 @@ test "a short calendar gets warnings, and is still taken at its word" {
   report = correct(example_tables(), example_from_april())
   expect report.warnings == [earlier("PT", 36, "2025-04-02"), later("PT", 36, "2027-05-21")]
   expect report.findings.all(finding => finding.crossed_on is none)
-  expect report.settlement.employee_owes == 0 and report.settlement.employer_owes == 0
+  expect owed(report) == (0, 0)
 }
 
 test "the dates that the warnings ask for are enough, and a day less isn't" {

@@ -1,4 +1,5 @@
 import random
+import ./src/helpers { date, period, trip }
 import ./src/inputs { Recorded }
 import ./src/money { Money }
 import ./src/outcomes { owed }
@@ -88,6 +89,42 @@ test "the most money that's accepted doesn't overflow when it's taxed twice in f
   }
 
   expect owed(correct(tables, case)) == (most, most)
+}
+
+fn refusal(tables: Tables, case: Case) -> Text? {
+  _ = correct(tables, case) catch problem { return "{problem}" }
+  none
+}
+
+// Each fault is added to those before it, and is the one that's then named.
+test "of several faults, the one that the earliest stage finds is refused" {
+  var tables = example_tables(), case = example_case()
+  case.payments[3].earned = period("2026-01-01", "2027-06-30")
+  expect correct(tables, case) fails :earned_outside_calendar("H1 bonus")
+
+  case.payments[2].paid_on = date("2025-05-29")
+  expect correct(tables, case) fails :no_rate("PT", _)
+
+  tables.jurisdictions["GB"].thresholds = []
+  expect correct(tables, case) fails :no_threshold("GB")
+
+  case.calendar.days_off.push(period("2024-01-01", "2024-01-02"))
+  expect refusal(tables, case) == "the calendar doesn't cover 2024-01-01 to 2024-01-02"
+
+  case.calendar.trips.push(trip("US", "2027-02-01", "2027-02-02"))
+  expect refusal(tables, case) == "the calendar doesn't cover 2027-02-01 to 2027-02-02"
+
+  case.calendar.trips.push(trip("PT", "2027-01-01", "2027-01-02"))
+  expect refusal(tables, case) == "the calendar doesn't cover 2027-01-01 to 2027-01-02"
+
+  case.calendar.trips.push(trip("US", "2025-01-01", "2025-01-02"))
+  expect refusal(tables, case) == "the calendar doesn't cover 2025-01-01 to 2025-01-02"
+
+  case.calendar.trips.push(trip("US", "2027-02-01", "2027-02-03"))
+  expect correct(tables, case) fails :bad_calendar(:overlapping_trips(_, _))
+
+  case.payments[3].id = "May"
+  expect correct(tables, case) fails :repeated_payment("May")
 }
 
 // The comparisons below would say little if long rules were always crossed, or never.

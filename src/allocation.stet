@@ -1,5 +1,5 @@
 // Decides which place taxes each workday, and splits a payment among those places.
-import ./calendar { Diary, Place, home }
+import ./calendar { Diary, Place, home_place }
 import ./dates { Span }
 import ./money { Amount, Money }
 
@@ -15,31 +15,31 @@ pub data Share { place: Place, workdays: Size, amount: Amount }
 pub fn Assignment.new(diary: Diary) -> Assignment {
   claim result.taxed_in.size == diary.worked_in.size
   claim every day, place in diary.worked_in {
-    result.taxed_in[day] == if place is none { none } else { some(home) }
+    result.taxed_in[day] == if place is none { none } else { some(home_place) }
   }
 
   Assignment {
     place_count: diary.places.size,
-    taxed_in: diary.worked_in.map(day => day.map(_ => home)),
+    taxed_in: diary.worked_in.map(day => day.map(_ => home_place)),
   }
 }
 
 // Moves to the host each day that she worked there and that one of its thresholds made taxable.
-pub fn Assignment.move_to(edit self, host: Place, diary: Diary, taxable: [Bool]) {
+pub fn Assignment.move_to(edit self, host_place: Place, diary: Diary, taxable: [Bool]) {
   require taxable.size == @taxed_in.size, diary.worked_in.size == @taxed_in.size
 
   claim @taxed_in.size == old @taxed_in.size
   claim every day, place in @taxed_in {
     place
-      == if taxable[day] and diary.worked_in[day] == host {
-        some(host)
+      == if taxable[day] and diary.worked_in[day] == host_place {
+        some(host_place)
       } else {
         (old @taxed_in)[day]
       }
   }
 
   for day, is_taxable in taxable {
-    if is_taxable and diary.worked_in[day] == host { @taxed_in[day] = host }
+    if is_taxable and diary.worked_in[day] == host_place { @taxed_in[day] = host_place }
   }
 }
 
@@ -62,12 +62,12 @@ pub fn Assignment.split(self, gross: Amount, earned: Span) -> List<Share> {
   }
 
   claim every share in result {
-    share.place == home or share.workdays > 0 or share.amount == 0
+    share.place == home_place or share.workdays > 0 or share.amount == 0
   }
 
   workdays = @workdays_by_place(earned)
   var weights = copy workdays
-  if workdays.sum() == 0 { weights[home] = 1 }
+  if workdays.sum() == 0 { weights[home_place] = 1 }
 
   amounts = gross.split_by_weights(weights) else panic("some place has a weight")
   List.filled_by(@place_count, place => {

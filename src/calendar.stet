@@ -35,23 +35,21 @@ internal spec fn Calendar.is_present(self, host: Str, date: Date) -> Bool {
 }
 
 // Of the trips to hosts that share a workday, the last one gets its work.
-internal spec fn Calendar.is_working(self, host: Str, date: Date, home_name: Str) -> Bool {
+internal spec fn Calendar.is_working(self, host: Str, date: Date, home: Str) -> Bool {
   @is_workday(date) and any trip in @trips {
     trip.jurisdiction == host and trip.dates.has(date) and not any other in @trips {
-      other.jurisdiction != home_name
-        and other.dates.has(date)
-        and comes_before(trip.dates, other.dates)
+      other.jurisdiction != home and other.dates.has(date) and comes_before(trip.dates, other.dates)
     }
   }
 }
 
 // It covers all of `shorter`, and has her present and at work in the same places on those days.
-internal spec fn Calendar.extends(self, shorter: Calendar, home_name: Str) -> Bool {
+internal spec fn Calendar.extends(self, shorter: Calendar, home: Str) -> Bool {
   @covers.contains(shorter.covers) and every host: Text {
     every day in 0..shorter.covers.size() {
       date = shorter.covers.nth(day)
       @is_present(host, date) == shorter.is_present(host, date)
-        and @is_working(host, date, home_name) == shorter.is_working(host, date, home_name)
+        and @is_working(host, date, home) == shorter.is_working(host, date, home)
     }
   }
 }
@@ -72,7 +70,7 @@ pub CalendarProblem is Shown {
 // A position in a Diary's `places`.
 pub type Place = Size
 
-pub const home: Place = 0
+pub const home_place: Place = 0
 
 data Stay { place: Place, span: Span }
 
@@ -94,9 +92,9 @@ pub spec fn Diary.is_present(self, place: Int, day: Int) -> Bool {
 }
 
 // The home is first, and each other place that she visited is there once.
-pub spec fn are_places(places: [Text], calendar: Calendar, home_name: Str) -> Bool {
+pub spec fn are_places(places: [Text], calendar: Calendar, home: Str) -> Bool {
   places.size > 0
-    and places[home] == home_name
+    and places[home_place] == home
     and (every trip in calendar.trips { places.has(trip.jurisdiction) })
     and (every place in 1..places.size { calendar.visits(places[place]) })
     and every place in 0..places.size {
@@ -111,25 +109,19 @@ pub spec fn Diary.follows(self, calendar: Calendar) -> Bool {
       (worked is not none) == calendar.is_workday(@covers.nth(day))
     })
     and every place in 1..@places.size {
-      @follows_in(place, @places[place], calendar, @places[home])
+      @follows_in(place, @places[place], calendar, @places[home_place])
     }
 }
 
-pub spec fn Diary.follows_in(
-  self,
-  place: Int,
-  host: Str,
-  calendar: Calendar,
-  home_name: Str,
-) -> Bool {
+pub spec fn Diary.follows_in(self, place: Int, host: Str, calendar: Calendar, home: Str) -> Bool {
   every day, worked in @worked_in {
     @is_present(place, day) == calendar.is_present(host, calendar.covers.nth(day))
-      and (worked == place) == calendar.is_working(host, calendar.covers.nth(day), home_name)
+      and (worked == place) == calendar.is_working(host, calendar.covers.nth(day), home)
   }
 }
 
-pub fn Diary.new(calendar: Calendar, home_name: Str) -> Diary {
-  claim if succeeds { are_places(result.places, calendar, home_name) }
+pub fn Diary.new(calendar: Calendar, home: Str) -> Diary {
+  claim if succeeds { are_places(result.places, calendar, home) }
   claim if succeeds { result.follows(calendar) }
   claim if succeeds {
     every trip in calendar.trips { calendar.covers.contains(trip.dates) }
@@ -138,11 +130,12 @@ pub fn Diary.new(calendar: Calendar, home_name: Str) -> Diary {
   // The home never gets the work of a day that she spent any part of with a host.
   claim if succeeds {
     every day, worked in result.worked_in {
-      worked != home or every place in 1..result.places.size { not result.is_present(place, day) }
+      worked != home_place
+        or every place in 1..result.places.size { not result.is_present(place, day) }
     }
   }
 
-  places = calendar.places(home_name)
+  places = calendar.places(home)
   trips = trips_in_order(calendar.trips)
   stays = trips.map(trip => Stay {
     place: places.find(trip.jurisdiction) else panic("every trip's place was listed"),
@@ -156,23 +149,23 @@ pub fn Diary.new(calendar: Calendar, home_name: Str) -> Diary {
     stays,
   }
 
-  proof stays_follow_trips(diary, calendar, home_name, trips)
+  proof stays_follow_trips(diary, calendar, home, trips)
   diary
 }
 
-fn Calendar.places(self, home_name: Str) -> List<Text> {
-  claim are_places(result, self, home_name)
+fn Calendar.places(self, home: Str) -> List<Text> {
+  claim are_places(result, self, home)
 
   visited = Set.of(@trips.map(trip => trip.jurisdiction)).keys()
   prove every name in visited { @visits(name) }
   prove every name: Text { visited.count_of(name) <= 1 }
-  hosts = visited.filter(name => name != home_name).sorted()
-  prove every name in hosts { visited.has(name) and name != home_name }
+  hosts = visited.filter(name => name != home).sorted()
+  prove every name in hosts { visited.has(name) and name != home }
   prove every later in 0..hosts.size {
     every earlier in 0..later { hosts[earlier] != hosts[later] }
   }
 
-  var places: List<Text> = [home_name]
+  var places: List<Text> = [home]
   places.append(hosts)
   places
 }
@@ -184,9 +177,9 @@ fn work_places(workdays: [Bool], stays: [Stay]) -> List<Place?> {
     place == if workdays[day] { some(last_place(stays, day)) } else { none }
   }
 
-  var worked_in: List<Place?> = workdays.map(works => if works { home } else { none })
+  var worked_in: List<Place?> = workdays.map(works => if works { home_place } else { none })
   for stay in stays {
-    if stay.place == home { continue }
+    if stay.place == home_place { continue }
     for day in stay.span.start..stay.span.end {
       if worked_in[day] is not none { worked_in[day] = stay.place }
     }
@@ -219,11 +212,11 @@ pub fn Diary.abroad(self) -> List<Bool> {
   for at, stay in @stays {
     invariant away.size == @worked_in.size and every done in @stays[..at] {
       every day, is_away in away {
-        is_away or done.place == home or not (done.span.start <= day < done.span.end)
+        is_away or done.place == home_place or not (done.span.start <= day < done.span.end)
       }
     }
 
-    if stay.place != home { mark(edit away, stay.span, true) }
+    if stay.place != home_place { mark(edit away, stay.span, true) }
   }
 
   away

@@ -13,7 +13,7 @@ test "a weekend abroad is presence but not work" {
   expect diary.places == ["NY", "PT"]
   expect drawn(diary.present_in(1)) == "...######....."
   expect drawn(diary.working_in(1)) == "...##..##....."
-  expect drawn(diary.working_in(home)) == "###......###.."
+  expect drawn(diary.working_in(home_place)) == "###......###.."
 }
 
 test "a travel day between two hosts is presence in both, and work in the later one" {
@@ -34,7 +34,7 @@ test "days off and extra workdays override the workweek" {
     extra_workdays: [date("2026-03-10"), date("2026-03-14")],
   }
 
-  expect drawn(Diary.new(calendar, "NY").working_in(home)) == "###.....#...##"
+  expect drawn(Diary.new(calendar, "NY").working_in(home_place)) == "###.....#...##"
 }
 
 test "an extra workday abroad moves pay there, and counts once if it's listed twice" {
@@ -52,14 +52,14 @@ test "an extra workday abroad moves pay there, and counts once if it's listed tw
 test "each weekday's name means that day" {
   for day, weekday in [Weekday.mon, :tue, :wed, :thu, :fri, :sat, :sun] {
     diary = Diary.new(Calendar { ..fortnight([]), workweek: [weekday] }, "NY")
-    expect diary.working_in(home).find(true) == day
+    expect diary.working_in(home_place).find(true) == day
   }
 }
 
 test "a trip to the home jurisdiction is time at home" {
   diary = Diary.new(fortnight([trip("NY", "2026-03-02", "2026-03-04")]), "NY")
   expect diary.places == ["NY"]
-  expect drawn(diary.working_in(home)) == "#####..#####.."
+  expect drawn(diary.working_in(home_place)) == "#####..#####.."
 }
 
 test "trips that share more than a travel day are refused" {

@@ -33,8 +33,8 @@ internal spec fn Correction.cents(self, column: Column) -> Int {
 
 // A payment counts in the jurisdiction's own tax year of its pay date.
 pub spec fn Cell.has(self, paid_on: Date, tables: Tables) -> Bool {
-  tables.jurisdictions.get(@jurisdiction) is some(own)
-    and own.tax_year_starts.year_of(paid_on) == @tax_year
+  tables.jurisdictions.get(@jurisdiction) is some(tax_table)
+    and tax_table.tax_year_starts.year_of(paid_on) == @tax_year
 }
 
 pub spec fn Cell.part_of_entry(self, entry: Recorded) -> Int {

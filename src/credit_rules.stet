@@ -8,20 +8,20 @@ pub spec type Figure =
   | room      // what a pool could add within that limit
 
 // The cents of credit that the home's table gives a share, before any limit.
-spec fn Home.earned(self, share: TaxedShare) -> Int {
-  if share.jurisdiction == @name { return 0 }
-  match @own.credits.get(share.jurisdiction) {
+spec fn Residence.earned(self, share: TaxedShare) -> Int {
+  if share.jurisdiction == @home { return 0 }
+  match @home_table.credits.get(share.jurisdiction) {
     some(:credit(percent)) => withholding.rounded(share.charge.host_tax.units, percent)
     some(:exemption) => share.charge.home_tax.units
     none => 0
   }
 }
 
-spec fn Home.has_pool(self, host: Str) -> Bool {
-  host != @name and @own.credits.get(host) is some(:credit(_))
+spec fn Residence.has_pool(self, host: Str) -> Bool {
+  host != @home and @home_table.credits.get(host) is some(:credit(_))
 }
 
-spec fn Home.cents(self, figure: Figure, share: TaxedShare) -> Int {
+spec fn Residence.cents(self, figure: Figure, share: TaxedShare) -> Int {
   claim result >= 0
 
   limit = share.charge.home_tax.units
@@ -34,16 +34,16 @@ spec fn Home.cents(self, figure: Figure, share: TaxedShare) -> Int {
   }
 }
 
-spec fn Home.host_cents(self, figure: Figure, host: Str, payment: RevisedPayment) -> Int {
+spec fn Residence.host_cents(self, figure: Figure, host: Str, payment: RevisedPayment) -> Int {
   payment.shares.sum(share => if share.jurisdiction == host { @cents(figure, share) } else { 0 })
 }
 
-spec fn Home.year_of(self, payment: RevisedPayment) -> Int {
-  @own.tax_year_starts.year_of(payment.paid_on)
+spec fn Residence.year_of(self, payment: RevisedPayment) -> Int {
+  @home_table.tax_year_starts.year_of(payment.paid_on)
 }
 
 // All that's cut off the host's credits in one of the home's tax years.
-spec fn Home.pool(self, host: Str, year: Int, revised: [RevisedPayment]) -> Int {
+spec fn Residence.pool(self, host: Str, year: Int, revised: [RevisedPayment]) -> Int {
   opaque
   revised.sum(other => if @year_of(other) == year { @host_cents(:cut_off, host, other) } else { 0 })
 }
@@ -60,11 +60,11 @@ spec fn as_payment(revised: RevisedPayment) -> Payment {
   }
 }
 
-spec fn Home.draws_before(self, one: RevisedPayment, other: RevisedPayment) -> Bool {
+spec fn Residence.draws_before(self, one: RevisedPayment, other: RevisedPayment) -> Bool {
   @year_of(one) == @year_of(other) and rules.comes_before(as_payment(one), as_payment(other))
 }
 
-spec fn Home.room_before(
+spec fn Residence.room_before(
   self,
   host: Str,
   payment: RevisedPayment,
@@ -78,12 +78,12 @@ spec fn Home.room_before(
   })
 }
 
-pub spec fn Home.is_unpooled(self, share: TaxedShare) -> Bool {
+pub spec fn Residence.is_unpooled(self, share: TaxedShare) -> Bool {
   @cents(:given, share) == @cents(:unpooled, share)
 }
 
 // The share has also taken all that it has room for, of what the earlier payments left in the pool.
-spec fn Home.is_pooled(
+spec fn Residence.is_pooled(
   self,
   share: TaxedShare,
   payment: RevisedPayment,
@@ -94,30 +94,34 @@ spec fn Home.is_pooled(
   @cents(:given, share) == @cents(:unpooled, share) + min(left, @cents(:room, share))
 }
 
-pub spec fn Home.are_unpooled(self, revised: [RevisedPayment]) -> Bool {
+pub spec fn Residence.are_unpooled(self, revised: [RevisedPayment]) -> Bool {
   every payment in revised {
     every share in payment.shares { @is_unpooled(share) }
   }
 }
 
-pub spec fn Home.are_pooled(self, revised: [RevisedPayment]) -> Bool {
+pub spec fn Residence.are_pooled(self, revised: [RevisedPayment]) -> Bool {
   every payment in revised {
     every share in payment.shares { @is_pooled(share, payment, revised) }
   }
 }
 
-pub spec fn home_of(tables: Tables, case: Case) -> Home? {
-  Home { name: case.home, own: try tables.jurisdictions.get(case.home) }
+pub spec fn residence_of(tables: Tables, case: Case) -> Residence? {
+  Residence { home: case.home, home_table: try tables.jurisdictions.get(case.home) }
 }
 
 pub spec fn are_credited(revised: [RevisedPayment], tables: Tables, case: Case) -> Bool {
   opaque
-  home = home_of(tables, case) else return false
-  if home.own.pools_credits { home.are_pooled(revised) } else { home.are_unpooled(revised) }
+  residence = residence_of(tables, case) else return false
+  if residence.home_table.pools_credits {
+    residence.are_pooled(revised)
+  } else {
+    residence.are_unpooled(revised)
+  }
 }
 
 // The host's shares of the payments in one of the home's tax years.
-spec fn Home.shares_in(self, host: Str, year: Int, revised: [RevisedPayment]) -> [TaxedShare] {
+spec fn Residence.shares_in(self, host: Str, year: Int, revised: [RevisedPayment]) -> [TaxedShare] {
   revised
     .filter(payment => @year_of(payment) == year)
     .flat_map(payment => payment.shares.filter(share => share.jurisdiction == host))
@@ -125,31 +129,33 @@ spec fn Home.shares_in(self, host: Str, year: Int, revised: [RevisedPayment]) ->
 
 // The year's credits are at most the table's percentage of the host's taxes. With pooling they're
 // all of that, or else all of the home's tax on the host's shares.
-spec fn Home.credits_once(self, host: Str, year: Int, revised: [RevisedPayment]) -> Bool {
-  some(:credit(percent)) = @own.credits.get(host) else return true
+spec fn Residence.credits_once(self, host: Str, year: Int, revised: [RevisedPayment]) -> Bool {
+  some(:credit(percent)) = @home_table.credits.get(host) else return true
   shares = @shares_in(host, year, revised)
   given = shares.sum(share => share.charge.credit.units)
   earned = shares.sum(share => withholding.rounded(share.charge.host_tax.units, percent))
   home_tax = shares.sum(share => share.charge.home_tax.units)
-  given <= earned and (not @own.pools_credits or given == min(earned, home_tax))
+  given <= earned and (not @home_table.pools_credits or given == min(earned, home_tax))
 }
 
 pub spec fn credits_each_tax_once(revised: [RevisedPayment], tables: Tables, case: Case) -> Bool {
   opaque
-  home = home_of(tables, case) else return false
+  residence = residence_of(tables, case) else return false
   every host: Text {
-    every year: Int { host == case.home or home.credits_once(host, year, revised) }
+    every year: Int {
+      host == case.home or residence.credits_once(host, year, revised)
+    }
   }
 }
 
 // No share has less credit than it earns by itself, and just that if its host has no pool.
 pub spec fn lowers_no_credit(revised: [RevisedPayment], tables: Tables, case: Case) -> Bool {
   opaque
-  residence = tables.jurisdictions.get(case.home) else return false
+  home_table = tables.jurisdictions.get(case.home) else return false
   every payment in revised {
     every share in payment.shares {
       charge = share.charge
-      share.jurisdiction == case.home or match residence.credits.get(share.jurisdiction) {
+      share.jurisdiction == case.home or match home_table.credits.get(share.jurisdiction) {
         some(:credit(percent)) => charge.credit.units
           >= min(withholding.rounded(charge.host_tax.units, percent), charge.home_tax.units)
         some(:exemption) => charge.credit == charge.home_tax

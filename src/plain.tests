@@ -172,8 +172,8 @@ pub fn tax(tables: Tables, case: Case, revised: [RevisedPayment], at: Int, name:
 pub fn credits(tables: Tables, case: Case, revised: [RevisedPayment], host: Str) -> List<Int> {
   shares = revised.map(payment => payment.shares.filter(share => share.jurisdiction == host))
   limits = shares.map(own => own.sum(share => share.charge.home_tax.units))
-  residence = tables.jurisdictions[case.home]
-  relief = residence.credits.get(host) else return limits.map(_ => 0)
+  home_table = tables.jurisdictions[case.home]
+  relief = home_table.credits.get(host) else return limits.map(_ => 0)
   :credit(percent) = relief else return limits
 
   earned = shares.map(own => {
@@ -181,7 +181,7 @@ pub fn credits(tables: Tables, case: Case, revised: [RevisedPayment], host: Str)
   })
 
   var given = List.filled_by(revised.size, at => min(earned[at], limits[at]))
-  if not residence.pools_credits { return given }
+  if not home_table.pools_credits { return given }
 
   years = revised.map(payment => tax_year(tables, case.home, payment.paid_on))
   in_order = List
@@ -282,13 +282,13 @@ fn untaxed_dates(case: Case, taxed: Map<Date, Text>, host: Str) -> List<Date> {
 
 // Tries a window from every day before the calendar.
 fn earlier_history(tables: Tables, case: Case, taxed: Map<Date, Text>, host: Str) -> Warning? {
-  (covers, own) = (case.calendar.covers, tables.jurisdictions[host])
+  (covers, host_table) = (case.calendar.covers, tables.jurisdictions[host])
   untaxed = untaxed_dates(case, taxed, host)
   var held = Set<Date>(), firsts = List<Date>()
-  for threshold in own.thresholds {
+  for threshold in host_table.thresholds {
     window = threshold.window
     for start in shifted(covers.first, -longest(window)).through(shifted(covers.first, -1)) {
-      inside = untaxed.filter(date => is_in_window(date, start, window, own.tax_year_starts))
+      inside = untaxed.filter(date => is_in_window(date, start, window, host_table.tax_year_starts))
       held.extend(inside)
       if not inside.is_empty() { firsts.push(start) }
     }
@@ -300,11 +300,11 @@ fn earlier_history(tables: Tables, case: Case, taxed: Map<Date, Text>, host: Str
 
 // Tries each window that holds the day after the calendar, and walks to the end of the last one.
 fn later_travel(tables: Tables, case: Case, taxed: Map<Date, Text>, host: Str) -> Warning? {
-  (after, own) = (shifted(case.calendar.covers.last, 1), tables.jurisdictions[host])
+  (after, host_table) = (shifted(case.calendar.covers.last, 1), tables.jurisdictions[host])
   untaxed = untaxed_dates(case, taxed, host)
   var held = Set<Date>(), last = case.calendar.covers.last
-  for threshold in own.thresholds.filter(threshold => threshold.reaches_back) {
-    (window, tax_year) = (threshold.window, own.tax_year_starts)
+  for threshold in host_table.thresholds.filter(threshold => threshold.reaches_back) {
+    (window, tax_year) = (threshold.window, host_table.tax_year_starts)
     for start in shifted(after, -longest(window)).through(after) {
       if not is_in_window(after, start, window, tax_year) { continue }
       inside = untaxed.filter(date => is_in_window(date, start, window, tax_year))

@@ -10,7 +10,7 @@ import ./year_pay { Entry, Source, Turn, YearPay }
 part credit_rules, proofs/credit_rules, proofs/pools
 
 // The jurisdiction that gives the credits, and its own entry in the tables.
-pub data Home { name: Text, own: Jurisdiction }
+pub data Residence { home: Text, home_table: Jurisdiction }
 
 // A share has at most one of these: credit that was cut off, or home tax that's left to credit.
 type Side = cut_off | room
@@ -19,62 +19,67 @@ type Side = cut_off | room
 type Pools { cut_off: YearPay, room: YearPay }
 
 // Returns the payments with each pool added to their credits.
-pub fn pool_credits(payments: [RevisedPayment], home: Home) -> List<RevisedPayment> {
-  proved require home.are_unpooled(payments)
+pub fn pool_credits(payments: [RevisedPayment], residence: Residence) -> List<RevisedPayment> {
+  proved require residence.are_unpooled(payments)
 
   claim differ_only_in_credits(result, payments)
-  claim home.are_pooled(result)
+  claim residence.are_pooled(result)
 
-  pools = Pools { cut_off: count(:cut_off, payments, home), room: count(:room, payments, home) }
+  pools = Pools {
+    cut_off: count(:cut_off, payments, residence),
+    room: count(:room, payments, residence),
+  }
+
   pooled = payments.map(payment => RevisedPayment {
     ..payment,
-    shares: payment.shares.map(share => pools.top_up(share, payment, home)),
+    shares: payment.shares.map(share => pools.top_up(share, payment, residence)),
   })
 
-  proof top_ups_keep_rules(pooled, payments, pools, home)
+  proof top_ups_keep_rules(pooled, payments, pools, residence)
   pooled
 }
 
-fn count(side: Side, payments: [RevisedPayment], home: Home) -> YearPay {
-  proved require home.are_unpooled(payments)
+fn count(side: Side, payments: [RevisedPayment], residence: Residence) -> YearPay {
+  proved require residence.are_unpooled(payments)
 
-  claim counts_all(result, side, payments, home)
+  claim counts_all(result, side, payments, residence)
 
   var all = List<Entry>()
   for at, payment in payments {
     // The entries give both totals that a share asks for: before its turn, and in its whole year.
     invariant every turn: Turn {
       all.sum(entry => entry.cents_before(turn))
-        == payments[..at].sum(done => side.cents_before(done, turn, home))
+        == payments[..at].sum(done => side.cents_before(done, turn, residence))
     }
 
-    all.append(entries(side, payment, home))
+    all.append(entries(side, payment, residence))
   }
 
   YearPay.new(all)
 }
 
-fn entries(side: Side, payment: RevisedPayment, home: Home) -> List<Entry> {
-  proved require every share in payment.shares { home.is_unpooled(share) }
+fn entries(side: Side, payment: RevisedPayment, residence: Residence) -> List<Entry> {
+  proved require every share in payment.shares { residence.is_unpooled(share) }
 
   claim every turn: Turn {
-    result.sum(entry => entry.cents_before(turn)) == side.cents_before(payment, turn, home)
-      and result.sum(entry => entry.cents_in_year(turn)) == side.cents_in_year(payment, turn, home)
+    result.sum(entry => entry.cents_before(turn)) == side.cents_before(payment, turn, residence)
+      and result.sum(entry => entry.cents_in_year(turn))
+        == side.cents_in_year(payment, turn, residence)
   } by {
-    entries_add_up(result, side, payment, turn, home)
+    entries_add_up(result, side, payment, turn, residence)
   }
 
   payment.shares.map(share => {
-    Entry { turn: turn_of(share, payment, home), pay: measure(side, share, home) }
+    Entry { turn: turn_of(share, payment, residence), pay: measure(side, share, residence) }
   })
 }
 
 // The home's own share, an exemption and a host that's left out have no part in any pool.
-fn measure(side: Side, share: TaxedShare, home: Home) -> Amount {
-  claim if home.is_unpooled(share) { result.units == home.cents(side.figure(), share) }
+fn measure(side: Side, share: TaxedShare, residence: Residence) -> Amount {
+  claim if residence.is_unpooled(share) { result.units == residence.cents(side.figure(), share) }
 
-  if share.jurisdiction == home.name { return 0 }
-  some(:credit(percent)) = home.own.credits.get(share.jurisdiction) else return 0
+  if share.jurisdiction == residence.home { return 0 }
+  some(:credit(percent)) = residence.home_table.credits.get(share.jurisdiction) else return 0
 
   charge = share.charge
   match side {
@@ -83,10 +88,10 @@ fn measure(side: Side, share: TaxedShare, home: Home) -> Amount {
   }
 }
 
-fn turn_of(share: TaxedShare, payment: RevisedPayment, home: Home) -> Turn {
+fn turn_of(share: TaxedShare, payment: RevisedPayment, residence: Residence) -> Turn {
   Turn {
     jurisdiction: share.jurisdiction,
-    tax_year: home.own.tax_year_starts.year_of(payment.paid_on),
+    tax_year: residence.home_table.tax_year_starts.year_of(payment.paid_on),
     paid_on: payment.paid_on,
     source: Source.for_kind(payment.kind),
     id: payment.id,
@@ -94,13 +99,18 @@ fn turn_of(share: TaxedShare, payment: RevisedPayment, home: Home) -> Turn {
 }
 
 // The earlier shares are filled first, and this one takes what it has room for of the rest.
-fn Pools.top_up(self, share: TaxedShare, payment: RevisedPayment, home: Home) -> TaxedShare {
-  claim if home.is_unpooled(share) { @tops_up(result, share, payment, home) }
+fn Pools.top_up(
+  self,
+  share: TaxedShare,
+  payment: RevisedPayment,
+  residence: Residence,
+) -> TaxedShare {
+  claim if residence.is_unpooled(share) { @tops_up(result, share, payment, residence) }
 
-  room = measure(:room, share, home)
+  room = measure(:room, share, residence)
   if room == 0 { return share }
 
-  turn = turn_of(share, payment, home)
+  turn = turn_of(share, payment, residence)
   left = max(@cut_off.whole_year(turn) - @room.before(turn), 0)
   credit = share.charge.credit + min(left, room)
   TaxedShare { ..share, charge: Charge { ..share.charge, credit } }

@@ -3,11 +3,11 @@ import json { Json }
 import time { Date }
 import ./allocation { Assignment, Share }
 import ./bands { Schedule, Working }
-import ./calendar { Diary, Place, home }
+import ./calendar { Diary, Place, home_place }
 import ./dates { Period }
 import ./inputs { Case, Jurisdiction, OtherPay, Payment, Problem, Tables }
 import ./money { Amount }
-import ./pools { Home }
+import ./pools { Residence }
 import ./rules
 import ./thresholds { Finding }
 import ./warnings { Warning }
@@ -111,30 +111,32 @@ fn test_thresholds(
         taxed == taxed_among(place, day, diary, tables, case)
       }
 
-    if place == home { continue }
+    if place == home_place { continue }
 
     // A table that was left unfinished could mean either "never taxed" or "always taxed".
-    host = tables.jurisdiction(name)
-    if host.thresholds.is_empty() { fail Problem.no_threshold(name) }
+    host_table = tables.jurisdiction(name)
+    if host_table.thresholds.is_empty() { fail Problem.no_threshold(name) }
 
     spec earlier = findings
     spec before = assignment.taxed_in
-    for at, threshold in host.thresholds {
+    for at, threshold in host_table.thresholds {
       invariant every finding in earlier { findings.has(finding) }
-      invariant every done in host.thresholds[..at] {
+      invariant every done in host_table.thresholds[..at] {
         any finding in findings { finding.jurisdiction == name and finding.threshold == done }
       }
 
       invariant every day, taxed in assignment.taxed_in {
-        if any done in host.thresholds[..at] { rules.exposure(case, name, host, done).taxes(day) } {
+        if any done in host_table.thresholds[..at] {
+          rules.exposure(case, name, host_table, done).taxes(day)
+        } {
           taxed == place and diary.worked_in[day] == place
         } else {
           taxed == before[day]
         }
       }
 
-      outcome = threshold.apply(diary, place, host.tax_year_starts)
-      spec exposure = rules.exposure(case, name, host, threshold)
+      outcome = threshold.apply(diary, place, host_table.tax_year_starts)
+      spec exposure = rules.exposure(case, name, host_table, threshold)
       prove exposure.is_met_by(outcome, diary, place)
       prove rules.is_finding(outcome.finding, tables, case)
       assignment.move_to(place, diary, outcome.taxable)
@@ -197,7 +199,10 @@ fn split_payment(
   }
 
   abroad = shares[1..].map(share => levy(diary.places[share.place], share.amount, payment, tables))
-  Draft { shares, levies: [levy(diary.places[home], payment.gross, payment, tables)] + abroad }
+  Draft {
+    shares,
+    levies: [levy(diary.places[home_place], payment.gross, payment, tables)] + abroad,
+  }
 }
 
 fn levy(jurisdiction: Str, pay: Amount, payment: Payment, tables: Tables) -> Levy {
@@ -205,13 +210,13 @@ fn levy(jurisdiction: Str, pay: Amount, payment: Payment, tables: Tables) -> Lev
     is_levy(result, jurisdiction, payment, tables) and result.entry.pay == pay
   }
 
-  own = tables.jurisdiction(jurisdiction)
-  schedule = withholding.rate_on(own.rates, payment.paid_on, payment.kind)
+  tax_table = tables.jurisdiction(jurisdiction)
+  schedule = withholding.rate_on(tax_table.rates, payment.paid_on, payment.kind)
     else fail Problem.no_rate(jurisdiction, payment.paid_on)
 
   turn = Turn {
     jurisdiction,
-    tax_year: own.tax_year_starts.year_of(payment.paid_on),
+    tax_year: tax_table.tax_year_starts.year_of(payment.paid_on),
     paid_on: payment.paid_on,
     source: Source.for_kind(payment.kind),
     id: payment.id,
@@ -239,8 +244,8 @@ fn tax_payments(
     tax_payment(case.payments[at], drafts[at], totals, tables, case, places)
   })
 
-  residence = Home { name: case.home, own: tables.jurisdiction(case.home) }
-  if residence.own.pools_credits {
+  residence = Residence { home: case.home, home_table: tables.jurisdiction(case.home) }
+  if residence.home_table.pools_credits {
     spec unpooled = payments
     payments = pools.pool_credits(payments, residence)
     proof pooling_keeps_levies(payments, unpooled, residence, drafts, totals, case, places)
@@ -344,7 +349,7 @@ fn tax_payment(
     every share in result.shares { share.charge.credit <= share.charge.home_tax }
   }
 
-  claim if succeeds and pools.home_of(tables, case) is some(residence) {
+  claim if succeeds and pools.residence_of(tables, case) is some(residence) {
     every share in result.shares { residence.is_unpooled(share) }
   }
 
@@ -360,7 +365,7 @@ fn tax_payment(
   }
 
   prove every at, share in taxed {
-    pools.home_of(tables, case) is some(residence) and residence.is_unpooled(share)
+    pools.residence_of(tables, case) is some(residence) and residence.is_unpooled(share)
   } by {
     prove are_terms(terms[at], draft.shares[at], taxes[at], tables, places)
   }
@@ -385,19 +390,21 @@ spec fn are_same(taxed: [TaxedShare], shares: [Share], places: [Text]) -> Bool {
 
 // A host that has no part in a payment needs no rate for it.
 fn without_idle_hosts(shares: [Share]) -> List<Share> {
-  claim if shares.all(share => share.place == home or share.workdays > 0 or share.amount == 0) {
+  claim if shares.all(
+    share => share.place == home_place or share.workdays > 0 or share.amount == 0
+  ) {
     result.sum(share => share.amount) == shares.sum(share => share.amount)
   }
 
-  claim result == shares.filter(share => share.place == home or share.workdays > 0)
+  claim result == shares.filter(share => share.place == home_place or share.workdays > 0)
   claim result.sum(share => share.workdays) == shares.sum(share => share.workdays)
   claim if shares.size > 0 and every place, share in shares { share.place == place } {
-    result.size > 0 and result[0].place == home and every at in 0..result.size {
+    result.size > 0 and result[0].place == home_place and every at in 0..result.size {
       every earlier in 0..at { result[earlier].place < result[at].place }
     }
   }
 
-  shares.filter(share => share.place == home or share.workdays > 0)
+  shares.filter(share => share.place == home_place or share.workdays > 0)
 }
 
 fn taxed_shares(shares: [Share], charges: [Charge], places: [Text]) -> List<TaxedShare> {
@@ -417,9 +424,9 @@ fn taxed_shares(shares: [Share], charges: [Charge], places: [Text]) -> List<Taxe
 fn terms_of(share: Share, tax: Amount, tables: Tables, places: [Text]) -> Terms {
   claim if succeeds { are_terms(result, share, tax, tables, places) }
 
-  if share.place == home { return Terms { share: share.amount } }
+  if share.place == home_place { return Terms { share: share.amount } }
 
-  credits = tables.jurisdiction(places[home]).credits
+  credits = tables.jurisdiction(places[home_place]).credits
   Terms {
     share: share.amount,
     host_tax: tax,

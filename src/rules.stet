@@ -30,13 +30,18 @@ pub spec fn has_distinct_ids(case: Case) -> Bool {
   case.payments.all_distinct(payment => payment.id)
 }
 
-pub spec fn exposure(case: Case, name: Str, host: Jurisdiction, threshold: Threshold) -> Exposure {
+pub spec fn exposure(
+  case: Case,
+  name: Str,
+  host_table: Jurisdiction,
+  threshold: Threshold,
+) -> Exposure {
   Exposure {
     threshold,
     calendar: case.calendar,
-    home_name: case.home,
+    home: case.home,
     host: name,
-    tax_year: host.tax_year_starts,
+    tax_year: host_table.tax_year_starts,
   }
 }
 
@@ -52,15 +57,15 @@ pub spec fn is_finding(finding: Finding, tables: Tables, case: Case) -> Bool {
   name = finding.jurisdiction
   name != case.home
     and case.calendar.visits(name)
-    and tables.jurisdictions.get(name) is some(host)
-    and host.thresholds.has(finding.threshold)
-    and exposure(case, name, host, finding.threshold).is_reported_by(finding)
+    and tables.jurisdictions.get(name) is some(host_table)
+    and host_table.thresholds.has(finding.threshold)
+    and exposure(case, name, host_table, finding.threshold).is_reported_by(finding)
 }
 
 pub spec fn is_tested(name: Str, findings: [Finding], tables: Tables) -> Bool {
-  tables.jurisdictions.get(name) is some(host)
-    and host.thresholds.size > 0
-    and every threshold in host.thresholds {
+  tables.jurisdictions.get(name) is some(host_table)
+    and host_table.thresholds.size > 0
+    and every threshold in host_table.thresholds {
       any finding in findings {
         finding.jurisdiction == name and finding.threshold == threshold
       }
@@ -70,8 +75,9 @@ pub spec fn is_tested(name: Str, findings: [Finding], tables: Tables) -> Bool {
 // Crossing any one of a host's thresholds is enough.
 pub spec fn host_taxes(name: Str, day: Int, tables: Tables, case: Case) -> Bool {
   opaque
-  tables.jurisdictions.get(name) is some(host)
-    and any threshold in host.thresholds { exposure(case, name, host, threshold).taxes(day) }
+  tables.jurisdictions.get(name) is some(host_table) and any threshold in host_table.thresholds {
+    exposure(case, name, host_table, threshold).taxes(day)
+  }
 }
 
 // A workday that no host taxes stays at home.

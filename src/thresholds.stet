@@ -1,7 +1,7 @@
 // Finds whether a day threshold was crossed, and which days it lets its jurisdiction tax.
 import json { Json }
 import time { Date }
-import ./calendar { Calendar, Diary, Place, home }
+import ./calendar { Calendar, Diary, Place, home_place }
 import ./dates { Period, Span }
 import ./windows { Window, YearStart }
 
@@ -43,7 +43,7 @@ internal spec fn Threshold.looks_at(self, other: Date, date: Date, tax_year: Yea
 pub data Exposure {
   threshold: Threshold,
   calendar: Calendar,
-  home_name: Text,
+  home: Text,
   host: Text,
   tax_year: YearStart,
 }
@@ -54,7 +54,7 @@ pub spec fn Exposure.counts(self, day: Int) -> Bool {
   opaque
   match @threshold.counts {
     :presence => @calendar.is_present(@host, @calendar.covers.nth(day))
-    :workdays => @calendar.is_working(@host, @calendar.covers.nth(day), @home_name)
+    :workdays => @calendar.is_working(@host, @calendar.covers.nth(day), @home)
   }
 }
 
@@ -72,7 +72,7 @@ pub spec fn Exposure.count(self, anchor: Date, end: Int) -> Int {
 // rule reaches back, and otherwise by that day.
 pub spec fn Exposure.taxes(self, day: Int) -> Bool {
   opaque
-  @calendar.is_working(@host, @calendar.covers.nth(day), @home_name) and any anchor: Date {
+  @calendar.is_working(@host, @calendar.covers.nth(day), @home) and any anchor: Date {
     @window_has(anchor, day)
       and @count(anchor, if @threshold.reaches_back { @size() } else { day + 1 })
         > @threshold.more_than
@@ -127,8 +127,8 @@ pub spec fn Exposure.is_laid_out(
   @threshold == threshold
     and @tax_year == tax_year
     and diary.follows(@calendar)
-    and home < place < diary.places.size
-    and diary.places[home] == @home_name
+    and home_place < place < diary.places.size
+    and diary.places[home_place] == @home
     and diary.places[place] == @host
 }
 
@@ -207,7 +207,7 @@ internal fn Threshold.apply(self, diary: Diary, place: Place, tax_year: YearStar
       exposure.is_met_by(Outcome { finding, taxable }, diary, place)
     }
   } by {
-    prove diary.follows_in(place, exposure.host, exposure.calendar, exposure.home_name)
+    prove diary.follows_in(place, exposure.host, exposure.calendar, exposure.home)
     busiest_is_peak(exposure, tally.counted, windows, busiest, finding.busiest_window)
     first_over_is_crossing(exposure, tally.counted, windows, crossed_on, finding.crossed_on)
     prove every day, worked in diary.worked_in {

@@ -3,7 +3,7 @@
 import json { Json }
 import time { Date }
 import ./allocation { Assignment }
-import ./calendar { Diary, home }
+import ./calendar { Diary, home_place }
 import ./dates { Period, Span }
 import ./inputs { Case, Jurisdiction, Payment, Problem, Tables }
 import ./money { Amount }
@@ -93,21 +93,21 @@ fn short_calendar(
       or rules.asks_for_more_calendar(later)
       or every done in 1..place { is_settled(diary.places[done], tables, case) }
 
-    if place == home { continue }
+    if place == home_place { continue }
 
-    host = tables.jurisdiction(name)
+    host_table = tables.jurisdiction(name)
     untaxed = diary.covers.dates_where(
       day => diary.worked_in[day] == place and assignment.taxed_in[day] != place
     )
-    needs = untaxed.map(date => deciding_days(date, host))
+    needs = untaxed.map(date => deciding_days(date, host_table))
 
     // Each untaxed workday has its deciding days in `needs`, so none was overlooked.
     proof if every need in needs { diary.covers.contains(need) } {
       prove every day in 0..diary.covers.size() {
         if case.calendar.is_working(name, diary.covers.nth(day), case.home)
             and not rules.host_taxes(name, day, tables, case) {
-          every threshold in host.thresholds {
-            is_decided_inside(rules.exposure(case, name, host, threshold), day)
+          every threshold in host_table.thresholds {
+            is_decided_inside(rules.exposure(case, name, host_table, threshold), day)
           }
         }
       } by {
@@ -136,18 +136,18 @@ fn short_calendar(
 }
 
 // Returns the days that the host's thresholds would count in deciding whether to tax this one.
-fn deciding_days(date: Date, host: Jurisdiction) -> Period {
-  claim every threshold in host.thresholds {
+fn deciding_days(date: Date, host_table: Jurisdiction) -> Period {
+  claim every threshold in host_table.thresholds {
     every other: Date {
-      if threshold.looks_at(other, date, host.tax_year_starts) { result.has(other) }
+      if threshold.looks_at(other, date, host_table.tax_year_starts) { result.has(other) }
     }
   }
 
   var first = date, last = date
-  for threshold in host.thresholds {
+  for threshold in host_table.thresholds {
     invariant time.epoch_day(first) <= time.epoch_day(date) <= time.epoch_day(last)
 
-    windows = threshold.window.around(date, host.tax_year_starts)
+    windows = threshold.window.around(date, host_table.tax_year_starts)
     first = min(first, windows.first)
     if threshold.reaches_back { last = max(last, windows.last) }
   }
@@ -189,7 +189,7 @@ fn missing_salary(
       rules.is_paid_or_flagged(diary.places[done], found, tables, case)
     }
 
-    if place == home { continue }
+    if place == home_place { continue }
 
     // A host that's on the payslips may have tax to give back, for days that it no longer taxes.
     day_places = if on_payslips.has(name) { diary.worked_in } else { assignment.taxed_in }
@@ -290,30 +290,30 @@ fn missing_year_pay(tables: Tables, case: Case, salaried: [Bool]) -> List<Warnin
 
   claim if succeeds { rules.flags_missing_year_pay(result, tables, case) }
 
-  own = tables.jurisdiction(case.home)
+  home_table = tables.jurisdiction(case.home)
   at_home = case.other_pay.filter(other => other.jurisdiction == case.home)
-  supplied_years = Set.of(at_home.map(other => own.tax_year_starts.year_of(other.paid_on)))
+  supplied_years = Set.of(at_home.map(other => home_table.tax_year_starts.year_of(other.paid_on)))
 
   delay = pay_delay(case)
   var gaps = Map<Int, Date>()
   for at, payment in case.payments {
     invariant every year, first in gaps {
-      is_paid_until(time.epoch_day(first) + delay, year, delay, own, case)
+      is_paid_until(time.epoch_day(first) + delay, year, delay, home_table, case)
     }
 
     invariant every done in case.payments[..at] {
-      year = own.tax_year_starts.year_of(done.paid_on)
+      year = home_table.tax_year_starts.year_of(done.paid_on)
       not rules.relies_on_payslips(done, tables, case)
         or gaps.has(year)
-        or is_paid_until(time.epoch_day(done.paid_on), year, delay, own, case)
+        or is_paid_until(time.epoch_day(done.paid_on), year, delay, home_table, case)
     }
 
-    schedule = withholding.rate_on(own.rates, payment.paid_on, payment.kind)
+    schedule = withholding.rate_on(home_table.rates, payment.paid_on, payment.kind)
       else panic("such a payment was refused")
-    tax_year = own.tax_year_starts.year_of(payment.paid_on)
+    tax_year = home_table.tax_year_starts.year_of(payment.paid_on)
     if schedule.bands.is_empty() or supplied_years.has(tax_year) { continue }
 
-    if first_gap_in_year(payment.paid_on, delay, own, case, salaried) is some(first) {
+    if first_gap_in_year(payment.paid_on, delay, home_table, case, salaried) is some(first) {
       gaps[tax_year] = first
     }
   }
@@ -344,21 +344,21 @@ fn pay_delay(case: Case) -> Delay {
 fn first_gap_in_year(
   paid_on: Date,
   delay: Delay,
-  own: Jurisdiction,
+  home_table: Jurisdiction,
   case: Case,
   salaried: [Bool],
 ) -> Date? {
-  spec tax_year = own.tax_year_starts.year_of(paid_on)
+  spec tax_year = home_table.tax_year_starts.year_of(paid_on)
 
   proved require are_salaried_days(salaried, case)
 
   claim if result is some(first) {
-    is_paid_until(time.epoch_day(first) + delay, tax_year, delay, own, case)
+    is_paid_until(time.epoch_day(first) + delay, tax_year, delay, home_table, case)
   } else {
-    is_paid_until(time.epoch_day(paid_on), tax_year, delay, own, case)
+    is_paid_until(time.epoch_day(paid_on), tax_year, delay, home_table, case)
   }
 
-  year = Window.tax_year.around(paid_on, own.tax_year_starts)
+  year = Window.tax_year.around(paid_on, home_table.tax_year_starts)
   first_gap(moved_back(year.first, delay), moved_back(paid_on, delay), case, salaried)
 }
 

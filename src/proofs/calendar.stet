@@ -2,7 +2,7 @@
 part of calendar
 
 spec fn Stay.is_abroad_on(self, day: Int) -> Bool {
-  @place != home and @span.start <= day < @span.end
+  @place != home_place and @span.start <= day < @span.end
 }
 
 // The position of the last stay with a host that has the day, or -1 if none does.
@@ -16,7 +16,7 @@ spec fn last_stay(stays: [Stay], day: Int) -> Int {
 }
 
 spec fn last_place(stays: [Stay], day: Int) -> Place {
-  stays.get(last_stay(stays, day))?.place else home
+  stays.get(last_stay(stays, day))?.place else home_place
 }
 
 spec fn are_in_order(trips: [Trip]) -> Bool {
@@ -42,24 +42,24 @@ proof fn last_trip_works(
   last: Int,
   host: Str,
   date: Date,
-  home_name: Str,
+  home: Str,
 ) {
   require is_permutation(trips, calendar.trips), are_in_order(trips), -1 <= last < trips.size
-  require host != home_name
+  require host != home
   require if last >= 0 {
-    trips[last].jurisdiction != home_name and trips[last].dates.has(date)
+    trips[last].jurisdiction != home and trips[last].dates.has(date)
   }
 
   require every at in last + 1..trips.size {
-    trips[at].jurisdiction == home_name or not trips[at].dates.has(date)
+    trips[at].jurisdiction == home or not trips[at].dates.has(date)
   }
 
-  claim calendar.is_working(host, date, home_name)
+  claim calendar.is_working(host, date, home)
     == (calendar.is_workday(date) and last >= 0 and trips[last].jurisdiction == host)
 }
 
-proof fn stays_follow_trips(diary: Diary, calendar: Calendar, home_name: Str, trips: [Trip]) {
-  require diary.covers == calendar.covers, are_places(diary.places, calendar, home_name)
+proof fn stays_follow_trips(diary: Diary, calendar: Calendar, home: Str, trips: [Trip]) {
+  require diary.covers == calendar.covers, are_places(diary.places, calendar, home)
   require is_permutation(trips, calendar.trips), are_in_order(trips), are_stays(diary, trips)
   require every day, place in diary.worked_in {
     place
@@ -77,7 +77,7 @@ proof fn stays_follow_trips(diary: Diary, calendar: Calendar, home_name: Str, tr
       diary.is_present(place, day)
           == calendar.is_present(diary.places[place], calendar.covers.nth(day))
         and (worked == place)
-          == calendar.is_working(diary.places[place], calendar.covers.nth(day), home_name)
+          == calendar.is_working(diary.places[place], calendar.covers.nth(day), home)
     }
   } by {
     date = calendar.covers.nth(day)
@@ -86,6 +86,6 @@ proof fn stays_follow_trips(diary: Diary, calendar: Calendar, home_name: Str, tr
     }
 
     last = last_stay(diary.stays, day)
-    last_trip_works(calendar, trips, last, diary.places[place], date, home_name)
+    last_trip_works(calendar, trips, last, diary.places[place], date, home)
   }
 }

@@ -40,24 +40,25 @@ proof fn payment_draws_once(
   host: Str,
   payment: RevisedPayment,
   revised: [RevisedPayment],
-  home: Home,
+  residence: Residence,
 ) {
   require has_distinct_shares(payment)
-  require every share in payment.shares { home.is_pooled(share, payment, revised) }
+  require every share in payment.shares { residence.is_pooled(share, payment, revised) }
 
-  spec pool = home.pool(host, home.year_of(payment), revised)
-  spec left = max(pool - home.room_before(host, payment, revised), 0)
-  claim home.host_cents(:given, host, payment)
-    == home.host_cents(:unpooled, host, payment) + min(left, home.host_cents(:room, host, payment))
+  spec pool = residence.pool(host, residence.year_of(payment), revised)
+  spec left = max(pool - residence.room_before(host, payment, revised), 0)
+  claim residence.host_cents(:given, host, payment)
+    == residence.host_cents(:unpooled, host, payment)
+      + min(left, residence.host_cents(:room, host, payment))
 
   shares = payment.shares
   if shares.find_where(share => share.jurisdiction == host) is some(own) {
     prove every share in shares.without(own) { share.jurisdiction != host }
-    prove home.host_cents(:room, host, payment) == home.cents(:room, shares[own])
+    prove residence.host_cents(:room, host, payment) == residence.cents(:room, shares[own])
   }
 }
 
-spec fn Home.year_cents(
+spec fn Residence.year_cents(
   self,
   figure: Figure,
   host: Str,
@@ -69,66 +70,76 @@ spec fn Home.year_cents(
     .sum(payment => @host_cents(figure, host, payment))
 }
 
-proof fn pool_is_used_once(host: Str, year: Int, revised: [RevisedPayment], home: Home) {
-  require home.are_pooled(revised), revised.all_distinct(payment => payment.id)
+proof fn pool_is_used_once(host: Str, year: Int, revised: [RevisedPayment], residence: Residence) {
+  require residence.are_pooled(revised), revised.all_distinct(payment => payment.id)
   require every payment in revised { has_distinct_shares(payment) }
 
-  spec pool = home.year_cents(:cut_off, host, year, revised)
-  claim home.year_cents(:given, host, year, revised)
-    == home.year_cents(:unpooled, host, year, revised)
-      + min(pool, home.year_cents(:room, host, year, revised))
+  spec pool = residence.year_cents(:cut_off, host, year, revised)
+  claim residence.year_cents(:given, host, year, revised)
+    == residence.year_cents(:unpooled, host, year, revised)
+      + min(pool, residence.year_cents(:room, host, year, revised))
 
-  paid = revised.filter(payment => home.year_of(payment) == year)
+  paid = revised.filter(payment => residence.year_of(payment) == year)
   rooms = paid.map(payment => Counted {
     payment: as_payment(payment),
-    cents: home.host_cents(:room, host, payment),
+    cents: residence.host_cents(:room, host, payment),
   })
 
-  prove pool == home.pool(host, year, revised)
+  prove pool == residence.pool(host, year, revised)
   prove every at, payment in paid {
-    home.host_cents(:given, host, payment)
-      == home.host_cents(:unpooled, host, payment) + drawn(rooms[at], rooms, pool)
+    residence.host_cents(:given, host, payment)
+      == residence.host_cents(:unpooled, host, payment) + drawn(rooms[at], rooms, pool)
   } by {
-    payment_draws_once(host, payment, revised, home)
-    prove home.room_before(host, payment, revised) == rules.cents_before(as_payment(payment), rooms)
+    payment_draws_once(host, payment, revised, residence)
+    prove residence.room_before(host, payment, revised)
+      == rules.cents_before(as_payment(payment), rooms)
   }
 
   draws_add_up(rooms, pool)
 }
 
-proof fn shares_keep_sum(figure: Figure, host: Str, paid: [RevisedPayment], home: Home) {
+proof fn shares_keep_sum(figure: Figure, host: Str, paid: [RevisedPayment], residence: Residence) {
   claim paid
       .flat_map(payment => payment.shares.filter(share => share.jurisdiction == host))
-      .sum(share => home.cents(figure, share))
-    == paid.sum(payment => home.host_cents(figure, host, payment))
+      .sum(share => residence.cents(figure, share))
+    == paid.sum(payment => residence.host_cents(figure, host, payment))
 }
 
-proof fn year_is_credited_once(host: Str, year: Int, revised: [RevisedPayment], home: Home) {
-  require host != home.name, revised.all_distinct(payment => payment.id)
+proof fn year_is_credited_once(
+  host: Str,
+  year: Int,
+  revised: [RevisedPayment],
+  residence: Residence,
+) {
+  require host != residence.home, revised.all_distinct(payment => payment.id)
   require every payment in revised { has_distinct_shares(payment) }
-  require if home.own.pools_credits { home.are_pooled(revised) } else { home.are_unpooled(revised) }
+  require if residence.home_table.pools_credits {
+    residence.are_pooled(revised)
+  } else {
+    residence.are_unpooled(revised)
+  }
 
-  claim home.credits_once(host, year, revised)
+  claim residence.credits_once(host, year, revised)
 
-  if home.own.credits.get(host) is some(:credit(percent)) {
-    shares = home.shares_in(host, year, revised)
-    unpooled = shares.sum(share => home.cents(:unpooled, share))
+  if residence.home_table.credits.get(host) is some(:credit(percent)) {
+    shares = residence.shares_in(host, year, revised)
+    unpooled = shares.sum(share => residence.cents(:unpooled, share))
     prove every share in shares { share.jurisdiction == host }
     prove shares.sum(share => withholding.rounded(share.charge.host_tax.units, percent))
-      == unpooled + shares.sum(share => home.cents(:cut_off, share))
+      == unpooled + shares.sum(share => residence.cents(:cut_off, share))
     prove shares.sum(share => share.charge.home_tax.units)
-      == unpooled + shares.sum(share => home.cents(:room, share))
+      == unpooled + shares.sum(share => residence.cents(:room, share))
     prove shares.sum(share => share.charge.credit.units)
-      == shares.sum(share => home.cents(:given, share))
-    if home.own.pools_credits {
-      paid = revised.filter(payment => home.year_of(payment) == year)
-      shares_keep_sum(:given, host, paid, home)
-      shares_keep_sum(:unpooled, host, paid, home)
-      shares_keep_sum(:cut_off, host, paid, home)
-      shares_keep_sum(:room, host, paid, home)
-      pool_is_used_once(host, year, revised, home)
+      == shares.sum(share => residence.cents(:given, share))
+    if residence.home_table.pools_credits {
+      paid = revised.filter(payment => residence.year_of(payment) == year)
+      shares_keep_sum(:given, host, paid, residence)
+      shares_keep_sum(:unpooled, host, paid, residence)
+      shares_keep_sum(:cut_off, host, paid, residence)
+      shares_keep_sum(:room, host, paid, residence)
+      pool_is_used_once(host, year, revised, residence)
     } else {
-      prove every share in shares { home.is_unpooled(share) }
+      prove every share in shares { residence.is_unpooled(share) }
     }
   }
 }
@@ -144,11 +155,13 @@ pub proof fn credits_do_no_harm(revised: [RevisedPayment], tables: Tables, case:
     prove rules.follows_workdays(payment.shares, case.payments[at], tables, case)
   }
 
-  if home_of(tables, case) is some(home) {
+  if residence_of(tables, case) is some(residence) {
     prove every host: Text {
-      every year: Int { host == case.home or home.credits_once(host, year, revised) }
+      every year: Int {
+        host == case.home or residence.credits_once(host, year, revised)
+      }
     } by {
-      year_is_credited_once(host, year, revised, home)
+      year_is_credited_once(host, year, revised, residence)
     }
   }
 }

@@ -25,7 +25,7 @@ spec fn is_draft_of(
     and draft.shares.sum(share => share.amount) == payment.gross
     and every at, share in draft.shares {
       places.get(share.place) is some(name)
-        and (at == 0) == (share.place == home)
+        and (at == 0) == (share.place == home_place)
         and (at == 0) == (name == case.home)
         and is_levy(draft.levies[at], name, payment, tables)
         and draft.levies[at].entry.pay == if at == 0 { payment.gross } else { share.amount }
@@ -48,10 +48,10 @@ spec fn Draft.cents_before(self, turn: Turn) -> Int {
 }
 
 spec fn other_cents_before(other: OtherPay, turn: Turn, tables: Tables) -> Int {
-  own = tables.jurisdictions.get(other.jurisdiction) else return 0
+  tax_table = tables.jurisdictions.get(other.jurisdiction) else return 0
   earlier = Turn {
     jurisdiction: other.jurisdiction,
-    tax_year: own.tax_year_starts.year_of(other.paid_on),
+    tax_year: tax_table.tax_year_starts.year_of(other.paid_on),
     paid_on: other.paid_on,
     source: :other_pay,
     id: "",
@@ -269,8 +269,8 @@ proof fn levies_keep_rules(
       }
     }
   } by {
-    own = drafts[at].levies[index]
-    prove is_levy(own, share.jurisdiction, payment, tables)
+    its_levy = drafts[at].levies[index]
+    prove is_levy(its_levy, share.jurisdiction, payment, tables)
   }
 }
 
@@ -304,13 +304,13 @@ proof fn pooling_keeps_charges(
 proof fn pooling_keeps_levies(
   after: [RevisedPayment],
   before: [RevisedPayment],
-  residence: Home,
+  residence: Residence,
   drafts: [Draft],
   totals: YearPay,
   case: Case,
   places: [Text],
 ) {
-  require are_levied(before, drafts, totals, case, places), residence.name == case.home
+  require are_levied(before, drafts, totals, case, places), residence.home == case.home
   require pools.differ_only_in_credits(after, before), residence.are_pooled(after)
 
   claim are_levied(after, drafts, totals, case, places)

@@ -5,10 +5,10 @@ spec fn Side.figure(self) -> Figure {
   if self == :cut_off { :cut_off } else { :room }
 }
 
-spec fn Side.cents_in_year(self, payment: RevisedPayment, turn: Turn, home: Home) -> Int {
+spec fn Side.cents_in_year(self, payment: RevisedPayment, turn: Turn, residence: Residence) -> Int {
   opaque
-  if home.year_of(payment) != turn.tax_year { return 0 }
-  home.host_cents(@figure(), turn.jurisdiction, payment)
+  if residence.year_of(payment) != turn.tax_year { return 0 }
+  residence.host_cents(@figure(), turn.jurisdiction, payment)
 }
 
 spec fn is_before(payment: RevisedPayment, turn: Turn) -> Bool {
@@ -17,9 +17,9 @@ spec fn is_before(payment: RevisedPayment, turn: Turn) -> Bool {
   if source != turn.source { Int(source) < Int(turn.source) } else { payment.id < turn.id }
 }
 
-spec fn Side.cents_before(self, payment: RevisedPayment, turn: Turn, home: Home) -> Int {
+spec fn Side.cents_before(self, payment: RevisedPayment, turn: Turn, residence: Residence) -> Int {
   opaque
-  if is_before(payment, turn) { @cents_in_year(payment, turn, home) } else { 0 }
+  if is_before(payment, turn) { @cents_in_year(payment, turn, residence) } else { 0 }
 }
 
 proof fn entries_add_up(
@@ -27,30 +27,40 @@ proof fn entries_add_up(
   side: Side,
   payment: RevisedPayment,
   turn: Turn,
-  home: Home,
+  residence: Residence,
 ) {
   require made.size == payment.shares.size
   require every at, share in payment.shares {
-    made[at].turn == turn_of(share, payment, home)
-      and made[at].pay.units == home.cents(side.figure(), share)
+    made[at].turn == turn_of(share, payment, residence)
+      and made[at].pay.units == residence.cents(side.figure(), share)
   }
 
-  claim made.sum(entry => entry.cents_in_year(turn)) == side.cents_in_year(payment, turn, home)
-  claim made.sum(entry => entry.cents_before(turn)) == side.cents_before(payment, turn, home)
+  claim made.sum(entry => entry.cents_in_year(turn)) == side.cents_in_year(payment, turn, residence)
+  claim made.sum(entry => entry.cents_before(turn)) == side.cents_before(payment, turn, residence)
 
-  if home.year_of(payment) == turn.tax_year {
+  if residence.year_of(payment) == turn.tax_year {
     prove made.map(entry => entry.cents_in_year(turn)) == payment.shares.map(share => {
-      if share.jurisdiction == turn.jurisdiction { home.cents(side.figure(), share) } else { 0 }
+      if share.jurisdiction == turn.jurisdiction {
+        residence.cents(side.figure(), share)
+      } else {
+        0
+      }
     })
   }
 }
 
-spec fn counts_all(totals: YearPay, side: Side, payments: [RevisedPayment], home: Home) -> Bool {
+spec fn counts_all(
+  totals: YearPay,
+  side: Side,
+  payments: [RevisedPayment],
+  residence: Residence,
+) -> Bool {
   opaque
   every turn: Turn {
-    totals.cents_before(turn) == payments.sum(payment => side.cents_before(payment, turn, home))
+    totals.cents_before(turn)
+        == payments.sum(payment => side.cents_before(payment, turn, residence))
       and totals.cents_in_year(turn)
-        == payments.sum(payment => side.cents_in_year(payment, turn, home))
+        == payments.sum(payment => side.cents_in_year(payment, turn, residence))
   }
 }
 
@@ -74,13 +84,13 @@ spec fn Pools.tops_up(
   after: TaxedShare,
   share: TaxedShare,
   payment: RevisedPayment,
-  home: Home,
+  residence: Residence,
 ) -> Bool {
-  turn = turn_of(share, payment, home)
+  turn = turn_of(share, payment, residence)
   left = max(@cut_off.cents_in_year(turn) - @room.cents_before(turn), 0)
   is_same_but_credit(after, share)
     and after.charge.credit.units
-      == home.cents(:unpooled, share) + min(left, home.cents(:room, share))
+      == residence.cents(:unpooled, share) + min(left, residence.cents(:room, share))
 }
 
 // What's cut off and what's free depend only on the tax, so pooling changes neither.
@@ -89,11 +99,12 @@ proof fn side_is_kept(
   host: Str,
   after: RevisedPayment,
   before: RevisedPayment,
-  home: Home,
+  residence: Residence,
 ) {
   require are_same_but_credits(after.shares, before.shares)
 
-  claim home.host_cents(side.figure(), host, after) == home.host_cents(side.figure(), host, before)
+  claim residence.host_cents(side.figure(), host, after)
+    == residence.host_cents(side.figure(), host, before)
 }
 
 proof fn totals_are_the_rules(
@@ -102,28 +113,37 @@ proof fn totals_are_the_rules(
   pooled: [RevisedPayment],
   payments: [RevisedPayment],
   pools: Pools,
-  home: Home,
+  residence: Residence,
 ) {
   require 0 <= at < payments.size, differ_only_in_credits(pooled, payments)
-  require counts_all(pools.cut_off, :cut_off, payments, home)
-  require counts_all(pools.room, :room, payments, home)
+  require counts_all(pools.cut_off, :cut_off, payments, residence)
+  require counts_all(pools.room, :room, payments, residence)
 
   spec host = share.jurisdiction
-  spec turn = turn_of(share, payments[at], home)
-  claim pools.cut_off.cents_in_year(turn) == home.pool(host, home.year_of(pooled[at]), pooled)
-  claim pools.room.cents_before(turn) == home.room_before(host, pooled[at], pooled)
+  spec turn = turn_of(share, payments[at], residence)
+  claim pools.cut_off.cents_in_year(turn)
+    == residence.pool(host, residence.year_of(pooled[at]), pooled)
+  claim pools.room.cents_before(turn) == residence.room_before(host, pooled[at], pooled)
 
-  year = home.year_of(pooled[at])
+  year = residence.year_of(pooled[at])
   prove every index, other in pooled {
-    Side.cut_off.cents_in_year(payments[index], turn, home)
-      == if home.year_of(other) == year { home.host_cents(:cut_off, host, other) } else { 0 }
+    Side.cut_off.cents_in_year(payments[index], turn, residence)
+      == if residence.year_of(other) == year {
+        residence.host_cents(:cut_off, host, other)
+      } else {
+        0
+      }
   }
 
   prove every index, other in pooled {
-    Side.room.cents_before(payments[index], turn, home)
-      == if home.draws_before(other, pooled[at]) { home.host_cents(:room, host, other) } else { 0 }
+    Side.room.cents_before(payments[index], turn, residence)
+      == if residence.draws_before(other, pooled[at]) {
+        residence.host_cents(:room, host, other)
+      } else {
+        0
+      }
   } by {
-    side_is_kept(:room, host, other, payments[index], home)
+    side_is_kept(:room, host, other, payments[index], residence)
   }
 }
 
@@ -131,22 +151,22 @@ proof fn top_ups_keep_rules(
   pooled: [RevisedPayment],
   payments: [RevisedPayment],
   pools: Pools,
-  home: Home,
+  residence: Residence,
 ) {
   require differ_only_in_credits(pooled, payments)
-  require counts_all(pools.cut_off, :cut_off, payments, home)
-  require counts_all(pools.room, :room, payments, home)
+  require counts_all(pools.cut_off, :cut_off, payments, residence)
+  require counts_all(pools.room, :room, payments, residence)
   require every at, payment in payments {
     every index, share in payment.shares {
-      pools.tops_up(pooled[at].shares[index], share, payment, home)
+      pools.tops_up(pooled[at].shares[index], share, payment, residence)
     }
   }
 
-  claim home.are_pooled(pooled)
+  claim residence.are_pooled(pooled)
 
   prove every at, payment in pooled {
-    every index, share in payment.shares { home.is_pooled(share, payment, pooled) }
+    every index, share in payment.shares { residence.is_pooled(share, payment, pooled) }
   } by {
-    totals_are_the_rules(payments[at].shares[index], at, pooled, payments, pools, home)
+    totals_are_the_rules(payments[at].shares[index], at, pooled, payments, pools, residence)
   }
 }

@@ -31,7 +31,7 @@ spec fn taxed_among(done: Int, day: Int, diary: Diary, tables: Tables, case: Cas
       and rules.host_taxes(name, day, tables, case) {
     place
   } else {
-    home
+    home_place
   }
 }
 
@@ -92,15 +92,15 @@ proof fn workdays_count_same(
 }
 
 spec fn are_terms(terms: Terms, share: Share, tax: Amount, tables: Tables, places: [Text]) -> Bool {
-  if share.place == home {
+  if share.place == home_place {
     return terms == Terms { share: share.amount, host_tax: 0, relief: :credit(0) }
   }
 
   terms.share == share.amount
     and places.get(share.place) is some(host)
     and terms.host_tax == tax
-    and tables.jurisdictions.get(places[home]) is some(residence)
-    and terms.relief == (residence.credits.get(host) else :credit(0))
+    and tables.jurisdictions.get(places[home_place]) is some(home_table)
+    and terms.relief == (home_table.credits.get(host) else :credit(0))
 }
 
 proof fn terms_keep_sum(terms: [Terms], shares: [Share]) {

@@ -150,7 +150,7 @@ proof fn listed_windows_tax(exposure: Exposure, counted: [Bool], windows: [Span]
   require stand_for(counted, windows, exposure), 0 <= day < counted.size
 
   claim exposure.taxes(day)
-    == (exposure.calendar.is_working(exposure.host, date, exposure.home_name) and is_taxable)
+    == (exposure.calendar.is_working(exposure.host, date, exposure.home) and is_taxable)
 
   end = if rule.reaches_back { counted.size } else { day + 1 }
   counts_agree(exposure, counted, windows, end)

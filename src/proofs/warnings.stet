@@ -12,21 +12,22 @@ spec fn is_decided_inside(exposure: Exposure, day: Int) -> Bool {
 // Each day that she worked with the host is taxed already, or is decided inside the calendar.
 spec fn is_settled(name: Str, tables: Tables, case: Case) -> Bool {
   opaque
-  tables.jurisdictions.get(name) is some(host) and every day in 0..case.calendar.covers.size() {
-    not case.calendar.is_working(name, case.calendar.covers.nth(day), case.home)
-      or rules.host_taxes(name, day, tables, case)
-      or every threshold in host.thresholds {
-        is_decided_inside(rules.exposure(case, name, host, threshold), day)
-      }
-  }
+  tables.jurisdictions.get(name) is some(host_table)
+    and every day in 0..case.calendar.covers.size() {
+      not case.calendar.is_working(name, case.calendar.covers.nth(day), case.home)
+        or rules.host_taxes(name, day, tables, case)
+        or every threshold in host_table.thresholds {
+          is_decided_inside(rules.exposure(case, name, host_table, threshold), day)
+        }
+    }
 }
 
 spec fn is_extension(long: Exposure, short: Exposure, added: Int) -> Bool {
   long.threshold == short.threshold
-    and long.home_name == short.home_name
+    and long.home == short.home
     and long.host == short.host
     and long.tax_year == short.tax_year
-    and long.calendar.extends(short.calendar, short.home_name)
+    and long.calendar.extends(short.calendar, short.home)
     and added == long.calendar.covers.position(short.calendar.covers.first)
 }
 
@@ -57,7 +58,7 @@ proof fn threshold_taxes_same(long: Exposure, short: Exposure, added: Int, day: 
 
   claim if short.taxes(day) { long.taxes(added + day) }
   claim if long.taxes(added + day) {
-    short.calendar.is_working(short.host, short.calendar.covers.nth(day), short.home_name)
+    short.calendar.is_working(short.host, short.calendar.covers.nth(day), short.home)
       and (short.taxes(day) or not is_decided_inside(short, day))
   }
 
@@ -98,10 +99,10 @@ proof fn host_taxes_same(name: Str, day: Int, tables: Tables, case: Case, longer
   claim rules.host_taxes(name, added + day, tables, longer)
     == rules.host_taxes(name, day, tables, case)
 
-  if tables.jurisdictions.get(name) is some(host) {
-    prove every threshold in host.thresholds {
-      long = rules.exposure(longer, name, host, threshold)
-      short = rules.exposure(case, name, host, threshold)
+  if tables.jurisdictions.get(name) is some(host_table) {
+    prove every threshold in host_table.thresholds {
+      long = rules.exposure(longer, name, host_table, threshold)
+      short = rules.exposure(case, name, host_table, threshold)
       if long.taxes(added + day) {
         rules.host_taxes(name, day, tables, case)
       } else {
@@ -109,8 +110,8 @@ proof fn host_taxes_same(name: Str, day: Int, tables: Tables, case: Case, longer
       }
     } by {
       threshold_taxes_same(
-        rules.exposure(longer, name, host, threshold),
-        rules.exposure(case, name, host, threshold),
+        rules.exposure(longer, name, host_table, threshold),
+        rules.exposure(case, name, host_table, threshold),
         added,
         day,
       )
@@ -146,14 +147,14 @@ spec fn is_paid_until(
   end: Int,
   year: Int,
   delay: Int,
-  residence: Jurisdiction,
+  home_table: Jurisdiction,
   case: Case,
 ) -> Bool {
   every date: Date {
     every due: Date {
       if time.epoch_day(due) < end
           and time.epoch_day(due) == time.epoch_day(date) + delay
-          and residence.tax_year_starts.year_of(due) == year {
+          and home_table.tax_year_starts.year_of(due) == year {
         rules.is_salaried(date, case)
       }
     }

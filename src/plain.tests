@@ -36,14 +36,15 @@ fn counted_dates(case: Case, host: Str, threshold: Threshold) -> List<Date> {
   })
 }
 
-pub fn is_in_window(date: Date, start: Date, window: Window, tax_year: YearStart) -> Bool {
+pub fn is_in_window(date: Date, start: Date, window: Window, tax_year_starts: YearStart) -> Bool {
   is_within_months = date >= start
     and (date.year * 12 + date.month - window_months(window), date.day)
       < (start.year * 12 + start.month, start.day)
 
   match window {
     :calendar_year => start.day_of_year() == 1 and is_within_months
-    :tax_year => (start.month, start.day) == (tax_year.month, tax_year.day) and is_within_months
+    :tax_year =>
+      (start.month, start.day) == (tax_year_starts.month, tax_year_starts.day) and is_within_months
     :rolling_days(length) => 0 <= time.days_between(start, date) < length
     :rolling_months(_) => is_within_months
   }
@@ -62,12 +63,12 @@ pub data Tested { finding: Finding, taxable: Set<Date> }
 // Tries a window from every day, beginning with those that end before the calendar begins.
 pub fn test_threshold(tables: Tables, case: Case, host: Str, threshold: Threshold) -> Tested {
   (covers, window) = (case.calendar.covers, threshold.window)
-  tax_year = tables.jurisdictions[host].tax_year_starts
+  tax_year_starts = tables.jurisdictions[host].tax_year_starts
   counted = counted_dates(case, host, threshold)
   var counts = Map<Date, Int>(), crossings = List<Date>(), taxable = Set<Date>()
   for start in shifted(covers.first, -longest(window)).through(covers.last) {
-    if not is_in_window(max(start, covers.first), start, window, tax_year) { continue }
-    inside = counted.filter(date => is_in_window(date, start, window, tax_year))
+    if not is_in_window(max(start, covers.first), start, window, tax_year_starts) { continue }
+    inside = counted.filter(date => is_in_window(date, start, window, tax_year_starts))
     counts[start] = inside.size
     over = inside.get(threshold.more_than) else continue
     crossings.push(over)
@@ -80,8 +81,8 @@ pub fn test_threshold(tables: Tables, case: Case, host: Str, threshold: Threshol
     counts[start] == most_days and (start >= covers.first or window is :calendar_year | :tax_year)
   }) else panic("a window that hangs over the start holds no more than one that doesn't")
 
-  days =
-    covers.first.through(covers.last).filter(date => is_in_window(date, busiest, window, tax_year))
+  days = covers.first.through(covers.last)
+    .filter(date => is_in_window(date, busiest, window, tax_year_starts))
   finding = Finding {
     jurisdiction: host,
     threshold,
@@ -304,12 +305,13 @@ fn later_travel(tables: Tables, case: Case, taxed: Map<Date, Text>, host: Str) -
   untaxed = untaxed_dates(case, taxed, host)
   var held = Set<Date>(), last = case.calendar.covers.last
   for threshold in host_table.thresholds.filter(threshold => threshold.reaches_back) {
-    (window, tax_year) = (threshold.window, host_table.tax_year_starts)
+    (window, tax_year_starts) = (threshold.window, host_table.tax_year_starts)
     for start in shifted(after, -longest(window)).through(after) {
-      if not is_in_window(after, start, window, tax_year) { continue }
-      inside = untaxed.filter(date => is_in_window(date, start, window, tax_year))
+      if not is_in_window(after, start, window, tax_year_starts) { continue }
+      inside = untaxed.filter(date => is_in_window(date, start, window, tax_year_starts))
       held.extend(inside)
-      while not inside.is_empty() and is_in_window(shifted(last, 1), start, window, tax_year) {
+      while not inside.is_empty()
+          and is_in_window(shifted(last, 1), start, window, tax_year_starts) {
         last = shifted(last, 1)
       }
     }

@@ -3,7 +3,7 @@
 import ./inputs { Case, Jurisdiction, Payment, Tables }
 import ./money { Amount, percent_of }
 import ./revision { RevisedPayment, TaxedShare }
-import ./rules { Counted }
+import ./rules { Portion }
 import ./withholding { Charge, Relief }
 import ./year_pay { Entry, Source, Turn, YearPay }
 

@@ -41,7 +41,7 @@ pub spec fn exposure(
     calendar: case.calendar,
     home: case.home,
     host: name,
-    tax_year: host_table.tax_year_starts,
+    tax_year_starts: host_table.tax_year_starts,
   }
 }
 
@@ -438,7 +438,7 @@ pub spec fn are_taxed(revised: [RevisedPayment], tables: Tables, case: Case) -> 
 }
 
 // The working starts from the year's total, and its parts come to the pay and to its tax.
-pub spec fn is_working(
+pub spec fn explains_tax(
   working: Working,
   share: TaxedShare,
   payment: Payment,
@@ -467,7 +467,7 @@ pub spec fn shows_working(
   revised.size == case.payments.size and every at, payment in case.payments {
     every share in revised[at].shares {
       not goes_through_bands(share.jurisdiction, payment, tables)
-        or any working in workings { is_working(working, share, payment, revised, tables, case) }
+        or any working in workings { explains_tax(working, share, payment, revised, tables, case) }
     }
   }
 }
@@ -550,11 +550,11 @@ pub spec fn uses_each_band_once(revised: [RevisedPayment], tables: Tables, case:
 }
 
 // A payment, and the cents that one jurisdiction counts of it.
-pub spec data Counted { payment: Payment, cents: Int }
+pub spec data Portion { payment: Payment, cents: Int }
 
-spec fn all_counted(name: Str, revised: [RevisedPayment], case: Case) -> [Counted] {
+spec fn portions_of(name: Str, revised: [RevisedPayment], case: Case) -> [Portion] {
   range_list(0, case.payments.size)
-    .map(at => Counted { payment: case.payments[at], cents: pay_in(name, at, revised, case) })
+    .map(at => Portion { payment: case.payments[at], cents: pay_in(name, at, revised, case) })
 }
 
 // Given the same shares, a payment has the same tax however the payments and other pay are listed.
@@ -568,15 +568,16 @@ pub proof fn order_changes_no_tax(
   shuffled: Case,
   shuffled_revised: [RevisedPayment],
 ) {
-  spec counted = all_counted(name, revised, case)
-  spec recounted = all_counted(name, shuffled_revised, shuffled)
+  spec portions = portions_of(name, revised, case)
+  spec shuffled_portions = portions_of(name, shuffled_revised, shuffled)
 
-  require is_permutation(counted, recounted), is_permutation(case.other_pay, shuffled.other_pay)
+  require is_permutation(portions, shuffled_portions),
+    is_permutation(case.other_pay, shuffled.other_pay)
 
   claim tax(name, cents, payment, revised, tables, case)
     == tax(name, cents, payment, shuffled_revised, tables, shuffled)
 
   // Each total is made of sums, which don't depend on order.
-  total_is_of_counted(name, payment, shuffled_revised, tables, shuffled)
-  total_is_of_counted(name, payment, revised, tables, case)
+  total_is_of_portions(name, payment, shuffled_revised, tables, shuffled)
+  total_is_of_portions(name, payment, revised, tables, case)
 }

@@ -33,8 +33,13 @@ pub Threshold is Json
 pub Finding is Json
 
 // In deciding whether to tax work on `date`, the threshold counts `other`.
-internal spec fn Threshold.looks_at(self, other: Date, date: Date, tax_year: YearStart) -> Bool {
-  @window.joins(date, other, tax_year)
+internal spec fn Threshold.looks_at(
+  self,
+  other: Date,
+  date: Date,
+  tax_year_starts: YearStart,
+) -> Bool {
+  @window.joins(date, other, tax_year_starts)
     and (@reaches_back or time.epoch_day(other) <= time.epoch_day(date))
 }
 
@@ -45,7 +50,7 @@ pub data Exposure {
   calendar: Calendar,
   home: Text,
   host: Text,
-  tax_year: YearStart,
+  tax_year_starts: YearStart,
 }
 
 pub spec fn Exposure.size(self) -> Int { @calendar.covers.size() }
@@ -59,7 +64,7 @@ pub spec fn Exposure.counts(self, day: Int) -> Bool {
 }
 
 pub spec fn Exposure.window_has(self, anchor: Date, day: Int) -> Bool {
-  @threshold.window.has(anchor, @calendar.covers.nth(day), @tax_year)
+  @threshold.window.has(anchor, @calendar.covers.nth(day), @tax_year_starts)
 }
 
 // How many days before `end` count in the window of `anchor`.
@@ -122,10 +127,10 @@ pub spec fn Exposure.is_laid_out(
   threshold: Threshold,
   diary: Diary,
   place: Int,
-  tax_year: YearStart,
+  tax_year_starts: YearStart,
 ) -> Bool {
   @threshold == threshold
-    and @tax_year == tax_year
+    and @tax_year_starts == tax_year_starts
     and diary.follows(@calendar)
     and home_place < place < diary.places.size
     and diary.places[home_place] == @home
@@ -140,14 +145,19 @@ pub spec fn Exposure.is_met_by(self, outcome: Outcome, diary: Diary, place: Int)
     }
 }
 
-internal fn Threshold.apply(self, diary: Diary, place: Place, tax_year: YearStart) -> Outcome {
+internal fn Threshold.apply(
+  self,
+  diary: Diary,
+  place: Place,
+  tax_year_starts: YearStart,
+) -> Outcome {
   spec counted = if @counts == :presence {
     diary.present_in(place)
   } else {
     diary.working_in(place)
   }
 
-  spec listed = @window.spans(diary.covers, tax_year)
+  spec listed = @window.spans(diary.covers, tax_year_starts)
 
   claim (result.finding.crossed_on is none) == every window in listed {
     days_counted(counted, window.start, window.end) <= @more_than
@@ -170,7 +180,7 @@ internal fn Threshold.apply(self, diary: Diary, place: Place, tax_year: YearStar
 
   // The finding and the taxed workdays are those that the supplied calendar gives, in any window.
   claim every exposure: Exposure {
-    if exposure.is_laid_out(self, diary, place, tax_year) {
+    if exposure.is_laid_out(self, diary, place, tax_year_starts) {
       exposure.is_met_by(result, diary, place)
     }
   }
@@ -180,7 +190,7 @@ internal fn Threshold.apply(self, diary: Diary, place: Place, tax_year: YearStar
     :workdays => diary.working_in(place)
   })
 
-  windows = @window.spans(diary.covers, tax_year)
+  windows = @window.spans(diary.covers, tax_year_starts)
   busiest = windows.max_by(window => (tally.count(window), -window.start))
     else panic("every day is in a window")
 
@@ -203,7 +213,7 @@ internal fn Threshold.apply(self, diary: Diary, place: Place, tax_year: YearStar
   prove windows.has(busiest) and is_busiest(busiest, tally.counted, windows)
   prove is_first_over(crossed_on, tally.counted, windows, @more_than)
   prove every exposure: Exposure {
-    if exposure.is_laid_out(self, diary, place, tax_year) {
+    if exposure.is_laid_out(self, diary, place, tax_year_starts) {
       exposure.is_met_by(Outcome { finding, taxable }, diary, place)
     }
   } by {

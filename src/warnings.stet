@@ -91,7 +91,7 @@ fn short_calendar(
   for place, name in diary.places {
     invariant rules.asks_for_more_calendar(earlier)
       or rules.asks_for_more_calendar(later)
-      or every done in 1..place { is_settled(diary.places[done], tables, case) }
+      or every done in 1..place { is_host_decided(diary.places[done], tables, case) }
 
     if place == home_place { continue }
 
@@ -129,7 +129,7 @@ fn short_calendar(
   }
 
   proof if not rules.asks_for_more_calendar(earlier) and not rules.asks_for_more_calendar(later) {
-    settled_hosts_suffice(diary.places, tables, case)
+    decided_hosts_suffice(diary.places, tables, case)
   }
 
   earlier + later

@@ -33,12 +33,12 @@ internal fn YearStart.year_of(self, date: Date) -> Int {
 // Says whether `date` is in the window of `anchor`, which is the year that holds that date, or the
 // run that starts on it. Every date has a window, and these are all the windows that a rule
 // defines.
-internal spec fn Window.has(self, anchor: Date, date: Date, tax_year: YearStart) -> Bool {
+internal spec fn Window.has(self, anchor: Date, date: Date, tax_year_starts: YearStart) -> Bool {
   days = time.epoch_day(date) - time.epoch_day(anchor)
   months = (date.year - anchor.year) * 12 + date.month - anchor.month
   match self {
     :calendar_year => date.year == anchor.year
-    :tax_year => tax_year.year_of(date) == tax_year.year_of(anchor)
+    :tax_year => tax_year_starts.year_of(date) == tax_year_starts.year_of(anchor)
     :rolling_days(length) => 0 <= days < length
     :rolling_months(length) =>
       days >= 0 and (months < length or months == length and date.day < anchor.day)
@@ -46,9 +46,14 @@ internal spec fn Window.has(self, anchor: Date, date: Date, tax_year: YearStart)
 }
 
 // The span has just those days of `covers` that are in the window of its own first day.
-internal spec fn Window.is_span(self, span: Span, covers: Period, tax_year: YearStart) -> Bool {
+internal spec fn Window.is_span(
+  self,
+  span: Span,
+  covers: Period,
+  tax_year_starts: YearStart,
+) -> Bool {
   span.end <= covers.size() and every day in 0..covers.size() {
-    (span.start <= day < span.end) == @has(covers.nth(span.start), covers.nth(day), tax_year)
+    (span.start <= day < span.end) == @has(covers.nth(span.start), covers.nth(day), tax_year_starts)
   }
 }
 
@@ -58,10 +63,10 @@ internal spec fn Window.is_inside(
   anchor: Date,
   span: Span,
   covers: Period,
-  tax_year: YearStart,
+  tax_year_starts: YearStart,
 ) -> Bool {
   every day in 0..covers.size() {
-    if @has(anchor, covers.nth(day), tax_year) { span.start <= day < span.end }
+    if @has(anchor, covers.nth(day), tax_year_starts) { span.start <= day < span.end }
   }
 }
 
@@ -70,21 +75,22 @@ internal spec fn Window.is_listed_by(
   self,
   spans: [Span],
   covers: Period,
-  tax_year: YearStart,
+  tax_year_starts: YearStart,
 ) -> Bool {
-  (every span in spans { @is_span(span, covers, tax_year) }) and every anchor: Date {
-    any span in spans { @is_inside(anchor, span, covers, tax_year) }
+  (every span in spans { @is_span(span, covers, tax_year_starts) }) and every anchor: Date {
+    any span in spans { @is_inside(anchor, span, covers, tax_year_starts) }
   }
 }
 
 // Lists the windows, in order, each cut off at the ends of `covers`. A rolling window that starts
 // before `covers` is left out, since all of its days there are also in the first one that's listed.
-internal fn Window.spans(self, covers: Period, tax_year: YearStart) -> List<Span> {
-  claim @is_listed_by(result, covers, tax_year) by {
+internal fn Window.spans(self, covers: Period, tax_year_starts: YearStart) -> List<Span> {
+  claim @is_listed_by(result, covers, tax_year_starts) by {
     match self {
-      :calendar_year => years_are_listed(self, result, covers, tax_year, january_1)
-      :tax_year => years_are_listed(self, result, covers, tax_year, tax_year)
-      :rolling_days(_) | :rolling_months(_) => runs_are_listed(self, result, covers, tax_year)
+      :calendar_year => years_are_listed(self, result, covers, tax_year_starts, january_1)
+      :tax_year => years_are_listed(self, result, covers, tax_year_starts, tax_year_starts)
+      :rolling_days(_) | :rolling_months(_) =>
+        runs_are_listed(self, result, covers, tax_year_starts)
     }
   }
 
@@ -96,17 +102,17 @@ internal fn Window.spans(self, covers: Period, tax_year: YearStart) -> List<Span
 
   match self {
     :calendar_year => years(covers, january_1)
-    :tax_year => years(covers, tax_year)
+    :tax_year => years(covers, tax_year_starts)
     :rolling_days(length) => runs_of_days(covers.size(), length)
     :rolling_months(length) => runs_of_months(covers, length)
   }
 }
 
 // Some window holds both dates.
-internal spec fn Window.joins(self, date: Date, other: Date, tax_year: YearStart) -> Bool {
+internal spec fn Window.joins(self, date: Date, other: Date, tax_year_starts: YearStart) -> Bool {
   opaque
   any anchor: Date {
-    @has(anchor, date, tax_year) and @has(anchor, other, tax_year)
+    @has(anchor, date, tax_year_starts) and @has(anchor, other, tax_year_starts)
   }
 }
 
@@ -114,12 +120,12 @@ pub const first_date = Date { year: 0, month: 1, day: 1 }
 const last_date = Date { year: 9999, month: 12, day: 31 }
 
 // Returns the days of all the windows that hold the date, as far as there are dates.
-internal fn Window.around(self, date: Date, tax_year: YearStart) -> Period {
-  claim every other: Date { result.has(other) == @joins(date, other, tax_year) }
+internal fn Window.around(self, date: Date, tax_year_starts: YearStart) -> Period {
+  claim every other: Date { result.has(other) == @joins(date, other, tax_year_starts) }
 
   match self {
     :calendar_year => year_around(date, january_1)
-    :tax_year => year_around(date, tax_year)
+    :tax_year => year_around(date, tax_year_starts)
     :rolling_days(length) => days_around(date, length)
     :rolling_months(length) => months_around(date, length)
   }

@@ -2,12 +2,12 @@
 part of pools
 
 // What a payment with `one.cents` of room takes from the pool.
-spec fn drawn(one: Counted, year: [Counted], pool: Int) -> Int {
+spec fn drawn(one: Portion, year: [Portion], pool: Int) -> Int {
   min(max(pool - rules.cents_before(one.payment, year), 0), one.cents)
 }
 
 // The latest payment draws after all the rest, and changes none of what they draw.
-proof fn draws_add_up(year: [Counted], pool: Int) {
+proof fn draws_add_up(year: [Portion], pool: Int) {
   require year.all_distinct(one => one.payment.id)
   require pool >= 0, every one in year { one.cents >= 0 }
   decreases year.size
@@ -80,7 +80,7 @@ proof fn pool_is_used_once(host: Str, year: Int, revised: [RevisedPayment], resi
       + min(pool, residence.year_cents(:room, host, year, revised))
 
   paid = revised.filter(payment => residence.year_of(payment) == year)
-  rooms = paid.map(payment => Counted {
+  rooms = paid.map(payment => Portion {
     payment: as_payment(payment),
     cents: residence.host_cents(:room, host, payment),
   })

@@ -265,7 +265,7 @@ proof fn levies_keep_rules(
   prove every at, payment in case.payments {
     every index, share in revised[at].shares {
       not rules.goes_through_bands(share.jurisdiction, payment, tables) or any working in workings {
-        rules.is_working(working, share, payment, revised, tables, case)
+        rules.explains_tax(working, share, payment, revised, tables, case)
       }
     }
   } by {

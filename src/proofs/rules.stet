@@ -1,15 +1,15 @@
 // Why taxing each payment on top of the earlier ones comes to the tax on the year's total.
 part of rules
 
-pub spec fn cents_before(payment: Payment, year: [Counted]) -> Int {
+pub spec fn cents_before(payment: Payment, year: [Portion]) -> Int {
   year.sum(other => if comes_before(other.payment, payment) { other.cents } else { 0 })
 }
 
-spec fn tax_among(one: Counted, year: [Counted], schedule: Schedule) -> Int {
+spec fn tax_among(one: Portion, year: [Portion], schedule: Schedule) -> Int {
   schedule.added_tax(cents_before(one.payment, year), one.cents)
 }
 
-pub spec fn find_latest(year: [Counted]) -> Int {
+pub spec fn find_latest(year: [Portion]) -> Int {
   claim year.size == 0 or 0 <= result < year.size
   claim every other in year { not comes_before(year[result].payment, other.payment) }
 
@@ -20,7 +20,7 @@ pub spec fn find_latest(year: [Counted]) -> Int {
 }
 
 // The latest payment goes on top of all the rest, and changes none of their tax.
-proof fn taxes_add_up(year: [Counted], schedule: Schedule) {
+proof fn taxes_add_up(year: [Portion], schedule: Schedule) {
   require year.all_distinct(one => one.payment.id)
   decreases year.size
 
@@ -90,17 +90,17 @@ proof fn whole_year_adds_up(
 
   all = range_list(0, case.payments.size)
   paid = all.filter(at => is_in_year(name, year, at, revised, tables, case))
-  counted =
-    paid.map(at => Counted { payment: case.payments[at], cents: pay_in(name, at, revised, case) })
+  portions =
+    paid.map(at => Portion { payment: case.payments[at], cents: pay_in(name, at, revised, case) })
   prove every index, at in paid {
-    tax_in(name, at, revised, case) == tax_among(counted[index], counted, schedule)
+    tax_in(name, at, revised, case) == tax_among(portions[index], portions, schedule)
   } by {
     charge_is_on_pay(name, at, revised, tables, case)
     only_year_counts(name, year, schedule, case.payments[at], revised, tables, case)
   }
 
   prove paid.all_distinct(at => at)
-  taxes_add_up(counted, schedule)
+  taxes_add_up(portions, schedule)
 }
 
 proof fn only_year_counts(
@@ -118,9 +118,9 @@ proof fn only_year_counts(
 
   spec all = range_list(0, case.payments.size)
   spec paid = all.filter(at => is_in_year(name, year, at, revised, tables, case))
-  spec counted =
-    paid.map(at => Counted { payment: case.payments[at], cents: pay_in(name, at, revised, case) })
-  claim pay_before(name, payment, revised, tables, case) == cents_before(payment, counted)
+  spec portions =
+    paid.map(at => Portion { payment: case.payments[at], cents: pay_in(name, at, revised, case) })
+  claim pay_before(name, payment, revised, tables, case) == cents_before(payment, portions)
 
   prove every at, other in case.payments {
     is_in_year(name, year, at, revised, tables, case)
@@ -152,7 +152,7 @@ pub proof fn no_band_is_reused(revised: [RevisedPayment], tables: Tables, case: 
   }
 }
 
-proof fn total_is_of_counted(
+proof fn total_is_of_portions(
   name: Str,
   payment: Payment,
   revised: [RevisedPayment],
@@ -161,6 +161,6 @@ proof fn total_is_of_counted(
 ) {
   claim pay_before(name, payment, revised, tables, case)
     == case.other_pay.sum(other => other_cents(name, other, payment, tables))
-      + all_counted(name, revised, case)
+      + portions_of(name, revised, case)
         .sum(one => if counts_before(name, one.payment, payment, tables) { one.cents } else { 0 })
 }

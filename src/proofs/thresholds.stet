@@ -4,7 +4,9 @@ part of thresholds
 spec fn stand_for(counted: [Bool], windows: [Span], exposure: Exposure) -> Bool {
   counted.size == exposure.size()
     and (every day, counts in counted { counts == exposure.counts(day) })
-    and exposure.threshold.window.is_listed_by(windows, exposure.calendar.covers, exposure.tax_year)
+    and exposure.threshold.window.is_listed_by(
+      windows, exposure.calendar.covers, exposure.tax_year_starts,
+    )
 }
 
 spec fn is_busiest(busiest: Span, counted: [Bool], windows: [Span]) -> Bool {
@@ -23,14 +25,14 @@ spec fn is_first_over(first: Size?, counted: [Bool], windows: [Span], limit: Int
 }
 
 spec fn Exposure.is_inside(self, anchor: Date, span: Span) -> Bool {
-  @threshold.window.is_inside(anchor, span, @calendar.covers, @tax_year)
+  @threshold.window.is_inside(anchor, span, @calendar.covers, @tax_year_starts)
 }
 
 // The listed window that holds all the days of the window of `anchor`.
 spec fn Exposure.listed_for(self, anchor: Date, windows: [Span]) -> Span {
   opaque
 
-  claim if @threshold.window.is_listed_by(windows, @calendar.covers, @tax_year) {
+  claim if @threshold.window.is_listed_by(windows, @calendar.covers, @tax_year_starts) {
     windows.has(result) and @is_inside(anchor, result)
   }
 
@@ -42,7 +44,7 @@ proof fn span_counts_same(exposure: Exposure, counted: [Bool], span: Span, end: 
 
   require 0 <= end <= counted.size, counted.size == exposure.size()
   require every day, counts in counted { counts == exposure.counts(day) }
-  require exposure.threshold.window.is_span(span, covers, exposure.tax_year)
+  require exposure.threshold.window.is_span(span, covers, exposure.tax_year_starts)
 
   claim exposure.count(covers.nth(span.start), end)
     == days_counted(counted, span.start, min(end, span.end))

@@ -5,12 +5,14 @@ part of warnings
 spec fn is_decided_inside(exposure: Exposure, day: Int) -> Bool {
   covers = exposure.calendar.covers
   every other: Date {
-    if exposure.threshold.looks_at(other, covers.nth(day), exposure.tax_year) { covers.has(other) }
+    if exposure.threshold.looks_at(other, covers.nth(day), exposure.tax_year_starts) {
+      covers.has(other)
+    }
   }
 }
 
 // Each day that she worked with the host is taxed already, or is decided inside the calendar.
-spec fn is_settled(name: Str, tables: Tables, case: Case) -> Bool {
+spec fn is_host_decided(name: Str, tables: Tables, case: Case) -> Bool {
   opaque
   tables.jurisdictions.get(name) is some(host_table)
     and every day in 0..case.calendar.covers.size() {
@@ -26,7 +28,7 @@ spec fn is_extension(long: Exposure, short: Exposure, added: Int) -> Bool {
   long.threshold == short.threshold
     and long.home == short.home
     and long.host == short.host
-    and long.tax_year == short.tax_year
+    and long.tax_year_starts == short.tax_year_starts
     and long.calendar.extends(short.calendar, short.home)
     and added == long.calendar.covers.position(short.calendar.covers.first)
 }
@@ -83,7 +85,7 @@ proof fn threshold_taxes_same(long: Exposure, short: Exposure, added: Int, day: 
       prove short.threshold.looks_at(
         long.calendar.covers.nth(at),
         short.calendar.covers.nth(day),
-        short.tax_year,
+        short.tax_year_starts,
       )
     }
   }
@@ -94,7 +96,7 @@ proof fn host_taxes_same(name: Str, day: Int, tables: Tables, case: Case, longer
 
   require longer.home == case.home, longer.calendar.extends(case.calendar, case.home)
   require 0 <= day < case.calendar.covers.size()
-  require is_settled(name, tables, case) or not case.calendar.visits(name)
+  require is_host_decided(name, tables, case) or not case.calendar.visits(name)
 
   claim rules.host_taxes(name, added + day, tables, longer)
     == rules.host_taxes(name, day, tables, case)
@@ -119,9 +121,9 @@ proof fn host_taxes_same(name: Str, day: Int, tables: Tables, case: Case, longer
   }
 }
 
-proof fn settled_hosts_suffice(places: [Text], tables: Tables, case: Case) {
+proof fn decided_hosts_suffice(places: [Text], tables: Tables, case: Case) {
   require calendar.are_places(places, case.calendar, case.home)
-  require every place in 1..places.size { is_settled(places[place], tables, case) }
+  require every place in 1..places.size { is_host_decided(places[place], tables, case) }
 
   claim rules.is_long_enough(case, tables)
 

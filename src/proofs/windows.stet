@@ -46,16 +46,23 @@ spec fn nearest_day(date: Date, covers: Period) -> Int {
   max(0, min(covers.position(date), covers.size() - 1))
 }
 
-proof fn runs_are_listed(window: Window, spans: [Span], covers: Period, tax_year: YearStart) {
+proof fn runs_are_listed(
+  window: Window,
+  spans: [Span],
+  covers: Period,
+  tax_year_starts: YearStart,
+) {
   require spans.size == covers.size()
-  require every day, span in spans { span.start == day and window.is_span(span, covers, tax_year) }
+  require every day, span in spans {
+    span.start == day and window.is_span(span, covers, tax_year_starts)
+  }
 
-  claim window.is_listed_by(spans, covers, tax_year)
+  claim window.is_listed_by(spans, covers, tax_year_starts)
 
   prove every anchor: Date {
-    any span in spans { window.is_inside(anchor, span, covers, tax_year) }
+    any span in spans { window.is_inside(anchor, span, covers, tax_year_starts) }
   } by {
-    prove window.is_inside(anchor, spans[nearest_day(anchor, covers)], covers, tax_year)
+    prove window.is_inside(anchor, spans[nearest_day(anchor, covers)], covers, tax_year_starts)
   }
 }
 
@@ -63,20 +70,20 @@ proof fn years_are_listed(
   window: Window,
   spans: [Span],
   covers: Period,
-  tax_year: YearStart,
+  tax_year_starts: YearStart,
   year_start: YearStart,
 ) {
   require window is :calendar_year and year_start == january_1
-    or window is :tax_year and year_start == tax_year
+    or window is :tax_year and year_start == tax_year_starts
   require every span in spans { is_year(span, covers, year_start) }
   require every day in 0..covers.size() {
     any span in spans { span.start <= day < span.end }
   }
 
-  claim window.is_listed_by(spans, covers, tax_year)
+  claim window.is_listed_by(spans, covers, tax_year_starts)
 
   prove every anchor: Date {
-    any span in spans { window.is_inside(anchor, span, covers, tax_year) }
+    any span in spans { window.is_inside(anchor, span, covers, tax_year_starts) }
   } by {
     nearest = nearest_day(anchor, covers)
     prove any span in spans { span.start <= nearest < span.end }

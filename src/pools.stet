@@ -4,8 +4,8 @@ import ./inputs { Case, Jurisdiction, Payment, Tables }
 import ./money { Amount, percent_of }
 import ./revision { RevisedPayment, TaxedShare }
 import ./rules { Portion }
+import ./running_totals { Entry, RunningTotals, Source, Turn }
 import ./withholding { Charge, Relief }
-import ./year_pay { Entry, Source, Turn, YearPay }
 
 part credit_rules, proofs/credit_rules, proofs/pools
 
@@ -16,7 +16,7 @@ pub data Residence { home: Text, home_table: Jurisdiction }
 type Side = cut_off | room
 
 // Running totals of each side. A turn's jurisdiction is the host, but its tax year is the home's.
-type Pools { cut_off: YearPay, room: YearPay }
+type Pools { cut_off: RunningTotals, room: RunningTotals }
 
 // Returns the payments with each pool added to their credits.
 pub fn pool_credits(payments: [RevisedPayment], residence: Residence) -> List<RevisedPayment> {
@@ -39,7 +39,7 @@ pub fn pool_credits(payments: [RevisedPayment], residence: Residence) -> List<Re
   pooled
 }
 
-fn count(side: Side, payments: [RevisedPayment], residence: Residence) -> YearPay {
+fn count(side: Side, payments: [RevisedPayment], residence: Residence) -> RunningTotals {
   proved require residence.are_unpooled(payments)
 
   claim counts_all(result, side, payments, residence)
@@ -55,7 +55,7 @@ fn count(side: Side, payments: [RevisedPayment], residence: Residence) -> YearPa
     all.append(entries(side, payment, residence))
   }
 
-  YearPay.new(all)
+  RunningTotals.new(all)
 }
 
 fn entries(side: Side, payment: RevisedPayment, residence: Residence) -> List<Entry> {
@@ -70,7 +70,7 @@ fn entries(side: Side, payment: RevisedPayment, residence: Residence) -> List<En
   }
 
   payment.shares.map(share => {
-    Entry { turn: turn_of(share, payment, residence), pay: measure(side, share, residence) }
+    Entry { turn: turn_of(share, payment, residence), amount: measure(side, share, residence) }
   })
 }
 

@@ -9,10 +9,10 @@ import ./inputs { Case, Jurisdiction, OtherPay, Payment, Problem, Tables }
 import ./money { Amount }
 import ./pools { Residence }
 import ./rules
+import ./running_totals { Entry, RunningTotals, Source, Turn }
 import ./thresholds { Finding }
 import ./warnings { Warning }
 import ./withholding { Charge, PayKind, Terms }
-import ./year_pay { Entry, Source, Turn, YearPay }
 
 part proofs/levies, proofs/revision
 
@@ -207,7 +207,7 @@ fn split_payment(
 
 fn levy(jurisdiction: Str, pay: Amount, payment: Payment, tables: Tables) -> Levy {
   claim if succeeds {
-    is_levy(result, jurisdiction, payment, tables) and result.entry.pay == pay
+    is_levy(result, jurisdiction, payment, tables) and result.entry.amount == pay
   }
 
   tax_table = tables.jurisdiction(jurisdiction)
@@ -222,7 +222,7 @@ fn levy(jurisdiction: Str, pay: Amount, payment: Payment, tables: Tables) -> Lev
     id: payment.id,
   }
 
-  Levy { entry: Entry { turn, pay }, schedule }
+  Levy { entry: Entry { turn, amount: pay }, schedule }
 }
 
 fn tax_payments(
@@ -256,12 +256,12 @@ fn tax_payments(
   (payments, workings)
 }
 
-fn count_pay(drafts: [Draft], tables: Tables, case: Case) -> YearPay {
+fn count_pay(drafts: [Draft], tables: Tables, case: Case) -> RunningTotals {
   claim if succeeds { counts_all_pay(result, drafts, tables, case) }
 
   // Flat rates never ask for a total, so they're spared the sorting.
   if drafts.all(draft => draft.levies.all(levy => levy.schedule.bands.is_empty())) {
-    return YearPay.new([])
+    return RunningTotals.new([])
   }
 
   listed = drafts.flat_map(draft => draft.levies.map(levy => levy.entry))
@@ -277,7 +277,7 @@ fn count_pay(drafts: [Draft], tables: Tables, case: Case) -> YearPay {
     entries_keep_sum(drafts, turn)
   }
 
-  YearPay.new(listed + unlisted)
+  RunningTotals.new(listed + unlisted)
 }
 
 fn other_entry(other: OtherPay, tables: Tables) -> Entry {
@@ -295,11 +295,11 @@ fn other_entry(other: OtherPay, tables: Tables) -> Entry {
     id: "",
   }
 
-  Entry { turn, pay: other.amount }
+  Entry { turn, amount: other.amount }
 }
 
 // A flat rate has no working.
-fn Levy.working(self, totals: YearPay) -> Working? {
+fn Levy.working(self, totals: RunningTotals) -> Working? {
   claim (result is none) == @schedule.bands.is_empty()
   claim if result is some(working) { @is_shown_by(working, totals) }
 
@@ -312,18 +312,18 @@ fn Levy.working(self, totals: YearPay) -> Working? {
     jurisdiction: turn.jurisdiction,
     tax_year: turn.tax_year,
     total_before,
-    parts: @schedule.parts(total_before, @entry.pay),
+    parts: @schedule.parts(total_before, @entry.amount),
   }
 }
 
-fn Levy.tax(self, totals: YearPay) -> Amount {
+fn Levy.tax(self, totals: RunningTotals) -> Amount {
   claim result.units == @tax_cents(totals)
 
-  working = @working(totals) else return money.percent_of(@entry.pay, @schedule.base)
+  working = @working(totals) else return money.percent_of(@entry.amount, @schedule.base)
   bands.tax_on(working.parts)
 }
 
-fn list_workings(drafts: [Draft], totals: YearPay) -> List<Working> {
+fn list_workings(drafts: [Draft], totals: RunningTotals) -> List<Working> {
   claim are_shown_by(drafts, result, totals)
 
   drafts.flat_map(draft => draft.levies.filter_map(levy => levy.working(totals)))
@@ -332,7 +332,7 @@ fn list_workings(drafts: [Draft], totals: YearPay) -> List<Working> {
 fn tax_payment(
   payment: Payment,
   draft: Draft,
-  totals: YearPay,
+  totals: RunningTotals,
   tables: Tables,
   case: Case,
   places: [Text],

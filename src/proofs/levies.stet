@@ -8,7 +8,7 @@ spec fn is_levy(levy: Levy, name: Str, payment: Payment, tables: Tables) -> Bool
     and turn.jurisdiction == name
     and rules.tax_year(name, payment.paid_on, tables) == turn.tax_year
     and turn.paid_on == payment.paid_on
-    and turn.source == (if payment.kind == :salary { year_pay.Source.salary } else { :bonus })
+    and turn.source == (if payment.kind == :salary { running_totals.Source.salary } else { :bonus })
     and turn.id == payment.id
 }
 
@@ -28,7 +28,7 @@ spec fn is_draft_of(
         and (at == 0) == (share.place == home_place)
         and (at == 0) == (name == case.home)
         and is_levy(draft.levies[at], name, payment, tables)
-        and draft.levies[at].entry.pay == if at == 0 { payment.gross } else { share.amount }
+        and draft.levies[at].entry.amount == if at == 0 { payment.gross } else { share.amount }
     }
 }
 
@@ -57,10 +57,10 @@ spec fn other_cents_before(other: OtherPay, turn: Turn, tables: Tables) -> Int {
     id: "",
   }
 
-  Entry { turn: earlier, pay: other.amount }.cents_before(turn)
+  Entry { turn: earlier, amount: other.amount }.cents_before(turn)
 }
 
-spec fn counts_all_pay(totals: YearPay, drafts: [Draft], tables: Tables, case: Case) -> Bool {
+spec fn counts_all_pay(totals: RunningTotals, drafts: [Draft], tables: Tables, case: Case) -> Bool {
   opaque
   drafts.all(draft => draft.levies.all(levy => levy.schedule.bands.is_empty()))
     or every turn: Turn {
@@ -77,11 +77,11 @@ proof fn entries_keep_sum(drafts: [Draft], turn: Turn) {
     == drafts.sum(draft => draft.cents_before(turn))
 }
 
-spec fn Levy.tax_cents(self, totals: YearPay) -> Int {
-  @schedule.added_tax(totals.cents_before(@entry.turn), @entry.pay.units)
+spec fn Levy.tax_cents(self, totals: RunningTotals) -> Int {
+  @schedule.added_tax(totals.cents_before(@entry.turn), @entry.amount.units)
 }
 
-spec fn is_charged(share: TaxedShare, levy: Levy, totals: YearPay, case: Case) -> Bool {
+spec fn is_charged(share: TaxedShare, levy: Levy, totals: RunningTotals, case: Case) -> Bool {
   if share.jurisdiction == case.home {
     return share.charge.host_tax == 0 and share.charge.credit == 0
   }
@@ -89,7 +89,7 @@ spec fn is_charged(share: TaxedShare, levy: Levy, totals: YearPay, case: Case) -
   share.charge.host_tax.units == levy.tax_cents(totals)
 }
 
-spec fn are_charged(shares: [TaxedShare], draft: Draft, totals: YearPay, case: Case) -> Bool {
+spec fn are_charged(shares: [TaxedShare], draft: Draft, totals: RunningTotals, case: Case) -> Bool {
   opaque
   at_home = draft.levies.first() else return false
   tax = at_home.tax_cents(totals)
@@ -98,7 +98,7 @@ spec fn are_charged(shares: [TaxedShare], draft: Draft, totals: YearPay, case: C
     and every at, share in shares {
       is_charged(share, draft.levies[at], totals, case)
         and money.is_in_proportion(
-          share.charge.home_tax.units, tax, share.amount.units, at_home.entry.pay.units,
+          share.charge.home_tax.units, tax, share.amount.units, at_home.entry.amount.units,
         )
     }
 }
@@ -106,7 +106,7 @@ spec fn are_charged(shares: [TaxedShare], draft: Draft, totals: YearPay, case: C
 // The levy has the rules' tax, and their total too if it needs one.
 spec fn is_assessed(
   levy: Levy,
-  totals: YearPay,
+  totals: RunningTotals,
   payment: Payment,
   revised: [RevisedPayment],
   tables: Tables,
@@ -114,7 +114,7 @@ spec fn is_assessed(
 ) -> Bool {
   name = levy.entry.turn.jurisdiction
   tax = levy.tax_cents(totals)
-  tax == rules.tax(name, levy.entry.pay.units, payment, revised, tables, case)
+  tax == rules.tax(name, levy.entry.amount.units, payment, revised, tables, case)
     and (name != case.home or tax == rules.home_tax(payment, tables, case))
     and (levy.schedule.bands.is_empty()
       or totals.cents_before(levy.entry.turn)
@@ -146,7 +146,7 @@ proof fn draft_counts_same(
   shares = revised[at].shares
   prove every index, each in draft.levies {
     each.entry.cents_before(turn)
-      == if is_counted and shares[index].jurisdiction == name { each.entry.pay.units } else { 0 }
+      == if is_counted and shares[index].jurisdiction == name { each.entry.amount.units } else { 0 }
   }
 
   // Only the first levy is the home's.
@@ -157,7 +157,7 @@ proof fn draft_counts_same(
 
 proof fn totals_give_tax(
   levy: Levy,
-  totals: YearPay,
+  totals: RunningTotals,
   payment: Payment,
   drafts: [Draft],
   revised: [RevisedPayment],
@@ -170,7 +170,7 @@ proof fn totals_give_tax(
 
   require is_levy(levy, name, payment, tables), any draft in drafts { draft.levies.has(levy) }
   require are_drafts(drafts, tables, case, places), keep_shares(revised, drafts, places)
-  require name != case.home or levy.entry.pay == payment.gross
+  require name != case.home or levy.entry.amount == payment.gross
   require counts_all_pay(totals, drafts, tables, case)
 
   claim is_assessed(levy, totals, payment, revised, tables, case)
@@ -200,7 +200,7 @@ proof fn totals_give_tax(
 proof fn charges_follow_rates(
   shares: [TaxedShare],
   draft: Draft,
-  totals: YearPay,
+  totals: RunningTotals,
   payment: Payment,
   revised: [RevisedPayment],
   tables: Tables,
@@ -214,17 +214,17 @@ proof fn charges_follow_rates(
   claim rules.follows_rates(shares, payment, revised, tables, case)
 }
 
-spec fn Levy.is_shown_by(self, working: Working, totals: YearPay) -> Bool {
+spec fn Levy.is_shown_by(self, working: Working, totals: RunningTotals) -> Bool {
   turn = @entry.turn
   working.id == turn.id
     and working.jurisdiction == turn.jurisdiction
     and working.tax_year == turn.tax_year
     and working.total_before.units == totals.cents_before(turn)
-    and working.parts.sum(part => part.pay.units) == @entry.pay.units
+    and working.parts.sum(part => part.pay.units) == @entry.amount.units
     and (bands.exact_tax_on(working.parts) + 500_000) / 1_000_000 == @tax_cents(totals)
 }
 
-spec fn are_shown_by(drafts: [Draft], workings: [Working], totals: YearPay) -> Bool {
+spec fn are_shown_by(drafts: [Draft], workings: [Working], totals: RunningTotals) -> Bool {
   every draft in drafts {
     every levy in draft.levies {
       levy.schedule.bands.is_empty()
@@ -236,7 +236,7 @@ spec fn are_shown_by(drafts: [Draft], workings: [Working], totals: YearPay) -> B
 proof fn levies_keep_rules(
   workings: [Working],
   drafts: [Draft],
-  totals: YearPay,
+  totals: RunningTotals,
   revised: [RevisedPayment],
   tables: Tables,
   case: Case,
@@ -278,7 +278,7 @@ proof fn levies_keep_rules(
 spec fn are_levied(
   revised: [RevisedPayment],
   drafts: [Draft],
-  totals: YearPay,
+  totals: RunningTotals,
   case: Case,
   places: [Text],
 ) -> Bool {
@@ -291,7 +291,7 @@ proof fn pooling_keeps_charges(
   after: [TaxedShare],
   before: [TaxedShare],
   draft: Draft,
-  totals: YearPay,
+  totals: RunningTotals,
   case: Case,
 ) {
   require pools.are_same_but_credits(after, before), are_charged(before, draft, totals, case)
@@ -306,7 +306,7 @@ proof fn pooling_keeps_levies(
   before: [RevisedPayment],
   residence: Residence,
   drafts: [Draft],
-  totals: YearPay,
+  totals: RunningTotals,
   case: Case,
   places: [Text],
 ) {

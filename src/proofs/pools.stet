@@ -32,7 +32,7 @@ proof fn entries_add_up(
   require made.size == payment.shares.size
   require every at, share in payment.shares {
     made[at].turn == turn_of(share, payment, residence)
-      and made[at].pay.units == residence.cents(side.figure(), share)
+      and made[at].amount.units == residence.cents(side.figure(), share)
   }
 
   claim made.sum(entry => entry.cents_in_year(turn)) == side.cents_in_year(payment, turn, residence)
@@ -50,7 +50,7 @@ proof fn entries_add_up(
 }
 
 spec fn counts_all(
-  totals: YearPay,
+  totals: RunningTotals,
   side: Side,
   payments: [RevisedPayment],
   residence: Residence,

@@ -72,6 +72,7 @@ pub type Place = Size
 
 pub const home_place: Place = 0
 
+// A trip to a host. Time at home is never a stay, even if the calendar lists it as a trip.
 data Stay { place: Place, span: Span }
 
 // A calendar that has been checked and laid out day by day.
@@ -108,12 +109,12 @@ pub spec fn Diary.follows(self, calendar: Calendar) -> Bool {
     and (every day, worked in @worked_in {
       (worked is not none) == calendar.is_workday(@covers.nth(day))
     })
-    and every place in 1..@places.size {
-      @follows_in(place, @places[place], calendar, @places[home_place])
-    }
+    and every place in 1..@places.size { @follows_in(place, calendar) }
 }
 
-pub spec fn Diary.follows_in(self, place: Int, host: Str, calendar: Calendar, home: Str) -> Bool {
+pub spec fn Diary.follows_in(self, place: Int, calendar: Calendar) -> Bool {
+  host = @places.get(place) else return false
+  home = @places[home_place]
   every day, worked in @worked_in {
     @is_present(place, day) == calendar.is_present(host, calendar.covers.nth(day))
       and (worked == place) == calendar.is_working(host, calendar.covers.nth(day), home)
@@ -136,7 +137,7 @@ pub fn Diary.new(calendar: Calendar, home: Str) -> Diary {
   }
 
   places = calendar.places(home)
-  trips = trips_in_order(calendar.trips)
+  trips = calendar.trips_abroad(home)
   stays = trips.map(trip => Stay {
     place: places.find(trip.jurisdiction) else panic("every trip's place was listed"),
     span: calendar.span_of(trip.dates),
@@ -179,7 +180,6 @@ fn work_places(workdays: [Bool], stays: [Stay]) -> List<Place?> {
 
   var worked_in: List<Place?> = workdays.map(works => if works { home_place } else { none })
   for stay in stays {
-    if stay.place == home_place { continue }
     for day in stay.span.start..stay.span.end {
       if worked_in[day] is not none { worked_in[day] = stay.place }
     }
@@ -188,7 +188,7 @@ fn work_places(workdays: [Bool], stays: [Stay]) -> List<Place?> {
   worked_in
 }
 
-// Says for each day whether she spent any part of it on a trip to the place.
+// Says for each day whether she spent any part of it with this host.
 pub fn Diary.present_in(self, place: Place) -> List<Bool> {
   claim result.size == @worked_in.size
   claim every day, is_there in result { is_there == @is_present(place, day) }
@@ -211,12 +211,10 @@ pub fn Diary.abroad(self) -> List<Bool> {
   var away = List.filled(@worked_in.size, false)
   for at, stay in @stays {
     invariant away.size == @worked_in.size and every done in @stays[..at] {
-      every day, is_away in away {
-        is_away or done.place == home_place or not (done.span.start <= day < done.span.end)
-      }
+      every day, is_away in away { is_away or not (done.span.start <= day < done.span.end) }
     }
 
-    if stay.place != home_place { mark(edit away, stay.span, true) }
+    mark(edit away, stay.span, true)
   }
 
   away
@@ -228,6 +226,22 @@ pub fn Diary.working_in(self, place: Place) -> List<Bool> {
   claim every day, works in result { works == (@worked_in[day] == place) }
 
   @worked_in.map(day => day == place)
+}
+
+// Returns the trips to hosts, in order. A trip home is checked like any other, and then left out.
+fn Calendar.trips_abroad(self, home: Str) -> List<Trip> {
+  claim if succeeds {
+    are_trips_abroad(result, self, home) and are_in_order(result)
+  }
+
+  claim if succeeds {
+    every trip in @trips { @covers.contains(trip.dates) }
+  }
+
+  var trips = trips_in_order(@trips)
+  for trip in trips { _ = @span_of(trip.dates) }
+  trips.retain(trip => trip.jurisdiction != home)
+  trips
 }
 
 // One trip may begin on the day that another ends. Two with the same dates can't be put in order.

@@ -217,7 +217,7 @@ internal fn Threshold.apply(
       exposure.is_met_by(Outcome { finding, taxable }, diary, place)
     }
   } by {
-    prove diary.follows_in(place, exposure.host, exposure.calendar, exposure.home)
+    prove diary.follows_in(place, exposure.calendar)
     busiest_is_peak(exposure, tally.counted, windows, busiest, finding.busiest_window)
     first_over_is_crossing(exposure, tally.counted, windows, crossed_on, finding.crossed_on)
     prove every day, worked in diary.worked_in {

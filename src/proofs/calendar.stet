@@ -1,18 +1,16 @@
 // Why a diary says what its calendar does.
 part of calendar
 
-spec fn Stay.is_abroad_on(self, day: Int) -> Bool {
-  @place != home_place and @span.start <= day < @span.end
-}
+spec fn Stay.has(self, day: Int) -> Bool { @span.start <= day < @span.end }
 
-// The position of the last stay with a host that has the day, or -1 if none does.
+// The position of the last stay that has the day, or -1 if none does.
 spec fn last_stay(stays: [Stay], day: Int) -> Int {
   claim -1 <= result < stays.size
-  claim if result >= 0 { stays[result].is_abroad_on(day) }
-  claim every at in result + 1..stays.size { not stays[at].is_abroad_on(day) }
+  claim if result >= 0 { stays[result].has(day) }
+  claim every at in result + 1..stays.size { not stays[at].has(day) }
 
   last = stays.last() else return -1
-  if last.is_abroad_on(day) { stays.size - 1 } else { last_stay(stays[..stays.size - 1], day) }
+  if last.has(day) { stays.size - 1 } else { last_stay(stays[..stays.size - 1], day) }
 }
 
 spec fn last_place(stays: [Stay], day: Int) -> Place {
@@ -23,6 +21,11 @@ spec fn are_in_order(trips: [Trip]) -> Bool {
   every later in 0..trips.size {
     every earlier in 0..later { comes_before(trips[earlier].dates, trips[later].dates) }
   }
+}
+
+spec fn are_trips_abroad(trips: [Trip], calendar: Calendar, home: Str) -> Bool {
+  (every trip in trips { trip.jurisdiction != home and calendar.trips.has(trip) })
+    and every trip in calendar.trips { trip.jurisdiction == home or trips.has(trip) }
 }
 
 spec fn are_stays(diary: Diary, trips: [Trip]) -> Bool {
@@ -44,15 +47,10 @@ proof fn last_trip_works(
   date: Date,
   home: Str,
 ) {
-  require is_permutation(trips, calendar.trips), are_in_order(trips), -1 <= last < trips.size
+  require are_trips_abroad(trips, calendar, home), are_in_order(trips), -1 <= last < trips.size
   require host != home
-  require if last >= 0 {
-    trips[last].jurisdiction != home and trips[last].dates.has(date)
-  }
-
-  require every at in last + 1..trips.size {
-    trips[at].jurisdiction == home or not trips[at].dates.has(date)
-  }
+  require if last >= 0 { trips[last].dates.has(date) }
+  require every at in last + 1..trips.size { not trips[at].dates.has(date) }
 
   claim calendar.is_working(host, date, home)
     == (calendar.is_workday(date) and last >= 0 and trips[last].jurisdiction == host)
@@ -60,7 +58,7 @@ proof fn last_trip_works(
 
 proof fn stays_follow_trips(diary: Diary, calendar: Calendar, home: Str, trips: [Trip]) {
   require diary.covers == calendar.covers, are_places(diary.places, calendar, home)
-  require is_permutation(trips, calendar.trips), are_in_order(trips), are_stays(diary, trips)
+  require are_trips_abroad(trips, calendar, home), are_in_order(trips), are_stays(diary, trips)
   require every day, place in diary.worked_in {
     place
       == if calendar.is_workday(calendar.covers.nth(day)) {

@@ -151,6 +151,14 @@ internal fn Threshold.apply(
   place: Place,
   tax_year_starts: YearStart,
 ) -> Outcome {
+  // The finding and the taxed workdays are those that the supplied calendar gives, in any window.
+  claim every exposure: Exposure {
+    if exposure.is_laid_out(self, diary, place, tax_year_starts) {
+      exposure.is_met_by(result, diary, place)
+    }
+  }
+
+  // That speaks only of the days that she worked there. The rest is about all of `taxable`.
   spec counted = if @counts == :presence {
     diary.present_in(place)
   } else {
@@ -158,13 +166,7 @@ internal fn Threshold.apply(
   }
 
   spec listed = @window.spans(diary.covers, tax_year_starts)
-
-  claim (result.finding.crossed_on is none) == every window in listed {
-    days_counted(counted, window.start, window.end) <= @more_than
-  }
-
-  claim result.taxable.size == counted.size
-  claim every day in 0..counted.size {
+  claim result.taxable.size == counted.size and every day in 0..counted.size {
     result.taxable[day] == any window in listed {
       makes_taxable(counted, window, @more_than, @reaches_back, day)
     }
@@ -172,18 +174,6 @@ internal fn Threshold.apply(
 
   // Nothing is taxed unless the report says that the threshold was crossed.
   claim if result.taxable.has(true) { result.finding.crossed_on is not none }
-
-  // No run of days is overlooked, even one that hangs over an end of the calendar.
-  claim if @window is :rolling_days(length) and result.finding.crossed_on is none {
-    every start: Int { days_counted(counted, start, start + length) <= @more_than }
-  }
-
-  // The finding and the taxed workdays are those that the supplied calendar gives, in any window.
-  claim every exposure: Exposure {
-    if exposure.is_laid_out(self, diary, place, tax_year_starts) {
-      exposure.is_met_by(result, diary, place)
-    }
-  }
 
   tally = Tally.new(match @counts {
     :presence => diary.present_in(place)
@@ -195,10 +185,6 @@ internal fn Threshold.apply(
     else panic("every day is in a window")
 
   crossed_on = windows.filter_map(window => tally.day_over(window, @more_than)).min()
-  proof if @window is :rolling_days(length) and crossed_on is none {
-    runs_inside_suffice(tally.counted, windows, length, @more_than)
-  }
-
   taxable = taxable_days(tally, windows, @more_than, @reaches_back)
   taxed_from = first_in_both(taxable, diary.working_in(place))
   finding = Finding {

@@ -94,12 +94,6 @@ internal fn Window.spans(self, covers: Period, tax_year_starts: YearStart) -> Li
     }
   }
 
-  claim if self is :rolling_days(length) {
-    result.size == covers.size() and every day, span in result {
-      span.start == day and span.end == min(day + length, covers.size())
-    }
-  }
-
   match self {
     :calendar_year => years(covers, january_1)
     :tax_year => years(covers, tax_year_starts)

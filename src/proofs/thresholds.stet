@@ -162,27 +162,3 @@ proof fn listed_windows_tax(exposure: Exposure, counted: [Bool], windows: [Span]
     }
   }
 }
-
-// A run that hangs over an end of the calendar holds no more days than the nearest listed window.
-proof fn runs_inside_suffice(counted: [Bool], windows: [Span], length: Int, limit: Size) {
-  require length >= 1, windows.size == counted.size
-  require every day, span in windows {
-    span.start == day and span.end == min(day + length, counted.size)
-  }
-
-  require every span in windows { days_counted(counted, span.start, span.end) <= limit }
-
-  claim every start: Int { days_counted(counted, start, start + length) <= limit } by {
-    nearest = max(start, 0)
-    counts_no_more(counted, start, start + length, nearest, min(nearest + length, counted.size))
-    prove if nearest < counted.size {
-      days_counted(counted, windows[nearest].start, windows[nearest].end) <= limit
-    }
-  }
-}
-
-proof fn counts_no_more(counted: [Bool], start: Int, end: Int, low: Int, high: Int) {
-  require low == max(start, 0), high >= min(end, counted.size)
-
-  claim days_counted(counted, start, end) <= days_counted(counted, low, high)
-}

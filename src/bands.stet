@@ -1,6 +1,6 @@
 // Taxes a payment by bands, on top of the pay that came before it in the tax year.
 import json { Json }
-import ./money { Amount, Money, Percent }
+import ./money { Amount, Money, Percent, nearest_cent }
 
 part proofs/bands
 
@@ -47,9 +47,9 @@ spec fn Schedule.step_at(self, at: Int, cents: Int) -> Int {
 
 spec fn Schedule.percent_below(self, at: Int) -> Percent { @bands.get(at - 1)?.percent else @base }
 
-// What `cents` more add to the tax on the year's pay, to the nearest cent and half a cent up.
+// What `cents` more add to the tax on the year's pay.
 pub spec fn Schedule.added_tax(self, before: Int, cents: Int) -> Int {
-  (@exact_tax(before + cents) - @exact_tax(before) + 500_000).floor_div(1_000_000)
+  nearest_cent(@exact_tax(before + cents) - @exact_tax(before))
 }
 
 pub spec fn exact_tax_on(parts: [BandPart]) -> Int {
@@ -86,7 +86,7 @@ pub fn Schedule.parts(self, before: Amount, pay: Amount) -> List<BandPart> {
 
 // Adds the parts' tax exactly, and then rounds to the nearest cent, and half a cent up.
 pub fn tax_on(parts: [BandPart]) -> Amount {
-  claim result.units == (exact_tax_on(parts) + 500_000) / 1_000_000
+  claim result.units == nearest_cent(exact_tax_on(parts))
 
   millionths = parts.sum(part => i128(part.pay.units) * part.percent.units)
   Money.units(Int((millionths + 500_000) / 1_000_000))

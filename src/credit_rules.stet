@@ -11,7 +11,7 @@ pub spec type Figure =
 spec fn Residence.earned(self, share: TaxedShare) -> Int {
   if share.jurisdiction == @home { return 0 }
   match @home_table.credits.get(share.jurisdiction) {
-    some(:credit(percent)) => withholding.rounded(share.charge.host_tax.units, percent)
+    some(:credit(percent)) => rounded_percent(share.charge.host_tax.units, percent)
     some(:exemption) => share.charge.home_tax.units
     none => 0
   }
@@ -133,7 +133,7 @@ spec fn Residence.credits_once(self, host: Str, year: Int, revised: [RevisedPaym
   some(:credit(percent)) = @home_table.credits.get(host) else return true
   shares = @shares_in(host, year, revised)
   given = shares.sum(share => share.charge.credit.units)
-  earned = shares.sum(share => withholding.rounded(share.charge.host_tax.units, percent))
+  earned = shares.sum(share => rounded_percent(share.charge.host_tax.units, percent))
   home_tax = shares.sum(share => share.charge.home_tax.units)
   given <= earned and (not @home_table.pools_credits or given == min(earned, home_tax))
 }
@@ -157,7 +157,7 @@ pub spec fn lowers_no_credit(revised: [RevisedPayment], tables: Tables, case: Ca
       charge = share.charge
       share.jurisdiction == case.home or match home_table.credits.get(share.jurisdiction) {
         some(:credit(percent)) => charge.credit.units
-          >= min(withholding.rounded(charge.host_tax.units, percent), charge.home_tax.units)
+          >= min(rounded_percent(charge.host_tax.units, percent), charge.home_tax.units)
         some(:exemption) => charge.credit == charge.home_tax
         none => charge.credit == 0
       }

@@ -1,6 +1,6 @@
 // Divides the extra cost of working away between the employee and the employer.
 import json { Json }
-import ./money { Amount, Money, Percent, percent_of }
+import ./money { Amount, Money, Percent, percent_of, rounded_percent }
 
 pub type Party = employee | employer
 
@@ -33,8 +33,7 @@ pub fn Policy.divide(self, extra_cost: Money) -> Division {
   }
 
   // The employer pays its percentage of what's over the deductible, unless the cap stops it.
-  spec promised =
-    (max(extra_cost.units - @deductible.units, 0) * @employer_percent.units + 500_000) / 1_000_000
+  spec promised = rounded_percent(max(extra_cost.units - @deductible.units, 0), @employer_percent)
   claim if extra_cost >= 0 {
     result.employer.units
       == if @employer_cap is some(cap) { min(promised, cap.units) } else { promised }

@@ -1,7 +1,7 @@
 // Pools each host's credits over the home's tax year. What one share's credit loses to its limit
 // goes to that host's shares that are still under theirs, earliest first.
 import ./inputs { Case, Jurisdiction, Payment, Tables }
-import ./money { Amount, percent_of }
+import ./money { Amount, percent_of, rounded_percent }
 import ./revision { RevisedPayment, TaxedShare }
 import ./rules { Portion }
 import ./running_totals { Entry, RunningTotals, Source, Turn }

@@ -453,7 +453,7 @@ pub spec fn explains_tax(
     and working.tax_year == tax_year(name, payment.paid_on, tables)
     and working.total_before.units == pay_before(name, payment, revised, tables, case)
     and working.parts.sum(part => part.pay.units) == cents
-    and (bands.exact_tax_on(working.parts) + 500_000) / 1_000_000
+    and money.nearest_cent(bands.exact_tax_on(working.parts))
       == tax(name, cents, payment, revised, tables, case)
 }
 
@@ -533,7 +533,7 @@ pub spec fn is_taxed_as_one(
     .filter(at => is_in_year(name, year, at, revised, tables, case))
   charged = paid.sum(at => tax_in(name, at, revised, case))
   exact = schedule.exact_tax(paid.sum(at => pay_in(name, at, revised, case)))
-  (charged * 1_000_000 - exact).abs() <= paid.size * 500_000
+  money.is_within_roundings(charged, exact, paid.size)
 }
 
 pub spec fn uses_each_band_once(revised: [RevisedPayment], tables: Tables, case: Case) -> Bool {

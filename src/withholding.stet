@@ -3,7 +3,7 @@
 import json { Json }
 import time { Date }
 import ./bands { Bands, Schedule }
-import ./money { Amount, Money, Percent, is_in_proportion, percent_of }
+import ./money { Amount, Money, Percent, is_in_proportion, percent_of, rounded_percent }
 
 pub type PayKind = salary | bonus
 
@@ -51,14 +51,10 @@ pub fn rate_on(rates: [Rate], paid_on: Date, kind: PayKind) -> Schedule? {
   Schedule { base: rate.salary, bands: rate.bands }
 }
 
-// A percentage of some cents, to the nearest cent and half a cent up.
-pub spec fn rounded(cents: Int, percent: Percent) -> Int {
-  (cents * percent.units + 500_000) / 1_000_000
-}
-
 internal spec fn Charge.is_credited_by(self, relief: Relief) -> Bool {
   match relief {
-    :credit(percent) => @credit.units == min(rounded(@host_tax.units, percent), @home_tax.units)
+    :credit(percent) =>
+      @credit.units == min(rounded_percent(@host_tax.units, percent), @home_tax.units)
     :exemption => @credit == @home_tax
   }
 }

@@ -125,7 +125,7 @@ proof fn year_is_credited_once(
     shares = residence.shares_in(host, year, revised)
     unpooled = shares.sum(share => residence.cents(:unpooled, share))
     prove every share in shares { share.jurisdiction == host }
-    prove shares.sum(share => withholding.rounded(share.charge.host_tax.units, percent))
+    prove shares.sum(share => rounded_percent(share.charge.host_tax.units, percent))
       == unpooled + shares.sum(share => residence.cents(:cut_off, share))
     prove shares.sum(share => share.charge.home_tax.units)
       == unpooled + shares.sum(share => residence.cents(:room, share))

@@ -221,7 +221,7 @@ spec fn Levy.is_shown_by(self, working: Working, totals: RunningTotals) -> Bool 
     and working.tax_year == turn.tax_year
     and working.total_before.units == totals.cents_before(turn)
     and working.parts.sum(part => part.pay.units) == @entry.amount.units
-    and (bands.exact_tax_on(working.parts) + 500_000) / 1_000_000 == @tax_cents(totals)
+    and money.nearest_cent(bands.exact_tax_on(working.parts)) == @tax_cents(totals)
 }
 
 spec fn are_shown_by(drafts: [Draft], workings: [Working], totals: RunningTotals) -> Bool {

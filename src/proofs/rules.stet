@@ -25,8 +25,11 @@ proof fn taxes_add_up(year: [Portion], schedule: Schedule) {
   decreases year.size
 
   spec charged = year.sum(one => tax_among(one, year, schedule))
-  claim (charged * 1_000_000 - schedule.exact_tax(year.sum(one => one.cents))).abs()
-    <= year.size * 500_000
+  claim money.is_within_roundings(
+    charged,
+    schedule.exact_tax(year.sum(one => one.cents)),
+    year.size,
+  )
 
   if year.size > 0 {
     at = find_latest(year)

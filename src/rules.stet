@@ -117,10 +117,8 @@ pub spec fn is_on_payslips(name: Str, case: Case) -> Bool {
   }
 }
 
-pub spec fn has_salary(day: Int, case: Case) -> Bool {
-  any payment in case.payments {
-    payment.kind == :salary and payment.earned.has(case.calendar.covers.nth(day))
-  }
+pub spec fn has_salary(date: Date, case: Case) -> Bool {
+  any payment in case.payments { payment.kind == :salary and payment.earned.has(date) }
 }
 
 // A host that's on the payslips may have been paid for a workday that it doesn't tax.
@@ -134,11 +132,13 @@ pub spec fn needs_salary(name: Str, day: Int, tables: Tables, case: Case) -> Boo
 pub spec fn is_paid_or_flagged(name: Str, warned: [Warning], tables: Tables, case: Case) -> Bool {
   covers = case.calendar.covers
   every day in 0..covers.size() {
-    not needs_salary(name, day, tables, case) or has_salary(day, case) or any warning in warned {
-      warning is :salary_missing(about)
-        and about.jurisdiction == name
-        and covers.position(about.first) <= day <= covers.position(about.last)
-    }
+    not needs_salary(name, day, tables, case)
+      or has_salary(covers.nth(day), case)
+      or any warning in warned {
+        warning is :salary_missing(about)
+          and about.jurisdiction == name
+          and covers.position(about.first) <= day <= covers.position(about.last)
+      }
   }
 }
 
@@ -185,10 +185,6 @@ pub spec fn flags_overwithholding(warned: [Warning], payments: [Payment]) -> Boo
         and about.gross == payment.gross
     }
   }
-}
-
-pub spec fn is_salaried(date: Date, case: Case) -> Bool {
-  any payment in case.payments { payment.kind == :salary and payment.earned.has(date) }
 }
 
 // The payment goes through the home's bands, and the home has no other pay in that tax year.
@@ -242,7 +238,7 @@ pub spec fn is_year_paid_or_flagged(
   year = tax_year(case.home, payment.paid_on, tables)
   every date: Date {
     if is_due_before(date, delay, payment, tables, case) {
-      is_salaried(date, case) or any warning in warned {
+      has_salary(date, case) or any warning in warned {
         warning is :year_pay_missing(about) and about.tax_year == year and about.first <= date
       }
     }

@@ -208,8 +208,9 @@ fn missing_salary(
 }
 
 spec fn are_salaried_days(salaried: [Bool], case: Case) -> Bool {
-  salaried.size == case.calendar.covers.size()
-    and every day, is_salaried in salaried { is_salaried == rules.has_salary(day, case) }
+  salaried.size == case.calendar.covers.size() and every day, is_salaried in salaried {
+    is_salaried == rules.has_salary(case.calendar.covers.nth(day), case)
+  }
 }
 
 // Says for each day whether it's in a salary's earning period.
@@ -389,13 +390,13 @@ fn first_gap(start: Date, end: Date, case: Case, salaried: [Bool]) -> Date? {
   proved require are_salaried_days(salaried, case)
 
   claim every date: Date {
-    if start <= date < (result else end) { rules.is_salaried(date, case) }
+    if start <= date < (result else end) { rules.has_salary(date, case) }
   }
 
   covers = case.calendar.covers
   for day in start.day_number()..end.day_number() {
     invariant every date: Date {
-      if time.epoch_day(start) <= time.epoch_day(date) < day { rules.is_salaried(date, case) }
+      if time.epoch_day(start) <= time.epoch_day(date) < day { rules.has_salary(date, case) }
     }
 
     if salaried.get(day - covers.first.day_number()) != true { return Date.from_day_number(day) }

@@ -157,7 +157,7 @@ spec fn is_paid_until(
       if time.epoch_day(due) < end
           and time.epoch_day(due) == time.epoch_day(date) + delay
           and home_table.tax_year_starts.year_of(due) == year {
-        rules.is_salaried(date, case)
+        rules.has_salary(date, case)
       }
     }
   }

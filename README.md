@@ -219,8 +219,8 @@ share no pool, and the second uses the bands again unless you give it `other_pay
 
 Those claims are on `correct` in [work_location.stet](work_location.stet), and on the functions that
 they name, such as `Policy.divide`. The one about order is `order_changes_no_tax` in
-[src/rules/bands.stet](src/rules/bands.stet). That folder and [src/credit_rules.stet](src/credit_rules.stet) define
-the main terms. The proofs rely on what Stet's library claims of dates and decimals. They stop at the
+[src/rules/bands.stet](src/rules/bands.stet). That folder defines the main terms.
+The proofs rely on what Stet's library claims of dates and decimals. They stop at the
 `Report`, and say nothing of a call that's refused or panics.
 
 Only tested, by examples and on random cases:

@@ -11,7 +11,6 @@ import ./src/dates
 import ./src/inputs
 import ./src/money
 import ./src/policy
-import ./src/pools
 import ./src/revision
 import ./src/rules
 import ./src/settlement
@@ -133,13 +132,13 @@ pub fn correct(tables: Tables, case: Case) -> Report fails Problem uses nothing 
   }
 
   // Each credit is the home's table's, with its part of a pool if the home pools credits.
-  claim if succeeds { pools.are_credited(result.payments, tables, case) }
+  claim if succeeds { rules.are_credited(result.payments, tables, case) }
 
   // No host tax is credited twice, and no credit lapses while a share has room for it.
-  claim if succeeds { pools.credits_each_tax_once(result.payments, tables, case) }
+  claim if succeeds { rules.credits_each_tax_once(result.payments, tables, case) }
 
   // Pooling never takes credit away.
-  claim if succeeds { pools.lowers_no_credit(result.payments, tables, case) }
+  claim if succeeds { rules.lowers_no_credit(result.payments, tables, case) }
 
   // No band is used twice or skipped, however the year's pay is divided into payments.
   claim if succeeds { rules.uses_each_band_once(result.payments, tables, case) }
@@ -182,7 +181,7 @@ pub fn correct(tables: Tables, case: Case) -> Report fails Problem uses nothing 
   inputs.check(case, tables)
   revised = revision.revise(tables, case)
   proof rules.no_band_is_reused(revised.payments, tables, case)
-  proof pools.credits_do_no_harm(revised.payments, tables, case)
+  proof rules.credits_do_no_harm(revised.payments, tables, case)
   rows = corrections.compare(tables, case, revised.payments)
   prove every row in rows { row.due >= 0 } by {
     cell = Cell { jurisdiction: row.jurisdiction, tax_year: row.tax_year, column: :due }

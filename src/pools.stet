@@ -1,16 +1,12 @@
 // Pools each host's credits over the home's tax year. What one share's credit loses to its limit
 // goes to that host's shares that are still under theirs, earliest first.
-import ./inputs { Case, Jurisdiction, Payment, Tables }
-import ./money { Amount, percent_of, rounded_percent }
+import ./money { Amount, percent_of }
 import ./revision { RevisedPayment, TaxedShare }
-import ./rules { Portion }
+import ./rules { Figure, Residence, as_payment }
 import ./running_totals { Entry, RunningTotals, Source, Turn }
 import ./withholding { Charge, Relief }
 
-part credit_rules, proofs/credit_rules, proofs/pools
-
-// The jurisdiction that gives the credits, and its own entry in the tables.
-pub data Residence { home: Text, home_table: Jurisdiction }
+part proofs/pools
 
 // A share has at most one of these: credit that was cut off, or home tax that's left to credit.
 type Side = cut_off | room

@@ -7,8 +7,8 @@ import ./calendar { Diary, Place, home_place }
 import ./dates { Period }
 import ./inputs { Case, Jurisdiction, OtherPay, Payment, Problem, Tables }
 import ./money { Amount }
-import ./pools { Residence }
-import ./rules
+import ./pools
+import ./rules { Residence }
 import ./running_totals { Entry, RunningTotals, Source, Turn }
 import ./thresholds { Finding }
 import ./warnings { Warning }
@@ -67,7 +67,7 @@ pub fn revise(tables: Tables, case: Case) -> Revision fails Problem {
   claim if succeeds { rules.are_findings(result.findings, tables, case) }
   claim if succeeds { rules.are_split(result.payments, tables, case) }
   claim if succeeds { rules.are_taxed(result.payments, tables, case) }
-  claim if succeeds { pools.are_credited(result.payments, tables, case) }
+  claim if succeeds { rules.are_credited(result.payments, tables, case) }
   claim if succeeds {
     rules.shows_working(result.bands, result.payments, tables, case)
   }
@@ -236,7 +236,7 @@ fn tax_payments(
   claim if succeeds { accounts_for(result.0, case.payments) }
   claim if succeeds { keep_shares(result.0, drafts, places) }
   claim if succeeds { rules.are_taxed(result.0, tables, case) }
-  claim if succeeds { pools.are_credited(result.0, tables, case) }
+  claim if succeeds { rules.are_credited(result.0, tables, case) }
   claim if succeeds { rules.shows_working(result.1, result.0, tables, case) }
 
   totals = count_pay(drafts, tables, case)
@@ -349,7 +349,7 @@ fn tax_payment(
     every share in result.shares { share.charge.credit <= share.charge.home_tax }
   }
 
-  claim if succeeds and pools.residence_of(tables, case) is some(residence) {
+  claim if succeeds and rules.residence_of(tables, case) is some(residence) {
     every share in result.shares { residence.is_unpooled(share) }
   }
 
@@ -365,7 +365,7 @@ fn tax_payment(
   }
 
   prove every at, share in taxed {
-    pools.residence_of(tables, case) is some(residence) and residence.is_unpooled(share)
+    rules.residence_of(tables, case) is some(residence) and residence.is_unpooled(share)
   } by {
     prove are_terms(terms[at], draft.shares[at], taxes[at], tables, places)
   }

@@ -1,16 +1,17 @@
 // What a report has to say, in terms of just the tables and the case that were supplied. Only
-// claims use these. A day is a position in the calendar.
+// claims call these functions. This file has the rules for the input, and rules/ has a file for
+// each part of a report. A day is a position in the calendar.
 import time { Date }
 import ./bands { Schedule, Working }
 import ./inputs { Case, Jurisdiction, OtherPay, Payment, Tables }
-import ./money { is_in_proportion }
+import ./money { is_in_proportion, rounded_percent }
 import ./revision { RevisedPayment, TaxedShare }
 import ./thresholds { Exposure, Finding, Threshold }
 import ./warnings { Warning }
 import ./withholding
 
-part rules/findings, rules/shares, rules/tax, rules/bands, rules/warnings
-part rules/proofs/bands
+part rules/findings, rules/shares, rules/tax, rules/bands, rules/credits, rules/warnings
+part rules/proofs/bands, rules/proofs/credits
 
 // The calendar covers every trip and every earning period.
 pub spec fn is_in_calendar(case: Case) -> Bool {

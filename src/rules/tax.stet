@@ -88,8 +88,7 @@ pub spec fn home_tax(payment: Payment, tables: Tables, case: Case) -> Int {
   tax(case.home, payment.gross.units, payment, [], tables, case)
 }
 
-// The home taxes the whole payment, and each host taxes its share. credit_rules.stet has the rules
-// for the hosts' credits.
+// The home taxes the whole payment, and each host taxes its share. Credits come afterward.
 pub spec fn follows_rates(
   shares: [TaxedShare],
   payment: Payment,

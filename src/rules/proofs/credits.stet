@@ -1,9 +1,9 @@
 // Why filling each share in turn gives out all of a pool that there's room for, and no more.
-part of pools
+part of rules
 
 // What a payment with `one.cents` of room takes from the pool.
 spec fn drawn(one: Portion, year: [Portion], pool: Int) -> Int {
-  min(max(pool - rules.cents_before(one.payment, year), 0), one.cents)
+  min(max(pool - cents_before(one.payment, year), 0), one.cents)
 }
 
 // The latest payment draws after all the rest, and changes none of what they draw.
@@ -15,15 +15,15 @@ proof fn draws_add_up(year: [Portion], pool: Int) {
   claim year.sum(one => drawn(one, year, pool)) == min(pool, year.sum(one => one.cents))
 
   if year.size > 0 {
-    at = rules.find_latest(year)
+    at = find_latest(year)
     rest = year.without(at)
 
     // Leaving out the latest changes nothing that comes before any of the others.
     prove every one in rest {
-      rules.cents_before(one.payment, year) == rules.cents_before(one.payment, rest)
+      cents_before(one.payment, year) == cents_before(one.payment, rest)
     }
 
-    prove rules.cents_before(year[at].payment, year) == rest.sum(one => one.cents)
+    prove cents_before(year[at].payment, year) == rest.sum(one => one.cents)
     sum_same(rest, one => drawn(one, year, pool), one => drawn(one, rest, pool))
     sum_without(year, at, one => drawn(one, year, pool))
     sum_without(year, at, one => one.cents)
@@ -91,8 +91,7 @@ proof fn pool_is_used_once(host: Str, year: Int, revised: [RevisedPayment], resi
       == residence.host_cents(:unpooled, host, payment) + drawn(rooms[at], rooms, pool)
   } by {
     payment_draws_once(host, payment, revised, residence)
-    prove residence.room_before(host, payment, revised)
-      == rules.cents_before(as_payment(payment), rooms)
+    prove residence.room_before(host, payment, revised) == cents_before(as_payment(payment), rooms)
   }
 
   draws_add_up(rooms, pool)
@@ -145,14 +144,14 @@ proof fn year_is_credited_once(
 }
 
 pub proof fn credits_do_no_harm(revised: [RevisedPayment], tables: Tables, case: Case) {
-  require rules.has_distinct_ids(case), revision.accounts_for(revised, case.payments)
-  require rules.are_split(revised, tables, case), are_credited(revised, tables, case)
+  require has_distinct_ids(case), revision.accounts_for(revised, case.payments)
+  require are_split(revised, tables, case), are_credited(revised, tables, case)
 
   claim credits_each_tax_once(revised, tables, case)
   claim lowers_no_credit(revised, tables, case)
 
   prove every at, payment in revised { has_distinct_shares(payment) } by {
-    prove rules.follows_workdays(payment.shares, case.payments[at], tables, case)
+    prove follows_workdays(payment.shares, case.payments[at], tables, case)
   }
 
   if residence_of(tables, case) is some(residence) {

@@ -1,5 +1,8 @@
-// What a report's credits have to be, given its tax before credits. Only claims use these.
-part of pools
+// What a report's credits have to be, given its tax before credits.
+part of rules
+
+// The jurisdiction that gives the credits, and its own entry in the tables. The code uses this too.
+pub data Residence { home: Text, home_table: Jurisdiction }
 
 pub spec type Figure =
   | given     // the credit in the report
@@ -21,7 +24,7 @@ spec fn Residence.has_pool(self, host: Str) -> Bool {
   host != @home and @home_table.credits.get(host) is some(:credit(_))
 }
 
-spec fn Residence.cents(self, figure: Figure, share: TaxedShare) -> Int {
+pub spec fn Residence.cents(self, figure: Figure, share: TaxedShare) -> Int {
   claim result >= 0
 
   limit = share.charge.home_tax.units
@@ -34,22 +37,22 @@ spec fn Residence.cents(self, figure: Figure, share: TaxedShare) -> Int {
   }
 }
 
-spec fn Residence.host_cents(self, figure: Figure, host: Str, payment: RevisedPayment) -> Int {
+pub spec fn Residence.host_cents(self, figure: Figure, host: Str, payment: RevisedPayment) -> Int {
   payment.shares.sum(share => if share.jurisdiction == host { @cents(figure, share) } else { 0 })
 }
 
-spec fn Residence.year_of(self, payment: RevisedPayment) -> Int {
+pub spec fn Residence.year_of(self, payment: RevisedPayment) -> Int {
   @home_table.tax_year_starts.year_of(payment.paid_on)
 }
 
 // All that's cut off the host's credits in one of the home's tax years.
-spec fn Residence.pool(self, host: Str, year: Int, revised: [RevisedPayment]) -> Int {
+pub spec fn Residence.pool(self, host: Str, year: Int, revised: [RevisedPayment]) -> Int {
   opaque
   revised.sum(other => if @year_of(other) == year { @host_cents(:cut_off, host, other) } else { 0 })
 }
 
 // Pools go in the same order as bands, in which what was recorded has no part.
-spec fn as_payment(revised: RevisedPayment) -> Payment {
+pub spec fn as_payment(revised: RevisedPayment) -> Payment {
   Payment {
     id: revised.id,
     kind: revised.kind,
@@ -60,11 +63,11 @@ spec fn as_payment(revised: RevisedPayment) -> Payment {
   }
 }
 
-spec fn Residence.draws_before(self, one: RevisedPayment, other: RevisedPayment) -> Bool {
-  @year_of(one) == @year_of(other) and rules.comes_before(as_payment(one), as_payment(other))
+pub spec fn Residence.draws_before(self, one: RevisedPayment, other: RevisedPayment) -> Bool {
+  @year_of(one) == @year_of(other) and comes_before(as_payment(one), as_payment(other))
 }
 
-spec fn Residence.room_before(
+pub spec fn Residence.room_before(
   self,
   host: Str,
   payment: RevisedPayment,
@@ -83,7 +86,7 @@ pub spec fn Residence.is_unpooled(self, share: TaxedShare) -> Bool {
 }
 
 // The share has also taken all that it has room for, of what the earlier payments left in the pool.
-spec fn Residence.is_pooled(
+pub spec fn Residence.is_pooled(
   self,
   share: TaxedShare,
   payment: RevisedPayment,

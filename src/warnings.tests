@@ -211,41 +211,6 @@ test "each of the home's tax years gets one warning, in order, even outside the 
     == [year_gap(-1, "0000-01-01"), year_gap(2026, "2026-06-01"), year_gap(9999, "9999-04-06")]
 }
 
-fn unknown_payment(jurisdiction: Text) -> Warning {
-  :employer_payment_unknown(UnknownEmployerPayment { jurisdiction })
-}
-
-test "a settled case has to say what the employer paid, and even 0 will do" {
-  var case = settled_example()
-  expect owed(correct(example_tables(), case)) == (0, 0)
-  expect warned(case) == []
-
-  case.employer_already_paid = none
-  expect owed(correct(example_tables(), case)) == (-833.26, 833.26)
-  expect warned(case) == [unknown_payment("PT")]
-
-  case.employer_already_paid = 0
-  expect owed(correct(example_tables(), case)) == (-833.26, 833.26)
-  expect warned(case) == []
-}
-
-test "a cent puts a host on the payslips, and only the first by name gets the warning" {
-  var case = example_case()
-  case.payments[0].recorded.push(Recorded { jurisdiction: "PT", share: 0, withheld: 0 })
-  expect warned(case) == []
-
-  case.payments[0].recorded[1].withheld = 0.01
-  expect warned(case) == [unknown_payment("PT")]
-
-  (share, withheld): (Amount, Amount) = each((0.00, 0.01), (0.01, 0.00))
-  case.payments[2].recorded[0].share -= share
-  case.payments[2].recorded.push(Recorded { jurisdiction: "GB", share, withheld })
-  expect warned(case) == [unknown_payment("GB")]
-
-  case.calendar.trips = []
-  expect warned(case) == [unknown_payment("GB")]
-}
-
 fn home_allowance() -> Tables {
   example_with_rate("US", salary: 0, bands: [Band { over: 8000, percent: 20 }], since: "2025-01-01")
 }
@@ -348,4 +313,39 @@ test "with any steady delay, a year is warned of just when it lacks a payslip th
     case.payments.remove(at)
     expect correct(tables, case).warnings.size == Int(left_out.paid_on.year == 2026)
   }
+}
+
+fn unknown_payment(jurisdiction: Text) -> Warning {
+  :employer_payment_unknown(UnknownEmployerPayment { jurisdiction })
+}
+
+test "a settled case has to say what the employer paid, and even 0 will do" {
+  var case = settled_example()
+  expect owed(correct(example_tables(), case)) == (0, 0)
+  expect warned(case) == []
+
+  case.employer_already_paid = none
+  expect owed(correct(example_tables(), case)) == (-833.26, 833.26)
+  expect warned(case) == [unknown_payment("PT")]
+
+  case.employer_already_paid = 0
+  expect owed(correct(example_tables(), case)) == (-833.26, 833.26)
+  expect warned(case) == []
+}
+
+test "a cent puts a host on the payslips, and only the first by name gets the warning" {
+  var case = example_case()
+  case.payments[0].recorded.push(Recorded { jurisdiction: "PT", share: 0, withheld: 0 })
+  expect warned(case) == []
+
+  case.payments[0].recorded[1].withheld = 0.01
+  expect warned(case) == [unknown_payment("PT")]
+
+  (share, withheld): (Amount, Amount) = each((0.00, 0.01), (0.01, 0.00))
+  case.payments[2].recorded[0].share -= share
+  case.payments[2].recorded.push(Recorded { jurisdiction: "GB", share, withheld })
+  expect warned(case) == [unknown_payment("GB")]
+
+  case.calendar.trips = []
+  expect warned(case) == [unknown_payment("GB")]
 }

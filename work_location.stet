@@ -11,6 +11,7 @@ import ./src/dates
 import ./src/inputs
 import ./src/money
 import ./src/policy
+import ./src/revised_pay
 import ./src/revision
 import ./src/rules
 import ./src/settlement
@@ -65,8 +66,8 @@ pub type Overwithheld = warnings.Overwithheld
 pub type MissingYearPay = warnings.MissingYearPay
 pub type UnknownEmployerPayment = warnings.UnknownEmployerPayment
 pub type Finding = thresholds.Finding
-pub type RevisedPayment = revision.RevisedPayment
-pub type TaxedShare = revision.TaxedShare
+pub type RevisedPayment = revised_pay.RevisedPayment
+pub type TaxedShare = revised_pay.TaxedShare
 pub type Charge = withholding.Charge
 pub type Working = bands.Working
 pub type BandPart = bands.BandPart
@@ -87,7 +88,7 @@ pub data Report {
 pub Report is Json
 
 pub fn correct(tables: Tables, case: Case) -> Report fails Problem uses nothing {
-  claim if succeeds { revision.accounts_for(result.payments, case.payments) }
+  claim if succeeds { rules.accounts_for(result.payments, case.payments) }
   claim if succeeds {
     result.settlement.borne_by == tables.policy.divide(result.settlement.extra_cost)
   }

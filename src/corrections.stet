@@ -3,7 +3,7 @@ import json { Json }
 import time { Date }
 import ./inputs { Case, Payment, Problem, Recorded, Tables }
 import ./money { Money }
-import ./revision { RevisedPayment, TaxedShare }
+import ./revised_pay { RevisedPayment, TaxedShare }
 
 pub data Correction {
   jurisdiction: Text,

@@ -5,7 +5,7 @@ import ./corrections { Correction }
 import ./dates { Period }
 import ./inputs { Case, Payment, Recorded, Tables }
 import ./money { Money }
-import ./revision { RevisedPayment, TaxedShare }
+import ./revised_pay { RevisedPayment, TaxedShare }
 import ./thresholds { Finding, Threshold }
 import ./warnings { EarlierHistory, IdlePayment, LaterTravel, MissingSalary, Overwithheld, Warning }
 import ./warnings { MissingYearPay, UnknownEmployerPayment }

@@ -1,7 +1,7 @@
 // Pools each host's credits over the home's tax year. What one share's credit loses to its limit
 // goes to that host's shares that are still under theirs, earliest first.
 import ./money { Amount, percent_of }
-import ./revision { RevisedPayment, TaxedShare }
+import ./revised_pay { RevisedPayment, TaxedShare }
 import ./rules { Figure, Residence, as_payment }
 import ./running_totals { Entry, RunningTotals, Source, Turn }
 import ./withholding { Charge, Relief }

@@ -1,18 +1,16 @@
 // Works each payment out afresh from the corrected calendar.
-import json { Json }
-import time { Date }
 import ./allocation { Assignment, Share }
 import ./bands { Schedule, Working }
 import ./calendar { Diary, Place, home_place }
-import ./dates { Period }
 import ./inputs { Case, Jurisdiction, OtherPay, Payment, Problem, Tables }
 import ./money { Amount }
 import ./pools
+import ./revised_pay { RevisedPayment, TaxedShare }
 import ./rules { Residence }
 import ./running_totals { Entry, RunningTotals, Source, Turn }
 import ./thresholds { Finding }
 import ./warnings { Warning }
-import ./withholding { Charge, PayKind, Terms }
+import ./withholding { Charge, Terms }
 
 part proofs/levies, proofs/revision
 
@@ -23,19 +21,6 @@ pub data Revision {
   warnings: List<Warning>,
 }
 
-pub data RevisedPayment {
-  id: Text,
-  kind: PayKind,
-  paid_on: Date,
-  earned: Period,
-  gross: Amount,
-  shares: List<TaxedShare>,  // the home's, and then one for each host that taxes a workday
-}
-
-pub data TaxedShare { jurisdiction: Text, workdays: Size, amount: Amount, charge: Charge }
-
-pub RevisedPayment is Json
-
 // A payment that has been split, with a levy for each share. It can't be taxed until the others
 // have been split too, since their shares decide its bands.
 type Draft { shares: List<Share>, levies: List<Levy> }
@@ -43,26 +28,8 @@ type Draft { shares: List<Share>, levies: List<Levy> }
 // What one jurisdiction taxes of a payment, and how. That's a host's share, or the home's gross.
 type Levy { entry: Entry, schedule: Schedule }
 
-internal spec fn RevisedPayment.repeats(self, payment: Payment) -> Bool {
-  @id == payment.id
-    and @kind == payment.kind
-    and @paid_on == payment.paid_on
-    and @earned == payment.earned
-    and @gross == payment.gross
-}
-
-// Every payment is there, in order, with shares that sum to its gross amount, and no credit is more
-// than the home's tax on its share.
-pub spec fn accounts_for(revised: [RevisedPayment], payments: [Payment]) -> Bool {
-  revised.size == payments.size and every at, payment in payments {
-    revised[at].repeats(payment)
-      and revised[at].shares.sum(share => share.amount) == payment.gross
-      and revised[at].shares.all(share => share.charge.credit <= share.charge.home_tax)
-  }
-}
-
 pub fn revise(tables: Tables, case: Case) -> Revision fails Problem {
-  claim if succeeds { accounts_for(result.payments, case.payments) }
+  claim if succeeds { rules.accounts_for(result.payments, case.payments) }
   claim if succeeds { rules.is_in_calendar(case) }
   claim if succeeds { rules.are_findings(result.findings, tables, case) }
   claim if succeeds { rules.are_split(result.payments, tables, case) }
@@ -233,7 +200,7 @@ fn tax_payments(
 ) -> (List<RevisedPayment>, List<Working>) {
   proved require are_drafts(drafts, tables, case, places)
 
-  claim if succeeds { accounts_for(result.0, case.payments) }
+  claim if succeeds { rules.accounts_for(result.0, case.payments) }
   claim if succeeds { keep_shares(result.0, drafts, places) }
   claim if succeeds { rules.are_taxed(result.0, tables, case) }
   claim if succeeds { rules.are_credited(result.0, tables, case) }

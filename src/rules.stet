@@ -5,7 +5,7 @@ import time { Date }
 import ./bands { Schedule, Working }
 import ./inputs { Case, Jurisdiction, OtherPay, Payment, Tables }
 import ./money { is_in_proportion, rounded_percent }
-import ./revision { RevisedPayment, TaxedShare }
+import ./revised_pay { RevisedPayment, TaxedShare }
 import ./thresholds { Exposure, Finding, Threshold }
 import ./warnings { Warning }
 import ./withholding

@@ -4,7 +4,7 @@ import unicode { Align }
 import ./bands { Working }
 import ./corrections { Correction }
 import ./money { Money }
-import ./revision { RevisedPayment }
+import ./revised_pay { RevisedPayment }
 import ./settlement { Settlement }
 import ./thresholds { Finding, Threshold }
 import ./warnings { Warning }

@@ -282,7 +282,7 @@ spec fn are_levied(
   case: Case,
   places: [Text],
 ) -> Bool {
-  accounts_for(revised, case.payments)
+  rules.accounts_for(revised, case.payments)
     and keep_shares(revised, drafts, places)
     and every at, draft in drafts { are_charged(revised[at].shares, draft, totals, case) }
 }

@@ -1,6 +1,16 @@
 // How each payment has to be split, given which place taxes each workday.
 part of rules
 
+// Every payment is there, in order, with shares that sum to its gross amount, and no credit is more
+// than the home's tax on its share.
+pub spec fn accounts_for(revised: [RevisedPayment], payments: [Payment]) -> Bool {
+  revised.size == payments.size and every at, payment in payments {
+    revised[at].repeats(payment)
+      and revised[at].shares.sum(share => share.amount) == payment.gross
+      and revised[at].shares.all(share => share.charge.credit <= share.charge.home_tax)
+  }
+}
+
 pub spec fn earning_days(payment: Payment, case: Case) -> [Int] {
   covers = case.calendar.covers
   range_list(covers.position(payment.earned.first), covers.position(payment.earned.last) + 1)

@@ -144,7 +144,7 @@ proof fn year_is_credited_once(
 }
 
 pub proof fn credits_do_no_harm(revised: [RevisedPayment], tables: Tables, case: Case) {
-  require has_distinct_ids(case), revision.accounts_for(revised, case.payments)
+  require has_distinct_ids(case), accounts_for(revised, case.payments)
   require are_split(revised, tables, case), are_credited(revised, tables, case)
 
   claim credits_each_tax_once(revised, tables, case)

@@ -1,7 +1,8 @@
 // Works each payment out afresh from the corrected calendar.
 import ./allocation { Assignment, Share }
 import ./bands { Schedule, Working }
-import ./calendar { Diary, Place, home_place }
+import ./calendar { Diary, home_place }
+import ./crossings { is_assignment, is_diary_of }
 import ./inputs { Case, Jurisdiction, OtherPay, Payment, Problem, Tables }
 import ./money { Amount }
 import ./pools
@@ -50,77 +51,11 @@ pub fn revise(tables: Tables, case: Case) -> Revision fails Problem {
 
   diary = Diary.new(case.calendar, case.home) catch problem { fail Problem.bad_calendar(problem) }
   supplied: ProofOnly<Case> = proof_only(case)
-  (findings, assignment) = test_thresholds(tables, diary, supplied)
+  (findings, assignment) = crossings.test_thresholds(tables, diary, supplied)
   drafts = case.payments.map(payment => split_payment(payment, tables, diary, assignment, supplied))
   (payments, workings) = tax_payments(drafts, tables, case, diary.places)
   warned = warnings.find(tables, case, diary, assignment)
   Revision { findings, payments, bands: workings, warnings: warned }
-}
-
-fn test_thresholds(
-  tables: Tables,
-  diary: Diary,
-  case: ProofOnly<Case>,
-) -> (List<Finding>, Assignment) {
-  proved require is_diary_of(diary, case)
-
-  claim if succeeds { rules.are_findings(result.0, tables, case) }
-  claim if succeeds { is_assignment(result.1, diary, tables, case) }
-
-  var findings = List<Finding>(), assignment = Assignment.new(diary)
-  for place, name in diary.places {
-    invariant every finding in findings { rules.is_finding(finding, tables, case) }
-    invariant every done in 1..place { rules.is_tested(diary.places[done], findings, tables) }
-
-    // The hosts that are done have their days, and every other workday is still at home.
-    invariant assignment.taxed_in.size == diary.worked_in.size
-      and every day, taxed in assignment.taxed_in {
-        taxed == taxed_among(place, day, diary, tables, case)
-      }
-
-    if place == home_place { continue }
-
-    // A table that was left unfinished could mean either "never taxed" or "always taxed".
-    host_table = tables.jurisdiction(name)
-    if host_table.thresholds.is_empty() { fail Problem.no_threshold(name) }
-
-    spec earlier = findings
-    spec before = assignment.taxed_in
-    for at, threshold in host_table.thresholds {
-      invariant every finding in earlier { findings.has(finding) }
-      invariant every done in host_table.thresholds[..at] {
-        any finding in findings { finding.jurisdiction == name and finding.threshold == done }
-      }
-
-      invariant every day, taxed in assignment.taxed_in {
-        if any done in host_table.thresholds[..at] {
-          rules.exposure(case, name, host_table, done).taxes(day)
-        } {
-          taxed == place and diary.worked_in[day] == place
-        } else {
-          taxed == before[day]
-        }
-      }
-
-      outcome = threshold.apply(diary, place, host_table.tax_year_starts)
-      spec exposure = rules.exposure(case, name, host_table, threshold)
-      prove exposure.is_met_by(outcome, diary, place)
-      prove rules.is_finding(outcome.finding, tables, case)
-      assignment.move_to(place, diary, outcome.taxable)
-      findings.push(outcome.finding)
-    }
-
-    prove every day, taxed in assignment.taxed_in {
-      if rules.host_taxes(name, day, tables, case) {
-        taxed == place and diary.worked_in[day] == place
-      } else {
-        taxed == before[day]
-      }
-    }
-  }
-
-  proof all_hosts_are_done(assignment, diary, tables, case)
-  (findings, assignment)
 }
 
 fn split_payment(

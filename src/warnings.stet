@@ -4,10 +4,10 @@ import json { Json }
 import time { Date }
 import ./allocation { Assignment }
 import ./calendar { Diary, home_place }
+import ./crossings { is_assignment, is_diary_of }
 import ./dates { Period, Span }
 import ./inputs { Case, Jurisdiction, Payment, Problem, Tables }
 import ./money { Amount }
-import ./revision { is_assignment, is_diary_of }
 import ./rules
 import ./thresholds { Exposure }
 import ./windows { Window }

@@ -1,56 +1,6 @@
 // Why the revised payments keep the rules, though the code works on a diary's numbered places.
 part of revision
 
-pub spec fn is_diary_of(diary: Diary, case: Case) -> Bool {
-  diary.follows(case.calendar) and calendar.are_places(diary.places, case.calendar, case.home)
-}
-
-// Each workday is assigned to one place, which is the one that the rules give.
-pub spec fn is_assignment(
-  assignment: Assignment,
-  diary: Diary,
-  tables: Tables,
-  case: Case,
-) -> Bool {
-  assignment.place_count == diary.places.size
-    and assignment.taxed_in.size == diary.worked_in.size
-    and every day, taxed in assignment.taxed_in {
-      (taxed is some(place) and place < diary.places.size)
-          == case.calendar.is_workday(case.calendar.covers.nth(day))
-        and every other, name in diary.places {
-          (taxed == other) == rules.is_taxed_in(name, day, tables, case)
-        }
-    }
-}
-
-// Where a day is taxed once the thresholds of the first `done` places have been tested.
-spec fn taxed_among(done: Int, day: Int, diary: Diary, tables: Tables, case: Case) -> Place? {
-  place = try try diary.worked_in.get(day)
-  if place < done
-      and diary.places.get(place) is some(name)
-      and rules.host_taxes(name, day, tables, case) {
-    place
-  } else {
-    home_place
-  }
-}
-
-proof fn all_hosts_are_done(assignment: Assignment, diary: Diary, tables: Tables, case: Case) {
-  require is_diary_of(diary, case), assignment.place_count == diary.places.size
-  require assignment.taxed_in.size == diary.worked_in.size
-  require every day, taxed in assignment.taxed_in {
-    taxed == taxed_among(diary.places.size, day, diary, tables, case)
-  }
-
-  claim is_assignment(assignment, diary, tables, case)
-
-  prove every day, taxed in assignment.taxed_in {
-    every place, name in diary.places {
-      (taxed == place) == rules.is_taxed_in(name, day, tables, case)
-    }
-  }
-}
-
 proof fn place_counts_same(
   assignment: Assignment,
   diary: Diary,

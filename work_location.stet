@@ -183,6 +183,7 @@ pub fn correct(tables: Tables, case: Case) -> Report fails Problem uses nothing 
   revised = revision.revise(tables, case)
   proof rules.no_band_is_reused(revised.payments, tables, case)
   proof rules.credits_do_no_harm(revised.payments, tables, case)
+  warned = warnings.find(tables, case, revised.diary, revised.assignment)
   rows = corrections.compare(tables, case, revised.payments)
   prove every row in rows { row.due >= 0 } by {
     cell = Cell { jurisdiction: row.jurisdiction, tax_year: row.tax_year, column: :due }
@@ -198,7 +199,7 @@ pub fn correct(tables: Tables, case: Case) -> Report fails Problem uses nothing 
   }
 
   Report {
-    warnings: revised.warnings,
+    warnings: warned,
     findings: revised.findings,
     payments: revised.payments,
     bands: revised.bands,

@@ -10,16 +10,16 @@ import ./revised_pay { RevisedPayment, TaxedShare }
 import ./rules { Residence }
 import ./running_totals { Entry, RunningTotals, Source, Turn }
 import ./thresholds { Finding }
-import ./warnings { Warning }
 import ./withholding { Charge, Terms }
 
 part proofs/levies, proofs/revision
 
 pub data Revision {
+  diary: Diary,
+  assignment: Assignment,
   findings: List<Finding>,
   payments: List<RevisedPayment>,
   bands: List<Working>,
-  warnings: List<Warning>,
 }
 
 // A payment that has been split, with a levy for each share. It can't be taxed until the others
@@ -40,13 +40,8 @@ pub fn revise(tables: Tables, case: Case) -> Revision fails Problem {
     rules.shows_working(result.bands, result.payments, tables, case)
   }
 
-  claim if succeeds { rules.flags_missing_salary(result.warnings, tables, case) }
-  claim if succeeds { rules.flags_idle_payments(result.warnings, case) }
-  claim if succeeds { rules.flags_overwithholding(result.warnings, case.payments) }
-  claim if succeeds { rules.flags_missing_year_pay(result.warnings, tables, case) }
-  claim if succeeds { rules.flags_unknown_employer_payment(result.warnings, case) }
-  claim if succeeds and not rules.asks_for_more_calendar(result.warnings) {
-    rules.is_long_enough(case, tables)
+  claim if succeeds {
+    is_diary_of(result.diary, case) and is_assignment(result.assignment, result.diary, tables, case)
   }
 
   diary = Diary.new(case.calendar, case.home) catch problem { fail Problem.bad_calendar(problem) }
@@ -54,8 +49,7 @@ pub fn revise(tables: Tables, case: Case) -> Revision fails Problem {
   (findings, assignment) = crossings.test_thresholds(tables, diary, supplied)
   drafts = case.payments.map(payment => split_payment(payment, tables, diary, assignment, supplied))
   (payments, workings) = tax_payments(drafts, tables, case, diary.places)
-  warned = warnings.find(tables, case, diary, assignment)
-  Revision { findings, payments, bands: workings, warnings: warned }
+  Revision { diary, assignment, findings, payments, bands: workings }
 }
 
 fn split_payment(

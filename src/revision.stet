@@ -1,14 +1,16 @@
 // Works each payment out afresh from the corrected calendar.
 import ./allocation { Assignment, Share }
-import ./bands { Schedule, Working }
+import ./bands { Working }
 import ./calendar { Diary, home_place }
 import ./crossings { is_assignment, is_diary_of }
 import ./inputs { Case, Jurisdiction, OtherPay, Payment, Problem, Tables }
+import ./levies { Levy, is_levy }
 import ./money { Amount }
 import ./pools
 import ./revised_pay { RevisedPayment, TaxedShare }
 import ./rules { Residence }
-import ./running_totals { Entry, RunningTotals, Source, Turn }
+import ./running_totals { Entry, RunningTotals, Turn }
+import ./splitting { Draft, are_drafts, are_same, is_draft_of, split_payment }
 import ./thresholds { Finding }
 import ./withholding { Charge, Terms }
 
@@ -21,13 +23,6 @@ pub data Revision {
   payments: List<RevisedPayment>,
   bands: List<Working>,
 }
-
-// A payment that has been split, with a levy for each share. It can't be taxed until the others
-// have been split too, since their shares decide its bands.
-type Draft { shares: List<Share>, levies: List<Levy> }
-
-// What one jurisdiction taxes of a payment, and how. That's a host's share, or the home's gross.
-type Levy { entry: Entry, schedule: Schedule }
 
 pub fn revise(tables: Tables, case: Case) -> Revision fails Problem {
   claim if succeeds { rules.accounts_for(result.payments, case.payments) }
@@ -50,75 +45,6 @@ pub fn revise(tables: Tables, case: Case) -> Revision fails Problem {
   drafts = case.payments.map(payment => split_payment(payment, tables, diary, assignment, supplied))
   (payments, workings) = tax_payments(drafts, tables, case, diary.places)
   Revision { diary, assignment, findings, payments, bands: workings }
-}
-
-fn split_payment(
-  payment: Payment,
-  tables: Tables,
-  diary: Diary,
-  assignment: Assignment,
-  case: ProofOnly<Case>,
-) -> Draft {
-  proved require is_diary_of(diary, case), is_assignment(assignment, diary, tables, case)
-
-  claim if succeeds { is_draft_of(result, payment, tables, case, diary.places) }
-  claim if succeeds {
-    will_follow_workdays(result.shares, payment, tables, case, diary.places)
-  }
-
-  // The shares are the earning period's, so the pay date has no part in them.
-  claim if succeeds {
-    diary.covers.span_of(payment.earned) is some(span)
-      and result.shares == without_idle_hosts(assignment.split(payment.gross, span))
-  }
-
-  earned =
-    diary.covers.span_of(payment.earned) else fail Problem.earned_outside_calendar(payment.id)
-
-  by_place = assignment.split(payment.gross, earned)
-  shares = without_idle_hosts(by_place)
-  prove every taxed: List<TaxedShare> {
-    if are_same(taxed, shares, diary.places) {
-      rules.follows_workdays(taxed, payment, tables, case)
-    }
-  } by {
-    prove every place, name in diary.places {
-      by_place[place].workdays == rules.workdays_taxed_in(name, payment, tables, case)
-    } by {
-      place_counts_same(assignment, diary, tables, case, place, earned.start, earned.end)
-    }
-
-    workdays_count_same(assignment, diary, tables, case, earned.start, earned.end)
-    sums_are_same(taxed, shares, diary.places)
-    prove taxed.sum(share => share.workdays) == rules.workdays(payment, case)
-    prove rules.are_home_then_hosts(taxed, case)
-  }
-
-  abroad = shares[1..].map(share => levy(diary.places[share.place], share.amount, payment, tables))
-  Draft {
-    shares,
-    levies: [levy(diary.places[home_place], payment.gross, payment, tables)] + abroad,
-  }
-}
-
-fn levy(jurisdiction: Str, pay: Amount, payment: Payment, tables: Tables) -> Levy {
-  claim if succeeds {
-    is_levy(result, jurisdiction, payment, tables) and result.entry.amount == pay
-  }
-
-  tax_table = tables.jurisdiction(jurisdiction)
-  schedule = withholding.rate_on(tax_table.rates, payment.paid_on, payment.kind)
-    else fail Problem.no_rate(jurisdiction, payment.paid_on)
-
-  turn = Turn {
-    jurisdiction,
-    tax_year: tax_table.tax_year_starts.year_of(payment.paid_on),
-    paid_on: payment.paid_on,
-    source: Source.for_kind(payment.kind),
-    id: payment.id,
-  }
-
-  Levy { entry: Entry { turn, amount: pay }, schedule }
 }
 
 fn tax_payments(
@@ -194,31 +120,6 @@ fn other_entry(other: OtherPay, tables: Tables) -> Entry {
   Entry { turn, amount: other.amount }
 }
 
-// A flat rate has no working.
-fn Levy.working(self, totals: RunningTotals) -> Working? {
-  claim (result is none) == @schedule.bands.is_empty()
-  claim if result is some(working) { @is_shown_by(working, totals) }
-
-  if @schedule.bands.is_empty() { return none }
-
-  turn = @entry.turn
-  total_before = totals.before(turn)
-  Working {
-    id: turn.id,
-    jurisdiction: turn.jurisdiction,
-    tax_year: turn.tax_year,
-    total_before,
-    parts: @schedule.parts(total_before, @entry.amount),
-  }
-}
-
-fn Levy.tax(self, totals: RunningTotals) -> Amount {
-  claim result.units == @tax_cents(totals)
-
-  working = @working(totals) else return money.percent_of(@entry.amount, @schedule.base)
-  bands.tax_on(working.parts)
-}
-
 fn list_workings(drafts: [Draft], totals: RunningTotals) -> List<Working> {
   claim are_shown_by(drafts, result, totals)
 
@@ -274,33 +175,6 @@ fn tax_payment(
     gross: payment.gross,
     shares: taxed,
   }
-}
-
-spec fn are_same(taxed: [TaxedShare], shares: [Share], places: [Text]) -> Bool {
-  taxed.size == shares.size and every at, share in shares {
-    places.get(share.place) == taxed[at].jurisdiction
-      and share.workdays == taxed[at].workdays
-      and share.amount == taxed[at].amount
-  }
-}
-
-// A host that has no part in a payment needs no rate for it.
-fn without_idle_hosts(shares: [Share]) -> List<Share> {
-  claim if shares.all(
-    share => share.place == home_place or share.workdays > 0 or share.amount == 0
-  ) {
-    result.sum(share => share.amount) == shares.sum(share => share.amount)
-  }
-
-  claim result == shares.filter(share => share.place == home_place or share.workdays > 0)
-  claim result.sum(share => share.workdays) == shares.sum(share => share.workdays)
-  claim if shares.size > 0 and every place, share in shares { share.place == place } {
-    result.size > 0 and result[0].place == home_place and every at in 0..result.size {
-      every earlier in 0..at { result[earlier].place < result[at].place }
-    }
-  }
-
-  shares.filter(share => share.place == home_place or share.workdays > 0)
 }
 
 fn taxed_shares(shares: [Share], charges: [Charge], places: [Text]) -> List<TaxedShare> {

@@ -2,49 +2,9 @@
 // where the rules add it up for each payment.
 part of revision
 
-spec fn is_levy(levy: Levy, name: Str, payment: Payment, tables: Tables) -> Bool {
-  turn = levy.entry.turn
-  rules.rate(name, payment, tables) == levy.schedule
-    and turn.jurisdiction == name
-    and rules.tax_year(name, payment.paid_on, tables) == turn.tax_year
-    and turn.paid_on == payment.paid_on
-    and turn.source == (if payment.kind == :salary { running_totals.Source.salary } else { :bonus })
-    and turn.id == payment.id
-}
-
-// The shares sum to the gross, only the first is the home's, and each has its levy.
-spec fn is_draft_of(
-  draft: Draft,
-  payment: Payment,
-  tables: Tables,
-  case: Case,
-  places: [Text],
-) -> Bool {
-  draft.shares.size > 0
-    and draft.levies.size == draft.shares.size
-    and draft.shares.sum(share => share.amount) == payment.gross
-    and every at, share in draft.shares {
-      places.get(share.place) is some(name)
-        and (at == 0) == (share.place == home_place)
-        and (at == 0) == (name == case.home)
-        and is_levy(draft.levies[at], name, payment, tables)
-        and draft.levies[at].entry.amount == if at == 0 { payment.gross } else { share.amount }
-    }
-}
-
-spec fn are_drafts(drafts: [Draft], tables: Tables, case: Case, places: [Text]) -> Bool {
-  drafts.size == case.payments.size and every at, payment in case.payments {
-    is_draft_of(drafts[at], payment, tables, case, places)
-  }
-}
-
 spec fn keep_shares(revised: [RevisedPayment], drafts: [Draft], places: [Text]) -> Bool {
   revised.size == drafts.size
     and every at, draft in drafts { are_same(revised[at].shares, draft.shares, places) }
-}
-
-spec fn Draft.cents_before(self, turn: Turn) -> Int {
-  @levies.sum(levy => levy.entry.cents_before(turn))
 }
 
 spec fn other_cents_before(other: OtherPay, turn: Turn, tables: Tables) -> Int {
@@ -75,10 +35,6 @@ proof fn entries_keep_sum(drafts: [Draft], turn: Turn) {
       .flat_map(draft => draft.levies.map(levy => levy.entry))
       .sum(entry => entry.cents_before(turn))
     == drafts.sum(draft => draft.cents_before(turn))
-}
-
-spec fn Levy.tax_cents(self, totals: RunningTotals) -> Int {
-  @schedule.added_tax(totals.cents_before(@entry.turn), @entry.amount.units)
 }
 
 spec fn is_charged(share: TaxedShare, levy: Levy, totals: RunningTotals, case: Case) -> Bool {
@@ -212,16 +168,6 @@ proof fn charges_follow_rates(
   require every levy in draft.levies { is_assessed(levy, totals, payment, revised, tables, case) }
 
   claim rules.follows_rates(shares, payment, revised, tables, case)
-}
-
-spec fn Levy.is_shown_by(self, working: Working, totals: RunningTotals) -> Bool {
-  turn = @entry.turn
-  working.id == turn.id
-    and working.jurisdiction == turn.jurisdiction
-    and working.tax_year == turn.tax_year
-    and working.total_before.units == totals.cents_before(turn)
-    and working.parts.sum(part => part.pay.units) == @entry.amount.units
-    and money.nearest_cent(bands.exact_tax_on(working.parts)) == @tax_cents(totals)
 }
 
 spec fn are_shown_by(drafts: [Draft], workings: [Working], totals: RunningTotals) -> Bool {

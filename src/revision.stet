@@ -1,15 +1,16 @@
 // Works each payment out afresh from the corrected calendar.
 import ./allocation { Assignment, Share }
+import ./band_totals { counts_all_pay, other_cents_before }
 import ./bands { Working }
 import ./calendar { Diary, home_place }
 import ./crossings { is_assignment, is_diary_of }
-import ./inputs { Case, Jurisdiction, OtherPay, Payment, Problem, Tables }
+import ./inputs { Case, Payment, Problem, Tables }
 import ./levies { Levy, is_levy }
 import ./money { Amount }
 import ./pools
 import ./revised_pay { RevisedPayment, TaxedShare }
 import ./rules { Residence }
-import ./running_totals { Entry, RunningTotals, Turn }
+import ./running_totals { RunningTotals }
 import ./splitting { Draft, are_drafts, are_same, is_draft_of, split_payment }
 import ./thresholds { Finding }
 import ./withholding { Charge, Terms }
@@ -61,7 +62,7 @@ fn tax_payments(
   claim if succeeds { rules.are_credited(result.0, tables, case) }
   claim if succeeds { rules.shows_working(result.1, result.0, tables, case) }
 
-  totals = count_pay(drafts, tables, case)
+  totals = band_totals.count_pay(drafts, tables, case)
   var payments = List.filled_by(drafts.size, at => {
     tax_payment(case.payments[at], drafts[at], totals, tables, case, places)
   })
@@ -76,48 +77,6 @@ fn tax_payments(
   workings = list_workings(drafts, totals)
   proof levies_keep_rules(workings, drafts, totals, payments, tables, case, places)
   (payments, workings)
-}
-
-fn count_pay(drafts: [Draft], tables: Tables, case: Case) -> RunningTotals {
-  claim if succeeds { counts_all_pay(result, drafts, tables, case) }
-
-  // Flat rates never ask for a total, so they're spared the sorting.
-  if drafts.all(draft => draft.levies.all(levy => levy.schedule.bands.is_empty())) {
-    return RunningTotals.new([])
-  }
-
-  listed = drafts.flat_map(draft => draft.levies.map(levy => levy.entry))
-  unlisted = case.other_pay.map(other => other_entry(other, tables))
-  prove every turn: Turn {
-    unlisted.sum(entry => entry.cents_before(turn))
-      == case.other_pay.sum(other => other_cents_before(other, turn, tables))
-  }
-
-  prove every turn: Turn {
-    listed.sum(entry => entry.cents_before(turn)) == drafts.sum(draft => draft.cents_before(turn))
-  } by {
-    entries_keep_sum(drafts, turn)
-  }
-
-  RunningTotals.new(listed + unlisted)
-}
-
-fn other_entry(other: OtherPay, tables: Tables) -> Entry {
-  claim if succeeds {
-    every later: Turn {
-      result.cents_before(later) == other_cents_before(other, later, tables)
-    }
-  }
-
-  turn = Turn {
-    jurisdiction: other.jurisdiction,
-    tax_year: tables.jurisdiction(other.jurisdiction).tax_year_starts.year_of(other.paid_on),
-    paid_on: other.paid_on,
-    source: :other_pay,
-    id: "",
-  }
-
-  Entry { turn, amount: other.amount }
 }
 
 fn list_workings(drafts: [Draft], totals: RunningTotals) -> List<Working> {

@@ -7,36 +7,6 @@ spec fn keep_shares(revised: [RevisedPayment], drafts: [Draft], places: [Text]) 
     and every at, draft in drafts { are_same(revised[at].shares, draft.shares, places) }
 }
 
-spec fn other_cents_before(other: OtherPay, turn: Turn, tables: Tables) -> Int {
-  tax_table = tables.jurisdictions.get(other.jurisdiction) else return 0
-  earlier = Turn {
-    jurisdiction: other.jurisdiction,
-    tax_year: tax_table.tax_year_starts.year_of(other.paid_on),
-    paid_on: other.paid_on,
-    source: :other_pay,
-    id: "",
-  }
-
-  Entry { turn: earlier, amount: other.amount }.cents_before(turn)
-}
-
-spec fn counts_all_pay(totals: RunningTotals, drafts: [Draft], tables: Tables, case: Case) -> Bool {
-  opaque
-  drafts.all(draft => draft.levies.all(levy => levy.schedule.bands.is_empty()))
-    or every turn: Turn {
-      totals.cents_before(turn)
-        == drafts.sum(draft => draft.cents_before(turn))
-          + case.other_pay.sum(other => other_cents_before(other, turn, tables))
-    }
-}
-
-proof fn entries_keep_sum(drafts: [Draft], turn: Turn) {
-  claim drafts
-      .flat_map(draft => draft.levies.map(levy => levy.entry))
-      .sum(entry => entry.cents_before(turn))
-    == drafts.sum(draft => draft.cents_before(turn))
-}
-
 spec fn is_charged(share: TaxedShare, levy: Levy, totals: RunningTotals, case: Case) -> Bool {
   if share.jurisdiction == case.home {
     return share.charge.host_tax == 0 and share.charge.credit == 0

@@ -1,5 +1,6 @@
 import ./helpers { date, period, trip }
 import ./samples { sample_case, sample_tables }
+import ./withholding { Charge }
 
 fn shares_of(tables: Tables, case: Case) -> List<Text> {
   revise(tables, case).payments.map(payment => {

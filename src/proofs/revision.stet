@@ -1,20 +1,39 @@
-// Why the revised payments keep the rules, though the code works on a diary's numbered places.
+// Why pooling undoes nothing that the earlier stages did.
 part of revision
 
-spec fn are_terms(terms: Terms, share: Share, tax: Amount, tables: Tables, places: [Text]) -> Bool {
-  if share.place == home_place {
-    return terms == Terms { share: share.amount, host_tax: 0, relief: :credit(0) }
-  }
+proof fn pooling_keeps_charges(
+  after: [TaxedShare],
+  before: [TaxedShare],
+  draft: Draft,
+  totals: RunningTotals,
+  case: Case,
+) {
+  require pools.are_same_but_credits(after, before), are_charged(before, draft, totals, case)
+  require every share in after { share.jurisdiction != case.home or share.charge.credit == 0 }
 
-  terms.share == share.amount
-    and places.get(share.place) is some(host)
-    and terms.host_tax == tax
-    and tables.jurisdictions.get(places[home_place]) is some(home_table)
-    and terms.relief == (home_table.credits.get(host) else :credit(0))
+  claim are_charged(after, draft, totals, case)
+  claim after.sum(share => share.amount) == before.sum(share => share.amount)
 }
 
-proof fn terms_keep_sum(terms: [Terms], shares: [Share]) {
-  require terms.size == shares.size, every at, share in shares { terms[at].share == share.amount }
+proof fn pooling_keeps_levies(
+  after: [RevisedPayment],
+  before: [RevisedPayment],
+  residence: Residence,
+  drafts: [Draft],
+  totals: RunningTotals,
+  case: Case,
+  places: [Text],
+) {
+  require are_levied(before, drafts, totals, case, places), residence.home == case.home
+  require pools.differ_only_in_credits(after, before), residence.are_pooled(after)
 
-  claim terms.sum(each => each.share.units) == shares.sum(share => share.amount.units)
+  claim are_levied(after, drafts, totals, case, places)
+
+  prove every at, draft in drafts {
+    are_charged(after[at].shares, draft, totals, case)
+      and after[at].shares.sum(share => share.amount)
+        == before[at].shares.sum(share => share.amount)
+  } by {
+    pooling_keeps_charges(after[at].shares, before[at].shares, draft, totals, case)
+  }
 }

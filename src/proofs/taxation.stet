@@ -1,32 +1,23 @@
 // Why the levies come to the tax that the rules give, though the code sorts the year's pay once
 // where the rules add it up for each payment.
-part of revision
+part of taxation
 
-spec fn keep_shares(revised: [RevisedPayment], drafts: [Draft], places: [Text]) -> Bool {
-  revised.size == drafts.size
-    and every at, draft in drafts { are_same(revised[at].shares, draft.shares, places) }
-}
-
-spec fn is_charged(share: TaxedShare, levy: Levy, totals: RunningTotals, case: Case) -> Bool {
-  if share.jurisdiction == case.home {
-    return share.charge.host_tax == 0 and share.charge.credit == 0
+spec fn are_terms(terms: Terms, share: Share, tax: Amount, tables: Tables, places: [Text]) -> Bool {
+  if share.place == home_place {
+    return terms == Terms { share: share.amount, host_tax: 0, relief: :credit(0) }
   }
 
-  share.charge.host_tax.units == levy.tax_cents(totals)
+  terms.share == share.amount
+    and places.get(share.place) is some(host)
+    and terms.host_tax == tax
+    and tables.jurisdictions.get(places[home_place]) is some(home_table)
+    and terms.relief == (home_table.credits.get(host) else :credit(0))
 }
 
-spec fn are_charged(shares: [TaxedShare], draft: Draft, totals: RunningTotals, case: Case) -> Bool {
-  opaque
-  at_home = draft.levies.first() else return false
-  tax = at_home.tax_cents(totals)
-  shares.size == draft.levies.size
-    and shares.sum(share => share.charge.home_tax.units) == tax
-    and every at, share in shares {
-      is_charged(share, draft.levies[at], totals, case)
-        and money.is_in_proportion(
-          share.charge.home_tax.units, tax, share.amount.units, at_home.entry.amount.units,
-        )
-    }
+proof fn terms_keep_sum(terms: [Terms], shares: [Share]) {
+  require terms.size == shares.size, every at, share in shares { terms[at].share == share.amount }
+
+  claim terms.sum(each => each.share.units) == shares.sum(share => share.amount.units)
 }
 
 // The levy has the rules' tax, and their total too if it needs one.
@@ -140,16 +131,7 @@ proof fn charges_follow_rates(
   claim rules.follows_rates(shares, payment, revised, tables, case)
 }
 
-spec fn are_shown_by(drafts: [Draft], workings: [Working], totals: RunningTotals) -> Bool {
-  every draft in drafts {
-    every levy in draft.levies {
-      levy.schedule.bands.is_empty()
-        or any working in workings { levy.is_shown_by(working, totals) }
-    }
-  }
-}
-
-proof fn levies_keep_rules(
+pub proof fn levies_keep_rules(
   workings: [Working],
   drafts: [Draft],
   totals: RunningTotals,
@@ -187,55 +169,5 @@ proof fn levies_keep_rules(
   } by {
     its_levy = drafts[at].levies[index]
     prove is_levy(its_levy, share.jurisdiction, payment, tables)
-  }
-}
-
-// Every payment has its shares and its tax. Pooling keeps this true.
-spec fn are_levied(
-  revised: [RevisedPayment],
-  drafts: [Draft],
-  totals: RunningTotals,
-  case: Case,
-  places: [Text],
-) -> Bool {
-  rules.accounts_for(revised, case.payments)
-    and keep_shares(revised, drafts, places)
-    and every at, draft in drafts { are_charged(revised[at].shares, draft, totals, case) }
-}
-
-proof fn pooling_keeps_charges(
-  after: [TaxedShare],
-  before: [TaxedShare],
-  draft: Draft,
-  totals: RunningTotals,
-  case: Case,
-) {
-  require pools.are_same_but_credits(after, before), are_charged(before, draft, totals, case)
-  require every share in after { share.jurisdiction != case.home or share.charge.credit == 0 }
-
-  claim are_charged(after, draft, totals, case)
-  claim after.sum(share => share.amount) == before.sum(share => share.amount)
-}
-
-proof fn pooling_keeps_levies(
-  after: [RevisedPayment],
-  before: [RevisedPayment],
-  residence: Residence,
-  drafts: [Draft],
-  totals: RunningTotals,
-  case: Case,
-  places: [Text],
-) {
-  require are_levied(before, drafts, totals, case, places), residence.home == case.home
-  require pools.differ_only_in_credits(after, before), residence.are_pooled(after)
-
-  claim are_levied(after, drafts, totals, case, places)
-
-  prove every at, draft in drafts {
-    are_charged(after[at].shares, draft, totals, case)
-      and after[at].shares.sum(share => share.amount)
-        == before[at].shares.sum(share => share.amount)
-  } by {
-    pooling_keeps_charges(after[at].shares, before[at].shares, draft, totals, case)
   }
 }

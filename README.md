@@ -1,20 +1,115 @@
 # Work Location Corrected
 
-A library, with a small command, that reallocates salary and bonuses that were already paid when a
-remote employee's travel history is corrected. It finds which day thresholds were crossed, splits
-each payment among jurisdictions, returns a withholding correction for each jurisdiction and tax
-year, and divides the extra cost between employee and employer. It knows no tax law: the payroll
-team supplies every table, and the example's figures are made up.
+An employee mentions that she worked abroad last spring, but payroll has already paid her, and
+withheld tax, as if she had never left. This library and its small command work out how to put that
+right. They find which places can tax her work, split each salary and bonus among those places,
+correct the withholding for each, and divide any extra cost between her and the employer.
+
+The program knows no tax law. The payroll team supplies its own *tables* of day thresholds, rates,
+credits and company policy, and a *case*, which is one employee's corrected calendar and payslips.
+
+In this page, "she" is that employee. A *jurisdiction*, or place, is a country or state that taxes
+pay. Her *home* is the one where she lives, and it taxes all of her pay. A *host* is any other that
+she visits. It taxes her work there only if her days there cross one of its *thresholds*. The home
+may then give a *credit*, which lowers its own tax on the same pay.
+
+## Making a correction
+
+In the example, her home is the US. She spent ten weeks in Portugal (PT) and four days in Britain
+(GB), but three salaries and a bonus were all recorded in the US. The figures in its
+[tables](example/tables.json) and its [case](example/case.json) are made up. Run it from this folder:
+
+```console
+$ stet build
+$ tmp/main example/tables.json example/case.json
+Thresholds
+  GB, business visitor: more than 30 workdays in a tax year
+    highest count 3, in 2026-04-06 to 2026-12-31
+    not crossed
+  PT, long stay: more than 60 days present in any 12-month period
+    highest count 70, in 2026-01-01 to 2026-12-31
+    crossed on 2026-05-15, and work is taxed from 2026-03-16
+
+Payments
+  payment   place  workdays     share  host tax  home tax    credit
+  March     US           10  3,636.36      0.00    727.27      0.00
+            PT           12  4,363.64  1,090.91    872.73    872.73
+  April     US            0      0.00      0.00      0.00      0.00
+            PT           20  8,000.00  2,000.00  1,600.00  1,600.00
+  May       US            5  1,904.76      0.00    380.95      0.00
+            PT           16  6,095.24  1,523.81  1,219.05  1,219.05
+  H1 bonus  US           77  7,392.00      0.00  1,626.24      0.00
+            PT           48  4,608.00  1,382.40  1,013.76  1,013.76
+
+Corrections
+  place  tax year  recorded pay  corrected pay  withheld       due     change
+  PT     2026              0.00      23,066.88      0.00  5,997.12   5,997.12
+  US     2026         36,000.00      12,933.12  7,440.00  2,734.46  -4,705.54
+
+Settlement
+  withholding now due              8,731.58
+  had the employee stayed at home  7,440.00
+  extra cost                       1,291.58
+    borne by the employee            458.32
+    borne by the employer            833.26
+  already withheld                 7,440.00
+    paid by the employer               0.00
+  the employee owes                  458.32
+  the employer owes                  833.26
+```
+
+She crossed PT's threshold, which reaches back to her first day there, but not GB's. So each payment
+is split between US and PT, by the workdays of the period in which it was earned. PT takes more than
+US credits, and that leaves an extra cost of 1,291.58. Under this company's policy she bears the
+first 250.00, and the employer bears 80% of the rest.
+
+The program only prints the report. Payroll then acts on it:
+
+1. **Deal with any [warnings](#warnings).** They come first in a report, and this one has none.
+2. **Make the corrections.** There's one for each place and tax year, and a payment belongs to the tax
+   year of its pay date. Report the corrected pay, remit a positive change and reclaim a negative
+   one. Here payroll remits 5,997.12 to PT, and reclaims 4,705.54 from US.
+3. **Collect the settlement,** which pays for those changes. Here she pays 458.32, and the employer
+   pays 833.26. Anyone who owes a negative amount gets money back.
+4. **Record it in the case,** so that nobody pays twice. Set each payment's `recorded` to its shares
+   under "Payments". A host's `withheld` is its host tax. The home's is the home tax on all of that
+   payment's shares, less their credits. Then add what the employer owed, even if it's negative, to
+   `employer_already_paid`. If you run the case again now, it asks for nothing.
+
+## Making a later correction
+
+If the facts change again, edit the case that you recorded, and run it again. Keep all of the earlier
+correction's payments in it, because costs and savings are netted over the whole case, and the
+policy's deductible and cap apply to it just once.
+
+[example/later_case.json](example/later_case.json) is the example after step 4, with one new fact: she
+reached Portugal a week earlier, on March 9. The end of its report asks only for the difference:
+
+```console
+$ tmp/main example/tables.json example/later_case.json | sed -n '/^Corrections/,$p'
+Corrections
+  place  tax year  recorded pay  corrected pay  withheld       due   change
+  PT     2026         23,066.88      25,365.06  5,997.12  6,595.67   598.55
+  US     2026         12,933.12      10,634.94  2,734.46  2,265.23  -469.23
+
+Settlement
+  withholding now due              8,860.90
+  had the employee stayed at home  7,440.00
+  extra cost                       1,420.90
+    borne by the employee            484.18
+    borne by the employer            936.72
+  already withheld                 8,731.58
+    paid by the employer             833.26
+  the employee owes                   25.86
+  the employer owes                  103.46
+```
 
 ## The command
 
-    stet build
-    tmp/main example/tables.json example/case.json
-    tmp/main example/tables.json example/case.json --json
+    tmp/main TABLES CASE [--json]
 
-The example is ten weeks in Portugal, and [example/report.txt](example/report.txt) is its report.
-The command exits with 1 if it refuses the input, 2 for a wrong argument or an unreadable file, and
-3 if output was lost. Programs in other languages run it with `--json`.
+With `--json` it prints the report as JSON, which is how programs in other languages use it. It exits
+with 1 if it refuses the input, 2 for a wrong argument or an unreadable file, and 3 if output was lost.
 
 ## The library
 
@@ -54,7 +149,9 @@ includes both days.
 A threshold has a `name`, `counts` either `"presence"` or `"workdays"`, and is crossed by `more_than`
 that many in one `window`: `"calendar_year"`, `"tax_year"`, `{"rolling_days": N}` or
 `{"rolling_months": N}`. With `reaches_back`, all of her work there in that window is taxable, and
-otherwise just the work from the day that went over. Any other work stays with her home.
+otherwise just the work from the day that went over. Any other work stays with her home, such as the
+December part of a stay that goes over a calendar year's limit in March. The report has a *finding*
+for each threshold of each host, which says whether it was crossed, and when.
 
 The home taxes each whole payment, each host taxes its share, and a credit is limited to the home's
 tax on that share. The extra cost is the total less what staying at home would have cost. Under the
@@ -69,13 +166,15 @@ up to an optional `employer_cap`. `savings_go_to` is `"employee"` (tax protectio
 | `home` | Her home jurisdiction |
 | `calendar` | The period that it `covers`, and optionally her `trips`, `workweek` (`["mon", …, "fri"]` by default), `days_off` (periods) and `extra_workdays` (dates) |
 | `payments` | Each has an `id`, a `kind` (`"salary"` or `"bonus"`), `paid_on`, the period in which it was `earned`, its `gross`, and what was `recorded`: each jurisdiction's `share` and what was `withheld` for it |
-| `employer_already_paid` | Optional: what the employer bore under earlier corrections. If it's left out (`none`, in code), it counts as 0 and may get a [warning](#warnings). After settling, update this and `recorded`, and a later run asks only for the difference |
+| `employer_already_paid` | Optional: what the employer bore under earlier corrections. If it's left out (`none`, in code), it counts as 0 and may get a [warning](#warnings). Keep it up to date for a [later correction](#making-a-later-correction) |
 | `other_pay` | Optional: pay that uses up bands and isn't in `payments`, each with a `jurisdiction`, `paid_on` and an `amount` |
 
-Her time at home needn't be listed. A trip home changes nothing in the report, so a host keeps the
-work of the day that she flew back. [NOTES.md](NOTES.md) has the finer rules.
+Her time at home needn't be listed. If it is, that *trip home* changes nothing in the report, so a
+host keeps the work of the day that she flew back. [NOTES.md](NOTES.md) has the finer rules.
 
 ## Bands
+
+A rate can have *bands*, so that its percentage changes as the year's pay adds up:
 
     {"since": "2026-01-01", "salary": 0, "bands": [{"over": 4000, "percent": 25}, {"over": 15000, "percent": 45}]}
 
@@ -92,9 +191,10 @@ adds to the total. The total carries on when a new rate begins.
 An entry of `other_pay` adds to just its jurisdiction's total, before that day's payments. It's never
 taxed or reallocated, and its date needn't be in the calendar.
 
-Wherever a payment goes through bands, the report shows the working, in the order of the payments and
-their shares. The home's is for the whole gross. The text has it in a "Bands" section, if there's
-any. `Report.bands` has it as data, and so does the JSON's `bands` list, which is always there:
+Wherever a payment goes through bands, the report shows the *working*, which is how much of it fell in
+each band. Workings are in the order of the payments and their shares, and the home's is for the whole
+gross. The text has them in a "Bands" section, if there are any. `Report.bands` has them as data, and
+so does the JSON's `bands` list, which is always there:
 
     {"id": "May", "jurisdiction": "PT", "tax_year": 2026, "total_before": 12363.64,
      "parts": [{"pay": 2636.36, "percent": 25.0000}, {"pay": 3458.88, "percent": 45.0000}]}
@@ -162,6 +262,8 @@ the JSON's `warnings` list, which is always there:
 
 ## What's proved, and what's tested
 
+Stet's compiler checks a proved rule for every possible input, while a test tries only some.
+
 These are proved of every report that `correct` returns. They cover only the travel and pay that the
 case lists, so a "year" is just the case's part of it. If you split a year between two cases, they
 share no pool, and the second uses the bands again unless you give it `other_pay`.
@@ -223,25 +325,24 @@ they name, such as `Policy.divide`. The one about order is `order_changes_no_tax
 The proofs rely on what Stet's library claims of dates and decimals. They stop at the
 `Report`, and say nothing of a call that's refused or panics.
 
-Only tested, by examples and on random cases:
-- That valid input gets a report.
-- That no warning is needless or repeated, and the warnings' order, counts and exact dates.
-- That without a warning about earlier history or later travel, such travel moves no odd cent.
-- That the whole report, with its warnings and odd cents, is the same without the trips home.
-- That a case which is run again after settling finds the same amounts due, and so asks for nothing.
-  If it leaves out `employer_already_paid`, it asks for nothing or has a warning.
-- That the order of payments and other pay changes no other amount, such as a share's odd cent or a
-  pooled credit.
-- That turning pooling on changes no finding, share, tax before credits, working or warning.
-- That bands and other pay change no finding or share, and that other pay changes nothing without
-  bands.
-- That each part of a working is one band's, that no working is needless, and the workings' order.
-- That no finding is repeated, that the first of several busiest windows is named, and the order of
-  findings and corrections.
+These are only tested, by examples and on random cases:
+- Valid input gets a report.
+- No warning is needless or repeated, and the warnings have the right order, counts and dates.
+- Without a warning about earlier history or later travel, such travel moves no odd cent.
+- The whole report, with its warnings and odd cents, is the same without the trips home.
+- A case that's run again after settling finds the same amounts due, and so asks for nothing. If it
+  leaves out `employer_already_paid`, it asks for nothing or has a warning.
+- The order of payments and other pay changes no other amount, such as a share's odd cent or a pooled
+  credit.
+- Turning pooling on changes no finding, share, tax before credits, working or warning.
+- Bands and other pay change no finding or share, and other pay changes nothing without bands.
+- Each part of a working is one band's, no working is needless, and the workings are in order.
+- No finding is repeated, the first of several busiest windows is named, and the findings and
+  corrections are in order.
 
-Only tested by examples: who gets an odd cent, the other refusals, the weekdays' names, reading JSON,
-the command's text and JSON, and use from another project. Ranges, indexes and overflow are checked
-at run time.
+Examples alone test who gets an odd cent, the other refusals and which of several is given, the
+weekdays' names, reading JSON, the command's text and JSON, and use from another project. The tests
+also run this page's examples. Ranges, indexes and overflow are checked at run time.
 
 The random cases are of a few weeks, or of two to four years with rules such as 183 days in any 12
 months. Their warnings, findings, shares, tax, credits, working and corrections are also compared

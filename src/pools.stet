@@ -4,7 +4,7 @@ import ./money { Amount, percent_of }
 import ./revised_pay { RevisedPayment, TaxedShare }
 import ./rules { Figure, Residence, as_payment }
 import ./running_totals { Entry, RunningTotals, Source, Turn }
-import ./withholding { Charge, Relief }
+import ./withholding { Charge }
 
 part proofs/pools
 

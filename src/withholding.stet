@@ -3,7 +3,7 @@
 import json { Json }
 import time { Date }
 import ./bands { Bands, Schedule }
-import ./money { Amount, Money, Percent, is_in_proportion, percent_of, rounded_percent }
+import ./money { Amount, Percent, is_in_proportion, percent_of, rounded_percent }
 
 pub type PayKind = salary | bonus
 

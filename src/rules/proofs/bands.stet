@@ -71,10 +71,10 @@ proof fn charge_is_on_pay(
   if name == case.home {
     prove pay_before(name, payment, [], tables, case)
       == pay_before(name, payment, revised, tables, case)
-  } else if shares.find_where(share => share.jurisdiction == name) is some(own) {
-    prove every share in shares.without(own) { share.jurisdiction != name }
-    prove pay_in(name, at, revised, case) == shares[own].amount.units
-    prove tax_in(name, at, revised, case) == shares[own].charge.host_tax.units
+  } else if shares.find_where(share => share.jurisdiction == name) is some(index) {
+    prove every share in shares.without(index) { share.jurisdiction != name }
+    prove pay_in(name, at, revised, case) == shares[index].amount.units
+    prove tax_in(name, at, revised, case) == shares[index].charge.host_tax.units
   }
 }
 

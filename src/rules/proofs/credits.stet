@@ -52,9 +52,9 @@ proof fn payment_draws_once(
       + min(left, residence.host_cents(:room, host, payment))
 
   shares = payment.shares
-  if shares.find_where(share => share.jurisdiction == host) is some(own) {
-    prove every share in shares.without(own) { share.jurisdiction != host }
-    prove residence.host_cents(:room, host, payment) == residence.cents(:room, shares[own])
+  if shares.find_where(share => share.jurisdiction == host) is some(index) {
+    prove every share in shares.without(index) { share.jurisdiction != host }
+    prove residence.host_cents(:room, host, payment) == residence.cents(:room, shares[index])
   }
 }
 

@@ -209,13 +209,7 @@ pub fn Diary.abroad(self) -> List<Bool> {
   }
 
   var away = List.filled(@worked_in.size, false)
-  for at, stay in @stays {
-    invariant away.size == @worked_in.size and every done in @stays[..at] {
-      every day, is_away in away { is_away or not (done.span.start <= day < done.span.end) }
-    }
-
-    mark(edit away, stay.span, true)
-  }
+  for stay in @stays { mark(edit away, stay.span, true) }
 
   away
 }

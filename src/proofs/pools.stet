@@ -37,16 +37,6 @@ proof fn entries_add_up(
 
   claim made.sum(entry => entry.cents_in_year(turn)) == side.cents_in_year(payment, turn, residence)
   claim made.sum(entry => entry.cents_before(turn)) == side.cents_before(payment, turn, residence)
-
-  if residence.year_of(payment) == turn.tax_year {
-    prove made.map(entry => entry.cents_in_year(turn)) == payment.shares.map(share => {
-      if share.jurisdiction == turn.jurisdiction {
-        residence.cents(side.figure(), share)
-      } else {
-        0
-      }
-    })
-  }
 }
 
 spec fn counts_all(

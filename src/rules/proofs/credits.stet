@@ -53,7 +53,6 @@ proof fn payment_draws_once(
 
   shares = payment.shares
   if shares.find_where(share => share.jurisdiction == host) is some(index) {
-    prove every share in shares.without(index) { share.jurisdiction != host }
     prove residence.host_cents(:room, host, payment) == residence.cents(:room, shares[index])
   }
 }
